@@ -1,0 +1,16 @@
+# Notes
+
+## Open questions about the spec
+The brief doesn't name the product or the model, so these are choices for the owner to confirm.
+- **Which guarantee?** A single-premium policy that pays the larger of its fund and a fixed amount at maturity. Deaths, further premiums and partial withdrawals aren't modelled, and the holder cashes out exactly when that pays better.
+- **Which value?** That of the whole policy, fund included, since that's what can be compared with a cash-out amount.
+- **Which fees and market?** One yearly fee, taken continuously as a share of the fund. The fund is lognormal, and interest and volatility are constant.
+- **Which cash-out terms?** A list of dates. Each pays the fund less a percentage charge, or a fixed floor if that's more.
+
+## Rules that must always hold
+1. On a date when I may leave, my policy is never valued below what I'd get by leaving.
+2. Every contract date lands on exactly one time step. None is moved, merged or skipped.
+3. Steps are always short enough to be stable, whatever the volatility, interest and fees.
+4. The fast results agree closely with a plain version's.
+5. I'm told to cash out only where that pays better than staying.
+6. Terms that can't be valued are refused. I never get a NaN or an infinity as an answer.
