@@ -1,0 +1,45 @@
+// Decides which funds the grid covers.
+//
+// The grid's center follows the fund's expected growth, so a step only has to spread the fund, and
+// not shift it. On a fixed grid, a calm fund with a strong drift would need a negative weight, and
+// no shorter step would mend that.
+
+import ./grid
+import ./steps { Share, Variance }
+import ./terms { Market, Options, Policy, Problem, years }
+
+// The grid is accurate for this many standard deviations on each side of its center. It goes on for
+// as many again, to keep the error from its edges away.
+const deviations = 4.0
+
+// A float holds magnitudes from about e^-708 to e^709. This leaves room for the sums in a step.
+const max_exponent = 700.0
+
+pub data Layout {
+  levels: Size,
+  spacing: F64,        // The logarithm of the ratio between neighboring funds.
+  variance: Variance,  // From today until maturity.
+  up_share: Share,
+}
+
+// The terms must have passed `check_terms`.
+pub fn Layout.new(policy: Policy, market: Market, options: Options) -> Layout fails Problem {
+  term = years(market.days_until(policy.maturity))
+  deviation = market.volatility * term.sqrt()
+  accurate_width = max(deviations * deviation, options.span.ln())
+  width = accurate_width + deviations * deviation
+
+  // No fund, value or factor on the way has a logarithm that's further from 0 than this.
+  exponent = max(market.fund.ln().abs(), policy.guarantee.ln())
+    + width
+    + (market.interest.abs() + policy.fee) * term
+  if not exponent <= max_exponent { fail :out_of_range }
+
+  levels = grid.whole_rows(options.levels)
+  spacing = width / F64(levels / 2 - 1)
+
+  // A rise gains more than a fall loses. This share makes them cancel exactly, so that the grid
+  // neither creates money nor loses it.
+  up_share = 1.0 / (1.0 + spacing.exp())
+  Layout { levels, spacing, variance: (deviation / spacing).powi(2), up_share }
+}

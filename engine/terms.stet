@@ -1,0 +1,75 @@
+// What a caller supplies, and the checks on it. Rates are yearly and continuously compounded, so
+// 0.03 is 3% a year. All amounts are in one currency.
+
+import time { Date }
+import ./grid
+
+// At maturity, a policy pays its fund or its guarantee, whichever is more.
+pub data Policy {
+  guarantee: F64,
+  maturity: Date,
+  fee: F64,  // All of the fees together, as the rate at which they're taken from the fund.
+}
+
+// How things stand on the date of the valuation.
+pub data Market { today: Date, fund: F64, interest: F64, volatility: F64 }
+
+pub data Options {
+  // The number of fund levels, which is rounded up to a multiple of 8. Doubling it makes the error
+  // about 4 times smaller, and takes up to 8 times as long.
+  levels: u32 = 1024,
+
+  // However calm the fund is, the grid is accurate this many times above and below its expected
+  // value.
+  span: F64 = 1.5,
+}
+
+// In a narrower grid, rounding could swamp the differences between neighboring levels.
+const min_span = 1.01
+
+pub type Problem =
+  | bad_guarantee
+  | bad_fee
+  | bad_fund
+  | bad_interest
+  | bad_volatility
+  | already_matured
+  | too_few_levels
+  | bad_span
+  | out_of_range
+
+Problem is Shown {
+  fn text(self) -> Text {
+    match self {
+      :bad_guarantee => "the guarantee must be a finite number, 0 or more"
+      :bad_fee => "the fee must be a finite number, 0 or more"
+      :bad_fund => "the fund must be a finite number above 0"
+      :bad_interest => "the interest rate must be a finite number"
+      :bad_volatility => "the volatility must be a finite number, 0 or more"
+      :already_matured => "the policy matured before the date of the valuation"
+      :too_few_levels => "the grid must have at least {grid.min_levels} levels"
+      :bad_span => "the span must be a finite number, {min_span} or more"
+      :out_of_range => "these terms could lead to amounts that a 64-bit float can't hold"
+    }
+  }
+}
+
+pub fn check_terms(policy: Policy, market: Market, options: Options) fails Problem {
+  if not is_at_least(policy.guarantee, 0.0) { fail :bad_guarantee }
+  if not is_at_least(policy.fee, 0.0) { fail :bad_fee }
+  if not (market.fund.is_finite() and market.fund > 0.0) { fail :bad_fund }
+  if not market.interest.is_finite() { fail :bad_interest }
+  if not is_at_least(market.volatility, 0.0) { fail :bad_volatility }
+  if policy.maturity < market.today { fail :already_matured }
+  if options.levels < grid.min_levels { fail :too_few_levels }
+  if not is_at_least(options.span, min_span) { fail :bad_span }
+}
+
+fn is_at_least(number: F64, least: F64) -> Bool { number.is_finite() and number >= least }
+
+pub fn Market.days_until(self, date: Date) -> Int {
+  Int(date.day_number()) - Int(@today.day_number())
+}
+
+// The day count is Actual/365 Fixed.
+pub fn years(days: Int) -> F64 { F64(days) / 365.0 }
