@@ -4,10 +4,11 @@ pub module
 
 import ./engine/grid { Grid, Payout }
 import ./engine/layout { Layout }
-import ./engine/steps { Steps }
+import ./engine/schedule
 import ./engine/terms { years }
 
 pub type Policy = terms.Policy
+pub type CashOut = terms.CashOut
 pub type Market = terms.Market
 pub type Options = terms.Options
 pub type Problem = terms.Problem
@@ -20,24 +21,34 @@ pub data Valuation {
 
 pub fn value(policy: Policy, market: Market, options: Options = Options {}) -> Valuation
     fails Problem {
+  tested claim if succeeds {
+    every cash_out in policy.cash_outs {
+      cash_out.date != market.today or result.value >= cash_out.amount(market.fund)
+    }
+  }
+
   terms.check_terms(policy, market, options)
   shape = Layout.new(policy, market, options)
-  term = market.days_until(policy.maturity)
-  run = if term == 0 { Steps.empty() } else { Steps.covering(shape.variance, shape.up_share) }
+  periods = schedule.plan(policy, market, shape.variance, shape.up_share)
 
   var values = Grid.new(shape.levels, shape.spacing)
-  values.raise_to(
-    Payout { share: 1.0, floor: policy.guarantee },
-    expected_fund(policy, market, term),
-  )
-  if run.pairs > 0 {
-    values.step_back(run, (-market.interest * years(term) / F64(run.pairs)).exp())
+  at_maturity = Payout { share: 1.0, floor: policy.guarantee }
+  values.raise_to(at_maturity, expected_fund(policy, market, market.days_until(policy.maturity)))
+  for period in reverse periods {
+    if period.steps.pairs > 0 {
+      years_per_pair = years(period.end - period.start) / F64(period.steps.pairs)
+      values.step_back(period.steps, (-market.interest * years_per_pair).exp())
+    }
+
+    if period.cash_out is some(cash_out) {
+      values.raise_to(terms.payout(cash_out), expected_fund(policy, market, period.start))
+    }
   }
 
   Valuation {
     value: values.value(values.center()),
     delta: slope_at_center(values, market.fund),
-    steps: 2 * run.pairs,
+    steps: 2 * periods.sum(period => period.steps.pairs),
   }
 }
 

@@ -29,8 +29,11 @@ pub fn Layout.new(policy: Policy, market: Market, options: Options) -> Layout fa
   accurate_width = max(deviations * deviation, options.span.ln())
   width = accurate_width + deviations * deviation
 
+  var largest_floor = policy.guarantee
+  for cash_out in policy.cash_outs { largest_floor = max(largest_floor, cash_out.floor) }
+
   // No fund, value or factor on the way has a logarithm that's further from 0 than this.
-  exponent = max(market.fund.ln().abs(), policy.guarantee.ln())
+  exponent = max(market.fund.ln().abs(), largest_floor.ln())
     + width
     + (market.interest.abs() + policy.fee) * term
   if not exponent <= max_exponent { fail :out_of_range }

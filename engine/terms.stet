@@ -2,13 +2,29 @@
 // 0.03 is 3% a year. All amounts are in one currency.
 
 import time { Date }
-import ./grid
+import ./grid { Payout }
 
 // At maturity, a policy pays its fund or its guarantee, whichever is more.
 pub data Policy {
   guarantee: F64,
   maturity: Date,
   fee: F64,  // All of the fees together, as the rate at which they're taken from the fund.
+  cash_outs: List<CashOut> = [],  // In any order. Those that have already passed play no part.
+}
+
+// A date on which the holder may leave, and be paid the fund less a charge, or a floor if that's
+// more.
+pub data CashOut {
+  date: Date,
+  charge: F64 = 0.0,  // A share of the fund, from 0 to 1.
+  floor: F64 = 0.0,
+}
+
+// What leaving on this date pays, if the fund then stands at `fund`.
+pub fn CashOut.amount(self, fund: F64) -> F64 { payout(self).amount(fund) }
+
+pub fn payout(cash_out: CashOut) -> Payout {
+  Payout { share: 1.0 - cash_out.charge, floor: cash_out.floor }
 }
 
 // How things stand on the date of the valuation.
@@ -34,6 +50,10 @@ pub type Problem =
   | bad_interest
   | bad_volatility
   | already_matured
+  | bad_charge(Date)
+  | bad_floor(Date)
+  | after_maturity(Date)
+  | repeated_date(Date)
   | too_few_levels
   | bad_span
   | out_of_range
@@ -47,6 +67,10 @@ Problem is Shown {
       :bad_interest => "the interest rate must be a finite number"
       :bad_volatility => "the volatility must be a finite number, 0 or more"
       :already_matured => "the policy matured before the date of the valuation"
+      :bad_charge(date) => "the charge for cashing out on {date} must be from 0 to 1"
+      :bad_floor(date) => "the floor for cashing out on {date} must be a finite number, 0 or more"
+      :after_maturity(date) => "the cash-out date {date} is after the policy matures"
+      :repeated_date(date) => "the cash-out date {date} is listed more than once"
       :too_few_levels => "the grid must have at least {grid.min_levels} levels"
       :bad_span => "the span must be a finite number, {min_span} or more"
       :out_of_range => "these terms could lead to amounts that a 64-bit float can't hold"
@@ -60,9 +84,14 @@ pub fn check_terms(policy: Policy, market: Market, options: Options) fails Probl
   if not (market.fund.is_finite() and market.fund > 0.0) { fail :bad_fund }
   if not market.interest.is_finite() { fail :bad_interest }
   if not is_at_least(market.volatility, 0.0) { fail :bad_volatility }
-  if policy.maturity < market.today { fail :already_matured }
+  if market.days_until(policy.maturity) < 0 { fail :already_matured }
   if options.levels < grid.min_levels { fail :too_few_levels }
   if not is_at_least(options.span, min_span) { fail :bad_span }
+  for CashOut { date, charge, floor } in policy.cash_outs {
+    if not 0.0 <= charge <= 1.0 { fail :bad_charge(date) }
+    if not is_at_least(floor, 0.0) { fail :bad_floor(date) }
+    if market.days_until(date) > market.days_until(policy.maturity) { fail :after_maturity(date) }
+  }
 }
 
 fn is_at_least(number: F64, least: F64) -> Bool { number.is_finite() and number >= least }

@@ -1,0 +1,66 @@
+// What the right to leave does to the value.
+
+import cashout { CashOut, Options }
+import ./formula
+import ./samples { anniversaries, day, market, policy, with_cash_outs }
+
+const coarse = Options { levels: 256 }
+
+fn value_with(take cash_outs: List<CashOut>) -> F64 {
+  cashout.value(with_cash_outs(cash_outs), market(), coarse).value
+}
+
+test "a holder who should leave today has exactly the cash-out amount" {
+  leaving = with_cash_outs([CashOut { date: day(0), charge: 0.03, floor: 95.0 }])
+  rich = cashout.value(leaving, market(fund: 300.0), coarse)
+  expect rich.value == (1.0 - 0.03) * 300.0
+  expect rich.delta.is_near(0.97, 1e-12)
+
+  poor = cashout.value(leaving, market(fund: 20.0), coarse)
+  expect poor.value == 95.0
+  expect poor.delta == 0.0
+}
+
+test "a floor that always wins is paid on exactly its date" (days: u8) {
+  found = value_with([CashOut { date: day(days), floor: 1e6 }])
+  expect found.is_near(1e6 * (-0.03 * F64(days) / 365.0).exp(), 1e-6)
+}
+
+test "with no guarantee, the holder leaves as soon as it's free" {
+  free =
+    with_cash_outs([CashOut { date: day(1000) }, CashOut { date: day(73) }], policy(guarantee: 0.0))
+  expect cashout.value(free, market(), coarse).value.is_near(100.0 * (-0.02 * 0.2).exp(), 1e-10)
+}
+
+test "with no fee, the right to take the fund is worth nothing" {
+  found = cashout.value(with_cash_outs(anniversaries(), policy(fee: 0.0)), market(), coarse)
+  expect found.value.is_near(formula.held(market(), 100.0, 0.0, 3650).value, 0.005)
+}
+
+test "a floor on the day of maturity acts as a larger guarantee" {
+  larger = cashout.value(policy(guarantee: 120.0), market(), coarse)
+  expect value_with([CashOut { date: day(3650), charge: 0.5, floor: 120.0 }]) == larger.value
+}
+
+test "more rights to leave are worth more" {
+  expect value_with([]) + 1.0 < value_with(anniversaries())
+  expect value_with(anniversaries()) + 1.0 < value_with(anniversaries(floor: 90.0))
+}
+
+test "neither the order of the dates nor a date that has passed matters" {
+  passed = CashOut { date: day(-1), floor: 500.0 }
+  expect value_with(anniversaries().reversed() + [passed]) == value_with(anniversaries())
+}
+
+test "bad cash-out terms are refused with their date" {
+  date = day(10)
+  expect value_with([CashOut { date, charge: each(-0.1, 1.1, F64.nan()) }]) fails :bad_charge(_)
+  expect value_with([
+    CashOut { date, floor: each(-1.0, F64.infinity(), F64.nan()) },
+  ]) fails :bad_floor(_)
+  expect value_with([CashOut { date, floor: 1e308 }]) fails :out_of_range
+  expect value_with([CashOut { date: day(3651) }]) fails :after_maturity(_)
+
+  message = "{value_with([CashOut { date }, CashOut { date, charge: 0.1 }])}" catch e { "{e}" }
+  expect message == "the cash-out date 2027-01-17 is listed more than once"
+}
