@@ -18,6 +18,7 @@ const max_exponent = 700.0
 pub data Layout {
   levels: Size,
   spacing: F64,        // The logarithm of the ratio between neighboring funds.
+  reach: Size,         // How many levels on each side of the center are accurate.
   variance: Variance,  // From today until maturity.
   up_share: Share,
 }
@@ -39,10 +40,13 @@ pub fn Layout.new(policy: Policy, market: Market, options: Options) -> Layout fa
   if not exponent <= max_exponent { fail :out_of_range }
 
   levels = grid.whole_rows(options.levels)
-  spacing = width / F64(levels / 2 - 1)
+  levels_above_center = levels / 2 - 1
+  spacing = width / F64(levels_above_center)
+  reach = (accurate_width / width * F64(levels_above_center)).ceil().to_int(0, levels_above_center)
+    else panic("the accurate part is within the grid")
 
   // A rise gains more than a fall loses. This share makes them cancel exactly, so that the grid
   // neither creates money nor loses it.
   up_share = 1.0 / (1.0 + spacing.exp())
-  Layout { levels, spacing, variance: (deviation / spacing).powi(2), up_share }
+  Layout { levels, spacing, reach, variance: (deviation / spacing).powi(2), up_share }
 }

@@ -35,8 +35,8 @@ pub data Options {
   // about 4 times smaller, and takes up to 8 times as long.
   levels: u32 = 1024,
 
-  // However calm the fund is, the grid is accurate this many times above and below its expected
-  // value.
+  // However calm the fund is, boundaries are sought at least this many times above and below its
+  // expected value.
   span: F64 = 1.5,
 }
 

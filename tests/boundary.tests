@@ -1,0 +1,79 @@
+// Where cashing out beats staying.
+
+import cashout { Boundary, CashOut, Options, Policy, Threshold }
+import ./formula
+import ./samples { anniversaries, day, market, policy, with_cash_outs }
+
+const coarse = Options { levels: 256 }
+
+fn boundaries(take cash_outs: List<CashOut>, base: Policy = policy()) -> List<Boundary> {
+  cashout.value(with_cash_outs(cash_outs, base), market(), coarse).boundaries
+}
+
+fn fund_at(threshold: Threshold) -> F64 {
+  :at(fund) = threshold else panic("there should be a threshold")
+  fund
+}
+
+test "on the last date, leaving and staying break even by the formula" {
+  [last] =
+    boundaries([CashOut { date: day(2555), charge: 0.01, floor: 97.0 }]) else panic("one date")
+  below = fund_at(last.below)
+  above = fund_at(last.above)
+  expect formula.held(market(fund: below), 100.0, 0.02, 1095).value.is_near(97.0, 0.02)
+  expect formula.held(market(fund: above), 100.0, 0.02, 1095).value.is_near(0.99 * above, 0.02)
+
+  expect last.favors_leaving(below - 1.0) == true
+  expect last.favors_leaving(below + 1.0) == false
+  expect last.favors_leaving(above - 1.0) == false
+  expect last.favors_leaving(above + 1.0) == true
+}
+
+test "each date that hasn't passed gets one boundary, earliest first" {
+  found = boundaries([3650, -30, 1, 0, 400].map(days => CashOut { date: day(days) }))
+  expect found.map(boundary => boundary.date) == [0, 1, 400, 3650].map(day)
+}
+
+test "without a floor, a low fund is never a reason to leave" {
+  for boundary in boundaries(anniversaries()) {
+    expect boundary.below == :nowhere
+    expect fund_at(boundary.above) > 100.0
+  }
+}
+
+test "a charge above all of the fees to come is never worth paying" {
+  expect boundaries([CashOut { date: day(365), charge: 0.17 }])[0].above == :nowhere
+}
+
+test "leaving can win for every fund" {
+  expect boundaries([CashOut { date: day(365) }], policy(guarantee: 0.0))[0].above == :everywhere
+  generous = boundaries([CashOut { date: day(365), floor: 1e6 }])[0]
+  expect generous.below == :everywhere
+  expect generous.favors_leaving(100.0) == true
+}
+
+test "rounding doesn't turn a tie into a reason to leave" {
+  // With no fee and no interest, neither the fund nor the guarantee loses anything by waiting.
+  guarantee = each(0.0, 100.0, 1e5)
+  free = List.filled_by(11, i => CashOut { date: day(365 * i), floor: guarantee })
+  tied = with_cash_outs(free, policy(guarantee: guarantee, fee: 0.0))
+  now = market(interest: 0.0, volatility: each(0.0, 0.07, 0.9))
+  for boundary in cashout.value(tied, now, coarse).boundaries {
+    expect boundary.below == :nowhere and boundary.above == :nowhere
+  }
+}
+
+test "there's no answer for a fund that wasn't examined" {
+  boundary = boundaries(anniversaries())[0]
+  expect boundary.lowest_fund < 10.0 and boundary.highest_fund > 1000.0
+  expect boundary.favors_leaving(each(1.0, 1e5, F64.nan())) is none
+}
+
+test "a wider span finds a boundary that's far from a calm fund" {
+  leaving = with_cash_outs([CashOut { date: day(0), charge: 0.1 }], policy(guarantee: 400.0))
+  calm = market(volatility: 0.0)
+  expect cashout.value(leaving, calm, coarse).boundaries[0].above == :nowhere
+
+  wide = cashout.value(leaving, calm, Options { ..coarse, span: 5.0 })
+  expect fund_at(wide.boundaries[0].above).is_near(400.0 * (-0.3).exp() / 0.9, 1e-6)
+}
