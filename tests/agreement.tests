@@ -1,0 +1,135 @@
+// The package against its references, and against what must hold for any terms.
+
+import cashout { CashOut, Market, Options, Policy, Valuation }
+import ./plain
+import ./samples { anniversaries, day, market, policy, with_cash_outs }
+import ./tree
+
+type Days = Int where 0 <= it <= 4000
+type Levels = u32 where 32 <= it <= 120
+type Percent = Int where 0 <= it <= 100
+
+// `when` is how far through the policy's term the date is.
+data DrawnDate { when: Percent, charge: Percent, floor: u8 }
+
+data Drawn {
+  days: Days,
+  fund: u8,
+  guarantee: u8,
+  fee: u8,
+  interest: i8,
+  volatility: Percent,
+  dates: List<DrawnDate>,
+  levels: Levels,
+}
+
+fn Drawn.terms(self) -> (Policy, Market, Options) {
+  var cash_outs = List<CashOut>()
+  for drawn in @dates {
+    date = day(@days * drawn.when / 100)
+    if cash_outs.any(other => other.date == date) { continue }
+
+    // Squaring makes the small charges, which are the ones worth paying, more common.
+    charge = (F64(drawn.charge) / 100.0).powi(2)
+    cash_outs.push(CashOut { date, charge, floor: F64(drawn.floor) })
+  }
+
+  contract = with_cash_outs(cash_outs, policy(@days, F64(@guarantee), F64(@fee) / 2000.0))
+  now = market(F64(@fund) + 1.0, F64(@interest) / 1000.0, F64(@volatility) / 100.0)
+  (contract, now, Options { levels: @levels })
+}
+
+fn expect_agreement(contract: Policy, now: Market, options: Options) {
+  fast = cashout.value(contract, now, options)
+  slow = plain.value(contract, now, options)
+  expect fast.value.is_near(slow.value, 1e-11 * slow.value)
+  expect fast.delta.is_near(slow.delta, 1e-9 * slow.value / now.fund)
+  expect fast.boundaries.map(it => it.date) == slow.choices.map(it => it.date)
+  expect fast.steps == slow.steps
+
+  for i, boundary in fast.boundaries {
+    var examined = 0
+    for level in slow.choices[i].levels {
+      advice = boundary.favors_leaving(level.fund) else continue
+      examined += 1
+      if advice { expect level.leaving > level.staying }
+      if not advice { expect level.leaving <= level.staying * (1.0 + 1e-10) }
+    }
+
+    expect examined >= Int(options.levels) / 2 - 2
+  }
+}
+
+test "generated terms agree with the plain version" (drawn: Drawn) {
+  (contract, now, options) = drawn.terms()
+  expect_agreement(contract, now, options)
+}
+
+test "the default grid agrees with the plain version" {
+  expect_agreement(with_cash_outs(anniversaries(floor: 90.0)), market(), Options {})
+}
+
+test "daily cash-out dates agree with the plain version" {
+  daily = List.filled_by(366, i => CashOut { date: day(i), charge: 0.002, floor: 99.0 })
+  expect_agreement(with_cash_outs(daily, policy(365)), market(), Options { levels: 200 })
+}
+
+test "cash-out rights agree with a binomial tree" {
+  gap = each(1, 91)
+  floor = each(0.0, 98.0)
+  dates = List.filled_by(1094 / gap, i => CashOut { date: day(gap * (i + 1)), charge: 0.01, floor })
+  contract = with_cash_outs(dates, policy(1095, fee: 0.04))
+  found = cashout.value(contract, market(), Options { levels: 512 })
+  expect found.value.is_near(tree.value(contract, market()), 0.005)
+}
+
+test "no policy is worth less than any one way to leave it" (drawn: Drawn) {
+  (contract, now, options) = drawn.terms()
+  found = cashout.value(contract, now, options)
+  at_maturity = CashOut { date: contract.maturity, floor: contract.guarantee }
+  var most = 0.0
+  for way in contract.cash_outs + [at_maturity] {
+    years = F64(way.date.day_number() - now.today.day_number()) / 365.0
+    fund = (1.0 - way.charge) * now.fund * (-contract.fee * years).exp()
+    floor = way.floor * (-now.interest * years).exp()
+    expect found.value >= max(fund, floor) * (1.0 - 1e-12)
+    most = max(most, floor)
+  }
+
+  // An unstable calculation would break these.
+  expect found.value <= (now.fund + most) * (1.0 + 1e-12)
+  expect -1e-9 <= found.delta <= 1.0 + 1e-9
+}
+
+fn is_finite(found: Valuation) -> Bool {
+  var numbers: List<F64> = [found.value, found.delta]
+  for boundary in found.boundaries {
+    numbers.extend([boundary.lowest_fund.ln(), boundary.highest_fund])
+    if boundary.below is :at(fund) { numbers.push(fund) }
+    if boundary.above is :at(fund) { numbers.push(fund) }
+  }
+
+  numbers.all(number => number.is_finite())
+}
+
+test "extreme terms get a finite answer or a refusal" {
+  now = market(each(1e-290, 1.0, 1e290), each(-5.0, 0.0, 60.0), each(0.0, 1e-200, 3.0, 27.0))
+  amount = each(0.0, 1e-300, 1e280)
+  dates = [0, 1, 3650].map(days => CashOut { date: day(days), charge: 0.5, floor: amount })
+  contract = with_cash_outs(dates, policy(3650, amount, each(0.0, 9.0)))
+  expect (is_finite(cashout.value(contract, now, Options { levels: 32 })) catch e {
+    e is :out_of_range
+  })
+}
+
+test "any numbers at all get a finite answer or a refusal" (numbers: [F64; 7], days: u16) {
+  [fund, interest, volatility, guarantee, fee, floor, span] = numbers
+  dates: List<CashOut> = [CashOut { date: day(days / 2), floor: floor.abs() }]
+  contract = with_cash_outs(dates, policy(days, guarantee.abs(), fee.abs()))
+  now = market(fund.abs(), interest, volatility.abs())
+  found = cashout.value(contract, now, Options { levels: 32, span: 1.01 + span.abs() }) catch _ {
+    return
+  }
+
+  expect is_finite(found)
+}

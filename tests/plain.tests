@@ -1,0 +1,69 @@
+// A plain version of the whole calculation, one level and one step at a time. It calls none of the
+// package's code, and leaves out the checks on the terms.
+
+import cashout { Market, Options, Policy }
+import time { Date }
+
+pub data Level { fund: F64, staying: F64, leaving: F64 }
+pub data Choices { date: Date, levels: List<Level> }
+pub data Plain { value: F64, delta: F64, steps: Int, choices: List<Choices> }
+
+pub fn value(policy: Policy, market: Market, options: Options) -> Plain {
+  dates = market.today.through(policy.maturity)
+  term = dates.size - 1
+  size = Int(options.levels).round_up(8)
+  center = size / 2
+  deviation = market.volatility * (F64(term) / 365.0).sqrt()
+  spacing = (max(4.0 * deviation, options.span.ln()) + 4.0 * deviation) / F64(center - 1)
+
+  var values =
+    funds_on(term, policy, market, size, spacing).map(fund => max(fund, policy.guarantee))
+  var choices = List<Choices>(), later = term, all_steps = 0
+  for day, date in reverse dates {
+    cash_out = policy.cash_outs.first_where(it => it.date == date)
+    if cash_out is none and day > 0 { continue }
+
+    if day < later {
+      years = F64(later - day) / 365.0
+      variance = (deviation / spacing).powi(2) * (F64(later - day) / F64(term))
+      var steps = 2
+      while variance / F64(steps) > 0.5 { steps += 2 }
+      discount = (-market.interest * years / F64(steps)).exp()
+      for _ in 0..steps {
+        values = step_back(values, variance / F64(steps), spacing, discount)
+      }
+
+      all_steps += steps
+      later = day
+    }
+
+    if cash_out is some(terms) {
+      funds = funds_on(day, policy, market, size, spacing)
+      levels = List.filled_by(size, i => {
+        leaving = max((1.0 - terms.charge) * funds[i], terms.floor)
+        Level { fund: funds[i], staying: values[i], leaving }
+      })
+
+      values = levels.map(level => max(level.staying, level.leaving))
+      choices.insert(0, Choices { date, levels })
+    }
+  }
+
+  funds = funds_on(0, policy, market, size, spacing)
+  delta = (values[center + 1] - values[center - 1]) / (funds[center + 1] - funds[center - 1])
+  Plain { value: values[center], delta, steps: all_steps, choices }
+}
+
+fn funds_on(day: Int, policy: Policy, market: Market, size: Int, spacing: F64) -> List<F64> {
+  growth = (market.interest - policy.fee) * F64(day) / 365.0
+  List.filled_by(size, i => market.fund * (growth + F64(i - size / 2) * spacing).exp())
+}
+
+fn step_back(values: [F64], moving: F64, spacing: F64, discount: F64) -> List<F64> {
+  up = moving / (1.0 + spacing.exp())
+  down = moving - up
+  List.filled_by(values.size, i => {
+    if i == 0 or i == values.size - 1 { return discount * values[i] }
+    discount * (down * values[i - 1] + (1.0 - moving) * values[i] + up * values[i + 1])
+  })
+}

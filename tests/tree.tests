@@ -1,0 +1,32 @@
+// A Cox-Ross-Rubinstein tree with one step a day. It shares neither the package's grid nor its
+// weights, so it can catch a mistake in the method that the plain version would repeat.
+
+import cashout { Market, Policy }
+
+pub fn value(policy: Policy, market: Market) -> F64 {
+  dates = market.today.through(policy.maturity)
+  rise = (market.volatility / 365.0.sqrt()).exp()
+  up = (((market.interest - policy.fee) / 365.0).exp() - 1.0 / rise) / (rise - 1.0 / rise)
+  discount = (-market.interest / 365.0).exp()
+
+  term = dates.size - 1
+  var values =
+    List.filled_by(term + 1, i => max(market.fund * rise.powi(2 * i - term), policy.guarantee))
+  for day, date in reverse dates {
+    if day < term {
+      for i in 0..=day {
+        values[i] = discount * (up * values[i + 1] + (1.0 - up) * values[i])
+      }
+    }
+
+    if policy.cash_outs.first_where(it => it.date == date) is some(terms) {
+      var fund = market.fund * rise.powi(-day)
+      for i in 0..=day {
+        values[i] = max(values[i], max((1.0 - terms.charge) * fund, terms.floor))
+        fund *= rise * rise
+      }
+    }
+  }
+
+  values[0]
+}
