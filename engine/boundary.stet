@@ -94,6 +94,8 @@ fn Search.threshold(
 type Comparison { level: Int, fund: F64, gain: F64 }
 
 fn Search.compare(self, staying: Grid, center_fund: F64, payout: Payout, level: Int) -> Comparison {
+  claim result.level == level
+
   fund = center_fund * staying.multiple(level)
   Comparison { level, fund, gain: payout.amount(fund) - staying.value(level) * (1.0 + @margin) }
 }

@@ -62,11 +62,17 @@ pub fn Grid.multiple(self, level: Int) -> F64 {
 
 // Raises each value that's below the payout for its fund.
 pub simd fn Grid.raise_to(edit self, payout: Payout, center_fund: F64) {
-  tested claim every level in 0..@levels() {
+  claim every level in 0..@levels() {
     not @value(level) < payout.amount(center_fund * @multiple(level))
   }
 
   for row in 0..@values.size {
+    invariant every done in 0..row {
+      every lane in 0..lanes {
+        not @values[done][lane] < payout.amount(center_fund * @multiples[done][lane])
+      }
+    }
+
     multiples = load(@multiples[row])
     var values = load(@values[row])
     for lane in 0..lanes {

@@ -19,14 +19,23 @@ spec fn fills(periods: [Period], term: Int) -> Bool {
     }
 }
 
+spec fn has_repeat(cash_outs: [CashOut], market: Market) -> Bool {
+  any cash_out in cash_outs {
+    cash_outs.count(other => market.days_until(other.date) == market.days_until(cash_out.date)) > 1
+  }
+}
+
 // Returns the period that starts today, and then one for each cash-out date that hasn't passed.
 // `variance` is the fund's from today until maturity.
 pub fn plan(policy: Policy, market: Market, variance: Variance, up_share: Share) -> List<Period>
     fails Problem {
   require market.days_until(policy.maturity) >= 0
-  require policy.cash_outs.all(
-    it => market.days_until(it.date) <= market.days_until(policy.maturity)
-  )
+
+  claim if fails {
+    has_repeat(policy.cash_outs, market) or any late in policy.cash_outs {
+      market.days_until(late.date) > market.days_until(policy.maturity)
+    }
+  }
 
   claim if succeeds { fills(result, market.days_until(policy.maturity)) }
 
@@ -53,6 +62,10 @@ pub fn plan(policy: Policy, market: Market, variance: Variance, up_share: Share)
   }
 
   term = market.days_until(policy.maturity)
+  if policy.cash_outs.first_where(it => market.days_until(it.date) > term) is some(late) {
+    fail :after_maturity(late.date)
+  }
+
   upcoming = upcoming_in_order(policy.cash_outs, market)
   List.filled_by(upcoming.size + 1, i => {
     cash_out: CashOut? = if i == 0 { none } else { upcoming[i - 1] }
@@ -64,6 +77,7 @@ pub fn plan(policy: Policy, market: Market, variance: Variance, up_share: Share)
 
 // Two sets of terms for one date are refused, since either could be the one that was meant.
 fn upcoming_in_order(cash_outs: [CashOut], market: Market) -> List<CashOut> fails Problem {
+  claim if fails { has_repeat(cash_outs, market) }
   claim if succeeds {
     every cash_out in cash_outs {
       market.days_until(cash_out.date) < 0 or any kept in result { identical(kept, cash_out) }

@@ -90,7 +90,6 @@ pub fn check_terms(policy: Policy, market: Market, options: Options) fails Probl
   for CashOut { date, charge, floor } in policy.cash_outs {
     if not 0.0 <= charge <= 1.0 { fail :bad_charge(date) }
     if not is_at_least(floor, 0.0) { fail :bad_floor(date) }
-    if market.days_until(date) > market.days_until(policy.maturity) { fail :after_maturity(date) }
   }
 }
 
