@@ -14,3 +14,13 @@ The brief doesn't name the product or the model, so these are choices for the ow
 4. The fast results agree closely with a plain version's.
 5. I'm told to cash out only where that pays better than staying.
 6. Terms that can't be valued are refused. I never get a NaN or an infinity as an answer.
+
+## Other rules
+- Cash-out dates may come in any order. Today and the day of maturity are allowed, and a date that has passed plays no part and gets no boundary.
+- A cash-out date after maturity is refused, and so is one that's listed twice and hasn't passed.
+- The fund must be above 0, and a charge from 0 to 1. Interest may be negative. The guarantee, fee, floors and volatility may be 0, but not less.
+- A tie counts as staying. Leaving has to win by more than rounding could explain, which is about 1 part in 10^11 on the default grid.
+- Boundaries are sought within 4 standard deviations (over the whole term) of the fund's expected value on that date, or within `span` if that's wider.
+- `levels` is at least 32, and is rounded up to a multiple of 8. `span` is at least 1.01.
+- Terms are refused if some amount on the way could pass e^700, or a fund could fall below e^-700.
+- Where today's value has a kink at the fund, as on the day of maturity, delta is a mean of the slopes on its two sides.

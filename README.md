@@ -1,3 +1,80 @@
 # cashout
 
-A Stet package that values a savings guarantee by stepping backward over a grid of fund values, and marks where cashing out beats staying. SPEC.md is the brief, and NOTES.md has the rules.
+A Stet package that values a savings guarantee, and marks where cashing out beats staying. The policy pays its fund or a guaranteed amount at maturity, whichever is more, and its holder may leave early on the dates that you list.
+
+Add it to your project with `stet add DIR local/cashout`, where DIR is this folder.
+
+```stet
+import local/cashout { CashOut, Market, Policy }
+import time { Date }
+
+fn main() {
+  policy = Policy {
+    guarantee: 100_000.0,
+    maturity: Date { year: 2037, month: 1, day: 7 },
+    fee: 0.02,
+    cash_outs: [CashOut { date: Date { year: 2032, month: 1, day: 7 }, charge: 0.02 }],
+  }
+
+  today = Date { year: 2027, month: 1, day: 7 }
+  market = Market { today, fund: 100_000.0, interest: 0.03, volatility: 0.2 }
+
+  found = cashout.value(policy, market)
+  Console.print("worth {found.value.to_fixed(0)}, with a delta of {found.delta.to_fixed(3)}")
+  for boundary in found.boundaries {
+    if boundary.above is :at(fund) {
+      Console.print("on {boundary.date}, leave if the fund is above {fund.to_fixed(0)}")
+    }
+  }
+}
+```
+```text
+worth 99766, with a delta of 0.632
+on 2032-01-07, leave if the fund is above 117109
+```
+examples/demo.stet has a fuller contract. Build and run it with `stet build examples/demo.stet -o tmp/demo && tmp/demo`.
+
+## What goes in
+Rates are yearly and continuously compounded, and a year is 365 days.
+
+| Type | Fields |
+|-|-|
+| `Policy` | `guarantee`, `maturity`, `fee` (all fees together, as a rate on the fund) and `cash_outs` |
+| `CashOut` | `date`, `charge` and `floor`. Leaving pays `(1 - charge) * fund`, or the floor if that's more. To allow it at any time, list every day. |
+| `Market` | `today`, `fund`, `interest` and `volatility` |
+| `Options`, an optional third argument | `levels` (1024) is the size of the grid. `span` (1.5) is the least factor, above and below the expected fund, over which boundaries are sought. |
+
+Terms that can't be valued fail with a `Problem` that says what's wrong.
+
+## What comes out
+- `value` is the worth of the whole policy. Subtract the fund to get the insurer's cost, net of its fees and charges.
+- `delta` is how much the value rises for each unit that the fund does.
+- `boundaries` has one entry for each cash-out date. Above the fund `above`, leaving pays because it saves the fees. Below the fund `below`, it pays because of the floor. Each is `:at(fund)`, `:nowhere` or `:everywhere`, which speaks only of the funds from `lowest_fund` to `highest_fund`. `favors_leaving(fund)` puts these together, and returns none outside that range.
+- `steps` is the number of time steps that were taken.
+
+## Method and speed
+The fund is lognormal. The grid is evenly spaced in its logarithm, and moves with its expected growth. Each value is a discounted average of three neighboring levels one step later. Time is cut at the contract's dates first, and each period then gets as many steps as stability needs. The vector code works on eight levels at once, and takes two steps in each pass.
+
+These times are from examples/bench.stet, for a 30-year policy on one core with AVX-512. With AVX2 they're up to twice as long. With yearly dates, the plain version takes about six times as long.
+
+| Levels | Yearly dates | Daily dates |
+|-:|-:|-:|
+| 256 | 0.04 ms | 3 ms |
+| 1,024 | 0.6 ms | 6 ms |
+| 4,096 | 39 ms | 51 ms |
+| 16,384 | 4.3 s | 4.7 s |
+
+Doubling the levels makes the error about four times smaller. On the default grid, the tests' ten-year policy is within 0.001% of the exact formula.
+
+## What's proved
+- **The cash-out pass leaves no level of the grid below the cash-out amount for its fund.** That the pass runs on each date with that date's terms and funds, and that today's value is read from it, is only tested.
+- **The schedule puts each cash-out date that hasn't passed on exactly one time step,** at its own day, and runs from today to maturity with no gap or overlap. A schedule is refused only for a repeated date or one after maturity. Counting the days between dates is only tested.
+- **Every step's weights are stable:** none is negative, and up to rounding they add up to 1 and leave at least half in the middle. That the steps add up to the fund's variance, and that the vector code applies the weights, is only tested.
+
+## What's only tested
+- Value and delta agree with a plain version on generated terms, the value to 1 part in 10^11. So does the advice to leave or stay, at each level that's examined.
+- Values agree with the Black-Scholes formula and with a binomial tree. A last date's boundary breaks even by the formula.
+- No policy is worth less than any one way to leave it, or more than its fund plus its best floor.
+- Extreme terms get a finite answer or a refusal.
+
+The ranges of the terms are checked on every call. Some indexes and internal ranges are also checked at run time, and haven't been proved.
