@@ -67,7 +67,7 @@ These times are from examples/bench.stet, for a 30-year policy on one core with 
 Doubling the levels makes the error about four times smaller. On the default grid, the tests' ten-year policy is within 0.001% of the exact formula.
 
 ## What's proved
-- **The cash-out pass leaves no level of the grid below the cash-out amount for its fund.** That the pass runs on each date with that date's terms and funds, and that today's value is read from it, is only tested.
+- **The cash-out pass leaves no level of the grid below the cash-out amount for its fund.** Working out that amount, running the pass on each date and reading today's value from it are only tested.
 - **The schedule puts each cash-out date that hasn't passed on exactly one time step,** at its own day, and runs from today to maturity with no gap or overlap. A schedule is refused only for a repeated date or one after maturity. Counting the days between dates is only tested.
 - **Every step's weights are stable:** none is negative, and up to rounding they add up to 1 and leave at least half in the middle. That the steps add up to the fund's variance, and that the vector code applies the weights, is only tested.
 
