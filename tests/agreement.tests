@@ -1,7 +1,8 @@
 // The package against its references, and against what must hold for any terms.
 
 import cashout { CashOut, Market, Options, Policy, Valuation }
-import ./plain
+import random
+import ./plain { Level }
 import ./samples { anniversaries, day, market, policy, with_cash_outs }
 import ./tree
 
@@ -39,17 +40,32 @@ fn Drawn.terms(self) -> (Policy, Market, Options) {
   (contract, now, Options { levels: @levels })
 }
 
+// At a threshold, leaving has to win, and by no more than the allowance for rounding.
+fn expect_break_even(fund: F64, leaving: F64, levels: [Level], steps: Int) {
+  above = max(levels.partition_point(level => level.fund < fund), 1)
+  (low, high) = (levels[above - 1], levels[above])
+  part = (fund - low.fund) / (high.fund - low.fund)
+  staying = low.staying + part * (high.staying - low.staying)
+  expect staying < leaving <= staying * (1.0 + 2e-12 + 2e-15 * F64(steps))
+}
+
 fn expect_agreement(contract: Policy, now: Market, options: Options) {
   fast = cashout.value(contract, now, options)
   slow = plain.value(contract, now, options)
   expect fast.value.is_near(slow.value, 1e-11 * slow.value)
   expect fast.delta.is_near(slow.delta, 1e-9 * slow.value / now.fund)
-  expect fast.boundaries.map(it => it.date) == slow.choices.map(it => it.date)
+  expect fast.boundaries.map(it => it.date) == slow.choices.map(it => it.terms.date)
   expect fast.steps == slow.steps
 
   for i, boundary in fast.boundaries {
+    plain.Choices { terms, levels } = slow.choices[i]
+    if boundary.below is :at(fund) { expect_break_even(fund, terms.floor, levels, slow.steps) }
+    if boundary.above is :at(fund) {
+      expect_break_even(fund, (1.0 - terms.charge) * fund, levels, slow.steps)
+    }
+
     var examined = 0
-    for level in slow.choices[i].levels {
+    for level in levels {
       advice = boundary.favors_leaving(level.fund) else continue
       examined += 1
       if advice { expect level.leaving > level.staying }
@@ -63,6 +79,26 @@ fn expect_agreement(contract: Policy, now: Market, options: Options) {
 test "generated terms agree with the plain version" (drawn: Drawn) {
   (contract, now, options) = drawn.terms()
   expect_agreement(contract, now, options)
+}
+
+// Drawn dates seldom make leaving pay on many dates in a row, as a real contract's do.
+test "contracts with regular dates agree with the plain version" (seed: u32) {
+  var rng = random.new(seed)
+  gap = [1, 7, 30, 91, 365][rng.below(5)]
+  count = 1 + rng.below(30)
+  days = gap * count + rng.below(2 * gap)
+  years = F64(days) / 365.0
+  first_charge = 0.02 * years * rng.float()
+  floor = if rng.below(2) == 0 { 0.0 } else { 100.0 - 3.0 * years * rng.float() }
+  dates = List.filled_by(count, i => {
+    CashOut { date: day(gap * (i + 1)), charge: first_charge * F64(count - i) / F64(count), floor }
+  })
+
+  contract = with_cash_outs(dates, policy(days, fee: 0.03 * rng.float()))
+  volatility = 0.02 + 0.3 * rng.float()
+  fund = 100.0 * (volatility * years.sqrt() * (6.0 * rng.float() - 3.0)).exp()
+  now = market(fund, 0.07 * rng.float() - 0.01, volatility)
+  expect_agreement(contract, now, Options { levels: u32(100 + rng.below(200)), span: 1.01 })
 }
 
 test "the default grid agrees with the plain version" {

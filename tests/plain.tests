@@ -1,11 +1,10 @@
 // A plain version of the whole calculation, one level and one step at a time. It calls none of the
 // package's code, and leaves out the checks on the terms.
 
-import cashout { Market, Options, Policy }
-import time { Date }
+import cashout { CashOut, Market, Options, Policy }
 
 pub data Level { fund: F64, staying: F64, leaving: F64 }
-pub data Choices { date: Date, levels: List<Level> }
+pub data Choices { terms: CashOut, levels: List<Level> }
 pub data Plain { value: F64, delta: F64, steps: Int, choices: List<Choices> }
 
 pub fn value(policy: Policy, market: Market, options: Options) -> Plain {
@@ -45,7 +44,7 @@ pub fn value(policy: Policy, market: Market, options: Options) -> Plain {
       })
 
       values = levels.map(level => max(level.staying, level.leaving))
-      choices.insert(0, Choices { date, levels })
+      choices.insert(0, Choices { terms, levels })
     }
   }
 
