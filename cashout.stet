@@ -40,15 +40,18 @@ pub fn value(policy: Policy, market: Market, options: Options = Options {}) -> V
 
   var values = Grid.new(shape.levels, shape.spacing), boundaries = List<Boundary>()
   at_maturity = Payout { share: 1.0, floor: policy.guarantee }
-  values.raise_to(at_maturity, expected_fund(policy, market, market.days_until(policy.maturity)))
+  term = market.days_until(policy.maturity)
+  values.raise_to(discounted(at_maturity, market, term), expected_fund(policy, market, term))
   for period in reverse periods {
-    if period.steps.pairs > 0 {
-      years_per_pair = years(period.end - period.start) / F64(period.steps.pairs)
-      values.step_back(period.steps, (-market.interest * years_per_pair).exp())
+    var pairs = period.steps.pairs
+    while pairs > 0 {
+      run = min(pairs, shape.longest_run)
+      values.step_back(period.steps.weights, run)
+      pairs -= run
     }
 
     if period.cash_out is some(cash_out) {
-      payout = terms.payout(cash_out)
+      payout = discounted(terms.payout(cash_out), market, period.start)
       center_fund = expected_fund(policy, market, period.start)
       boundaries.push(search.find(values, center_fund, cash_out.date, payout))
       values.raise_to(payout, center_fund)
@@ -62,6 +65,12 @@ pub fn value(policy: Policy, market: Market, options: Options = Options {}) -> V
     boundaries,
     steps,
   }
+}
+
+// What a payout some days from today is worth in today's money.
+fn discounted(payout: Payout, market: Market, days: Int) -> Payout {
+  discount = (-market.interest * years(days)).exp()
+  Payout { share: payout.share * discount, floor: payout.floor * discount }
 }
 
 // The fund at the grid's center, some days from today.

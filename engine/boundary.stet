@@ -50,7 +50,7 @@ pub data Search {
   margin: F64,
 }
 
-// `staying` holds the value of staying on that date.
+// `staying` holds the value of staying on that date. Like it, `payout` is in today's money.
 pub fn Search.find(self, staying: Grid, center_fund: F64, date: Date, payout: Payout) -> Boundary {
   require @reach < staying.center()
 

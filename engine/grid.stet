@@ -1,10 +1,11 @@
-// The policy's value at each fund level, and the vector code that moves it back in time.
+// The policy's value at each fund level, and the vector code that moves it back in time. Values are
+// in today's money, so a step has nothing to discount.
 //
 // The levels are cut into eight runs, one for each lane, so level `lane * rows + row` is kept in
 // that lane of that row. A row's neighbors are then simply the rows before and after it. A pass
 // loads each row once and works in place, and only has to shift lanes at its two ends.
 
-import ./steps { Steps, Weights }
+import ./steps { Weights }
 
 const lanes = 8
 pub const min_levels = 4 * lanes
@@ -62,7 +63,7 @@ pub fn Grid.multiple(self, level: Int) -> F64 {
 
 // Raises each value that's below the payout for its fund.
 pub simd fn Grid.raise_to(edit self, payout: Payout, center_fund: F64) {
-  claim every level in 0..@levels() {
+  tested claim every level in 0..@levels() {
     not @value(level) < payout.amount(center_fund * @multiple(level))
   }
 
@@ -83,73 +84,85 @@ pub simd fn Grid.raise_to(edit self, payout: Payout, center_fund: F64) {
   }
 }
 
-// Takes the steps backward, and multiplies by `discount` once for each pair of them. The lowest and
-// highest levels are only discounted, which is exact wherever value is linear in the fund.
-pub simd fn Grid.step_back(edit self, steps: Steps, discount: F64) {
-  // The first step of a pair is divided by its middle weight, which saves it a multiplication. The
-  // second step makes up for that.
-  Weights { down, stay, up } = steps.weights
-  first = Ratios { down: down / stay, up: up / stay }
-  scale = stay * discount
-  second = Weights { down: down * scale, stay: stay * scale, up: up * scale }
-  edge_scale = 1.0 / stay
+// Takes pairs of steps backward. The lowest and highest levels keep their values, which is exact
+// wherever value is linear in the fund.
+//
+// Each step is divided by its middle weight, which saves it a multiplication, and the last one
+// makes up for them all. Until then, values may grow 4 times with each pair, and a float has to
+// hold them.
+pub simd fn Grid.step_back(edit self, weights: Weights, pairs: Int) {
+  require pairs >= 1
 
+  stencil = Stencil.new(weights)
+  shrink = weights.stay * weights.stay
+  var scale = shrink
   edit rows = @values
-  last = rows.size - 1
-  var lowest = rows[0][0], highest = rows[last][lanes - 1]
-  for _ in 0..steps.pairs {
-    // The ends wrap around to each other, so what they need is read before it's overwritten. Names
-    // that begin with `half` are for values after the first step.
-    bottom = load(rows[0])
-    top = load(rows[last])
-    next = load(rows[1])
-    half_bottom = with_lowest(first.mix(from_lane_below(top), bottom, next), lowest * edge_scale)
-    half_top = with_highest(
-      first.mix(load(rows[last - 1]), top, from_lane_above(bottom)),
-      highest * edge_scale,
-    )
+  for _ in 1..pairs {
+    stencil.step_twice(edit rows, row => row)
+    scale *= shrink
+  }
 
-    lowest *= discount
-    highest *= discount
+  stencil.step_twice(edit rows, row => times(row, scale))
+}
 
-    var behind = next, here = load(rows[2])
-    var half_behind = half_bottom, half_here = first.mix(bottom, next, here)
-    rows[0] = with_lowest(mix(second, from_lane_below(half_top), half_behind, half_here), lowest)
-    for row in 3..rows.size {
-      ahead = load(rows[row])
-      half_ahead = first.mix(behind, here, ahead)
-      rows[row - 2] = mix(second, half_behind, half_here, half_ahead)
-      behind = here
-      here = ahead
-      half_behind = half_here
-      half_here = half_ahead
-    }
+// For each lane, the weights of the neighbors when the middle one is 1.
+type Ratios { down: Row, up: Row }
 
-    rows[last - 1] = mix(second, half_behind, half_here, half_top)
-    rows[last] =
-      with_highest(mix(second, half_here, half_top, from_lane_above(half_bottom)), highest)
+// The first and last rows each hold an edge level, which is given itself as its only neighbor.
+type Stencil { first: Ratios, inner: Ratios, last: Ratios }
+
+inline fn Stencil.new(weights: Weights) -> Stencil {
+  down = weights.down / weights.stay
+  up = weights.up / weights.stay
+  inner = Ratios { down: [down; lanes], up: [up; lanes] }
+  Stencil {
+    first: Ratios { down: with_lowest(inner.down, down + up), up: with_lowest(inner.up, 0.0) },
+    inner,
+    last: Ratios { down: with_highest(inner.down, 0.0), up: with_highest(inner.up, down + up) },
   }
 }
 
-// Weights whose middle one is 1.
-type Ratios { down: F64, up: F64 }
+// Names that begin with `half` are for values after the first step.
+inline fn Stencil.step_twice(self, edit rows: [Row], finish: fn(Row) -> Row) {
+  require rows.size >= min_levels / lanes
+
+  // The ends wrap around to each other, so what they need is read before it's overwritten.
+  last = rows.size - 1
+  bottom = load(rows[0])
+  top = load(rows[last])
+  next = load(rows[1])
+  half_bottom = @first.mix(below_first(bottom, top), bottom, next)
+  half_top = @last.mix(load(rows[last - 1]), top, above_last(bottom, top))
+
+  var behind = next, here = load(rows[2])
+  var half_behind = half_bottom, half_here = @inner.mix(bottom, next, here)
+  rows[0] = finish(@first.mix(below_first(half_bottom, half_top), half_behind, half_here))
+  for row in 3..rows.size {
+    ahead = load(rows[row])
+    half_ahead = @inner.mix(behind, here, ahead)
+    rows[row - 2] = finish(@inner.mix(half_behind, half_here, half_ahead))
+    behind = here
+    here = ahead
+    half_behind = half_here
+    half_here = half_ahead
+  }
+
+  rows[last - 1] = finish(@inner.mix(half_behind, half_here, half_top))
+  rows[last] = finish(@last.mix(half_here, half_top, above_last(half_bottom, half_top)))
+}
 
 inline fn Ratios.mix(self, below: Row, middle: Row, above: Row) -> Row {
   var out = [0.0; lanes]
   for k in 0..lanes {
-    out[k] = @up.mul_add(above[k], @down.mul_add(below[k], middle[k]))
+    out[k] = @up[k].mul_add(above[k], @down[k].mul_add(below[k], middle[k]))
   }
 
   out
 }
 
-inline fn mix(weights: Weights, below: Row, middle: Row, above: Row) -> Row {
-  Weights { down, stay, up } = weights
+inline fn times(row: Row, factor: F64) -> Row {
   var out = [0.0; lanes]
-  for k in 0..lanes {
-    out[k] = up.mul_add(above[k], down.mul_add(below[k], stay * middle[k]))
-  }
-
+  for k in 0..lanes { out[k] = row[k] * factor }
   out
 }
 
@@ -160,9 +173,15 @@ inline fn load(row: Row) -> Row {
   out
 }
 
-// In these two, the lane that wraps around only feeds an edge level, which is then replaced.
-inline fn from_lane_below(r: Row) -> Row { [r[7], r[0], r[1], r[2], r[3], r[4], r[5], r[6]] }
-inline fn from_lane_above(r: Row) -> Row { [r[1], r[2], r[3], r[4], r[5], r[6], r[7], r[0]] }
+// The levels just below those of the first row. The lowest stands in for its own neighbor.
+inline fn below_first(first: Row, last: Row) -> Row {
+  [first[0], last[0], last[1], last[2], last[3], last[4], last[5], last[6]]
+}
+
+// The levels just above those of the last row. The highest stands in for its own neighbor.
+inline fn above_last(first: Row, last: Row) -> Row {
+  [first[1], first[2], first[3], first[4], first[5], first[6], first[7], last[7]]
+}
 
 inline fn with_lowest(row: Row, value: F64) -> Row {
   var out = [0.0; lanes]

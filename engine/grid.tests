@@ -1,4 +1,5 @@
 import random
+import ./steps { Steps }
 
 type Rows = Int where 4 <= it <= 21
 
@@ -40,17 +41,17 @@ test "funds rise by the same ratio from level to level" (rows: Rows) {
 test "vector steps agree with plain ones" (rows: Rows, seed: u32, variance: u8, up: u8) {
   var grid = jagged_grid(rows, seed), plain = grid.all_values()
   steps = Steps.covering(F64(variance) / 40.0, F64(up) / 255.0)
-  grid.step_back(steps, 0.97)
+  grid.step_back(steps.weights, steps.pairs)
   for _ in 0..steps.pairs {
-    plain = plain_step(plain_step(plain, steps.weights), steps.weights).map(value => value * 0.97)
+    plain = plain_step(plain_step(plain, steps.weights), steps.weights)
   }
 
   for level, value in plain { expect (grid.value(level) - value).abs() <= 1e-14 }
 }
 
-test "no steps change nothing" {
+test "steps in which the fund can't move change nothing" {
   var grid = jagged_grid(4, 1)
-  grid.step_back(Steps.empty(), 0.5)
+  grid.step_back(Steps.empty().weights, 3)
   expect grid.all_values() == jagged_grid(4, 1).all_values()
 }
 

@@ -21,6 +21,7 @@ pub data Layout {
   reach: Size,         // How many levels on each side of the center are accurate.
   variance: Variance,  // From today until maturity.
   up_share: Share,
+  longest_run: Int,  // The most pairs of steps that the grid may take in one call.
 }
 
 // The terms must have passed `check_terms`.
@@ -48,5 +49,12 @@ pub fn Layout.new(policy: Policy, market: Market, options: Options) -> Layout fa
   // A rise gains more than a fall loses. This share makes them cancel exactly, so that the grid
   // neither creates money nor loses it.
   up_share = 1.0 / (1.0 + spacing.exp())
-  Layout { levels, spacing, reach, variance: (deviation / spacing).powi(2), up_share }
+  variance = (deviation / spacing).powi(2)
+  Layout { levels, spacing, reach, variance, up_share, longest_run: longest_run(exponent) }
+}
+
+// During a run, values may grow 4 times with each pair of steps, or by less than e^1.4. They start
+// below twice e^exponent, and must stay below e^709.7.
+fn longest_run(exponent: F64) -> Int {
+  (min(709.0 - exponent, 180.0) / 1.4).floor().to_int() else panic("the exponent was checked")
 }

@@ -158,6 +158,12 @@ test "extreme terms get a finite answer or a refusal" {
   })
 }
 
+test "amounts near the largest float survive many steps" {
+  huge = cashout.value(policy(guarantee: 1e301), market(fund: 1e301), Options { levels: 400 })
+  usual = cashout.value(policy(guarantee: 1.0), market(fund: 1.0), Options { levels: 400 })
+  expect (huge.value / 1e301).is_near(usual.value, 1e-12)
+}
+
 test "any numbers at all get a finite answer or a refusal" (numbers: [F64; 7], days: u16) {
   [fund, interest, volatility, guarantee, fee, floor, span] = numbers
   dates: List<CashOut> = [CashOut { date: day(days / 2), floor: floor.abs() }]
