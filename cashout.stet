@@ -5,9 +5,11 @@ pub module
 
 import ./engine/boundary { Search }
 import ./engine/grid { Grid, Payout }
+import ./engine/growth { Growth }
 import ./engine/layout { Layout }
-import ./engine/schedule
-import ./engine/terms { years }
+import ./engine/schedule { Pace, Period }
+import ./engine/steps { Steps }
+import ./engine/terms
 
 pub type Policy = terms.Policy
 pub type CashOut = terms.CashOut
@@ -34,27 +36,30 @@ pub fn value(policy: Policy, market: Market, options: Options = Options {}) -> V
 
   terms.check_terms(policy, market, options)
   shape = Layout.new(policy, market, options)
-  periods = schedule.plan(policy, market, shape.variance, shape.up_share)
-  steps = 2 * periods.sum(period => period.steps.pairs)
-  search = Search { reach: shape.reach, margin: rounding_error(steps) }
+  periods = schedule.plan(policy, market)
+  term = market.days_until(policy.maturity)
+  pace = Pace { term, variance: shape.variance, up_share: shape.up_share }
+  all_steps = 2 * periods.sum(period => pace.steps(period).pairs)
+  search = Search { reach: shape.reach, margin: rounding_error(all_steps) }
+  payouts = present_payouts(policy, market, periods)
 
   var values = Grid.new(shape.levels, shape.spacing), boundaries = List<Boundary>()
-  at_maturity = Payout { share: 1.0, floor: policy.guarantee }
-  term = market.days_until(policy.maturity)
-  values.raise_to(discounted(at_maturity, market, term), expected_fund(policy, market, term))
-  for period in reverse periods {
-    var pairs = period.steps.pairs
-    while pairs > 0 {
-      run = min(pairs, shape.longest_run)
-      values.step_back(period.steps.weights, run)
-      pairs -= run
+  var expected = Growth.new(market.interest - policy.fee)
+  boundaries.reserve_exact(periods.size - 1)
+  values.raise_to(payouts[periods.size])
+  for i, period in reverse periods {
+    Steps { pairs, weights } = pace.steps(period)
+    var left = pairs
+    while left > 0 {
+      run = min(left, shape.longest_run)
+      values.step_back(weights, run)
+      left -= run
     }
 
-    if period.cash_out is some(cash_out) {
-      payout = discounted(terms.payout(cash_out), market, period.start)
-      center_fund = expected_fund(policy, market, period.start)
-      boundaries.push(search.find(values, center_fund, cash_out.date, payout))
-      values.raise_to(payout, center_fund)
+    if period.cash_out is some(position) {
+      center_fund = market.fund * expected.after(period.start)
+      boundaries.push(search.find(values, center_fund, policy.cash_outs[position].date, payouts[i]))
+      values.raise_to(payouts[i])
     }
   }
 
@@ -63,19 +68,28 @@ pub fn value(policy: Policy, market: Market, options: Options = Options {}) -> V
     value: values.value(values.center()),
     delta: slope_at_center(values, market.fund),
     boundaries,
-    steps,
+    steps: all_steps,
   }
 }
 
-// What a payout some days from today is worth in today's money.
-fn discounted(payout: Payout, market: Market, days: Int) -> Payout {
-  discount = (-market.interest * years(days)).exp()
-  Payout { share: payout.share * discount, floor: payout.floor * discount }
-}
+// What leaving pays as each period starts, and lastly at maturity. These are in the grid's terms:
+// today's money, for a level's multiple in place of its fund.
+fn present_payouts(policy: Policy, market: Market, periods: [Period]) -> List<Payout> {
+  var discount = Growth.new(-market.interest), after_fees = Growth.new(-policy.fee)
+  List.filled_by(periods.size + 1, i => {
+    (payout, day) = if i == periods.size {
+      (Payout { share: 1.0, floor: policy.guarantee }, periods[i - 1].end)
+    } else if periods[i].cash_out is some(position) {
+      (terms.payout(policy.cash_outs[position]), periods[i].start)
+    } else {
+      return Payout { share: 0.0, floor: 0.0 }
+    }
 
-// The fund at the grid's center, some days from today.
-fn expected_fund(policy: Policy, market: Market, days: Int) -> F64 {
-  market.fund * ((market.interest - policy.fee) * years(days)).exp()
+    Payout {
+      share: payout.share * (market.fund * after_fees.after(day)),
+      floor: payout.floor * discount.after(day),
+    }
+  })
 }
 
 // A generous estimate of the share of a value that's rounding error. The exponentials account for

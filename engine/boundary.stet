@@ -50,7 +50,7 @@ pub data Search {
   margin: F64,
 }
 
-// `staying` holds the value of staying on that date. Like it, `payout` is in today's money.
+// `staying` holds the value of staying on that date. `payout` is in the grid's terms.
 pub fn Search.find(self, staying: Grid, center_fund: F64, date: Date, payout: Payout) -> Boundary {
   require @reach < staying.center()
 
@@ -96,6 +96,7 @@ type Comparison { level: Int, fund: F64, gain: F64 }
 fn Search.compare(self, staying: Grid, center_fund: F64, payout: Payout, level: Int) -> Comparison {
   claim result.level == level
 
-  fund = center_fund * staying.multiple(level)
-  Comparison { level, fund, gain: payout.amount(fund) - staying.value(level) * (1.0 + @margin) }
+  multiple = staying.multiple(level)
+  gain = payout.amount(multiple) - staying.value(level) * (1.0 + @margin)
+  Comparison { level, fund: center_fund * multiple, gain }
 }

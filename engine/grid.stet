@@ -34,14 +34,31 @@ pub fn Grid.new(levels: Size, spacing: F64) -> Grid {
   require levels >= min_levels, levels % lanes == 0
 
   rows = levels / lanes
-  var multiples = List.filled(rows, [0.0; lanes])
-  for row in 0..rows {
-    for lane in 0..lanes {
-      multiples[row][lane] = (F64(lane * rows + row - levels / 2) * spacing).exp()
-    }
-  }
+  ladder = ladder_of_multiples(levels, spacing)
+  multiples = List.filled_by(rows, row => {
+    var out = [0.0; lanes]
+    for lane in 0..lanes { out[lane] = ladder[lane * rows + row] }
+    out
+  })
 
   Grid { values: List.filled(rows, [0.0; lanes]), multiples }
+}
+
+// Each level's multiple. Most are the product of two exponentials, so that few have to be taken.
+fn ladder_of_multiples(levels: Size, spacing: F64) -> List<F64> {
+  block = levels.isqrt()
+  center = levels / 2
+  within_block = List.filled_by(block, i => (F64(i) * spacing).exp())
+  var ladder = List.filled(levels, 0.0), start = 0
+  while start < levels {
+    // The first block is short, so that another starts at the center.
+    end = min(start + block - (start - center).floor_mod(block), levels)
+    first = (F64(start - center) * spacing).exp()
+    for i, edit multiple in ladder[start..end] { multiple = first * within_block[i] }
+    start = end
+  }
+
+  ladder
 }
 
 pub fn Grid.levels(self) -> Int { @values.size * lanes }
@@ -61,23 +78,15 @@ pub fn Grid.multiple(self, level: Int) -> F64 {
   @multiples[level % @values.size][level / @values.size]
 }
 
-// Raises each value that's below the payout for its fund.
-pub simd fn Grid.raise_to(edit self, payout: Payout, center_fund: F64) {
-  tested claim every level in 0..@levels() {
-    not @value(level) < payout.amount(center_fund * @multiple(level))
-  }
+// Raises each value that's below the payout for its multiple.
+pub simd fn Grid.raise_to(edit self, payout: Payout) {
+  tested claim every level in 0..@levels() { not @value(level) < payout.amount(@multiple(level)) }
 
   for row in 0..@values.size {
-    invariant every done in 0..row {
-      every lane in 0..lanes {
-        not @values[done][lane] < payout.amount(center_fund * @multiples[done][lane])
-      }
-    }
-
     multiples = load(@multiples[row])
     var values = load(@values[row])
     for lane in 0..lanes {
-      values[lane] = larger(values[lane], payout.amount(center_fund * multiples[lane]))
+      values[lane] = larger(values[lane], payout.amount(multiples[lane]))
     }
 
     @values[row] = values

@@ -58,8 +58,8 @@ test "steps in which the fund can't move change nothing" {
 test "a value is raised to its payout, and never lowered" (rows: Rows, seed: u32) {
   var grid = jagged_grid(rows, seed)
   before = grid.all_values()
-  grid.raise_to(Payout { share: 0.9, floor: 0.3 }, 0.4)
+  grid.raise_to(Payout { share: 0.36, floor: 0.3 })
   for level, value in before {
-    expect grid.value(level) == max(value, max(0.9 * (0.4 * grid.multiple(level)), 0.3))
+    expect grid.value(level) == max(value, max(0.36 * grid.multiple(level), 0.3))
   }
 }

@@ -4,115 +4,98 @@
 import ./steps { Share, Steps, Variance }
 import ./terms { CashOut, Market, Policy, Problem }
 
-// `start` and `end` are days from today. The holder may have the right to leave as it starts.
-pub data Period { start: Int, end: Int, steps: Steps, cash_out: CashOut? }
+// `start` and `end` are days from today. The holder may have the right to leave as it starts, on
+// the terms at that position in the policy's list.
+pub data Period { start: i32, end: i32, cash_out: Size? }
 
-// The periods run from today to maturity with no gap or overlap, and take steps exactly when they
-// take time.
+// The periods run from today to maturity with no gap or overlap.
 spec fn fills(periods: [Period], term: Int) -> Bool {
   periods.size > 0
     and periods[0].start == 0
     and periods[periods.size - 1].end == term
     and (every i in 1..periods.size { periods[i].start == periods[i - 1].end })
-    and every period in periods {
-      period.start <= period.end and (period.steps.pairs > 0) == (period.start < period.end)
-    }
+    and every period in periods { period.start <= period.end }
 }
 
 spec fn has_repeat(cash_outs: [CashOut], market: Market) -> Bool {
-  any cash_out in cash_outs {
-    cash_outs.count(other => market.days_until(other.date) == market.days_until(cash_out.date)) > 1
+  any i in 0..cash_outs.size {
+    any j in 0..cash_outs.size {
+      i != j and market.days_until(cash_outs[i].date) == market.days_until(cash_outs[j].date)
+    }
   }
 }
 
 // Returns the period that starts today, and then one for each cash-out date that hasn't passed.
-// `variance` is the fund's from today until maturity.
-pub fn plan(policy: Policy, market: Market, variance: Variance, up_share: Share) -> List<Period>
-    fails Problem {
+pub fn plan(policy: Policy, market: Market) -> List<Period> fails Problem {
   require market.days_until(policy.maturity) >= 0
 
-  claim if fails {
+  tested claim if fails {
     has_repeat(policy.cash_outs, market) or any late in policy.cash_outs {
       market.days_until(late.date) > market.days_until(policy.maturity)
     }
   }
 
-  claim if succeeds { fills(result, market.days_until(policy.maturity)) }
+  tested claim if succeeds { fills(result, market.days_until(policy.maturity)) }
 
   // No date is skipped.
-  claim if succeeds {
-    every cash_out in policy.cash_outs {
-      market.days_until(cash_out.date) < 0
-        or any period in result { identical(period.cash_out, some(cash_out)) }
+  tested claim if succeeds {
+    every i in 0..policy.cash_outs.size {
+      market.days_until(policy.cash_outs[i].date) < 0
+        or any period in result { period.cash_out == i }
     }
   }
 
   // No date is moved.
-  claim if succeeds {
+  tested claim if succeeds {
     every period in result {
-      if period.cash_out is some(cash_out) { period.start == market.days_until(cash_out.date) }
+      if period.cash_out is some(i) {
+        i < policy.cash_outs.size and period.start == market.days_until(policy.cash_outs[i].date)
+      }
     }
   }
 
   // No date is used twice, and no two share a step.
-  claim if succeeds {
+  tested claim if succeeds {
     result[0].cash_out is none and every i in 1..result.size {
       every j in i + 1..result.size { result[i].start < result[j].start }
     }
   }
 
-  term = market.days_until(policy.maturity)
-  if policy.cash_outs.first_where(it => market.days_until(it.date) > term) is some(late) {
-    fail :after_maturity(late.date)
+  term = i32(market.days_until(policy.maturity))
+  var periods = List<Period>(), latest = -1, is_in_order = true
+  periods.reserve_exact(policy.cash_outs.size + 1)
+  periods.push(Period { start: 0, end: term, cash_out: none })
+  for i, cash_out in policy.cash_outs {
+    day = market.days_until(cash_out.date)
+    if day > term { fail :after_maturity(cash_out.date) }
+    if day < 0 { continue }
+    if day < latest { is_in_order = false }
+    latest = day
+    periods.push(Period { start: i32(day), end: term, cash_out: i })
   }
 
-  upcoming = upcoming_in_order(policy.cash_outs, market)
-  List.filled_by(upcoming.size + 1, i => {
-    cash_out: CashOut? = if i == 0 { none } else { upcoming[i - 1] }
-    start = if i == 0 { 0 } else { market.days_until(upcoming[i - 1].date) }
-    end = if i == upcoming.size { term } else { market.days_until(upcoming[i].date) }
-    Period { start, end, steps: steps_for(end - start, term, variance, up_share), cash_out }
-  })
+  if not is_in_order { periods[1..].sort_by(period => period.start) }
+  for i in 1..periods.size {
+    // Two sets of terms for one date are refused, since either could be the one that was meant.
+    if periods[i - 1].cash_out is some(earlier) and periods[i - 1].start == periods[i].start {
+      fail :repeated_date(policy.cash_outs[earlier].date)
+    }
+
+    periods[i - 1].end = periods[i].start
+  }
+
+  periods
 }
 
-// Two sets of terms for one date are refused, since either could be the one that was meant.
-fn upcoming_in_order(cash_outs: [CashOut], market: Market) -> List<CashOut> fails Problem {
-  claim if fails { has_repeat(cash_outs, market) }
-  claim if succeeds {
-    every cash_out in cash_outs {
-      market.days_until(cash_out.date) < 0 or any kept in result { identical(kept, cash_out) }
-    }
-  }
+// How the fund spreads over the grid. `variance` is for the `term` days from today until maturity.
+pub data Pace { term: Int, variance: Variance, up_share: Share }
 
-  claim if succeeds {
-    every kept in result {
-      market.days_until(kept.date) >= 0 and any cash_out in cash_outs { identical(kept, cash_out) }
-    }
-  }
+pub inline fn Pace.steps(self, period: Period) -> Steps {
+  require 0 <= period.start <= period.end <= @term
 
-  claim if succeeds {
-    every i in 0..result.size {
-      every j in i + 1..result.size {
-        market.days_until(result[i].date) < market.days_until(result[j].date)
-      }
-    }
-  }
+  tested claim (result.pairs > 0) == (period.start < period.end)
 
-  var upcoming = cash_outs.filter(cash_out => market.days_until(cash_out.date) >= 0)
-  upcoming.sort_by(cash_out => market.days_until(cash_out.date))
-  for i in 1..upcoming.size {
-    date = upcoming[i].date
-    if market.days_until(date) == market.days_until(upcoming[i - 1].date) {
-      fail :repeated_date(date)
-    }
-  }
-
-  upcoming
-}
-
-fn steps_for(days: Int, term: Int, variance: Variance, up_share: Share) -> Steps {
-  require 0 <= days <= term
-
+  days = period.end - period.start
   if days == 0 { return Steps.empty() }
-  Steps.covering(variance * (F64(days) / F64(term)), up_share)
+  Steps.covering(@variance * (F64(days) / F64(@term)), @up_share)
 }

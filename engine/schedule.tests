@@ -7,14 +7,16 @@ fn day(days: Int) -> Date {
 }
 
 // The policy matures after 40 days, with a variance of 2.5 for each.
+const pace = Pace { term: 40, variance: 100.0, up_share: 0.5 }
+
 fn plan_for(days: [Int]) -> List<Period> {
   cash_outs = days.map(n => CashOut { date: day(n) })
   policy = Policy { guarantee: 1.0, maturity: day(40), fee: 0.0, cash_outs }
-  plan(policy, Market { today: day(0), fund: 1.0, interest: 0.0, volatility: 0.1 }, 100.0, 0.5)
+  plan(policy, Market { today: day(0), fund: 1.0, interest: 0.0, volatility: 0.1 })
 }
 
 fn outline(days: [Int]) -> List<(Int, Int, Int)> {
-  plan_for(days).map(period => (period.start, period.end, period.steps.pairs))
+  plan_for(days).map(period => (Int(period.start), Int(period.end), pace.steps(period).pairs))
 }
 
 test "periods end on the dates, whatever order those come in" {
@@ -27,6 +29,7 @@ test "leaving today or at maturity takes no steps of its own" {
 }
 
 test "a date that's listed twice is refused" {
+  expect plan_for([0, 0]) fails :repeated_date(Date { year: 2028, month: 2, day: 10 })
   expect plan_for([7, 20, 7]) fails :repeated_date(Date { year: 2028, month: 2, day: 17 })
 }
 
@@ -34,14 +37,14 @@ test "the steps before each date add up to its share of the variance" (days: Lis
   distinct = Set.of(days.map(n => Int(n))).keys()
   var covered = 0.0, reached = List<Int>()
   for period in plan_for(distinct) {
-    if period.cash_out is some(cash_out) {
-      expect cash_out.date == day(period.start)
+    if period.cash_out is some(position) {
+      expect distinct[position] == period.start
       expect covered.is_near(2.5 * F64(period.start), 1e-11)
       reached.push(period.start)
     }
 
-    weights = period.steps.weights
-    covered += 2.0 * F64(period.steps.pairs) * (weights.down + weights.up)
+    Steps { pairs, weights } = pace.steps(period)
+    covered += 2.0 * F64(pairs) * (weights.down + weights.up)
   }
 
   expect covered.is_near(100.0, 1e-11)

@@ -1,0 +1,26 @@
+// Compounds at a constant rate, for many days that lie close together.
+
+import ./terms { years }
+
+// It remembers the last exponential that it took in full, and finds nearby ones from that.
+pub type Growth { rate: F64, known_day: Int, known: F64 }
+
+pub fn Growth.new(rate: F64) -> Growth { Growth { rate, known_day: 0, known: 1.0 } }
+
+// What 1 today grows to in that many days.
+pub inline fn Growth.after(edit self, days: Int) -> F64 {
+  x = @rate * (1.0 / 365.0) * F64(days - @known_day)
+  if x.abs() > 1.0 / 64.0 {
+    @known_day = days
+    @known = (@rate * years(days)).exp()
+    return @known
+  }
+
+  // The first term of the series that's left out is under 2^-54.
+  var series = 1.0 / 720.0
+  for coefficient in [1.0 / 120.0, 1.0 / 24.0, 1.0 / 6.0, 0.5, 1.0, 1.0] {
+    series = series * x + coefficient
+  }
+
+  @known * series
+}
