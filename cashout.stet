@@ -4,9 +4,10 @@
 pub module
 
 import ./engine/boundary { Search }
-import ./engine/grid { Grid, Payout }
+import ./engine/grid { Grid }
 import ./engine/growth { Growth }
 import ./engine/layout { Layout }
+import ./engine/payout { Payout }
 import ./engine/schedule { Pace, Period }
 import ./engine/steps { Steps }
 import ./engine/terms
@@ -43,16 +44,16 @@ pub fn value(policy: Policy, market: Market, options: Options = Options {}) -> V
   search = Search { reach: shape.reach, margin: rounding_error(all_steps) }
   payouts = present_payouts(policy, market, periods)
 
-  var values = Grid.new(shape.levels, shape.spacing), boundaries = List<Boundary>()
+  var values = Grid.new(shape.levels, shape.spacing, payouts[periods.size])
+  var boundaries = List<Boundary>()
   var expected = Growth.new(market.interest - policy.fee)
   boundaries.reserve_exact(periods.size - 1)
-  values.raise_to(payouts[periods.size])
   for i, period in reverse periods {
     Steps { pairs, weights } = pace.steps(period)
     var left = pairs
     while left > 0 {
       run = min(left, shape.longest_run)
-      values.step_back(weights, run)
+      values.step_back(weights, run, 0, shape.levels - 1)
       left -= run
     }
 
@@ -80,7 +81,7 @@ fn present_payouts(policy: Policy, market: Market, periods: [Period]) -> List<Pa
     (payout, day) = if i == periods.size {
       (Payout { share: 1.0, floor: policy.guarantee }, periods[i - 1].end)
     } else if periods[i].cash_out is some(position) {
-      (terms.payout(policy.cash_outs[position]), periods[i].start)
+      (terms.payout_of(policy.cash_outs[position]), periods[i].start)
     } else {
       return Payout { share: 0.0, floor: 0.0 }
     }

@@ -5,7 +5,8 @@
 // of those two thresholds takes a binary search.
 
 import time { Date }
-import ./grid { Grid, Payout }
+import ./grid { Grid }
+import ./payout { Payout }
 
 // `nowhere` and `everywhere` only speak of the funds that were examined.
 pub type Threshold = nowhere | at(F64) | everywhere

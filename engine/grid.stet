@@ -1,47 +1,46 @@
-// The policy's value at each fund level, and the vector code that moves it back in time. Values are
-// in today's money, so a step has nothing to discount.
+// The policy's value at each fund level. Values are in today's money, so a step has nothing to
+// discount.
 //
-// The levels are cut into eight runs, one for each lane, so level `lane * rows + row` is kept in
-// that lane of that row. A row's neighbors are then simply the rows before and after it. A pass
-// loads each row once and works in place, and only has to shift lanes at its two ends.
+// Far enough down, a policy is simply worth the best floor that's still to come, and far enough up,
+// the best share of its fund. Steps don't change those values, so only a window of levels is stored
+// and stepped.
 
+import ./payout { Payout }
+import ./rows { Rows, lanes, min_rows }
 import ./steps { Weights }
 
-const lanes = 8
-pub const min_levels = 4 * lanes
+pub const min_levels = min_rows * lanes
 
-type Row = [F64; lanes]
+pub type Grid {
+  // A level's fund is its multiple times the fund at the center, which changes from date to date.
+  multiples: List<F64>,
 
-// What leaving pays: a share of the fund, or a fixed floor if that's more.
-pub data Payout { share: F64, floor: F64 }
+  // The best of the payouts so far, which is the value outside the window.
+  pub readonly best: Payout,
 
-pub inline fn Payout.amount(self, fund: F64) -> F64 { larger(@share * fund, @floor) }
+  window: Rows,
+  first: Size,  // The window's lowest level.
 
-// Unlike `max`, this has no rule for NaNs, so it takes one instruction.
-inline fn larger(a: F64, b: F64) -> F64 {
-  if a > b { a } else { b }
+  // Holds the values in the order of their levels while the window moves.
+  scratch: List<F64>,
+
+  // The work that's been spent on needless levels since the window last moved, in rows times pairs.
+  waste: Int = 0,
 }
-
-// A level's fund is its multiple times the fund at the center, which changes from date to date.
-pub type Grid { values: List<Row>, multiples: List<Row> }
-  where values.size == multiples.size and values.size >= min_levels / lanes
 
 // Rounds a number of levels up to one that fills whole rows.
 pub fn whole_rows(levels: u32) -> Size { Int(levels).round_up(lanes) }
 
-// Every value starts at 0. `spacing` is the logarithm of the ratio between neighboring funds.
-pub fn Grid.new(levels: Size, spacing: F64) -> Grid {
+// Each value starts at the payout for its multiple. `spacing` is the logarithm of the ratio between
+// neighboring funds.
+pub fn Grid.new(levels: Size, spacing: F64, payout: Payout) -> Grid {
   require levels >= min_levels, levels % lanes == 0
 
-  rows = levels / lanes
-  ladder = ladder_of_multiples(levels, spacing)
-  multiples = List.filled_by(rows, row => {
-    var out = [0.0; lanes]
-    for lane in 0..lanes { out[lane] = ladder[lane * rows + row] }
-    out
-  })
-
-  Grid { values: List.filled(rows, [0.0; lanes]), multiples }
+  multiples = ladder_of_multiples(levels, spacing)
+  var scratch = List.filled(levels, 0.0)
+  fill(edit scratch[..min_levels], multiples[..min_levels], payout)
+  window = Rows.new(scratch[..min_levels], multiples[..min_levels], levels)
+  Grid { multiples, best: payout, window, first: 0, scratch }
 }
 
 // Each level's multiple. Most are the product of two exponentials, so that few have to be taken.
@@ -61,151 +60,73 @@ fn ladder_of_multiples(levels: Size, spacing: F64) -> List<F64> {
   ladder
 }
 
-pub fn Grid.levels(self) -> Int { @values.size * lanes }
+simd fn fill(edit values: [F64], multiples: [F64], payout: Payout) {
+  require values.size == multiples.size
 
-// The level whose multiple is exactly 1.
-pub fn Grid.center(self) -> Int { @levels() / 2 }
-
-pub fn Grid.value(self, level: Int) -> F64 {
-  require 0 <= level < @levels()
-
-  @values[level % @values.size][level / @values.size]
+  for i in 0..values.size { values[i] = payout.amount(multiples[i]) }
 }
 
-pub fn Grid.multiple(self, level: Int) -> F64 {
+pub inline fn Grid.levels(self) -> Int { @multiples.size }
+
+// The level whose multiple is exactly 1.
+pub inline fn Grid.center(self) -> Int { @levels() / 2 }
+
+pub inline fn Grid.multiple(self, level: Int) -> F64 {
   require 0 <= level < @levels()
 
-  @multiples[level % @values.size][level / @values.size]
+  @multiples[level]
+}
+
+pub inline fn Grid.value(self, level: Int) -> F64 {
+  require 0 <= level < @levels()
+
+  if 0 <= level - @first < @window.levels() {
+    @window.value(level - @first)
+  } else {
+    @best.amount(@multiples[level])
+  }
 }
 
 // Raises each value that's below the payout for its multiple.
-pub simd fn Grid.raise_to(edit self, payout: Payout) {
-  tested claim every level in 0..@levels() { not @value(level) < payout.amount(@multiple(level)) }
+pub inline fn Grid.raise_to(edit self, payout: Payout) {
+  @best = @best.best_with(payout)
+  @window.raise_to(payout)
+}
 
-  for row in 0..@values.size {
-    multiples = load(@multiples[row])
-    var values = load(@values[row])
-    for lane in 0..lanes {
-      values[lane] = larger(values[lane], payout.amount(multiples[lane]))
+// Takes pairs of steps backward, for at least the levels between `lowest` and `highest`. Those two
+// may keep their values, as the grid's own lowest and highest always do. Any level beyond them may
+// fall back to the best payout.
+pub inline fn Grid.step_back(edit self, weights: Weights, pairs: Int, lowest: Int, highest: Int) {
+  require pairs >= 1, 0 <= lowest <= highest < @levels()
+
+  // Short runs mean frequent dates, each of which may ask for a slightly different window.
+  slack = if pairs < short_run { lanes } else { 0 }
+  size = min(max((highest - lowest + 1 + slack).round_up(lanes), min_levels), @levels())
+  @waste += max(@window.levels() - size, 0) / lanes * pairs
+  is_too_small = lowest < @first or highest >= @first + @window.levels()
+  if is_too_small or @waste > move_cost * @window.levels() / lanes {
+    @move_window(((lowest + highest + 1 - size) / 2).clamp(0, @levels() - size), size)
+  }
+
+  @window.step_back(weights, pairs)
+}
+
+const short_run = 32
+
+// Moving the window takes about as long as this many pairs of steps.
+const move_cost = 8
+
+fn Grid.move_window(edit self, first: Size, size: Size) {
+  end = first + size
+  old_end = @first + @window.levels()
+  @window.write_values(edit @scratch[@first..old_end])
+  for (start, stop) in [(first, min(@first, end)), (max(old_end, first), end)] {
+    if start < stop {
+      fill(edit @scratch[start..stop], @multiples[start..stop], @best)
     }
-
-    @values[row] = values
-  }
-}
-
-// Takes pairs of steps backward. The lowest and highest levels keep their values, which is exact
-// wherever value is linear in the fund.
-//
-// Each step is divided by its middle weight, which saves it a multiplication, and the last one
-// makes up for them all. Until then, values may grow 4 times with each pair, and a float has to
-// hold them.
-pub simd fn Grid.step_back(edit self, weights: Weights, pairs: Int) {
-  require pairs >= 1
-
-  stencil = Stencil.new(weights)
-  shrink = weights.stay * weights.stay
-  var scale = shrink
-  edit rows = @values
-  for _ in 1..pairs {
-    stencil.step_twice(edit rows, row => row)
-    scale *= shrink
   }
 
-  stencil.step_twice(edit rows, row => times(row, scale))
-}
-
-// For each lane, the weights of the neighbors when the middle one is 1.
-type Ratios { down: Row, up: Row }
-
-// The first and last rows each hold an edge level, which is given itself as its only neighbor.
-type Stencil { first: Ratios, inner: Ratios, last: Ratios }
-
-inline fn Stencil.new(weights: Weights) -> Stencil {
-  down = weights.down / weights.stay
-  up = weights.up / weights.stay
-  inner = Ratios { down: [down; lanes], up: [up; lanes] }
-  Stencil {
-    first: Ratios { down: with_lowest(inner.down, down + up), up: with_lowest(inner.up, 0.0) },
-    inner,
-    last: Ratios { down: with_highest(inner.down, 0.0), up: with_highest(inner.up, down + up) },
-  }
-}
-
-// Names that begin with `half` are for values after the first step.
-inline fn Stencil.step_twice(self, edit rows: [Row], finish: fn(Row) -> Row) {
-  require rows.size >= min_levels / lanes
-
-  // The ends wrap around to each other, so what they need is read before it's overwritten.
-  last = rows.size - 1
-  bottom = load(rows[0])
-  top = load(rows[last])
-  next = load(rows[1])
-  half_bottom = @first.mix(below_first(bottom, top), bottom, next)
-  half_top = @last.mix(load(rows[last - 1]), top, above_last(bottom, top))
-
-  var behind = next, here = load(rows[2])
-  var half_behind = half_bottom, half_here = @inner.mix(bottom, next, here)
-  rows[0] = finish(@first.mix(below_first(half_bottom, half_top), half_behind, half_here))
-  for row in 3..rows.size {
-    ahead = load(rows[row])
-    half_ahead = @inner.mix(behind, here, ahead)
-    rows[row - 2] = finish(@inner.mix(half_behind, half_here, half_ahead))
-    behind = here
-    here = ahead
-    half_behind = half_here
-    half_here = half_ahead
-  }
-
-  rows[last - 1] = finish(@inner.mix(half_behind, half_here, half_top))
-  rows[last] = finish(@last.mix(half_here, half_top, above_last(half_bottom, half_top)))
-}
-
-inline fn Ratios.mix(self, below: Row, middle: Row, above: Row) -> Row {
-  var out = [0.0; lanes]
-  for k in 0..lanes {
-    out[k] = @up[k].mul_add(above[k], @down[k].mul_add(below[k], middle[k]))
-  }
-
-  out
-}
-
-inline fn times(row: Row, factor: F64) -> Row {
-  var out = [0.0; lanes]
-  for k in 0..lanes { out[k] = row[k] * factor }
-  out
-}
-
-// Copying lane by lane keeps the row in registers. With AVX2, a plain copy goes through the stack.
-inline fn load(row: Row) -> Row {
-  var out = [0.0; lanes]
-  for k in 0..lanes { out[k] = row[k] }
-  out
-}
-
-// The levels just below those of the first row. The lowest stands in for its own neighbor.
-inline fn below_first(first: Row, last: Row) -> Row {
-  [first[0], last[0], last[1], last[2], last[3], last[4], last[5], last[6]]
-}
-
-// The levels just above those of the last row. The highest stands in for its own neighbor.
-inline fn above_last(first: Row, last: Row) -> Row {
-  [first[1], first[2], first[3], first[4], first[5], first[6], first[7], last[7]]
-}
-
-inline fn with_lowest(row: Row, value: F64) -> Row {
-  var out = [0.0; lanes]
-  for k in 0..lanes {
-    out[k] = if k == 0 { value } else { row[k] }
-  }
-
-  out
-}
-
-inline fn with_highest(row: Row, value: F64) -> Row {
-  var out = [0.0; lanes]
-  for k in 0..lanes {
-    out[k] = if k == lanes - 1 { value } else { row[k] }
-  }
-
-  out
+  @window.lay_out(@scratch[first..end], @multiples[first..end])
+  @first = first
+  @waste = 0
 }

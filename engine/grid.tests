@@ -1,28 +1,10 @@
-import random
 import ./steps { Steps }
 
-type Rows = Int where 4 <= it <= 21
+type Count = Int where 4 <= it <= 21
+
+const kinked = Payout { share: 1.0, floor: 1.0 }
 
 fn Grid.all_values(self) -> List<F64> { List.filled_by(@levels(), level => @value(level)) }
-
-// Jagged values, so that reading a wrong neighbor can't go unnoticed.
-fn jagged_grid(rows: Rows, seed: u32) -> Grid {
-  var grid = Grid.new(rows * lanes, 0.1), rng = random.new(seed)
-  for edit row in grid.values {
-    for lane in 0..lanes { row[lane] = rng.float() }
-  }
-
-  grid
-}
-
-fn plain_step(values: [F64], weights: Weights) -> List<F64> {
-  var out = copy values
-  for i in 1..values.size - 1 {
-    out[i] = weights.down * values[i - 1] + weights.stay * values[i] + weights.up * values[i + 1]
-  }
-
-  out
-}
 
 test whole_rows {
   32          => 32
@@ -30,36 +12,40 @@ test whole_rows {
   0xffff_ffff => 0x1_0000_0000
 }
 
-test "funds rise by the same ratio from level to level" (rows: Rows) {
-  grid = Grid.new(rows * lanes, 0.1)
+test "funds rise by the same ratio from level to level" (count: Count) {
+  grid = Grid.new(count * lanes, 0.1, kinked)
   expect grid.multiple(grid.center()) == 1.0
   for level in 1..grid.levels() {
     expect (grid.multiple(level) / grid.multiple(level - 1)).is_near(0.1.exp(), 1e-14)
   }
 }
 
-test "vector steps agree with plain ones" (rows: Rows, seed: u32, variance: u8, up: u8) {
-  var grid = jagged_grid(rows, seed), plain = grid.all_values()
-  steps = Steps.covering(F64(variance) / 40.0, F64(up) / 255.0)
-  grid.step_back(steps.weights, steps.pairs)
-  for _ in 0..steps.pairs {
-    plain = plain_step(plain_step(plain, steps.weights), steps.weights)
+test "a window that holds every bend gives the whole grid's values" (margins: List<(u8, u8)>) {
+  var whole = Grid.new(400, 0.01, kinked), windowed = Grid.new(400, 0.01, kinked)
+  weights = Steps.covering(1.0, 1.0 / (1.0 + 0.01.exp())).weights
+  for i, (below, above) in margins.first_items(20) {
+    // A bend spreads by a level with each step.
+    spread = 6 * (i + 1) + 1
+    whole.step_back(weights, 3, 0, 399)
+    windowed.step_back(weights, 3, max(200 - spread - below, 0), min(200 + spread + above, 399))
+    for level, value in whole.all_values() { expect windowed.value(level).is_near(value, 1e-13) }
   }
-
-  for level, value in plain { expect (grid.value(level) - value).abs() <= 1e-14 }
 }
 
-test "steps in which the fund can't move change nothing" {
-  var grid = jagged_grid(4, 1)
-  grid.step_back(Steps.empty().weights, 3)
-  expect grid.all_values() == jagged_grid(4, 1).all_values()
+test "a window that's too large is narrowed before long" {
+  var grid = Grid.new(400, 0.01, kinked)
+  grid.step_back(Steps.empty().weights, 1, 0, 399)
+  for _ in 0..20 { grid.step_back(Steps.empty().weights, 1, 180, 219) }
+  expect grid.window.levels() == 48
 }
 
-test "a value is raised to its payout, and never lowered" (rows: Rows, seed: u32) {
-  var grid = jagged_grid(rows, seed)
+test "values are raised inside the window and outside it" (lowest: u8, size: u8) {
+  var grid = Grid.new(512, 0.01, kinked)
+  grid.step_back(Steps.covering(1.0, 0.5).weights, 40, lowest, Int(lowest) + size)
   before = grid.all_values()
-  grid.raise_to(Payout { share: 0.36, floor: 0.3 })
+  payout = each(Payout { share: 1.1, floor: 0.5 }, Payout { share: 0.5, floor: 1.1 })
+  grid.raise_to(payout)
   for level, value in before {
-    expect grid.value(level) == max(value, max(0.36 * grid.multiple(level), 0.3))
+    expect grid.value(level) == max(value, payout.amount(grid.multiple(level)))
   }
 }

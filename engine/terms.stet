@@ -2,7 +2,8 @@
 // 0.03 is 3% a year. All amounts are in one currency.
 
 import time { Date }
-import ./grid { Payout }
+import ./grid
+import ./payout { Payout }
 
 // At maturity, a policy pays its fund or its guarantee, whichever is more.
 pub data Policy {
@@ -21,9 +22,9 @@ pub data CashOut {
 }
 
 // What leaving on this date pays, if the fund then stands at `fund`.
-pub fn CashOut.amount(self, fund: F64) -> F64 { payout(self).amount(fund) }
+pub fn CashOut.amount(self, fund: F64) -> F64 { payout_of(self).amount(fund) }
 
-pub fn payout(cash_out: CashOut) -> Payout {
+pub fn payout_of(cash_out: CashOut) -> Payout {
   Payout { share: 1.0 - cash_out.charge, floor: cash_out.floor }
 }
 

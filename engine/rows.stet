@@ -1,0 +1,207 @@
+// A stretch of levels that's laid out for vector code, and the code that moves it back in time.
+//
+// The levels are cut into eight runs, one for each lane, so level `lane * rows + row` is kept in
+// that lane of that row. A row's neighbors are then simply the rows before and after it. A pass
+// loads each row once and works in place, and only has to shift lanes at its two ends.
+
+import ./payout { Payout, larger }
+import ./steps { Weights }
+
+pub const lanes = 8
+pub const min_rows = 4
+
+type Row = [F64; lanes]
+
+pub type Rows { values: List<Row>, multiples: List<Row> }
+  where values.size == multiples.size and values.size >= min_rows
+
+// There's room to lay out `most` levels without allocating again.
+pub fn Rows.new(values: [F64], multiples: [F64], most: Size) -> Rows {
+  require values.size == multiples.size, values.size >= min_rows * lanes, values.size % lanes == 0
+
+  var rows = Rows { values: blank(most), multiples: blank(most) }
+  rows.lay_out(values, multiples)
+  rows
+}
+
+fn blank(most: Size) -> List<Row> {
+  claim result.size == min_rows
+
+  var rows = List<Row>()
+  rows.reserve_exact(most / lanes)
+  rows.grow_by(min_rows, [0.0; lanes])
+  rows
+}
+
+pub inline fn Rows.levels(self) -> Int { @values.size * lanes }
+
+pub inline fn Rows.value(self, level: Int) -> F64 {
+  require 0 <= level < @levels()
+
+  @values[level % @values.size][level / @values.size]
+}
+
+pub spec fn Rows.multiple(self, level: Int) -> F64 {
+  require 0 <= level < @levels()
+
+  @multiples[level % @values.size][level / @values.size]
+}
+
+// Replaces all of the levels with these.
+pub simd fn Rows.lay_out(edit self, values: [F64], multiples: [F64]) {
+  require values.size == multiples.size, values.size >= min_rows * lanes, values.size % lanes == 0
+
+  deal(values, edit @values)
+  deal(multiples, edit @multiples)
+}
+
+inline fn deal(levels: [F64], edit rows: List<Row>) {
+  count = levels.size / lanes
+  rows.truncate(count)
+  rows.grow_to(count, [0.0; lanes])
+  for row in 0..count {
+    for lane in 0..lanes { rows[row][lane] = levels[lane * count + row] }
+  }
+}
+
+// Writes the values in the order of their levels.
+pub simd fn Rows.write_values(self, edit out: [F64]) {
+  require out.size == @levels()
+
+  count = @values.size
+  for row in 0..count {
+    for lane in 0..lanes { out[lane * count + row] = @values[row][lane] }
+  }
+}
+
+// Raises each value that's below the payout for its multiple.
+pub simd fn Rows.raise_to(edit self, payout: Payout) {
+  tested claim every level in 0..@levels() { not @value(level) < payout.amount(@multiple(level)) }
+
+  for row in 0..@values.size {
+    multiples = load(@multiples[row])
+    var values = load(@values[row])
+    for lane in 0..lanes {
+      values[lane] = larger(values[lane], payout.amount(multiples[lane]))
+    }
+
+    @values[row] = values
+  }
+}
+
+// Takes pairs of steps backward. The lowest and highest levels keep their values, which is exact
+// wherever value is linear in the fund.
+//
+// Each step is divided by its middle weight, which saves it a multiplication, and the last one
+// makes up for them all. Until then, values may grow 4 times with each pair, and a float has to
+// hold them.
+pub simd fn Rows.step_back(edit self, weights: Weights, pairs: Int) {
+  require pairs >= 1
+
+  stencil = Stencil.new(weights)
+  shrink = weights.stay * weights.stay
+  var scale = shrink
+  edit rows = @values
+  for _ in 1..pairs {
+    stencil.step_twice(edit rows, row => row)
+    scale *= shrink
+  }
+
+  stencil.step_twice(edit rows, row => times(row, scale))
+}
+
+// For each lane, the weights of the neighbors when the middle one is 1.
+type Ratios { down: Row, up: Row }
+
+// The first and last rows each hold an edge level, which is given itself as its only neighbor.
+type Stencil { first: Ratios, inner: Ratios, last: Ratios }
+
+inline fn Stencil.new(weights: Weights) -> Stencil {
+  down = weights.down / weights.stay
+  up = weights.up / weights.stay
+  inner = Ratios { down: [down; lanes], up: [up; lanes] }
+  Stencil {
+    first: Ratios { down: with_lowest(inner.down, down + up), up: with_lowest(inner.up, 0.0) },
+    inner,
+    last: Ratios { down: with_highest(inner.down, 0.0), up: with_highest(inner.up, down + up) },
+  }
+}
+
+// Names that begin with `half` are for values after the first step.
+inline fn Stencil.step_twice(self, edit rows: [Row], finish: fn(Row) -> Row) {
+  require rows.size >= min_rows
+
+  // The ends wrap around to each other, so what they need is read before it's overwritten.
+  last = rows.size - 1
+  bottom = load(rows[0])
+  top = load(rows[last])
+  next = load(rows[1])
+  half_bottom = @first.mix(below_first(bottom, top), bottom, next)
+  half_top = @last.mix(load(rows[last - 1]), top, above_last(bottom, top))
+
+  var behind = next, here = load(rows[2])
+  var half_behind = half_bottom, half_here = @inner.mix(bottom, next, here)
+  rows[0] = finish(@first.mix(below_first(half_bottom, half_top), half_behind, half_here))
+  for row in 3..rows.size {
+    ahead = load(rows[row])
+    half_ahead = @inner.mix(behind, here, ahead)
+    rows[row - 2] = finish(@inner.mix(half_behind, half_here, half_ahead))
+    behind = here
+    here = ahead
+    half_behind = half_here
+    half_here = half_ahead
+  }
+
+  rows[last - 1] = finish(@inner.mix(half_behind, half_here, half_top))
+  rows[last] = finish(@last.mix(half_here, half_top, above_last(half_bottom, half_top)))
+}
+
+inline fn Ratios.mix(self, below: Row, middle: Row, above: Row) -> Row {
+  var out = [0.0; lanes]
+  for k in 0..lanes {
+    out[k] = @up[k].mul_add(above[k], @down[k].mul_add(below[k], middle[k]))
+  }
+
+  out
+}
+
+inline fn times(row: Row, factor: F64) -> Row {
+  var out = [0.0; lanes]
+  for k in 0..lanes { out[k] = row[k] * factor }
+  out
+}
+
+// Copying lane by lane keeps the row in registers. With AVX2, a plain copy goes through the stack.
+inline fn load(row: Row) -> Row {
+  var out = [0.0; lanes]
+  for k in 0..lanes { out[k] = row[k] }
+  out
+}
+
+// The levels just below those of the first row. The lowest stands in for its own neighbor.
+inline fn below_first(first: Row, last: Row) -> Row {
+  [first[0], last[0], last[1], last[2], last[3], last[4], last[5], last[6]]
+}
+
+// The levels just above those of the last row. The highest stands in for its own neighbor.
+inline fn above_last(first: Row, last: Row) -> Row {
+  [first[1], first[2], first[3], first[4], first[5], first[6], first[7], last[7]]
+}
+
+inline fn with_lowest(row: Row, value: F64) -> Row {
+  var out = [0.0; lanes]
+  for k in 0..lanes {
+    out[k] = if k == 0 { value } else { row[k] }
+  }
+
+  out
+}
+
+inline fn with_highest(row: Row, value: F64) -> Row {
+  var out = [0.0; lanes]
+  for k in 0..lanes {
+    out[k] = if k == lanes - 1 { value } else { row[k] }
+  }
+
+  out
+}
