@@ -7,9 +7,8 @@ import ./engine/boundary { Search }
 import ./engine/grid { Grid }
 import ./engine/growth { Growth }
 import ./engine/layout { Layout }
-import ./engine/payout { Payout }
-import ./engine/schedule { Pace, Period }
-import ./engine/steps { Steps }
+import ./engine/schedule { Pace }
+import ./engine/sweep { Sweep }
 import ./engine/terms
 
 pub type Policy = terms.Policy
@@ -40,57 +39,27 @@ pub fn value(policy: Policy, market: Market, options: Options = Options {}) -> V
   periods = schedule.plan(policy, market)
   term = market.days_until(policy.maturity)
   pace = Pace { term, variance: shape.variance, up_share: shape.up_share }
-  all_steps = 2 * periods.sum(period => pace.steps(period).pairs)
-  search = Search { reach: shape.reach, margin: rounding_error(all_steps) }
-  payouts = present_payouts(policy, market, periods)
+  (stops, steps) = sweep.stops(policy, market, periods, pace)
+  search = Search { reach: shape.reach, margin: rounding_error(steps) }
 
-  var values = Grid.new(shape.levels, shape.spacing, payouts[periods.size])
-  var boundaries = List<Boundary>()
+  var state = Sweep.new(shape, search, stops[periods.size]), boundaries = List<Boundary>()
   var expected = Growth.new(market.interest - policy.fee)
   boundaries.reserve_exact(periods.size - 1)
   for i, period in reverse periods {
-    Steps { pairs, weights } = pace.steps(period)
-    var left = pairs
-    while left > 0 {
-      run = min(left, shape.longest_run)
-      values.step_back(weights, run, 0, shape.levels - 1)
-      left -= run
-    }
-
+    state.step_back(pace.steps(period), stops[..=i + 1])
     if period.cash_out is some(position) {
       center_fund = market.fund * expected.after(period.start)
-      boundaries.push(search.find(values, center_fund, policy.cash_outs[position].date, payouts[i]))
-      values.raise_to(payouts[i])
+      boundaries.push(state.cash_out(stops[i], policy.cash_outs[position].date, center_fund))
     }
   }
 
   boundaries.reverse()
   Valuation {
-    value: values.value(values.center()),
-    delta: slope_at_center(values, market.fund),
+    value: state.grid.value(state.grid.center()),
+    delta: slope_at_center(state.grid, market.fund),
     boundaries,
-    steps: all_steps,
+    steps,
   }
-}
-
-// What leaving pays as each period starts, and lastly at maturity. These are in the grid's terms:
-// today's money, for a level's multiple in place of its fund.
-fn present_payouts(policy: Policy, market: Market, periods: [Period]) -> List<Payout> {
-  var discount = Growth.new(-market.interest), after_fees = Growth.new(-policy.fee)
-  List.filled_by(periods.size + 1, i => {
-    (payout, day) = if i == periods.size {
-      (Payout { share: 1.0, floor: policy.guarantee }, periods[i - 1].end)
-    } else if periods[i].cash_out is some(position) {
-      (terms.payout_of(policy.cash_outs[position]), periods[i].start)
-    } else {
-      return Payout { share: 0.0, floor: 0.0 }
-    }
-
-    Payout {
-      share: payout.share * (market.fund * after_fees.after(day)),
-      floor: payout.floor * discount.after(day),
-    }
-  })
 }
 
 // A generous estimate of the share of a value that's rounding error. The exponentials account for

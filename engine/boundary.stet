@@ -2,11 +2,12 @@
 //
 // The value of staying never falls as the fund rises, and never rises faster than in proportion to
 // it. So a floor can only win below some fund, and a share of the fund can only win above one. Each
-// of those two thresholds takes a binary search.
+// of those two thresholds is sought from where it last was.
 
 import time { Date }
 import ./grid { Grid }
 import ./payout { Payout }
+import ./tail { Side }
 
 // `nowhere` and `everywhere` only speak of the funds that were examined.
 pub type Threshold = nowhere | at(F64) | everywhere
@@ -51,53 +52,35 @@ pub data Search {
   margin: F64,
 }
 
-// `staying` holds the value of staying on that date. `payout` is in the grid's terms.
-pub fn Search.find(self, staying: Grid, center_fund: F64, date: Date, payout: Payout) -> Boundary {
-  require @reach < staying.center()
-
-  lowest = staying.center() - @reach
-  highest = staying.center() + @reach
-  Boundary {
-    date,
-    below: @threshold(staying, center_fund, Payout { ..payout, share: 0.0 }, lowest, highest),
-    above: @threshold(staying, center_fund, Payout { ..payout, floor: 0.0 }, highest, lowest),
-    lowest_fund: center_fund * staying.multiple(lowest),
-    highest_fund: center_fund * staying.multiple(highest),
-  }
-}
-
-// The payout does best against staying at the level `best`, and worst at the level `worst`.
-fn Search.threshold(
+// `staying` holds the value of staying on some date, and `payout` is in its terms. Returns the
+// innermost level at which this side's part of the payout wins, and the threshold that goes with
+// it. If it wins at no level, that's the outermost.
+pub inline fn Search.threshold(
   self,
+  side: Side,
   staying: Grid,
   center_fund: F64,
   payout: Payout,
-  best: Int,
-  worst: Int,
-) -> Threshold {
-  var winning = @compare(staying, center_fund, payout, best)
-  if winning.gain <= 0.0 { return :nowhere }
-  var losing = @compare(staying, center_fund, payout, worst)
-  if losing.gain > 0.0 { return :everywhere }
+  guess: Int,
+) -> (Int, Threshold) {
+  require @reach < staying.center()
 
-  while (winning.level - losing.level).abs() > 1 {
-    decreases (winning.level - losing.level).abs()
-
-    middle = @compare(staying, center_fund, payout, (winning.level + losing.level) / 2)
-    if middle.gain > 0.0 { winning = middle } else { losing = middle }
-  }
+  part = side.part(payout)
+  level = side.innermost(staying.levels(), guess, it => @gain(staying, part, it) > 0.0)
+  distance = side.outward * (level - staying.center())
+  if distance > @reach { return (level, :nowhere) }
+  gain = @gain(staying, part, level)
+  if not gain > 0.0 { return (level, :nowhere) }
+  if distance <= -@reach { return (level, :everywhere) }
 
   // Between two neighboring levels, the gain is taken to be a straight line.
-  :at(winning.fund + (losing.fund - winning.fund) * (winning.gain / (winning.gain - losing.gain)))
+  losing = level - side.outward
+  (fund, losing_fund) =
+    (center_fund * staying.multiple(level), center_fund * staying.multiple(losing))
+  (level, :at(fund + (losing_fund - fund) * (gain / (gain - @gain(staying, part, losing)))))
 }
 
 // What leaving gains over staying, at one level.
-type Comparison { level: Int, fund: F64, gain: F64 }
-
-fn Search.compare(self, staying: Grid, center_fund: F64, payout: Payout, level: Int) -> Comparison {
-  claim result.level == level
-
-  multiple = staying.multiple(level)
-  gain = payout.amount(multiple) - staying.value(level) * (1.0 + @margin)
-  Comparison { level, fund: center_fund * multiple, gain }
+inline fn Search.gain(self, staying: Grid, payout: Payout, level: Int) -> F64 {
+  payout.amount(staying.multiple(level)) - staying.value(level) * (1.0 + @margin)
 }

@@ -1,5 +1,7 @@
 // Cuts a stretch of time into steps that are short enough to be stable.
 
+import ./payout { larger }
+
 // The variance of the fund's logarithm over some time, with the grid's spacing as its unit. A grid
 // has fewer than 2^32 levels and spans 16 standard deviations, so this stays under 2^56.
 pub type Variance = F64 where 0.0 <= it <= 1e17
@@ -39,4 +41,10 @@ pub fn Steps.covering(variance: Variance, up_share: Share) -> Steps {
   moving = variance / pairs * 0.5
   weights = Weights { down: moving * (1.0 - up_share), stay: 1.0 - moving, up: moving * up_share }
   Steps { pairs: pairs.to_int() else panic("a Variance fits in an Int"), weights }
+}
+
+// The variance of a normal distribution whose tails are no thinner than those of these steps. Steps
+// that seldom move have fat tails for their variance, so each counts for at least a third.
+pub inline fn Steps.spread(self) -> F64 {
+  2.0 * F64(@pairs) * larger(@weights.down + @weights.up, 1.0 / 3.0)
 }

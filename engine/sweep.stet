@@ -1,0 +1,95 @@
+// The work of a valuation, as it goes from maturity back to today.
+
+import time { Date }
+import ./boundary { Boundary, Search, Threshold }
+import ./grid { Grid }
+import ./growth { Growth }
+import ./layout { Layout }
+import ./payout { Payout }
+import ./schedule { Pace, Period }
+import ./steps { Steps }
+import ./tail { Side, Stop, Tail }
+import ./terms { Market, Policy }
+
+// Returns a stop for the start of each period and one for maturity, and the number of steps in all.
+pub fn stops(policy: Policy, market: Market, periods: [Period], pace: Pace) -> (List<Stop>, Int) {
+  var discount = Growth.new(-market.interest), after_fees = Growth.new(-policy.fee)
+  var elapsed = 0.0, pairs = 0
+  found = List.filled_by(periods.size + 1, i => {
+    if i > 0 {
+      before = pace.steps(periods[i - 1])
+      elapsed += before.spread()
+      pairs += before.pairs
+    }
+
+    (paid, day) = if i == periods.size {
+      (Payout { share: 1.0, floor: policy.guarantee }, pace.term)
+    } else if periods[i].cash_out is some(position) {
+      (terms.payout_of(policy.cash_outs[position]), Int(periods[i].start))
+    } else {
+      (Payout { share: 0.0, floor: 0.0 }, 0)
+    }
+
+    share = paid.share * (market.fund * after_fees.after(day))
+    Stop { payout: Payout { share, floor: paid.floor * discount.after(day) }, time: elapsed }
+  })
+
+  (found, 2 * pairs)
+}
+
+pub type Sweep { pub readonly grid: Grid, low: Tail, high: Tail, search: Search, longest_run: Int }
+
+pub fn Sweep.new(shape: Layout, search: Search, maturity: Stop) -> Sweep {
+  values = Grid.new(shape.levels, shape.spacing, maturity.payout)
+  low = Tail.new(:low, values, maturity.time)
+  high = Tail.new(:high, values, maturity.time)
+  Sweep { grid: values, low, high, search, longest_run: shape.longest_run }
+}
+
+// Goes back from the last of the stops to the one before it.
+pub inline fn Sweep.step_back(edit self, period: Steps, remaining: [Stop]) {
+  require remaining.size >= 2
+
+  start = remaining[remaining.size - 2].time
+  spread_per_pair = period.spread() / F64(period.pairs)
+  var left = period.pairs
+  while left > 0 {
+    run = if left <= @longest_run { left } else { left.ceil_div(left.ceil_div(@longest_run)) }
+    left -= run
+    until = start + F64(left) * spread_per_pair
+    lowest = @low.edge(:low, @grid, until)
+    highest = @high.edge(:high, @grid, until)
+    @grid.step_back(period.weights, run, min(lowest, highest), highest)
+  }
+}
+
+// Lets the holder leave, and returns where that pays better than staying.
+pub inline fn Sweep.cash_out(edit self, stop: Stop, date: Date, center_fund: F64) -> Boundary {
+  below = settle(edit @low, :low, @grid, @search, stop, center_fund)
+  above = settle(edit @high, :high, @grid, @search, stop, center_fund)
+  @grid.raise_to(stop.payout)
+  @low.follow_bend(:low, @grid)
+  @high.follow_bend(:high, @grid)
+  Boundary {
+    date,
+    below,
+    above,
+    lowest_fund: center_fund * @grid.multiple(@grid.center() - @search.reach),
+    highest_fund: center_fund * @grid.multiple(@grid.center() + @search.reach),
+  }
+}
+
+// Finds one side's threshold, from which its tail then starts again.
+inline fn settle(
+  edit end: Tail,
+  side: Side,
+  staying: Grid,
+  search: Search,
+  stop: Stop,
+  center_fund: F64,
+) -> Threshold {
+  if not side.can_win(stop.payout, staying.best, search.margin) { return :nowhere }
+  (level, threshold) = search.threshold(side, staying, center_fund, stop.payout, end.anchor)
+  end.restart(level, stop.time)
+  threshold
+}
