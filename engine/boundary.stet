@@ -7,7 +7,7 @@
 import time { Date }
 import ./grid { Grid }
 import ./payout { Payout }
-import ./tail { Side }
+import ./side { Side }
 
 // `nowhere` and `everywhere` only speak of the funds that were examined.
 pub type Threshold = nowhere | at(F64) | everywhere

@@ -14,6 +14,7 @@ pub const min_levels = min_rows * lanes
 pub type Grid {
   // A level's fund is its multiple times the fund at the center, which changes from date to date.
   multiples: List<F64>,
+  pub readonly spacing: F64,  // The logarithm of the ratio between neighboring funds.
 
   // The best of the payouts so far, which is the value outside the window.
   pub readonly best: Payout,
@@ -31,8 +32,7 @@ pub type Grid {
 // Rounds a number of levels up to one that fills whole rows.
 pub fn whole_rows(levels: u32) -> Size { Int(levels).round_up(lanes) }
 
-// Each value starts at the payout for its multiple. `spacing` is the logarithm of the ratio between
-// neighboring funds.
+// Each value starts at the payout for its multiple.
 pub fn Grid.new(levels: Size, spacing: F64, payout: Payout) -> Grid {
   require levels >= min_levels, levels % lanes == 0
 
@@ -40,7 +40,7 @@ pub fn Grid.new(levels: Size, spacing: F64, payout: Payout) -> Grid {
   var scratch = List.filled(levels, 0.0)
   fill(edit scratch[..min_levels], multiples[..min_levels], payout)
   window = Rows.new(scratch[..min_levels], multiples[..min_levels], levels)
-  Grid { multiples, best: payout, window, first: 0, scratch }
+  Grid { multiples, spacing, best: payout, window, first: 0, scratch }
 }
 
 // Each level's multiple. Most are the product of two exponentials, so that few have to be taken.

@@ -7,8 +7,9 @@ import ./growth { Growth }
 import ./layout { Layout }
 import ./payout { Payout }
 import ./schedule { Pace, Period }
+import ./side { Side }
 import ./steps { Steps }
-import ./tail { Side, Stop, Tail }
+import ./tail { Run, Stop, Tail }
 import ./terms { Market, Policy }
 
 // Returns a stop for the start of each period and one for maturity, and the number of steps in all.
@@ -50,16 +51,21 @@ pub fn Sweep.new(shape: Layout, search: Search, maturity: Stop) -> Sweep {
 pub inline fn Sweep.step_back(edit self, period: Steps, remaining: [Stop]) {
   require remaining.size >= 2
 
-  start = remaining[remaining.size - 2].time
-  spread_per_pair = period.spread() / F64(period.pairs)
-  var left = period.pairs
+  ahead = remaining[..remaining.size - 1]
+  start = ahead[ahead.size - 1].time
+  var left = period.pairs, now = remaining[ahead.size].time
   while left > 0 {
-    run = if left <= @longest_run { left } else { left.ceil_div(left.ceil_div(@longest_run)) }
-    left -= run
-    until = start + F64(left) * spread_per_pair
-    lowest = @low.edge(:low, @grid, until)
-    highest = @high.edge(:high, @grid, until)
-    @grid.step_back(period.weights, run, min(lowest, highest), highest)
+    // A long period is cut into runs of about the same length.
+    pairs = if left <= @longest_run { left } else { left.ceil_div(left.ceil_div(@longest_run)) }
+    until = if pairs == left { start } else { now - (now - start) * (F64(pairs) / F64(left)) }
+    run = Run { from: now, until, stops: ahead }
+    lowest = @low.edge_for(:low, @grid, run, @search.margin)
+    highest = @high.edge_for(:high, @grid, run, @search.margin)
+
+    // If the edges have crossed, then no level both bends and matters.
+    @grid.step_back(period.weights, pairs, min(lowest, highest), highest)
+    left -= pairs
+    now = until
   }
 }
 

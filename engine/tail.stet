@@ -1,70 +1,23 @@
-// Decides how far the window has to reach on one side.
+// Decides how far the window has to reach on one side. A level can be left out for two reasons.
 //
 // The value only departs from the best payout where that bends, and a bend spreads as the fund
-// does. Past 7 standard deviations, what's left of it is smaller than the steps' rounding errors.
-// On a date when a side's payout wins, that side is made straight again, and the spreading starts
-// afresh.
+// does. So a level that's far from the last bend is still straight. On a date when this side's
+// payout wins, the side is made straight again, and the spreading starts afresh.
+//
+// Also, a level only matters by its effect on the thresholds and on today's value, and that fades
+// with distance in the same way. The two multiply, so the levels that count lie in an ellipse,
+// which runs from the last bend to the outermost level that an answer will be read from.
 
 import ./grid { Grid }
 import ./payout { Payout }
+import ./side { Side }
 
+// What's left out lies past this many standard deviations, and is smaller than the steps' rounding
+// errors.
 const deviations = 7.0
 
-// A floor wins below some fund, and a share of the fund wins above one.
-pub table Side | outward: Int {
-  low          | -1
-  high         | 1
-}
-
-// The part of a payout that wins on this side.
-pub inline fn Side.part(self, payout: Payout) -> Payout {
-  match self {
-    :low => Payout { ..payout, share: 0.0 }
-    :high => Payout { ..payout, floor: 0.0 }
-  }
-}
-
-// Says whether a payout beats the best later one by more than the margin, far out on this side. If
-// it doesn't, it can't beat staying anywhere.
-pub inline fn Side.can_win(self, payout: Payout, best: Payout, margin: F64) -> Bool {
-  match self {
-    :low => payout.floor > best.floor * (1.0 + margin)
-    :high => payout.share > best.share * (1.0 + margin)
-  }
-}
-
-// Says whether a level is on this side of a payout's bend.
-inline fn Side.is_past_bend(self, payout: Payout, multiple: F64) -> Bool {
-  match self {
-    :low => payout.floor >= payout.share * multiple
-    :high => payout.share * multiple >= payout.floor
-  }
-}
-
-// Returns the innermost level that passes the test, or the grid's outermost if none does. Each
-// level beyond one that passes must pass too. It's quickest if the answer is near the guess.
-pub inline fn Side.innermost(self, levels: Int, guess: Int, passes: fn(Int) -> Bool) -> Int {
-  require 0 <= guess < levels
-
-  // Strides double until they cross the answer, and then halve.
-  start_passes = passes(guess)
-  direction = if start_passes { -@outward } else { @outward }
-  var near = guess, far = guess, stride = 1
-  loop {
-    far = (near + direction * stride).clamp(0, levels - 1)
-    if far == near { return near }
-    if passes(far) != start_passes { break }
-    near = far
-    stride *= 2
-  }
-
-  while (far - near).abs() > 1 {
-    middle = (near + far) / 2
-    if passes(middle) == start_passes { near = middle } else { far = middle }
-  }
-
-  if start_passes { near } else { far }
-}
+// Over this little time, it's enough to know that a bend moves at most a level with each step.
+const short_time = 5.0
 
 // A day on which the policy may end. Its payout is in the grid's terms: today's money, for a
 // level's multiple in place of its fund. Its time is the sum of `Steps.spread` from today.
@@ -74,7 +27,18 @@ pub type Tail {
   // At the time `since`, the value was straight from this level outward.
   pub readonly anchor: Int,
   since: F64,
+
+  // This is worked out when it's first needed.
+  target: Target? = none,
+
+  // This level may be left as it is, for steps back to the time `edge_until`.
+  edge: Int = 0,
+  edge_until: F64 = F64.infinity(),
 }
+
+// The tail next starts afresh at this time, or else it's today. Until then, no answer depends on a
+// level beyond this one, other than through the steps.
+type Target { level: F64, time: F64 }
 
 // Starts at a time when every value is the grid's best payout.
 pub inline fn Tail.new(side: Side, grid: Grid, now: F64) -> Tail {
@@ -94,15 +58,85 @@ pub inline fn Tail.restart(edit self, level: Int, now: F64) {
 pub inline fn Tail.follow_bend(edit self, side: Side, grid: Grid) {
   if not side.is_past_bend(grid.best, grid.multiple(@anchor)) {
     @anchor = bend(side, grid, grid.best, @anchor)
+    @edge_until = F64.infinity()
   }
 }
 
-// Returns a level that can be left as it is while the grid is stepped back to the time `until`.
-pub inline fn Tail.edge(self, side: Side, grid: Grid, until: F64) -> Int {
-  spread = max(@since - until, 0.0)
+// A run of steps that goes back between two times, and the stops that it hasn't reached yet.
+pub data Run { from: F64, until: F64, stops: [Stop] }
 
-  // A bend can't move more than a level with each step.
-  distance = min(3.0 * spread, deviations * spread.sqrt())
-  levels = distance.to_int() else panic("a spread is under 2^57")
-  (@anchor + side.outward * (levels + 2)).clamp(0, grid.levels() - 1)
+// Returns a level that can be left as it is during the run. `margin` is what leaving has to win by.
+pub inline fn Tail.edge_for(edit self, side: Side, grid: Grid, run: Run, margin: F64) -> Int {
+  if run.until >= @edge_until { return @edge }
+  next = run.stops[run.stops.size - 1]
+  if @since - next.time <= short_time and side.can_win(next.payout, grid.best, margin) {
+    return @level_at(side, grid, steps_within(@since - next.time))
+  }
+
+  @plan_edge(side, grid, run, margin)
+  @edge
+}
+
+inline fn steps_within(time: F64) -> F64 { 3.0 * time }
+
+// Returns a level that's more than `distance` beyond the anchor, or else the grid's outermost.
+inline fn Tail.level_at(self, side: Side, grid: Grid, distance: F64) -> Int {
+  levels = distance.to_int() else panic("a time is under 2^57")
+  (@anchor + side.outward * (levels + 1)).clamp(0, grid.levels() - 1)
+}
+
+// Chooses an edge that lasts for the run, and for long enough that the window seldom has to move.
+fn Tail.plan_edge(edit self, side: Side, grid: Grid, run: Run, margin: F64) {
+  target = @target else @find_target(side, grid, run.stops, margin)
+  @target = target
+  @edge_until = max(min(run.until, run.from - F64(grid.levels()) / 8.0), target.time)
+
+  // These times are counted back from `since`.
+  whole = @since - target.time
+  first = max(@since - run.from, 0.0)
+  last = @since - @edge_until
+
+  offset = F64(side.outward) * (target.level - F64(@anchor))
+  widest = 0.5 * whole * (1.0 + offset / (offset * offset + deviations * deviations * whole).sqrt())
+  at = min(max(widest, first), last)
+  ellipse = offset * (at / whole) + deviations * (at * (1.0 - at / whole)).sqrt()
+  spread = min(steps_within(last), deviations * last.sqrt())
+  @edge = @level_at(side, grid, min(ellipse + 1.0, spread))
+}
+
+// Looks ahead through the stops, from the last to the first, until this side's payout can win.
+fn Tail.find_target(self, side: Side, grid: Grid, stops: [Stop], margin: F64) -> Target {
+  var best = grid.best, next = stops.size
+  while next > 0 and not side.can_win(stops[next - 1].payout, best, margin) {
+    best = best.best_with(stops[next - 1].payout)
+    next -= 1
+  }
+
+  // On the way, the other side's payout may move the bend, but no further out than this. Its
+  // thresholds lie inside of the bend, too.
+  other = side.opposite()
+  reached = if next > 0 { best.best_with(stops[next - 1].payout) } else { best }
+  furthest = bend(side, grid, side.part(grid.best).best_with(other.part(reached)), @anchor)
+  if next == 0 {
+    // Today's delta is read from the levels beside the center.
+    has_thresholds = other.strength(reached) > other.strength(grid.best)
+    level = if has_thresholds { side.outer(furthest, grid.center()) } else { grid.center() }
+    return Target { level: F64(level + side.outward), time: 0.0 }
+  }
+
+  Stop { payout, time } = stops[next - 1]
+  lead = side.strength(payout) / (side.strength(best) * (1.0 + margin)) - 1.0
+  distance = distance_to_win(lead, @since - time, grid.spacing) + 1.0
+  Target { level: F64(side.outer(furthest, @anchor)) + F64(side.outward) * distance, time }
+}
+
+// A payout leads the best later one by a share `lead`. Returns how many levels beyond the bend it's
+// sure to beat staying, after the bend has spread for that long.
+//
+// At k standard deviations from a bend, for a k of 1 or more, a value exceeds the best payout by a
+// share of less than `deviation / 2 * e^(-k^2 / 2)`, where `deviation` is the fund's logarithm's.
+fn distance_to_win(lead: F64, time: F64, spacing: F64) -> F64 {
+  deviation = time.sqrt() * spacing
+  k_squared = 2.0 * (deviation / 2.0 / lead).ln()
+  (k_squared.clamp(1.0, deviations * deviations) * time).sqrt()
 }
