@@ -5,9 +5,9 @@ pub module
 
 import ./engine/boundary { Search }
 import ./engine/grid { Grid }
-import ./engine/growth { Growth }
 import ./engine/layout { Layout }
-import ./engine/schedule { Pace }
+import ./engine/pace { Pace }
+import ./engine/schedule
 import ./engine/sweep { Sweep }
 import ./engine/terms
 
@@ -38,18 +38,16 @@ pub fn value(policy: Policy, market: Market, options: Options = Options {}) -> V
   shape = Layout.new(policy, market, options)
   periods = schedule.plan(policy, market)
   term = market.days_until(policy.maturity)
-  pace = Pace { term, variance: shape.variance, up_share: shape.up_share }
-  (stops, steps) = sweep.stops(policy, market, periods, pace)
+  var strides = Pace.new(term, shape.variance, shape.up_share)
+  (stops, steps) = sweep.stops(policy, market, periods, edit strides)
   search = Search { reach: shape.reach, margin: rounding_error(steps) }
 
   var state = Sweep.new(shape, search, stops[periods.size]), boundaries = List<Boundary>()
-  var expected = Growth.new(market.interest - policy.fee)
   boundaries.reserve_exact(periods.size - 1)
   for i, period in reverse periods {
-    state.step_back(pace.steps(period), stops[..=i + 1])
+    state.step_back(strides.stride(period), stops[..=i + 1])
     if period.cash_out is some(position) {
-      center_fund = market.fund * expected.after(period.start)
-      boundaries.push(state.cash_out(stops[i], policy.cash_outs[position].date, center_fund))
+      boundaries.push(state.cash_out(stops[i], policy.cash_outs[position].date))
     }
   }
 

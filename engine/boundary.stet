@@ -4,6 +4,7 @@
 // it. So a floor can only win below some fund, and a share of the fund can only win above one. Each
 // of those two thresholds is sought from where it last was.
 
+import hint
 import time { Date }
 import ./grid { Grid }
 import ./payout { Payout }
@@ -65,19 +66,42 @@ pub inline fn Search.threshold(
 ) -> (Int, Threshold) {
   require @reach < staying.center()
 
+  // From one date to the next, a threshold mostly stays between the same two levels.
   part = side.part(payout)
-  level = side.innermost(staying.levels(), guess, it => @gain(staying, part, it) > 0.0)
+  var crossing = @crossing_at(side, staying, part, guess)
+  if not (crossing.gain > 0.0 and crossing.inner_gain <= 0.0) {
+    crossing = @find_crossing(side, staying, part, guess)
+  }
+
+  Crossing { level, gain, inner_gain } = crossing
   distance = side.outward * (level - staying.center())
-  if distance > @reach { return (level, :nowhere) }
-  gain = @gain(staying, part, level)
-  if not gain > 0.0 { return (level, :nowhere) }
+  if distance > @reach or not gain > 0.0 { return (level, :nowhere) }
   if distance <= -@reach { return (level, :everywhere) }
 
   // Between two neighboring levels, the gain is taken to be a straight line.
-  losing = level - side.outward
-  (fund, losing_fund) =
-    (center_fund * staying.multiple(level), center_fund * staying.multiple(losing))
-  (level, :at(fund + (losing_fund - fund) * (gain / (gain - @gain(staying, part, losing)))))
+  fund = center_fund * staying.multiple(level)
+  inner_fund = center_fund * staying.multiple(level - side.outward)
+  (level, :at(fund + (inner_fund - fund) * (gain / (gain - inner_gain))))
+}
+
+// What leaving gains at a level, and at the next one inward, if there is one.
+type Crossing { level: Int, gain: F64, inner_gain: F64 }
+
+inline fn Search.crossing_at(
+  self,
+  side: Side,
+  staying: Grid,
+  payout: Payout,
+  level: Int,
+) -> Crossing {
+  inner = (level - side.outward).clamp(0, staying.levels() - 1)
+  Crossing { level, gain: @gain(staying, payout, level), inner_gain: @gain(staying, payout, inner) }
+}
+
+fn Search.find_crossing(self, side: Side, staying: Grid, payout: Payout, guess: Int) -> Crossing {
+  hint.no_inline()
+  level = side.innermost(staying.levels(), guess, it => @gain(staying, payout, it) > 0.0)
+  @crossing_at(side, staying, payout, level)
 }
 
 // What leaving gains over staying, at one level.

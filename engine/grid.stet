@@ -5,9 +5,9 @@
 // the best share of its fund. Steps don't change those values, so only a window of levels is stored
 // and stepped.
 
+import hint
 import ./payout { Payout }
-import ./rows { Rows, lanes, min_rows }
-import ./steps { Weights }
+import ./rows { Rows, Stencil, lanes, min_rows }
 
 pub const min_levels = min_rows * lanes
 
@@ -96,7 +96,7 @@ pub inline fn Grid.raise_to(edit self, payout: Payout) {
 // Takes pairs of steps backward, for at least the levels between `lowest` and `highest`. Those two
 // may keep their values, as the grid's own lowest and highest always do. Any level beyond them may
 // fall back to the best payout.
-pub inline fn Grid.step_back(edit self, weights: Weights, pairs: Int, lowest: Int, highest: Int) {
+pub inline fn Grid.step_back(edit self, stencil: Stencil, pairs: Int, lowest: Int, highest: Int) {
   require pairs >= 1, 0 <= lowest <= highest < @levels()
 
   // Short runs mean frequent dates, each of which may ask for a slightly different window.
@@ -108,7 +108,7 @@ pub inline fn Grid.step_back(edit self, weights: Weights, pairs: Int, lowest: In
     @move_window(((lowest + highest + 1 - size) / 2).clamp(0, @levels() - size), size)
   }
 
-  @window.step_back(weights, pairs)
+  @window.step_back(stencil, pairs)
 }
 
 const short_run = 32
@@ -117,6 +117,7 @@ const short_run = 32
 const move_cost = 8
 
 fn Grid.move_window(edit self, first: Size, size: Size) {
+  hint.no_inline()
   end = first + size
   old_end = @first + @window.levels()
   @window.write_values(edit @scratch[@first..old_end])

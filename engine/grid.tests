@@ -22,26 +22,29 @@ test "funds rise by the same ratio from level to level" (count: Count) {
 
 test "a window that holds every bend gives the whole grid's values" (margins: List<(u8, u8)>) {
   var whole = Grid.new(400, 0.01, kinked), windowed = Grid.new(400, 0.01, kinked)
-  weights = Steps.covering(1.0, 1.0 / (1.0 + 0.01.exp())).weights
+  stencil = Stencil.new(Steps.covering(1.0, 1.0 / (1.0 + 0.01.exp())).weights)
   for i, (below, above) in margins.first_items(20) {
     // A bend spreads by a level with each step.
     spread = 6 * (i + 1) + 1
-    whole.step_back(weights, 3, 0, 399)
-    windowed.step_back(weights, 3, max(200 - spread - below, 0), min(200 + spread + above, 399))
+    whole.step_back(stencil, 3, 0, 399)
+    windowed.step_back(stencil, 3, max(200 - spread - below, 0), min(200 + spread + above, 399))
     for level, value in whole.all_values() { expect windowed.value(level).is_near(value, 1e-13) }
   }
 }
 
 test "a window that's too large is narrowed before long" {
   var grid = Grid.new(400, 0.01, kinked)
-  grid.step_back(Steps.empty().weights, 1, 0, 399)
-  for _ in 0..20 { grid.step_back(Steps.empty().weights, 1, 180, 219) }
+  grid.step_back(Stencil.new(Steps.empty().weights), 1, 0, 399)
+  for _ in 0..20 {
+    grid.step_back(Stencil.new(Steps.empty().weights), 1, 180, 219)
+  }
+
   expect grid.window.levels() == 48
 }
 
 test "values are raised inside the window and outside it" (lowest: u8, size: u8) {
   var grid = Grid.new(512, 0.01, kinked)
-  grid.step_back(Steps.covering(1.0, 0.5).weights, 40, lowest, Int(lowest) + size)
+  grid.step_back(Stencil.new(Steps.covering(1.0, 0.5).weights), 40, lowest, Int(lowest) + size)
   before = grid.all_values()
   payout = each(Payout { share: 1.1, floor: 0.5 }, Payout { share: 0.5, floor: 1.1 })
   grid.raise_to(payout)

@@ -17,10 +17,7 @@ pub inline fn Growth.after(edit self, days: Int) -> F64 {
   }
 
   // The first term of the series that's left out is under 2^-54.
-  var series = 1.0 / 720.0
-  for coefficient in [1.0 / 120.0, 1.0 / 24.0, 1.0 / 6.0, 0.5, 1.0, 1.0] {
-    series = series * x + coefficient
-  }
-
-  @known * series
+  square = x * x
+  high_terms = (1.0 / 24.0 + x * (1.0 / 120.0)) + square * (1.0 / 720.0)
+  @known * (1.0 + (x + square * ((0.5 + x * (1.0 / 6.0)) + square * high_terms)))
 }

@@ -89,38 +89,44 @@ pub simd fn Rows.raise_to(edit self, payout: Payout) {
   }
 }
 
+// A step's weights, divided by the middle one, which saves the step a multiplication. Multiplying
+// by `shrink` makes up for that in a pair of steps.
+pub type Stencil { down: F64, up: F64, shrink: F64 }
+
+pub fn Stencil.new(weights: Weights) -> Stencil {
+  Weights { down, stay, up } = weights
+  Stencil { down: down / stay, up: up / stay, shrink: stay * stay }
+}
+
 // Takes pairs of steps backward. The lowest and highest levels keep their values, which is exact
 // wherever value is linear in the fund.
 //
-// Each step is divided by its middle weight, which saves it a multiplication, and the last one
-// makes up for them all. Until then, values may grow 4 times with each pair, and a float has to
-// hold them.
-pub simd fn Rows.step_back(edit self, weights: Weights, pairs: Int) {
+// Only the last pair shrinks the values. Until then they may grow 4 times with each pair, and a
+// float has to hold them.
+pub simd fn Rows.step_back(edit self, stencil: Stencil, pairs: Int) {
   require pairs >= 1
 
-  stencil = Stencil.new(weights)
-  shrink = weights.stay * weights.stay
-  var scale = shrink
+  pass = Pass.new(stencil)
+  var scale = stencil.shrink
   edit rows = @values
   for _ in 1..pairs {
-    stencil.step_twice(edit rows, row => row)
-    scale *= shrink
+    pass.step_twice(edit rows, row => row)
+    scale *= stencil.shrink
   }
 
-  stencil.step_twice(edit rows, row => times(row, scale))
+  pass.step_twice(edit rows, row => times(row, scale))
 }
 
 // For each lane, the weights of the neighbors when the middle one is 1.
 type Ratios { down: Row, up: Row }
 
 // The first and last rows each hold an edge level, which is given itself as its only neighbor.
-type Stencil { first: Ratios, inner: Ratios, last: Ratios }
+type Pass { first: Ratios, inner: Ratios, last: Ratios }
 
-inline fn Stencil.new(weights: Weights) -> Stencil {
-  down = weights.down / weights.stay
-  up = weights.up / weights.stay
+inline fn Pass.new(stencil: Stencil) -> Pass {
+  Stencil { down, up, .. } = stencil
   inner = Ratios { down: [down; lanes], up: [up; lanes] }
-  Stencil {
+  Pass {
     first: Ratios { down: with_lowest(inner.down, down + up), up: with_lowest(inner.up, 0.0) },
     inner,
     last: Ratios { down: with_highest(inner.down, 0.0), up: with_highest(inner.up, down + up) },
@@ -128,7 +134,7 @@ inline fn Stencil.new(weights: Weights) -> Stencil {
 }
 
 // Names that begin with `half` are for values after the first step.
-inline fn Stencil.step_twice(self, edit rows: [Row], finish: fn(Row) -> Row) {
+inline fn Pass.step_twice(self, edit rows: [Row], finish: fn(Row) -> Row) {
   require rows.size >= min_rows
 
   // The ends wrap around to each other, so what they need is read before it's overwritten.

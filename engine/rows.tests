@@ -35,7 +35,7 @@ test "values come back in the order that they were laid out" (before: Count, cou
 test "vector steps agree with plain ones" (count: Count, seed: u32, variance: u8, up: u8) {
   var rows = jagged_rows(count, seed), plain = rows.all_values()
   steps = Steps.covering(F64(variance) / 40.0, F64(up) / 255.0)
-  rows.step_back(steps.weights, steps.pairs)
+  rows.step_back(Stencil.new(steps.weights), steps.pairs)
   for _ in 0..2 * steps.pairs { plain = plain_step(plain, steps.weights) }
 
   for level, value in plain { expect (rows.value(level) - value).abs() <= 1e-14 }
@@ -43,7 +43,7 @@ test "vector steps agree with plain ones" (count: Count, seed: u32, variance: u8
 
 test "steps in which the fund can't move change nothing" {
   var rows = jagged_rows(4, 1)
-  rows.step_back(Steps.empty().weights, 3)
+  rows.step_back(Stencil.new(Steps.empty().weights), 3)
   expect rows.all_values() == jagged(4, 1)
 }
 

@@ -87,15 +87,12 @@ pub fn plan(policy: Policy, market: Market) -> List<Period> fails Problem {
   periods
 }
 
-// How the fund spreads over the grid. `variance` is for the `term` days from today until maturity.
-pub data Pace { term: Int, variance: Variance, up_share: Share }
+// `variance` is the fund's over the `term` days from today until maturity.
+pub fn steps_for(days: Int, term: Int, variance: Variance, up_share: Share) -> Steps {
+  require 0 <= days <= term
 
-pub inline fn Pace.steps(self, period: Period) -> Steps {
-  require 0 <= period.start <= period.end <= @term
+  tested claim (result.pairs > 0) == (days > 0)
 
-  tested claim (result.pairs > 0) == (period.start < period.end)
-
-  days = period.end - period.start
   if days == 0 { return Steps.empty() }
-  Steps.covering(@variance * (F64(days) / F64(@term)), @up_share)
+  Steps.covering(variance * (F64(days) / F64(term)), up_share)
 }

@@ -7,7 +7,7 @@ fn day(days: Int) -> Date {
 }
 
 // The policy matures after 40 days, with a variance of 2.5 for each.
-const pace = Pace { term: 40, variance: 100.0, up_share: 0.5 }
+fn steps_in(period: Period) -> Steps { steps_for(period.end - period.start, 40, 100.0, 0.5) }
 
 fn plan_for(days: [Int]) -> List<Period> {
   cash_outs = days.map(n => CashOut { date: day(n) })
@@ -16,7 +16,7 @@ fn plan_for(days: [Int]) -> List<Period> {
 }
 
 fn outline(days: [Int]) -> List<(Int, Int, Int)> {
-  plan_for(days).map(period => (Int(period.start), Int(period.end), pace.steps(period).pairs))
+  plan_for(days).map(period => (Int(period.start), Int(period.end), steps_in(period).pairs))
 }
 
 test "periods end on the dates, whatever order those come in" {
@@ -43,7 +43,7 @@ test "the steps before each date add up to its share of the variance" (days: Lis
       reached.push(period.start)
     }
 
-    Steps { pairs, weights } = pace.steps(period)
+    Steps { pairs, weights } = steps_in(period)
     covered += 2.0 * F64(pairs) * (weights.down + weights.up)
   }
 

@@ -5,37 +5,52 @@ import ./boundary { Boundary, Search, Threshold }
 import ./grid { Grid }
 import ./growth { Growth }
 import ./layout { Layout }
+import ./pace { Pace, Stride }
 import ./payout { Payout }
-import ./schedule { Pace, Period }
+import ./schedule { Period }
 import ./side { Side }
-import ./steps { Steps }
 import ./tail { Run, Stop, Tail }
 import ./terms { Market, Policy }
 
 // Returns a stop for the start of each period and one for maturity, and the number of steps in all.
-pub fn stops(policy: Policy, market: Market, periods: [Period], pace: Pace) -> (List<Stop>, Int) {
-  var discount = Growth.new(-market.interest), after_fees = Growth.new(-policy.fee)
-  var elapsed = 0.0, pairs = 0
-  found = List.filled_by(periods.size + 1, i => {
-    if i > 0 {
-      before = pace.steps(periods[i - 1])
-      elapsed += before.spread()
-      pairs += before.pairs
-    }
-
-    (paid, day) = if i == periods.size {
-      (Payout { share: 1.0, floor: policy.guarantee }, pace.term)
-    } else if periods[i].cash_out is some(position) {
-      (terms.payout_of(policy.cash_outs[position]), Int(periods[i].start))
+pub fn stops(
+  policy: Policy,
+  market: Market,
+  periods: [Period],
+  edit pace: Pace,
+) -> (List<Stop>, Int) {
+  var found = List<Stop>(), elapsed = 0.0, pairs = 0
+  var rates = Rates { discount: Growth.new(-market.interest), fees: Growth.new(-policy.fee) }
+  found.reserve_exact(periods.size + 1)
+  for period in periods {
+    paid = if period.cash_out is some(position) {
+      terms.payout_of(policy.cash_outs[position])
     } else {
-      (Payout { share: 0.0, floor: 0.0 }, 0)
+      Payout { share: 0.0, floor: 0.0 }
     }
 
-    share = paid.share * (market.fund * after_fees.after(day))
-    Stop { payout: Payout { share, floor: paid.floor * discount.after(day) }, time: elapsed }
-  })
+    found.push(rates.stop(paid, market.fund, period.start, elapsed))
+    stride = pace.stride(period)
+    elapsed += stride.spread
+    pairs += stride.pairs
+  }
 
+  at_maturity = Payout { share: 1.0, floor: policy.guarantee }
+  found.push(rates.stop(at_maturity, market.fund, market.days_until(policy.maturity), elapsed))
   (found, 2 * pairs)
+}
+
+type Rates { discount: Growth, fees: Growth }
+
+// In today's money, the fund is expected to lose just its fees.
+inline fn Rates.stop(edit self, paid: Payout, fund: F64, day: Int, elapsed: F64) -> Stop {
+  discount = @discount.after(day)
+  expected = fund * @fees.after(day)
+  Stop {
+    payout: Payout { share: paid.share * expected, floor: paid.floor * discount },
+    center_fund: expected / discount,
+    time: elapsed,
+  }
 }
 
 pub type Sweep { pub readonly grid: Grid, low: Tail, high: Tail, search: Search, longest_run: Int }
@@ -48,7 +63,7 @@ pub fn Sweep.new(shape: Layout, search: Search, maturity: Stop) -> Sweep {
 }
 
 // Goes back from the last of the stops to the one before it.
-pub inline fn Sweep.step_back(edit self, period: Steps, remaining: [Stop]) {
+pub inline fn Sweep.step_back(edit self, period: Stride, remaining: [Stop]) {
   require remaining.size >= 2
 
   ahead = remaining[..remaining.size - 1]
@@ -63,16 +78,16 @@ pub inline fn Sweep.step_back(edit self, period: Steps, remaining: [Stop]) {
     highest = @high.edge_for(:high, @grid, run, @search.margin)
 
     // If the edges have crossed, then no level both bends and matters.
-    @grid.step_back(period.weights, pairs, min(lowest, highest), highest)
+    @grid.step_back(period.stencil, pairs, min(lowest, highest), highest)
     left -= pairs
     now = until
   }
 }
 
 // Lets the holder leave, and returns where that pays better than staying.
-pub inline fn Sweep.cash_out(edit self, stop: Stop, date: Date, center_fund: F64) -> Boundary {
-  below = settle(edit @low, :low, @grid, @search, stop, center_fund)
-  above = settle(edit @high, :high, @grid, @search, stop, center_fund)
+pub inline fn Sweep.cash_out(edit self, stop: Stop, date: Date) -> Boundary {
+  below = settle(edit @low, :low, @grid, @search, stop)
+  above = settle(edit @high, :high, @grid, @search, stop)
   @grid.raise_to(stop.payout)
   @low.follow_bend(:low, @grid)
   @high.follow_bend(:high, @grid)
@@ -80,8 +95,8 @@ pub inline fn Sweep.cash_out(edit self, stop: Stop, date: Date, center_fund: F64
     date,
     below,
     above,
-    lowest_fund: center_fund * @grid.multiple(@grid.center() - @search.reach),
-    highest_fund: center_fund * @grid.multiple(@grid.center() + @search.reach),
+    lowest_fund: stop.center_fund * @grid.multiple(@grid.center() - @search.reach),
+    highest_fund: stop.center_fund * @grid.multiple(@grid.center() + @search.reach),
   }
 }
 
@@ -92,10 +107,9 @@ inline fn settle(
   staying: Grid,
   search: Search,
   stop: Stop,
-  center_fund: F64,
 ) -> Threshold {
   if not side.can_win(stop.payout, staying.best, search.margin) { return :nowhere }
-  (level, threshold) = search.threshold(side, staying, center_fund, stop.payout, end.anchor)
+  (level, threshold) = search.threshold(side, staying, stop.center_fund, stop.payout, end.anchor)
   end.restart(level, stop.time)
   threshold
 }

@@ -8,6 +8,7 @@
 // with distance in the same way. The two multiply, so the levels that count lie in an ellipse,
 // which runs from the last bend to the outermost level that an answer will be read from.
 
+import hint
 import ./grid { Grid }
 import ./payout { Payout }
 import ./side { Side }
@@ -21,7 +22,7 @@ const short_time = 5.0
 
 // A day on which the policy may end. Its payout is in the grid's terms: today's money, for a
 // level's multiple in place of its fund. Its time is the sum of `Steps.spread` from today.
-pub data Stop { payout: Payout, time: F64 }
+pub data Stop { payout: Payout, center_fund: F64, time: F64 }
 
 pub type Tail {
   // At the time `since`, the value was straight from this level outward.
@@ -45,7 +46,8 @@ pub inline fn Tail.new(side: Side, grid: Grid, now: F64) -> Tail {
   Tail { anchor: bend(side, grid, grid.best, grid.center()), since: now }
 }
 
-inline fn bend(side: Side, grid: Grid, payout: Payout, guess: Int) -> Int {
+fn bend(side: Side, grid: Grid, payout: Payout, guess: Int) -> Int {
+  hint.no_inline()
   side.innermost(grid.levels(), guess, level => side.is_past_bend(payout, grid.multiple(level)))
 }
 
@@ -87,6 +89,7 @@ inline fn Tail.level_at(self, side: Side, grid: Grid, distance: F64) -> Int {
 
 // Chooses an edge that lasts for the run, and for long enough that the window seldom has to move.
 fn Tail.plan_edge(edit self, side: Side, grid: Grid, run: Run, margin: F64) {
+  hint.no_inline()
   target = @target else @find_target(side, grid, run.stops, margin)
   @target = target
   @edge_until = max(min(run.until, run.from - F64(grid.levels()) / 8.0), target.time)
@@ -124,7 +127,7 @@ fn Tail.find_target(self, side: Side, grid: Grid, stops: [Stop], margin: F64) ->
     return Target { level: F64(level + side.outward), time: 0.0 }
   }
 
-  Stop { payout, time } = stops[next - 1]
+  Stop { payout, time, .. } = stops[next - 1]
   lead = side.strength(payout) / (side.strength(best) * (1.0 + margin)) - 1.0
   distance = distance_to_win(lead, @since - time, grid.spacing) + 1.0
   Target { level: F64(side.outer(furthest, @anchor)) + F64(side.outward) * distance, time }
