@@ -59,8 +59,19 @@ inline fn deal(levels: [F64], edit rows: List<Row>) {
   count = levels.size / lanes
   rows.truncate(count)
   rows.grow_to(count, [0.0; lanes])
-  for row in 0..count {
-    for lane in 0..lanes { rows[row][lane] = levels[lane * count + row] }
+
+  // The last block may overlap the one before it.
+  for next in 0..count by block {
+    first = min(next, count - block)
+    var runs = [[0.0; lanes]; block]
+    for i in 0..block {
+      low = levels[i * count + first..][..block]
+      high = levels[(i + block) * count + first..][..block]
+      runs[i] = [low[0], low[1], low[2], low[3], high[0], high[1], high[2], high[3]]
+    }
+
+    turned = transpose_halves(runs)
+    for i in 0..block { rows[first + i] = turned[i] }
   }
 }
 
@@ -69,10 +80,34 @@ pub simd fn Rows.write_values(self, edit out: [F64]) {
   require out.size == @levels()
 
   count = @values.size
-  for row in 0..count {
-    for lane in 0..lanes { out[lane * count + row] = @values[row][lane] }
+  for next in 0..count by block {
+    first = min(next, count - block)
+    var rows = [[0.0; lanes]; block]
+    for i in 0..block { rows[i] = load(@values[first + i]) }
+    runs = transpose_halves(rows)
+    for i in 0..block {
+      edit low = out[i * count + first..][..block]
+      for k in 0..block { low[k] = runs[i][k] }
+      edit high = out[(i + block) * count + first..][..block]
+      for k in 0..block { high[k] = runs[i][k + block] }
+    }
   }
 }
+
+// Levels are laid out four rows at a time.
+const block = lanes / 2
+
+// Transposes the 4 by 4 square in the rows' lower halves, and the one in their upper halves.
+inline fn transpose_halves(rows: [Row; block]) -> [Row; block] {
+  (a, b) = (even_lanes(rows[0], rows[1]), odd_lanes(rows[0], rows[1]))
+  (c, d) = (even_lanes(rows[2], rows[3]), odd_lanes(rows[2], rows[3]))
+  [even_pairs(a, c), even_pairs(b, d), odd_pairs(a, c), odd_pairs(b, d)]
+}
+
+inline fn even_lanes(a: Row, b: Row) -> Row { [a[0], b[0], a[2], b[2], a[4], b[4], a[6], b[6]] }
+inline fn odd_lanes(a: Row, b: Row) -> Row { [a[1], b[1], a[3], b[3], a[5], b[5], a[7], b[7]] }
+inline fn even_pairs(a: Row, b: Row) -> Row { [a[0], a[1], b[0], b[1], a[4], a[5], b[4], b[5]] }
+inline fn odd_pairs(a: Row, b: Row) -> Row { [a[2], a[3], b[2], b[3], a[6], a[7], b[6], b[7]] }
 
 // Raises each value that's below the payout for its multiple.
 pub simd fn Rows.raise_to(edit self, payout: Payout) {
