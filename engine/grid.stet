@@ -111,10 +111,10 @@ pub inline fn Grid.step_back(edit self, stencil: Stencil, pairs: Int, lowest: In
   @window.step_back(stencil, pairs)
 }
 
-const short_run = 32
+const short_run = 8
 
 // Moving the window takes about as long as this many pairs of steps.
-const move_cost = 8
+const move_cost = 4
 
 fn Grid.move_window(edit self, first: Size, size: Size) {
   hint.no_inline()

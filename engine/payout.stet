@@ -8,7 +8,11 @@ pub inline fn Payout.best_with(self, other: Payout) -> Payout {
   Payout { share: larger(@share, other.share), floor: larger(@floor, other.floor) }
 }
 
-// Unlike `max`, this has no rule for NaNs, so it takes one instruction.
+// Unlike `max` and `min`, these have no rule for NaNs, so each takes one instruction.
 pub inline fn larger(a: F64, b: F64) -> F64 {
   if a > b { a } else { b }
+}
+
+pub inline fn smaller(a: F64, b: F64) -> F64 {
+  if a < b { a } else { b }
 }

@@ -10,7 +10,7 @@
 
 import hint
 import ./grid { Grid }
-import ./payout { Payout }
+import ./payout { Payout, larger, smaller }
 import ./side { Side }
 
 // What's left out lies past this many standard deviations, and is smaller than the steps' rounding
@@ -56,10 +56,17 @@ pub inline fn Tail.restart(edit self, level: Int, now: F64) {
   self = Tail { anchor: level, since: now }
 }
 
+// The anchor, or a level further out if that's needed to pass this payout's bend.
+inline fn Tail.past_bend(self, side: Side, grid: Grid, payout: Payout) -> Int {
+  if side.is_past_bend(payout, grid.multiple(@anchor)) { return @anchor }
+  bend(side, grid, payout, @anchor)
+}
+
 // A cash-out may have moved the best payout's bend past the anchor.
 pub inline fn Tail.follow_bend(edit self, side: Side, grid: Grid) {
-  if not side.is_past_bend(grid.best, grid.multiple(@anchor)) {
-    @anchor = bend(side, grid, grid.best, @anchor)
+  level = @past_bend(side, grid, grid.best)
+  if level != @anchor {
+    @anchor = level
     @edge_until = F64.infinity()
   }
 }
@@ -88,27 +95,32 @@ inline fn Tail.level_at(self, side: Side, grid: Grid, distance: F64) -> Int {
 }
 
 // Chooses an edge that lasts for the run, and for long enough that the window seldom has to move.
-fn Tail.plan_edge(edit self, side: Side, grid: Grid, run: Run, margin: F64) {
-  hint.no_inline()
+inline fn Tail.plan_edge(edit self, side: Side, grid: Grid, run: Run, margin: F64) {
   target = @target else @find_target(side, grid, run.stops, margin)
   @target = target
-  @edge_until = max(min(run.until, run.from - F64(grid.levels()) / 8.0), target.time)
+  offset = F64(side.outward) * (target.level - F64(@anchor))
 
   // These times are counted back from `since`.
   whole = @since - target.time
-  first = max(@since - run.from, 0.0)
-  last = @since - @edge_until
+  if whole <= F64(grid.levels()) / 2.0 {
+    // One edge will do. The way out to it from the anchor, and back to the target, is long enough.
+    spread = deviations * whole.sqrt()
+    @edge = @level_at(side, grid, smaller(0.5 * (offset + spread) + 1.0, spread))
+    @edge_until = target.time
+    return
+  }
 
-  offset = F64(side.outward) * (target.level - F64(@anchor))
+  @edge_until = larger(smaller(run.until, run.from - F64(grid.levels()) / 8.0), target.time)
+  first = larger(@since - run.from, 0.0)
+  last = @since - @edge_until
   widest = 0.5 * whole * (1.0 + offset / (offset * offset + deviations * deviations * whole).sqrt())
-  at = min(max(widest, first), last)
+  at = smaller(larger(widest, first), last)
   ellipse = offset * (at / whole) + deviations * (at * (1.0 - at / whole)).sqrt()
-  spread = min(steps_within(last), deviations * last.sqrt())
-  @edge = @level_at(side, grid, min(ellipse + 1.0, spread))
+  @edge = @level_at(side, grid, smaller(ellipse + 1.0, deviations * last.sqrt()))
 }
 
 // Looks ahead through the stops, from the last to the first, until this side's payout can win.
-fn Tail.find_target(self, side: Side, grid: Grid, stops: [Stop], margin: F64) -> Target {
+inline fn Tail.find_target(self, side: Side, grid: Grid, stops: [Stop], margin: F64) -> Target {
   var best = grid.best, next = stops.size
   while next > 0 and not side.can_win(stops[next - 1].payout, best, margin) {
     best = best.best_with(stops[next - 1].payout)
@@ -119,27 +131,43 @@ fn Tail.find_target(self, side: Side, grid: Grid, stops: [Stop], margin: F64) ->
   // thresholds lie inside of the bend, too.
   other = side.opposite()
   reached = if next > 0 { best.best_with(stops[next - 1].payout) } else { best }
-  furthest = bend(side, grid, side.part(grid.best).best_with(other.part(reached)), @anchor)
+  moved = side.part(grid.best).best_with(other.part(reached))
   if next == 0 {
     // Today's delta is read from the levels beside the center.
     has_thresholds = other.strength(reached) > other.strength(grid.best)
-    level = if has_thresholds { side.outer(furthest, grid.center()) } else { grid.center() }
+    level = if has_thresholds {
+      side.outer(bend(side, grid, moved, @anchor), grid.center())
+    } else {
+      grid.center()
+    }
+
     return Target { level: F64(level + side.outward), time: 0.0 }
   }
 
   Stop { payout, time, .. } = stops[next - 1]
-  lead = side.strength(payout) / (side.strength(best) * (1.0 + margin)) - 1.0
-  distance = distance_to_win(lead, @since - time, grid.spacing) + 1.0
-  Target { level: F64(side.outer(furthest, @anchor)) + F64(side.outward) * distance, time }
+  distance = distance_to_win(
+    side.strength(payout),
+    side.strength(best) * (1.0 + margin),
+    @since - time,
+    grid.spacing,
+  ) + 1.0
+  Target { level: F64(@past_bend(side, grid, moved)) + F64(side.outward) * distance, time }
 }
 
-// A payout leads the best later one by a share `lead`. Returns how many levels beyond the bend it's
-// sure to beat staying, after the bend has spread for that long.
+// Returns how many levels beyond the bend a payout of some strength is sure to beat staying, if the
+// best later one is `weaker`, and the bend has spread for that long.
 //
 // At k standard deviations from a bend, for a k of 1 or more, a value exceeds the best payout by a
 // share of less than `deviation / 2 * e^(-k^2 / 2)`, where `deviation` is the fund's logarithm's.
-fn distance_to_win(lead: F64, time: F64, spacing: F64) -> F64 {
-  deviation = time.sqrt() * spacing
-  k_squared = 2.0 * (deviation / 2.0 / lead).ln()
-  (k_squared.clamp(1.0, deviations * deviations) * time).sqrt()
+inline fn distance_to_win(strength: F64, weaker: F64, time: F64, spacing: F64) -> F64 {
+  levels = time.sqrt()
+  k_squared = 2.0 * ln_or_more(0.5 * spacing * levels * (weaker / (strength - weaker)))
+  levels * smaller(larger(k_squared, 1.0).sqrt(), deviations)
+}
+
+const ln_2 = 2.0.ln()
+
+// A float's bits are nearly its logarithm. For a normal one, this is too high by less than 0.07.
+inline fn ln_or_more(x: F64) -> F64 {
+  (F64(Int(x.bits() >> 32)) * (1.0 / 1_048_576.0) - 1023.0 + 0.09) * ln_2
 }
