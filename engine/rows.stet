@@ -180,21 +180,37 @@ inline fn Pass.step_twice(self, edit rows: [Row], finish: fn(Row) -> Row) {
   half_bottom = @first.mix(below_first(bottom, top), bottom, next)
   half_top = @last.mix(load(rows[last - 1]), top, above_last(bottom, top))
 
-  var behind = next, here = load(rows[2])
-  var half_behind = half_bottom, half_here = @inner.mix(bottom, next, here)
-  rows[0] = finish(@first.mix(below_first(half_bottom, half_top), half_behind, half_here))
-  for row in 3..rows.size {
-    ahead = load(rows[row])
-    half_ahead = @inner.mix(behind, here, ahead)
-    rows[row - 2] = finish(@inner.mix(half_behind, half_here, half_ahead))
-    behind = here
-    here = ahead
-    half_behind = half_here
-    half_here = half_ahead
+  here = load(rows[2])
+  half_here = @inner.mix(bottom, next, here)
+  rows[0] = finish(@first.mix(below_first(half_bottom, half_top), half_bottom, half_here))
+
+  // Taking four rows at once saves most of the moves between registers, which AVX2 would feel.
+  var held = Held { behind: next, here, half_behind: half_bottom, half_here }, row = 3
+  while row + 4 <= rows.size {
+    for k in 0..4 {
+      rows[row + k - 2] = finish(held.advance(@inner, load(rows[row + k])))
+    }
+
+    row += 4
   }
 
-  rows[last - 1] = finish(@inner.mix(half_behind, half_here, half_top))
-  rows[last] = finish(@last.mix(half_here, half_top, above_last(half_bottom, half_top)))
+  for rest in row..rows.size {
+    rows[rest - 2] = finish(held.advance(@inner, load(rows[rest])))
+  }
+
+  rows[last - 1] = finish(@inner.mix(held.half_behind, held.half_here, half_top))
+  rows[last] = finish(@last.mix(held.half_here, half_top, above_last(half_bottom, half_top)))
+}
+
+// The last two rows that a pass has read, and the last two that it has taken one step.
+type Held { behind: Row, here: Row, half_behind: Row, half_here: Row }
+
+// Takes in the next row, and returns the one two before it, after both steps.
+inline fn Held.advance(edit self, ratios: Ratios, ahead: Row) -> Row {
+  half_ahead = ratios.mix(@behind, @here, ahead)
+  done = ratios.mix(@half_behind, @half_here, half_ahead)
+  self = Held { behind: @here, here: ahead, half_behind: @half_here, half_here: half_ahead }
+  done
 }
 
 inline fn Ratios.mix(self, below: Row, middle: Row, above: Row) -> Row {
