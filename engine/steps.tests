@@ -20,3 +20,9 @@ test "steps add up to the variance, and fewer wouldn't be stable" (thousandths: 
   expect (covered - variance).abs() <= 1e-14 * variance
   expect steps.pairs == 1 or variance / F64(2 * (steps.pairs - 1)) > 0.5
 }
+
+test "a spread covers the variance, and a third for each step" (thousandths: u16) {
+  variance = F64(thousandths) / 1000.0
+  steps = Steps.covering(variance, 0.5)
+  expect steps.spread().is_near(max(variance, 2.0 * F64(steps.pairs) / 3.0), 1e-12)
+}

@@ -40,19 +40,22 @@ fn Drawn.terms(self) -> (Policy, Market, Options) {
   (contract, now, Options { levels: @levels })
 }
 
+// The share of a value that may be rounding error.
+fn rounding(steps: Int) -> F64 { 1e-12 + 1e-15 * F64(steps) }
+
 // At a threshold, leaving has to win, and by no more than the allowance for rounding.
 fn expect_break_even(fund: F64, leaving: F64, levels: [Level], steps: Int) {
   above = max(levels.partition_point(level => level.fund < fund), 1)
   (low, high) = (levels[above - 1], levels[above])
   part = (fund - low.fund) / (high.fund - low.fund)
   staying = low.staying + part * (high.staying - low.staying)
-  expect staying < leaving <= staying * (1.0 + 2e-12 + 2e-15 * F64(steps))
+  expect staying < leaving <= staying * (1.0 + 2.0 * rounding(steps))
 }
 
 fn expect_agreement(contract: Policy, now: Market, options: Options) {
   fast = cashout.value(contract, now, options)
   slow = plain.value(contract, now, options)
-  expect fast.value.is_near(slow.value, 1e-11 * slow.value)
+  expect fast.value.is_near(slow.value, min(rounding(slow.steps), 1e-11) * slow.value)
   expect fast.delta.is_near(slow.delta, 1e-9 * slow.value / now.fund)
   expect fast.boundaries.map(it => it.date) == slow.choices.map(it => it.terms.date)
   expect fast.steps == slow.steps
@@ -99,6 +102,46 @@ test "contracts with regular dates agree with the plain version" (seed: u32) {
   fund = 100.0 * (volatility * years.sqrt() * (6.0 * rng.float() - 3.0)).exp()
   now = market(fund, 0.07 * rng.float() - 0.01, volatility)
   expect_agreement(contract, now, Options { levels: u32(100 + rng.below(200)), span: 1.01 })
+}
+
+// These are the terms that could mislead the window: bends far from the fund or off the grid, near
+// ties, payouts that jump about from date to date, and funds that are very calm or very wild.
+test "erratic contracts agree with the plain version" (seed: u32) {
+  var rng = random.new(seed)
+  gap = [1, 30, 365][rng.below(3)]
+  count = rng.below(25)
+  days = gap * count + rng.below(2 * gap)
+  volatility = [1e-4, 0.01, 0.1, 0.5, 3.0][rng.below(5)] * rng.float()
+  deviation = volatility * (F64(days) / 365.0).sqrt() + 0.02
+  noise = [0.0, 0.01, 0.3, 1.0][rng.below(4)]
+  floor = [0.0, 80.0, 100.0][rng.below(3)]
+
+  var dates = List<CashOut>()
+  for i in 0..=count {
+    if rng.float() < 0.2 + 0.6 * noise { continue }
+    jump = (noise * deviation * (8.0 * rng.float() - 6.0)).exp()
+    charge = noise * rng.float().powi(3)
+    dates.push(CashOut { date: day(gap * i), charge, floor: floor * jump })
+  }
+
+  fee = [0.0, 1e-9, 1e-5, 0.03, 0.3][rng.below(5)] * rng.float()
+  interest = [0.0, 1e-9, -0.05, 0.05, 0.3][rng.below(5)] * rng.float()
+  guarantee = if rng.below(8) == 0 { 0.0 } else { 100.0 }
+  fund = 100.0 * (deviation * (20.0 * rng.float() - 10.0) * rng.float()).exp()
+  options = Options { levels: u32(32 + rng.below(300)), span: [1.01, 1.5][rng.below(2)] }
+  contract = with_cash_outs(dates, policy(days, guarantee, fee))
+  expect_agreement(contract, market(fund, interest, volatility), options)
+}
+
+test "a month-end policy agrees with the plain version" {
+  (gap, floor) = each((365, 0.0), (30, 85.0), (1, 0.0))
+  dates = List.filled_by(1824 / gap, i => {
+    days_left = 1825 - gap * (i + 1)
+    CashOut { date: day(gap * (i + 1)), charge: 0.07 * F64(days_left) / 1825.0, floor }
+  })
+
+  contract = with_cash_outs(dates, policy(1825, fee: 0.025))
+  expect_agreement(contract, market(fund: 85.0), Options { levels: 512 })
 }
 
 test "the default grid agrees with the plain version" {
