@@ -111,9 +111,15 @@ inline fn odd_pairs(a: Row, b: Row) -> Row { [a[2], a[3], b[2], b[3], a[6], a[7]
 
 // Raises each value that's below the payout for its multiple.
 pub simd fn Rows.raise_to(edit self, payout: Payout) {
-  tested claim every level in 0..@levels() { not @value(level) < payout.amount(@multiple(level)) }
+  claim every level in 0..@levels() { not @value(level) < payout.amount(@multiple(level)) }
 
   for row in 0..@values.size {
+    invariant every done in 0..row {
+      every lane in 0..lanes {
+        not @values[done][lane] < payout.amount(@multiples[done][lane])
+      }
+    }
+
     multiples = load(@multiples[row])
     var values = load(@values[row])
     for lane in 0..lanes {

@@ -29,16 +29,16 @@ spec fn has_repeat(cash_outs: [CashOut], market: Market) -> Bool {
 pub fn plan(policy: Policy, market: Market) -> List<Period> fails Problem {
   require market.days_until(policy.maturity) >= 0
 
-  tested claim if fails {
+  claim if fails {
     has_repeat(policy.cash_outs, market) or any late in policy.cash_outs {
       market.days_until(late.date) > market.days_until(policy.maturity)
     }
   }
 
-  tested claim if succeeds { fills(result, market.days_until(policy.maturity)) }
+  claim if succeeds { fills(result, market.days_until(policy.maturity)) }
 
   // No date is skipped.
-  tested claim if succeeds {
+  claim if succeeds {
     every i in 0..policy.cash_outs.size {
       market.days_until(policy.cash_outs[i].date) < 0
         or any period in result { period.cash_out == i }
@@ -46,7 +46,7 @@ pub fn plan(policy: Policy, market: Market) -> List<Period> fails Problem {
   }
 
   // No date is moved.
-  tested claim if succeeds {
+  claim if succeeds {
     every period in result {
       if period.cash_out is some(i) {
         i < policy.cash_outs.size and period.start == market.days_until(policy.cash_outs[i].date)
@@ -55,27 +55,27 @@ pub fn plan(policy: Policy, market: Market) -> List<Period> fails Problem {
   }
 
   // No date is used twice, and no two share a step.
-  tested claim if succeeds {
+  claim if succeeds {
     result[0].cash_out is none and every i in 1..result.size {
       every j in i + 1..result.size { result[i].start < result[j].start }
     }
   }
 
   term = i32(market.days_until(policy.maturity))
-  var periods = List<Period>(), latest = -1, is_in_order = true
-  periods.reserve_exact(policy.cash_outs.size + 1)
-  periods.push(Period { start: 0, end: term, cash_out: none })
-  for i, cash_out in policy.cash_outs {
-    day = market.days_until(cash_out.date)
-    if day > term { fail :after_maturity(cash_out.date) }
-    if day < 0 { continue }
-    if day < latest { is_in_order = false }
-    latest = day
-    periods.push(Period { start: i32(day), end: term, cash_out: i })
-  }
-
-  if not is_in_order { periods[1..].sort_by(period => period.start) }
+  var periods = open_periods(policy.cash_outs, market, term)
+  spec unlinked = periods
   for i in 1..periods.size {
+    invariant periods.size == unlinked.size
+    invariant every k in 0..periods.size {
+      periods[k].start == unlinked[k].start
+        and periods[k].cash_out == unlinked[k].cash_out
+        and periods[k].end == if k + 1 < i { unlinked[k + 1].start } else { term }
+    }
+
+    invariant every k in 1..i {
+      every j in k + 1..i { unlinked[k].start < unlinked[j].start }
+    }
+
     // Two sets of terms for one date are refused, since either could be the one that was meant.
     if periods[i - 1].cash_out is some(earlier) and periods[i - 1].start == periods[i].start {
       fail :repeated_date(policy.cash_outs[earlier].date)
@@ -87,11 +87,97 @@ pub fn plan(policy: Policy, market: Market) -> List<Period> fails Problem {
   periods
 }
 
+// Returns the same periods as `plan`, except that each lasts until maturity.
+fn open_periods(cash_outs: [CashOut], market: Market, term: i32) -> List<Period> fails Problem {
+  require term >= 0
+
+  claim if fails {
+    any late in cash_outs { market.days_until(late.date) > term }
+  }
+
+  claim if succeeds {
+    result.size > 0 and result[0] == Period { start: 0, end: term, cash_out: none }
+  }
+
+  claim if succeeds {
+    every k in 1..result.size {
+      result[k].cash_out is some(i)
+        and i < cash_outs.size
+        and result[k].start == market.days_until(cash_outs[i].date)
+        and 0 <= result[k].start <= term
+        and result[k].end == term
+    }
+  }
+
+  claim if succeeds {
+    every i in 0..cash_outs.size {
+      market.days_until(cash_outs[i].date) < 0
+        or any k in 1..result.size { result[k].cash_out == i }
+    }
+  }
+
+  claim if succeeds {
+    every k in 1..result.size {
+      every j in k + 1..result.size {
+        result[k].start <= result[j].start and result[k].cash_out != result[j].cash_out
+      }
+    }
+  }
+
+  var periods = List<Period>(), latest = -1, is_in_order = true
+  periods.reserve_exact(cash_outs.size + 1)
+  periods.push(Period { start: 0, end: term, cash_out: none })
+  for at, cash_out in cash_outs {
+    invariant periods.size > 0 and periods[0] == Period { start: 0, end: term, cash_out: none }
+    invariant every k in 1..periods.size {
+      periods[k].cash_out is some(i)
+        and i < at
+        and periods[k].start == market.days_until(cash_outs[i].date)
+        and 0 <= periods[k].start <= term
+        and periods[k].end == term
+    }
+
+    invariant every i in 0..at {
+      market.days_until(cash_outs[i].date) < 0
+        or any k in 1..periods.size { periods[k].cash_out == i }
+    }
+
+    invariant every k in 1..periods.size {
+      every j in k + 1..periods.size { periods[k].cash_out != periods[j].cash_out }
+    }
+
+    invariant if is_in_order {
+      every k in 1..periods.size {
+        periods[k].start <= latest
+          and every j in k + 1..periods.size { periods[k].start <= periods[j].start }
+      }
+    }
+
+    day = market.days_until(cash_out.date)
+    if day > term { fail :after_maturity(cash_out.date) }
+    if day < 0 { continue }
+    if day < latest { is_in_order = false }
+    latest = day
+    periods.push(Period { start: i32(day), end: term, cash_out: at })
+  }
+
+  if not is_in_order {
+    spec before = periods
+    periods[1..].sort_by(period => period.start)
+    prove every k in 1..before.size { periods[1..].has(before[1..][k - 1]) }
+    prove every k in 1..before.size {
+      any j in 1..periods.size { periods[j] == before[k] }
+    }
+  }
+
+  periods
+}
+
 // `variance` is the fund's over the `term` days from today until maturity.
 pub fn steps_for(days: Int, term: Int, variance: Variance, up_share: Share) -> Steps {
   require 0 <= days <= term
 
-  tested claim (result.pairs > 0) == (days > 0)
+  claim (result.pairs > 0) == (days > 0)
 
   if days == 0 { return Steps.empty() }
   Steps.covering(variance * (F64(days) / F64(term)), up_share)
