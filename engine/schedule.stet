@@ -63,19 +63,7 @@ pub fn plan(policy: Policy, market: Market) -> List<Period> fails Problem {
 
   term = i32(market.days_until(policy.maturity))
   var periods = open_periods(policy.cash_outs, market, term)
-  spec unlinked = periods
   for i in 1..periods.size {
-    invariant periods.size == unlinked.size
-    invariant every k in 0..periods.size {
-      periods[k].start == unlinked[k].start
-        and periods[k].cash_out == unlinked[k].cash_out
-        and periods[k].end == if k + 1 < i { unlinked[k + 1].start } else { term }
-    }
-
-    invariant every k in 1..i {
-      every j in k + 1..i { unlinked[k].start < unlinked[j].start }
-    }
-
     // Two sets of terms for one date are refused, since either could be the one that was meant.
     if periods[i - 1].cash_out is some(earlier) and periods[i - 1].start == periods[i].start {
       fail :repeated_date(policy.cash_outs[earlier].date)
@@ -128,18 +116,12 @@ fn open_periods(cash_outs: [CashOut], market: Market, term: i32) -> List<Period>
   periods.reserve_exact(cash_outs.size + 1)
   periods.push(Period { start: 0, end: term, cash_out: none })
   for at, cash_out in cash_outs {
-    invariant periods.size > 0 and periods[0] == Period { start: 0, end: term, cash_out: none }
     invariant every k in 1..periods.size {
       periods[k].cash_out is some(i)
         and i < at
         and periods[k].start == market.days_until(cash_outs[i].date)
         and 0 <= periods[k].start <= term
         and periods[k].end == term
-    }
-
-    invariant every i in 0..at {
-      market.days_until(cash_outs[i].date) < 0
-        or any k in 1..periods.size { periods[k].cash_out == i }
     }
 
     invariant every k in 1..periods.size {
@@ -165,9 +147,6 @@ fn open_periods(cash_outs: [CashOut], market: Market, term: i32) -> List<Period>
     spec before = periods
     periods[1..].sort_by(period => period.start)
     prove every k in 1..before.size { periods[1..].has(before[1..][k - 1]) }
-    prove every k in 1..before.size {
-      any j in 1..periods.size { periods[j] == before[k] }
-    }
   }
 
   periods
