@@ -54,7 +54,8 @@ pub fn Layout.new(policy: Policy, market: Market, options: Options) -> Layout fa
 }
 
 // During a run, values may grow 4 times with each pair of steps, or by less than e^1.4. They start
-// below twice e^exponent, and must stay below e^709.7.
+// below twice e^exponent, and must stay below e^709.7. The factor that shrinks them again has to
+// fit in a float too.
 fn longest_run(exponent: F64) -> Int {
   (min(709.0 - exponent, 360.0) / 1.4).floor().to_int() else panic("the exponent was checked")
 }

@@ -1,3 +1,5 @@
+import ./floats { larger }
+
 // What leaving pays: a share of the fund, or a fixed floor if that's more.
 pub data Payout { share: F64, floor: F64 }
 
@@ -6,13 +8,4 @@ pub inline fn Payout.amount(self, fund: F64) -> F64 { larger(@share * fund, @flo
 // Pays whichever of the two is more.
 pub inline fn Payout.best_with(self, other: Payout) -> Payout {
   Payout { share: larger(@share, other.share), floor: larger(@floor, other.floor) }
-}
-
-// Unlike `max` and `min`, these have no rule for NaNs, so each takes one instruction.
-pub inline fn larger(a: F64, b: F64) -> F64 {
-  if a > b { a } else { b }
-}
-
-pub inline fn smaller(a: F64, b: F64) -> F64 {
-  if a < b { a } else { b }
 }

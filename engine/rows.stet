@@ -4,7 +4,8 @@
 // that lane of that row. A row's neighbors are then simply the rows before and after it. A pass
 // loads each row once and works in place, and only has to shift lanes at its two ends.
 
-import ./payout { Payout, larger }
+import ./floats { larger }
+import ./payout { Payout }
 import ./steps { Weights }
 
 pub const lanes = 8

@@ -56,6 +56,9 @@ pub inline fn Side.innermost(self, levels: Int, guess: Int, passes: fn(Int) -> B
   direction = if start_passes { -@outward } else { @outward }
   var near = guess, far = guess, stride = 1
   loop {
+    invariant 0 <= near < levels and stride >= 1
+    decreases if direction > 0 { levels - near } else { near }
+
     far = (near + direction * stride).clamp(0, levels - 1)
     if far == near { return near }
     if passes(far) != start_passes { break }
@@ -64,6 +67,8 @@ pub inline fn Side.innermost(self, levels: Int, guess: Int, passes: fn(Int) -> B
   }
 
   while (far - near).abs() > 1 {
+    decreases (far - near).abs()
+
     middle = (near + far) / 2
     if passes(middle) == start_passes { near = middle } else { far = middle }
   }

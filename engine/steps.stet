@@ -1,6 +1,6 @@
 // Cuts a stretch of time into steps that are short enough to be stable.
 
-import ./payout { larger }
+import ./floats { larger }
 
 // The variance of the fund's logarithm over some time, with the grid's spacing as its unit. A grid
 // has fewer than 2^32 levels and spans 16 standard deviations, so this stays under 2^56.

@@ -9,8 +9,9 @@
 // which runs from the last bend to the outermost level that an answer will be read from.
 
 import hint
+import ./floats { larger, smaller }
 import ./grid { Grid }
-import ./payout { Payout, larger, smaller }
+import ./payout { Payout }
 import ./side { Side }
 
 // What's left out lies past this many standard deviations, and is smaller than the steps' rounding
@@ -86,6 +87,7 @@ pub inline fn Tail.edge_for(edit self, side: Side, grid: Grid, run: Run, margin:
   @edge
 }
 
+// Each step counts for at least a third.
 inline fn steps_within(time: F64) -> F64 { 3.0 * time }
 
 // Returns a level that's more than `distance` beyond the anchor, or else the grid's outermost.
@@ -110,6 +112,7 @@ inline fn Tail.plan_edge(edit self, side: Side, grid: Grid, run: Run, margin: F6
     return
   }
 
+  // Take the ellipse where it's widest between the start of the run and the end of this edge's use.
   @edge_until = larger(smaller(run.until, run.from - F64(grid.levels()) / 8.0), target.time)
   first = larger(@since - run.from, 0.0)
   last = @since - @edge_until
@@ -128,7 +131,7 @@ inline fn Tail.find_target(self, side: Side, grid: Grid, stops: [Stop], margin: 
   }
 
   // On the way, the other side's payout may move the bend, but no further out than this. Its
-  // thresholds lie inside of the bend, too.
+  // thresholds lie inside the bend, too.
   other = side.opposite()
   reached = if next > 0 { best.best_with(stops[next - 1].payout) } else { best }
   moved = side.part(grid.best).best_with(other.part(reached))

@@ -1,0 +1,9 @@
+// Unlike `max` and `min`, these have no rule for NaNs, so each takes one instruction.
+
+pub inline fn larger(a: F64, b: F64) -> F64 {
+  if a > b { a } else { b }
+}
+
+pub inline fn smaller(a: F64, b: F64) -> F64 {
+  if a < b { a } else { b }
+}
