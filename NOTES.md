@@ -6,6 +6,7 @@ The brief doesn't name the product or the model, so these are choices for the ow
 - **Which value?** That of the whole policy, fund included, since that's what can be compared with a cash-out amount.
 - **Which fees and market?** One yearly fee, taken continuously as a share of the fund. The fund is lognormal, and interest and volatility are constant.
 - **Which cash-out terms?** A list of dates. Each pays the fund less a percentage charge, or a fixed floor if that's more.
+- **Must every level be stepped?** The brief has each grid value computed from three neighbors. That's taken to name the method, and to allow skipping the levels that can't change an answer by more than rounding does.
 
 ## Rules that must always hold
 1. On a date when I may leave, my policy is never valued below what I'd get by leaving.

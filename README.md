@@ -53,26 +53,30 @@ Terms that can't be valued fail with a `Problem` that says what's wrong.
 - `steps` is the number of time steps that were taken.
 
 ## Method and speed
-The fund is lognormal. The grid is evenly spaced in its logarithm, and moves with its expected growth. Each value is a discounted average of three neighboring levels one step later. Time is cut at the contract's dates first, and each period then gets as many steps as stability needs. The vector code works on eight levels at once, and takes two steps in each pass.
+The fund is lognormal. The grid is evenly spaced in its logarithm, and moves with its expected growth. Values are kept in today's money, so each is an average of three neighboring levels one step later. Time is cut at the contract's dates first, and each period then gets as many steps as stability needs. The vector code works on eight levels at once, and takes two steps in each pass.
 
-These times are from examples/bench.stet, for a 30-year policy on one core with AVX-512. With AVX2 they're up to twice as long. With yearly dates, the plain version takes about six times as long.
+Only a window of the grid is stepped, typically under a third of it. Outside it, a level is either worth just a floor or a share of its fund, or is too far away to affect an answer. The window reaches 7 standard deviations, so what it leaves out is no larger than the steps' rounding errors. engine/tail.stet explains how it's chosen.
+
+These times are from examples/bench.stet, for a 30-year policy with a floor, on one core with AVX-512. With AVX2 they're up to twice as long.
 
 | Levels | Yearly dates | Daily dates |
 |-:|-:|-:|
-| 256 | 0.04 ms | 3 ms |
-| 1,024 | 0.6 ms | 6 ms |
-| 4,096 | 39 ms | 51 ms |
-| 16,384 | 4.3 s | 4.7 s |
+| 256 | 0.02 ms | 1.3 ms |
+| 1,024 | 0.13 ms | 1.5 ms |
+| 4,096 | 7 ms | 8 ms |
+| 16,384 | 0.32 s | 0.22 s |
+
+A call uses one core, so value a book with a parallel loop, as examples/month_end.stet does. It values 20,000 policies three times each. That takes 12 s and 3.3 MB on one core, or 3.4 s and 11 MB on four.
 
 Doubling the levels makes the error about four times smaller. On the default grid, the tests' ten-year policy is within 0.001% of the exact formula.
 
 ## What's proved
-- **The cash-out pass leaves no level of the grid below the cash-out amount for its fund.** Working out that amount, running the pass on each date and reading today's value from it are only tested.
-- **The schedule puts each cash-out date that hasn't passed on exactly one time step,** at its own day, and runs from today to maturity with no gap or overlap. A schedule is refused only for a repeated date or one after maturity. Counting the days between dates is only tested.
+- **The cash-out pass leaves no level of the window below the cash-out amount for its fund.** The levels outside the window are only tested. So are giving each level its fund, working out that amount, running the pass on each date and reading today's value from it.
+- **The schedule puts each cash-out date that hasn't passed on exactly one time step,** at its own day, and runs from today to maturity with no gap or overlap. A schedule is refused only for a repeated date or one after maturity. Counting the days between dates, and taking each period's own steps in turn, are only tested.
 - **Every step's weights are stable:** none is negative, and up to rounding they add up to 1 and leave at least half in the middle. That the steps add up to the fund's variance, and that the vector code applies the weights, is only tested.
 
 ## What's only tested
-- Value and delta agree with a plain version on generated terms, the value to 1 part in 10^11. So does the advice to leave or stay, at each level that's examined.
+- Value and delta agree with a plain version that steps every level, on generated terms, the value to 1 part in 10^11. So do the thresholds, and the advice to leave or stay at each level that's examined. This is what checks that the window is wide enough.
 - Values agree with the Black-Scholes formula and with a binomial tree. A last date's boundary breaks even by the formula.
 - No policy is worth less than any one way to leave it, or more than its fund plus its best floor.
 - Extreme terms get a finite answer or a refusal.
