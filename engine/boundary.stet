@@ -4,7 +4,6 @@
 // it. So a floor can only win below some fund, and a share of the fund can only win above one. Each
 // of those two thresholds is sought from where it last was.
 
-import hint
 import time { Date }
 import ./grid { Grid }
 import ./payout { Payout }
@@ -99,7 +98,6 @@ inline fn Search.crossing_at(
 }
 
 fn Search.find_crossing(self, side: Side, staying: Grid, payout: Payout, guess: Int) -> Crossing {
-  hint.no_inline()
   level = side.innermost(staying.levels(), guess, it => @gain(staying, payout, it) > 0.0)
   @crossing_at(side, staying, payout, level)
 }

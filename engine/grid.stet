@@ -5,7 +5,6 @@
 // the best share of its fund. Steps don't change those values, so only a window of levels is stored
 // and stepped.
 
-import hint
 import ./payout { Payout }
 import ./rows { Rows, Stencil, lanes, min_rows }
 
@@ -117,7 +116,6 @@ const short_run = 8
 const move_cost = 4
 
 fn Grid.move_window(edit self, first: Size, size: Size) {
-  hint.no_inline()
   end = first + size
   old_end = @first + @window.levels()
   @window.write_values(edit @scratch[@first..old_end])

@@ -8,7 +8,6 @@
 // with distance in the same way. The two multiply, so the levels that count lie in an ellipse,
 // which runs from the last bend to the outermost level that an answer will be read from.
 
-import hint
 import ./floats { larger, smaller }
 import ./grid { Grid }
 import ./payout { Payout }
@@ -48,7 +47,6 @@ pub inline fn Tail.new(side: Side, grid: Grid, now: F64) -> Tail {
 }
 
 fn bend(side: Side, grid: Grid, payout: Payout, guess: Int) -> Int {
-  hint.no_inline()
   side.innermost(grid.levels(), guess, level => side.is_past_bend(payout, grid.multiple(level)))
 }
 
