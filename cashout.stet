@@ -7,6 +7,7 @@ import ./engine/boundary { Search }
 import ./engine/grid { Grid }
 import ./engine/layout { Layout }
 import ./engine/pace { Pace }
+import ./engine/payout { Payout }
 import ./engine/schedule
 import ./engine/sweep { Sweep }
 import ./engine/terms
@@ -54,7 +55,7 @@ pub fn value(policy: Policy, market: Market, options: Options = Options {}) -> V
   boundaries.reverse()
   Valuation {
     value: state.grid.value(state.grid.center()),
-    delta: slope_at_center(state.grid, market.fund),
+    delta: slope_at_center(state.grid, market.fund, search.margin),
     boundaries,
     steps,
   }
@@ -64,9 +65,16 @@ pub fn value(policy: Policy, market: Market, options: Options = Options {}) -> V
 // the fixed part, and each step adds a few roundings.
 fn rounding_error(steps: Int) -> F64 { 1e-12 + 1e-15 * F64(steps) }
 
-fn slope_at_center(values: Grid, center_fund: F64) -> F64 {
+// `margin` is the share of a value that may be rounding error.
+fn slope_at_center(values: Grid, center_fund: F64, margin: F64) -> F64 {
   below = values.center() - 1
   above = values.center() + 1
+
+  // Levels that joined the window at different times have rounded differently. Where the floor
+  // dwarfs the fund, that could pass for a steep slope, though the policy is worth just its floor.
+  Payout { share, floor } = values.best
+  if values.value(above) - floor <= margin * (floor - share) { return 0.0 }
+
   rise = values.value(above) - values.value(below)
   rise / (center_fund * (values.multiple(above) - values.multiple(below)))
 }

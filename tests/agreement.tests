@@ -179,42 +179,3 @@ test "no policy is worth less than any one way to leave it" (drawn: Drawn) {
   expect found.value <= (now.fund + most) * (1.0 + 1e-12)
   expect -1e-9 <= found.delta <= 1.0 + 1e-9
 }
-
-fn is_finite(found: Valuation) -> Bool {
-  var numbers: List<F64> = [found.value, found.delta]
-  for boundary in found.boundaries {
-    numbers.extend([boundary.lowest_fund.ln(), boundary.highest_fund])
-    if boundary.below is :at(fund) { numbers.push(fund) }
-    if boundary.above is :at(fund) { numbers.push(fund) }
-  }
-
-  numbers.all(number => number.is_finite())
-}
-
-test "extreme terms get a finite answer or a refusal" {
-  now = market(each(1e-290, 1.0, 1e290), each(-5.0, 0.0, 60.0), each(0.0, 1e-200, 3.0, 27.0))
-  amount = each(0.0, 1e-300, 1e280)
-  dates = [0, 1, 3650].map(days => CashOut { date: day(days), charge: 0.5, floor: amount })
-  contract = with_cash_outs(dates, policy(3650, amount, each(0.0, 9.0)))
-  expect (is_finite(cashout.value(contract, now, Options { levels: 32 })) catch e {
-    e is :out_of_range
-  })
-}
-
-test "amounts near the largest float survive many steps" {
-  huge = cashout.value(policy(guarantee: 1e301), market(fund: 1e301), Options { levels: 400 })
-  usual = cashout.value(policy(guarantee: 1.0), market(fund: 1.0), Options { levels: 400 })
-  expect (huge.value / 1e301).is_near(usual.value, 1e-12)
-}
-
-test "any numbers at all get a finite answer or a refusal" (numbers: [F64; 7], days: u16) {
-  [fund, interest, volatility, guarantee, fee, floor, span] = numbers
-  dates: List<CashOut> = [CashOut { date: day(days / 2), floor: floor.abs() }]
-  contract = with_cash_outs(dates, policy(days, guarantee.abs(), fee.abs()))
-  now = market(fund.abs(), interest, volatility.abs())
-  found = cashout.value(contract, now, Options { levels: 32, span: 1.01 + span.abs() }) catch _ {
-    return
-  }
-
-  expect is_finite(found)
-}

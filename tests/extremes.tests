@@ -1,0 +1,86 @@
+// Terms that are far from any real policy's. On 32 levels the window is the whole grid, so these
+// use larger grids too.
+
+import cashout { CashOut, Options, Valuation }
+import random
+import ./formula
+import ./samples { day, market, policy, with_cash_outs }
+
+fn is_finite(found: Valuation) -> Bool {
+  var numbers: List<F64> = [found.value, found.delta]
+  for boundary in found.boundaries {
+    numbers.extend([boundary.lowest_fund.ln(), boundary.highest_fund])
+    if boundary.below is :at(fund) { numbers.push(fund) }
+    if boundary.above is :at(fund) { numbers.push(fund) }
+  }
+
+  numbers.all(number => number.is_finite())
+}
+
+test "extreme terms get a finite answer or a refusal" {
+  now = market(each(1e-290, 1.0, 1e290), each(-5.0, 0.0, 60.0), each(0.0, 1e-200, 3.0, 27.0))
+  amount = each(0.0, 1e-300, 1e280)
+  dates = [0, 1, 3650].map(days => CashOut { date: day(days), charge: 0.5, floor: amount })
+  contract = with_cash_outs(dates, policy(3650, amount, each(0.0, 9.0)))
+  options = Options { levels: each(32, 64, 128, 1024) }
+  expect (is_finite(cashout.value(contract, now, options)) catch e { e is :out_of_range })
+}
+
+test "amounts near the largest float survive many steps" {
+  huge = cashout.value(policy(guarantee: 1e301), market(fund: 1e301), Options { levels: 400 })
+  usual = cashout.value(policy(guarantee: 1.0), market(fund: 1.0), Options { levels: 400 })
+  expect (huge.value / 1e301).is_near(usual.value, 1e-12)
+}
+
+test "any numbers at all get a finite answer or a refusal" (numbers: [F64; 7], days: u16) {
+  [fund, interest, volatility, guarantee, fee, floor, span] = numbers
+  dates: List<CashOut> = [CashOut { date: day(days / 2), floor: floor.abs() }]
+  contract = with_cash_outs(dates, policy(days, guarantee.abs(), fee.abs()))
+  now = market(fund.abs(), interest, volatility.abs())
+  for levels in [u32(32), 64, 128] {
+    found = cashout.value(contract, now, Options { levels, span: 1.01 + span.abs() }) catch _ {
+      return
+    }
+
+    expect is_finite(found)
+  }
+}
+
+test "a fund that's dwarfed by the guarantee has a delta of 0" {
+  (fund, guarantee, volatility) = each((1e-200, 1e200, 0.1), (1e-12, 1e5, 0.2), (1e-3, 1e5, 0.2))
+  for levels in List.filled_by(29, i => u32(32 + 8 * i)) + [1024] {
+    now = market(fund, 0.03, volatility)
+    expect cashout.value(policy(365, guarantee), now, Options { levels }).delta == 0.0
+  }
+}
+
+test "a small delta that's real is kept" {
+  now = market(fund: each(40.0, 30.0))
+  exact = formula.held(now, 100.0, 0.02, 365).delta
+  expect exact < 1e-5
+  expect cashout.value(policy(365), now).delta.is_near(exact, 0.05 * exact)
+}
+
+// The plain version can't judge these, since its own rounding swamps a delta too.
+test "delta stays between 0 and 1, whatever the scale of the fund and the floors" (seed: u32) {
+  var rng = random.new(seed)
+  for _ in 0..20 {
+    days = [1, 30, 365, 3650][rng.below(4)]
+    deviation = [1e-3, 0.2, 2.0, 10.0][rng.below(4)] * rng.float()
+    fund = ([1.0, 280.0][rng.below(2)] * (2.0 * rng.float() - 1.0)).exp()
+    gap = [10.0 * deviation, 35.0, 200.0][rng.below(3)] * (1.3 * rng.float() - 0.3)
+    guarantee = fund * gap.exp()
+    count = min([0, 0, 3, 30][rng.below(4)], days)
+    dates = List.filled_by(count, i => {
+      floor = 1.1 * guarantee * rng.float()
+      CashOut { date: day(days * i / count), charge: rng.float().powi(4), floor }
+    })
+
+    contract = with_cash_outs(dates, policy(days, guarantee))
+    now = market(fund, 0.03, deviation / (F64(days) / 365.0).sqrt())
+    options = Options { levels: u32(32 + rng.below(300)), span: [1.01, 1.5, 1e20][rng.below(3)] }
+    found = cashout.value(contract, now, options)
+    expect is_finite(found)
+    expect -1e-9 <= found.delta <= 1.0 + 1e-9 + min(1e-11 * found.value / fund, 0.01)
+  }
+}
