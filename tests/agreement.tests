@@ -43,6 +43,10 @@ fn Drawn.terms(self) -> (Policy, Market, Options) {
 // The share of a value that may be rounding error.
 fn rounding(steps: Int) -> F64 { 1e-12 + 1e-15 * F64(steps) }
 
+// The share by which the two versions' values may differ. Past some 30,000 steps, their rounding
+// errors alone can add up to more than 1 part in 10^11, even if every level is stepped.
+fn agreement(steps: Int) -> F64 { min(rounding(steps), max(1e-11, 3e-16 * F64(steps))) }
+
 // At a threshold, leaving has to win, and by no more than the allowance for rounding.
 fn expect_break_even(fund: F64, leaving: F64, levels: [Level], steps: Int) {
   above = max(levels.partition_point(level => level.fund < fund), 1)
@@ -55,7 +59,7 @@ fn expect_break_even(fund: F64, leaving: F64, levels: [Level], steps: Int) {
 fn expect_agreement(contract: Policy, now: Market, options: Options) {
   fast = cashout.value(contract, now, options)
   slow = plain.value(contract, now, options)
-  expect fast.value.is_near(slow.value, min(rounding(slow.steps), 1e-11) * slow.value)
+  expect fast.value.is_near(slow.value, agreement(slow.steps) * slow.value)
   expect fast.delta.is_near(slow.delta, 1e-9 * slow.value / now.fund)
   expect fast.boundaries.map(it => it.date) == slow.choices.map(it => it.terms.date)
   expect fast.steps == slow.steps
@@ -85,8 +89,7 @@ test "generated terms agree with the plain version" (drawn: Drawn) {
 }
 
 // Drawn dates seldom make leaving pay on many dates in a row, as a real contract's do.
-test "contracts with regular dates agree with the plain version" (seed: u32) {
-  var rng = random.new(seed)
+fn expect_regular_contract_agrees(edit rng: random.Rng, levels: u32) {
   gap = [1, 7, 30, 91, 365][rng.below(5)]
   count = 1 + rng.below(30)
   days = gap * count + rng.below(2 * gap)
@@ -101,13 +104,23 @@ test "contracts with regular dates agree with the plain version" (seed: u32) {
   volatility = 0.02 + 0.3 * rng.float()
   fund = 100.0 * (volatility * years.sqrt() * (6.0 * rng.float() - 3.0)).exp()
   now = market(fund, 0.07 * rng.float() - 0.01, volatility)
-  expect_agreement(contract, now, Options { levels: u32(100 + rng.below(200)), span: 1.01 })
+  expect_agreement(contract, now, Options { levels, span: 1.01 })
+}
+
+test "contracts with regular dates agree with the plain version" (seed: u32) {
+  var rng = random.new(seed)
+  levels = u32(100 + rng.below(200))
+  expect_regular_contract_agrees(edit rng, levels)
+}
+
+test "contracts with regular dates agree on the default grid" (seed: u32) {
+  var rng = random.new(seed)
+  expect_regular_contract_agrees(edit rng, Options {}.levels)
 }
 
 // These are the terms that could mislead the window: bends far from the fund or off the grid, near
 // ties, payouts that jump about from date to date, and funds that are very calm or very wild.
-test "erratic contracts agree with the plain version" (seed: u32) {
-  var rng = random.new(seed)
+fn expect_erratic_contract_agrees(edit rng: random.Rng, levels: u32) {
   gap = [1, 30, 365][rng.below(3)]
   count = rng.below(25)
   days = gap * count + rng.below(2 * gap)
@@ -128,9 +141,35 @@ test "erratic contracts agree with the plain version" (seed: u32) {
   interest = [0.0, 1e-9, -0.05, 0.05, 0.3][rng.below(5)] * rng.float()
   guarantee = if rng.below(8) == 0 { 0.0 } else { 100.0 }
   fund = 100.0 * (deviation * (20.0 * rng.float() - 10.0) * rng.float()).exp()
-  options = Options { levels: u32(32 + rng.below(300)), span: [1.01, 1.5][rng.below(2)] }
+  options = Options { levels, span: [1.01, 1.5][rng.below(2)] }
   contract = with_cash_outs(dates, policy(days, guarantee, fee))
   expect_agreement(contract, market(fund, interest, volatility), options)
+}
+
+test "erratic contracts agree with the plain version" (seed: u32) {
+  var rng = random.new(seed)
+  levels = u32(32 + rng.below(300))
+  expect_erratic_contract_agrees(edit rng, levels)
+}
+
+test "erratic contracts agree on the default grid" (seed: u32) {
+  var rng = random.new(seed)
+  expect_erratic_contract_agrees(edit rng, Options {}.levels)
+}
+
+// The plain version takes seconds on these, so there are few of them.
+test "regular contracts agree on grids of thousands of levels" {
+  set_time_limit(120s)
+  (levels, seed) = each((2048, 1), (2048, 2), (2048, 3), (4096, 4))
+  var rng = random.new(seed)
+  expect_regular_contract_agrees(edit rng, u32(levels))
+}
+
+test "erratic contracts agree on grids of thousands of levels" {
+  set_time_limit(120s)
+  (levels, seed) = each((2048, 41), (2048, 42), (2048, 43), (4096, 30))
+  var rng = random.new(seed)
+  expect_erratic_contract_agrees(edit rng, u32(levels))
 }
 
 test "a month-end policy agrees with the plain version" {
@@ -141,7 +180,7 @@ test "a month-end policy agrees with the plain version" {
   })
 
   contract = with_cash_outs(dates, policy(1825, fee: 0.025))
-  expect_agreement(contract, market(fund: 85.0), Options { levels: 512 })
+  expect_agreement(contract, market(fund: 85.0), Options { levels: each(512, 1024) })
 }
 
 test "the default grid agrees with the plain version" {
