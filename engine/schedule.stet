@@ -17,10 +17,19 @@ spec fn fills(periods: [Period], term: Int) -> Bool {
     and every period in periods { period.start <= period.end }
 }
 
+// Some date is after maturity, or is listed twice and hasn't passed.
+pub spec fn has_bad_date(policy: Policy, market: Market) -> Bool {
+  has_repeat(policy.cash_outs, market) or any late in policy.cash_outs {
+    market.days_until(late.date) > market.days_until(policy.maturity)
+  }
+}
+
 spec fn has_repeat(cash_outs: [CashOut], market: Market) -> Bool {
   any i in 0..cash_outs.size {
     any j in 0..cash_outs.size {
-      i != j and market.days_until(cash_outs[i].date) == market.days_until(cash_outs[j].date)
+      i != j
+        and market.days_until(cash_outs[i].date) >= 0
+        and market.days_until(cash_outs[i].date) == market.days_until(cash_outs[j].date)
     }
   }
 }
@@ -29,12 +38,7 @@ spec fn has_repeat(cash_outs: [CashOut], market: Market) -> Bool {
 pub fn plan(policy: Policy, market: Market) -> List<Period> fails Problem {
   require market.days_until(policy.maturity) >= 0
 
-  claim if fails {
-    has_repeat(policy.cash_outs, market) or any late in policy.cash_outs {
-      market.days_until(late.date) > market.days_until(policy.maturity)
-    }
-  }
-
+  claim fails == has_bad_date(policy, market)
   claim if succeeds { fills(result, market.days_until(policy.maturity)) }
 
   // No date is skipped.
@@ -54,6 +58,11 @@ pub fn plan(policy: Policy, market: Market) -> List<Period> fails Problem {
     }
   }
 
+  // Each period but the first starts with a date.
+  claim if succeeds {
+    every i in 1..result.size { result[i].cash_out is not none }
+  }
+
   // No date is used twice, and no two share a step.
   claim if succeeds {
     result[0].cash_out is none and every i in 1..result.size {
@@ -71,6 +80,14 @@ pub fn plan(policy: Policy, market: Market) -> List<Period> fails Problem {
 
     periods[i - 1].end = periods[i].start
   }
+
+  prove every i in 0..policy.cash_outs.size { market.days_until(policy.cash_outs[i].date) <= term }
+
+  prove every i in 1..periods.size {
+    every j in i + 1..periods.size { periods[i].start < periods[j].start }
+  }
+
+  prove not has_repeat(policy.cash_outs, market)
 
   periods
 }

@@ -33,6 +33,8 @@ test "a date that's listed twice is refused" {
   expect plan_for([7, 20, 7]) fails :repeated_date(Date { year: 2028, month: 2, day: 17 })
 }
 
+test "a date that has passed may be listed twice" { expect outline([-1, 10, -1]) == outline([10]) }
+
 test "the steps before each date add up to its share of the variance" (days: List<Day>) {
   distinct = Set.of(days.map(n => Int(n))).keys()
   var covered = 0.0, reached = List<Int>()

@@ -97,6 +97,8 @@ pub fn check_terms(policy: Policy, market: Market, options: Options) fails Probl
 fn is_at_least(number: F64, least: F64) -> Bool { number.is_finite() and number >= least }
 
 pub fn Market.days_until(self, date: Date) -> Int {
+  claim result == time.epoch_day(date) - time.epoch_day(@today)
+
   Int(date.day_number()) - Int(@today.day_number())
 }
 
