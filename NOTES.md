@@ -17,7 +17,7 @@ The brief doesn't name the product or the model, so these are choices for the ow
 6. Terms that can't be valued are refused. I never get a NaN or an infinity as an answer.
 
 ## Other rules
-- Cash-out dates may come in any order. Today and the day of maturity are allowed, and a date that has passed plays no part and gets no boundary.
+- Cash-out dates may come in any order. Today and the day of maturity are allowed, and a date that has passed plays no part and gets no boundary. Its charge and floor still have to be valid.
 - A cash-out date after maturity is refused, and so is one that's listed twice and hasn't passed.
 - The fund must be above 0, and a charge from 0 to 1. Interest may be negative. The guarantee, fee, floors and volatility may be 0, but not less.
 - A tie counts as staying. Leaving has to win by more than rounding could explain, which is about 1 part in 10^11 on the default grid.

@@ -32,7 +32,11 @@ pub fn Layout.new(policy: Policy, market: Market, options: Options) -> Layout fa
   width = accurate_width + deviations * deviation
 
   var largest_floor = policy.guarantee
-  for cash_out in policy.cash_outs { largest_floor = max(largest_floor, cash_out.floor) }
+  for cash_out in policy.cash_outs {
+    if cash_out.floor > largest_floor and market.days_until(cash_out.date) >= 0 {
+      largest_floor = cash_out.floor
+    }
+  }
 
   // No fund, value or factor on the way has a logarithm that's further from 0 than this.
   exponent = max(market.fund.ln().abs(), largest_floor.ln())

@@ -52,12 +52,17 @@ test "neither the order of the dates nor a date that has passed matters" {
   expect value_with(anniversaries().reversed() + [passed]) == value_with(anniversaries())
 }
 
+test "the floor of a date that has passed can't put the terms out of range" {
+  expect value_with([CashOut { date: day(-1), floor: 1e308 }]) == value_with([])
+}
+
 test "bad cash-out terms are refused with their date" {
   date = day(10)
   expect value_with([CashOut { date, charge: each(-0.1, 1.1, F64.nan()) }]) fails :bad_charge(_)
   expect value_with([
     CashOut { date, floor: each(-1.0, F64.infinity(), F64.nan()) },
   ]) fails :bad_floor(_)
+  expect value_with([CashOut { date: day(-1), charge: 1.1 }]) fails :bad_charge(_)
   expect value_with([CashOut { date, floor: 1e308 }]) fails :out_of_range
   expect value_with([CashOut { date: day(3651) }]) fails :after_maturity(_)
 
