@@ -2,7 +2,7 @@ test "a remembered stride is the same as a fresh one" (lengths: List<u8>) {
   var pace = Pace.new(255, 700.0, 0.4)
   for length in lengths {
     days = Int(length) % 12
-    fresh = stride_of(days, schedule.steps_for(days, 255, 700.0, 0.4))
+    fresh = Stride.new(days, 255, 700.0, 0.4)
     expect pace.stride(Period { start: 3, end: i32(3 + days), cash_out: none }) == fresh
   }
 }

@@ -173,7 +173,7 @@ fn open_periods(cash_outs: [CashOut], market: Market, term: i32) -> List<Period>
 pub fn steps_for(days: Int, term: Int, variance: Variance, up_share: Share) -> Steps {
   require 0 <= days <= term
 
-  claim (result.pairs > 0) == (days > 0)
+  claim result.pairs >= 0 and (result.pairs > 0) == (days > 0)
 
   if days == 0 { return Steps.empty() }
   Steps.covering(variance * (F64(days) / F64(term)), up_share)

@@ -24,6 +24,9 @@ pub spec fn Weights.is_stable(self) -> Bool {
 pub type Steps { pub readonly pairs: Int, pub readonly weights: Weights }
   claim @weights.is_stable()
 
+// A step's variance is its chance of a move.
+pub spec fn Steps.variance(self) -> F64 { 2.0 * F64(@pairs) * (@weights.down + @weights.up) }
+
 // For a stretch that takes no time.
 pub fn Steps.empty() -> Steps {
   claim result.pairs == 0
@@ -35,8 +38,9 @@ pub fn Steps.empty() -> Steps {
 // rises.
 pub fn Steps.covering(variance: Variance, up_share: Share) -> Steps {
   claim result.pairs >= 1
+  claim (result.variance() - variance).abs() <= 1e-14 * variance + 1e-30
 
-  // A step's variance is its chance of a move. That can be at most a half, or 1 for each pair.
+  // A step's variance can be at most a half, or 1 for each pair.
   pairs = max(variance.ceil(), 1.0)
   moving = variance / pairs * 0.5
   weights = Weights { down: moving * (1.0 - up_share), stay: 1.0 - moving, up: moving * up_share }
