@@ -20,6 +20,8 @@ pub type Rows { values: List<Row>, multiples: List<Row> }
 pub fn Rows.new(values: [F64], multiples: [F64], most: Size) -> Rows {
   require values.size == multiples.size, values.size >= min_rows * lanes, values.size % lanes == 0
 
+  claim result.holds(values, multiples)
+
   var rows = Rows { values: blank(most), multiples: blank(most) }
   rows.lay_out(values, multiples)
   rows
@@ -48,21 +50,43 @@ pub spec fn Rows.multiple(self, level: Int) -> F64 {
   @multiples[level % @values.size][level / @values.size]
 }
 
+// Each level has the value and the multiple at its own position in these lists.
+pub spec fn Rows.holds(self, values: [F64], multiples: [F64]) -> Bool {
+  @levels() == values.size and @levels() == multiples.size and every level in 0..@levels() {
+    identical(@value(level), values[level]) and identical(@multiple(level), multiples[level])
+  }
+}
+
 // Replaces all of the levels with these.
 pub simd fn Rows.lay_out(edit self, values: [F64], multiples: [F64]) {
   require values.size == multiples.size, values.size >= min_rows * lanes, values.size % lanes == 0
+
+  claim @holds(values, multiples)
 
   deal(values, edit @values)
   deal(multiples, edit @multiples)
 }
 
+// The first `done` rows hold the same numbers as `levels` does.
+spec fn matches(rows: [Row], levels: [F64], done: Int) -> Bool {
+  levels.size == rows.size * lanes and every row in 0..min(done, rows.size) {
+    every lane in 0..lanes { identical(rows[row][lane], levels[lane * rows.size + row]) }
+  }
+}
+
 inline fn deal(levels: [F64], edit rows: List<Row>) {
+  proved require levels.size >= min_rows * lanes, levels.size % lanes == 0
+
+  claim matches(rows, levels, rows.size)
+
   count = levels.size / lanes
   rows.truncate(count)
   rows.grow_to(count, [0.0; lanes])
 
   // The last block may overlap the one before it.
   for next in 0..count by block {
+    invariant matches(rows, levels, next)
+
     first = min(next, count - block)
     var runs = [[0.0; lanes]; block]
     for i in 0..block {
@@ -80,8 +104,12 @@ inline fn deal(levels: [F64], edit rows: List<Row>) {
 pub simd fn Rows.write_values(self, edit out: [F64]) {
   require out.size == @levels()
 
+  claim every level in 0..@levels() { identical(out[level], @value(level)) }
+
   count = @values.size
   for next in 0..count by block {
+    invariant matches(@values, out, next)
+
     first = min(next, count - block)
     var rows = [[0.0; lanes]; block]
     for i in 0..block { rows[i] = load(@values[first + i]) }
