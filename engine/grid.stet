@@ -27,6 +27,17 @@ pub type Grid {
   // The work that's been spent on needless levels since the window last moved, in rows times pairs.
   waste: Int = 0,
 }
+  claim @multiples.size >= min_levels and @multiples[@multiples.size / 2] == 1.0
+
+  // Each level of the window has its own fund, wherever the window has moved.
+  claim @first + @window.levels() <= @multiples.size and every level in 0..@window.levels() {
+    identical(@window.multiple(level), @multiples[@first + level])
+  }
+
+// No level, in the window or outside it, is worth less than the payout for its own fund.
+pub spec fn Grid.covers(self, payout: Payout) -> Bool {
+  every level in 0..@levels() { @value(level) >= payout.amount(@multiple(level)) }
+}
 
 // Rounds a number of levels up to one that fills whole rows.
 pub fn whole_rows(levels: u32) -> Size { Int(levels).round_up(lanes) }
@@ -34,6 +45,9 @@ pub fn whole_rows(levels: u32) -> Size { Int(levels).round_up(lanes) }
 // Each value starts at the payout for its multiple.
 pub fn Grid.new(levels: Size, spacing: F64, payout: Payout) -> Grid {
   require levels >= min_levels, levels % lanes == 0
+
+  claim result.levels() == levels
+  claim every level in 0..levels { result.value(level) == payout.amount(result.multiple(level)) }
 
   multiples = ladder_of_multiples(levels, spacing)
   var scratch = List.filled(levels, 0.0)
@@ -44,6 +58,8 @@ pub fn Grid.new(levels: Size, spacing: F64, payout: Payout) -> Grid {
 
 // Each level's multiple. Most are the product of two exponentials, so that few have to be taken.
 fn ladder_of_multiples(levels: Size, spacing: F64) -> List<F64> {
+  claim result.size == levels and result[levels / 2] == 1.0
+
   block = levels.isqrt()
   center = levels / 2
   within_block = List.filled_by(block, i => (F64(i) * spacing).exp())
@@ -56,11 +72,15 @@ fn ladder_of_multiples(levels: Size, spacing: F64) -> List<F64> {
     start = end
   }
 
+  // It's 1 already, but a proof can't see into `exp`.
+  ladder[center] = 1.0
   ladder
 }
 
 simd fn fill(edit values: [F64], multiples: [F64], payout: Payout) {
   require values.size == multiples.size
+
+  claim every i in 0..values.size { identical(values[i], payout.amount(multiples[i])) }
 
   for i in 0..values.size { values[i] = payout.amount(multiples[i]) }
 }
@@ -88,6 +108,12 @@ pub inline fn Grid.value(self, level: Int) -> F64 {
 
 // Raises each value that's below the payout for its multiple.
 pub inline fn Grid.raise_to(edit self, payout: Payout) {
+  claim @covers(payout)
+
+  // No level is lowered, and each keeps its fund.
+  claim identical(@multiples, old @multiples)
+  claim every level in 0..@levels() { not @value(level) < (old self).value(level) }
+
   @best = @best.best_with(payout)
   @window.raise_to(payout)
 }
@@ -116,6 +142,11 @@ const short_run = 8
 const move_cost = 4
 
 fn Grid.move_window(edit self, first: Size, size: Size) {
+  // A level that's in the new window has the value that it had before.
+  claim identical(@multiples, old @multiples) and identical(@best, old @best)
+  claim @first == first and @window.levels() == size
+  claim every level in first..first + size { identical(@value(level), (old self).value(level)) }
+
   end = first + size
   old_end = @first + @window.levels()
   @window.write_values(edit @scratch[@first..old_end])

@@ -57,6 +57,10 @@ pub spec fn Rows.holds(self, values: [F64], multiples: [F64]) -> Bool {
   }
 }
 
+pub spec fn Rows.has_multiples_of(self, other: Rows) -> Bool {
+  identical(@multiples, other.multiples)
+}
+
 // Replaces all of the levels with these.
 pub simd fn Rows.lay_out(edit self, values: [F64], multiples: [F64]) {
   require values.size == multiples.size, values.size >= min_rows * lanes, values.size % lanes == 0
@@ -140,14 +144,22 @@ inline fn odd_pairs(a: Row, b: Row) -> Row { [a[2], a[3], b[2], b[3], a[6], a[7]
 
 // Raises each value that's below the payout for its multiple.
 pub simd fn Rows.raise_to(edit self, payout: Payout) {
-  claim every level in 0..@levels() { not @value(level) < payout.amount(@multiple(level)) }
+  claim @has_multiples_of(old self)
+  claim every level in 0..@levels() {
+    identical(@value(level), larger((old self).value(level), payout.amount(@multiple(level))))
+  }
 
   for row in 0..@values.size {
     invariant every done in 0..row {
       every lane in 0..lanes {
-        not @values[done][lane] < payout.amount(@multiples[done][lane])
+        identical(
+          @values[done][lane],
+          larger((old @values)[done][lane], payout.amount(@multiples[done][lane])),
+        )
       }
     }
+
+    invariant every left in row..@values.size { identical(@values[left], (old @values)[left]) }
 
     multiples = load(@multiples[row])
     var values = load(@values[row])
@@ -175,6 +187,8 @@ pub fn Stencil.new(weights: Weights) -> Stencil {
 // float has to hold them.
 pub simd fn Rows.step_back(edit self, stencil: Stencil, pairs: Int) {
   require pairs >= 1
+
+  claim @has_multiples_of(old self)
 
   pass = Pass.new(stencil)
   var scale = stencil.shrink

@@ -2,6 +2,7 @@
 // 0.03 is 3% a year. All amounts are in one currency.
 
 import time { Date }
+import ./floats { larger }
 import ./grid
 import ./payout { Payout }
 
@@ -22,8 +23,9 @@ pub data CashOut {
 }
 
 // What leaving on this date pays, if the fund then stands at `fund`.
-pub fn CashOut.amount(self, fund: F64) -> F64 { payout_of(self).amount(fund) }
+pub fn CashOut.amount(self, fund: F64) -> F64 { larger((1.0 - @charge) * fund, @floor) }
 
+// The terms must have passed `check_terms`.
 pub fn payout_of(cash_out: CashOut) -> Payout {
   Payout { share: 1.0 - cash_out.charge, floor: cash_out.floor }
 }
