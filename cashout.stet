@@ -29,9 +29,39 @@ pub data Valuation {
 
 pub fn value(policy: Policy, market: Market, options: Options = Options {}) -> Valuation
     fails Problem {
-  tested claim if succeeds {
+  // If the holder may leave today, the policy is worth at least what leaving pays.
+  claim if succeeds {
     every cash_out in policy.cash_outs {
       cash_out.date != market.today or result.value >= cash_out.amount(market.fund)
+    }
+  }
+
+  // Each date that hasn't passed gets the cash-out pass, on its own day and on its own terms.
+  claim before Sweep.cash_out(_, stop, date) {
+    any cash_out in policy.cash_outs {
+      cash_out.date == date and sweep.is_for(stop, market.days_until(date), cash_out, market.fund)
+    }
+  }
+
+  claim if succeeds {
+    every cash_out in policy.cash_outs {
+      market.days_until(cash_out.date) < 0
+        or any boundary in result.boundaries { boundary.date == cash_out.date }
+    }
+  }
+
+  // There are no other boundaries, and they're in order.
+  claim if succeeds {
+    every boundary in result.boundaries {
+      market.days_until(boundary.date) >= 0
+        and any cash_out in policy.cash_outs { cash_out.date == boundary.date }
+    }
+  }
+
+  claim if succeeds {
+    every i in 1..result.boundaries.size {
+      market.days_until(result.boundaries[i - 1].date)
+        < market.days_until(result.boundaries[i].date)
     }
   }
 
@@ -46,11 +76,26 @@ pub fn value(policy: Policy, market: Market, options: Options = Options {}) -> V
   var state = Sweep.new(shape, search, stops[periods.size]), boundaries = List<Boundary>()
   boundaries.reserve_exact(periods.size - 1)
   for i, period in reverse periods {
+    invariant state.day == stops[i].basis.day
+    invariant i == 0 or state.grid.covers(stops[i].payout)
+    invariant if i == 0 and periods.size > 1 and periods[1].start == 0 {
+      state.grid.covers(stops[1].payout)
+    }
+
+    invariant boundaries.size == periods.size - max(i, 1)
+    invariant every k, boundary in boundaries {
+      periods[periods.size - 1 - k].cash_out is some(position)
+        and boundary.date == policy.cash_outs[position].date
+    }
+
     state.step_back(strides.stride(period), stops[..=i + 1])
     if period.cash_out is some(position) {
       boundaries.push(state.cash_out(stops[i], policy.cash_outs[position].date))
     }
   }
+
+  // The answer is read from today's values.
+  prove state.day == 0
 
   boundaries.reverse()
   Valuation {

@@ -9,6 +9,9 @@ pub fn Growth.new(rate: F64) -> Growth { Growth { rate, known_day: 0, known: 1.0
 
 // What 1 today grows to in that many days.
 pub inline fn Growth.after(edit self, days: Int) -> F64 {
+  claim if days == 0 { result == 1.0 }
+
+  if days == 0 { return 1.0 }
   x = @rate * (1.0 / 365.0) * F64(days - @known_day)
   if x.abs() > 1.0 / 64.0 {
     @known_day = days

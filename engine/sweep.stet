@@ -9,8 +9,25 @@ import ./pace { Pace, Stride }
 import ./payout { Payout }
 import ./schedule { Period }
 import ./side { Side }
-import ./tail { Run, Stop, Tail }
-import ./terms { Market, Policy }
+import ./stop { Stop }
+import ./tail { Run, Tail }
+import ./terms { CashOut, Market, Policy }
+
+// The stop is on this day, and is for these terms. If that's today, its payout at the center is
+// exactly their amount for the fund.
+pub spec fn is_for(stop: Stop, day: Int, terms: CashOut, fund: F64) -> Bool {
+  stop.basis.day == day
+    and stop.basis.paid.share == 1.0 - terms.charge
+    and stop.basis.paid.floor == terms.floor
+    and (day != 0 or stop.payout.amount(1.0) == terms.amount(fund))
+}
+
+spec fn starts(stop: Stop, period: Period, policy: Policy, fund: F64) -> Bool {
+  stop.basis.day == period.start
+    and if period.cash_out is some(i) {
+      i < policy.cash_outs.size and is_for(stop, period.start, policy.cash_outs[i], fund)
+    }
+}
 
 // Returns a stop for the start of each period and one for maturity, and the number of steps in all.
 pub fn stops(
@@ -19,10 +36,18 @@ pub fn stops(
   periods: [Period],
   edit pace: Pace,
 ) -> (List<Stop>, Int) {
+  claim result.0.size == periods.size + 1
+  claim every i, period in periods { starts(result.0[i], period, policy, market.fund) }
+  claim result.0[periods.size].basis.day == market.days_until(policy.maturity)
+  claim result.0[periods.size].basis.paid == Payout { share: 1.0, floor: policy.guarantee }
+
   var found = List<Stop>(), elapsed = 0.0, pairs = 0
   var rates = Rates { discount: Growth.new(-market.interest), fees: Growth.new(-policy.fee) }
   found.reserve_exact(periods.size + 1)
-  for period in periods {
+  for at, period in periods {
+    invariant found.size == at
+    invariant every i in 0..at { starts(found[i], periods[i], policy, market.fund) }
+
     paid = if period.cash_out is some(position) {
       terms.payout_of(policy.cash_outs[position])
     } else {
@@ -30,6 +55,7 @@ pub fn stops(
     }
 
     found.push(rates.stop(paid, market.fund, period.start, elapsed))
+    prove starts(found[at], period, policy, market.fund)
     stride = pace.stride(period)
     elapsed += stride.spread
     pairs += stride.pairs
@@ -44,27 +70,49 @@ type Rates { discount: Growth, fees: Growth }
 
 // In today's money, the fund is expected to lose just its fees.
 inline fn Rates.stop(edit self, paid: Payout, fund: F64, day: Int, elapsed: F64) -> Stop {
-  discount = @discount.after(day)
-  expected = fund * @fees.after(day)
-  Stop {
-    payout: Payout { share: paid.share * expected, floor: paid.floor * discount },
-    center_fund: expected / discount,
-    time: elapsed,
-  }
+  claim result.basis.day == day and identical(result.basis.paid, paid)
+  claim if day == 0 { result.payout.amount(1.0) == paid.amount(fund) }
+
+  Stop.new(day, paid, fund * @fees.after(day), @discount.after(day), elapsed)
 }
 
-pub type Sweep { pub readonly grid: Grid, low: Tail, high: Tail, search: Search, longest_run: Int }
+pub type Sweep {
+  pub readonly grid: Grid,
+  pub readonly day: ProofOnly<Int>,  // The day that the grid's values are for.
+  low: Tail,
+  high: Tail,
+  search: Search,
+  longest_run: Int,
+}
 
 pub fn Sweep.new(shape: Layout, search: Search, maturity: Stop) -> Sweep {
+  claim result.day == maturity.basis.day and result.grid.covers(maturity.payout)
+
   values = Grid.new(shape.levels, shape.spacing, maturity.payout)
   low = Tail.new(:low, values, maturity.time)
   high = Tail.new(:high, values, maturity.time)
-  Sweep { grid: values, low, high, search, longest_run: shape.longest_run }
+  Sweep {
+    grid: values,
+    day: proof_only(maturity.basis.day),
+    low,
+    high,
+    search,
+    longest_run: shape.longest_run,
+  }
 }
 
 // Goes back from the last of the stops to the one before it.
 pub inline fn Sweep.step_back(edit self, period: Stride, remaining: [Stop]) {
   require remaining.size >= 2
+
+  // No period is skipped or given another's steps, and none starts without the cash-out pass.
+  spec later = remaining[remaining.size - 1]
+  spec earlier = remaining[remaining.size - 2]
+  proved require @day == later.basis.day and period.days == later.basis.day - earlier.basis.day
+  proved require @grid.covers(later.payout)
+
+  claim @day == earlier.basis.day
+  claim if period.days == 0 { identical(@grid, old @grid) }
 
   ahead = remaining[..remaining.size - 1]
   start = ahead[ahead.size - 1].time
@@ -82,10 +130,17 @@ pub inline fn Sweep.step_back(edit self, period: Stride, remaining: [Stop]) {
     left -= pairs
     now = until
   }
+
+  @day = proof_only(earlier.basis.day)
 }
 
 // Lets the holder leave, and returns where that pays better than staying.
 pub inline fn Sweep.cash_out(edit self, stop: Stop, date: Date) -> Boundary {
+  proved require @day == stop.basis.day
+
+  claim @grid.covers(stop.payout)
+  claim @day == old @day and result.date == date
+
   below = settle(edit @low, :low, @grid, @search, stop)
   above = settle(edit @high, :high, @grid, @search, stop)
   @grid.raise_to(stop.payout)

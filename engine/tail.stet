@@ -12,6 +12,7 @@ import ./floats { larger, smaller }
 import ./grid { Grid }
 import ./payout { Payout }
 import ./side { Side }
+import ./stop { Stop }
 
 // What's left out lies past this many standard deviations, and is smaller than the steps' rounding
 // errors.
@@ -19,10 +20,6 @@ const deviations = 7.0
 
 // Over this little time, it's enough to know that a bend moves at most a level with each step.
 const short_time = 5.0
-
-// A day on which the policy may end. Its payout is in the grid's terms: today's money, for a
-// level's multiple in place of its fund. Its time is the sum of `Steps.spread` from today.
-pub data Stop { payout: Payout, center_fund: F64, time: F64 }
 
 pub type Tail {
   // At the time `since`, the value was straight from this level outward.

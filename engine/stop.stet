@@ -1,0 +1,54 @@
+// Puts what leaving pays on some day into the grid's terms.
+
+import ./payout { Payout }
+
+// How a stop was worked out. Only proofs need this.
+pub data Basis {
+  day: Int,       // Days from today.
+  paid: Payout,   // What leaving pays, in that day's money.
+  expected: F64,  // The fund that's expected on that day, in today's money.
+  discount: F64,  // What 1 on that day is worth today.
+}
+
+// A day on which the policy may end. Its payout is in the grid's terms: today's money, for a
+// level's multiple in place of its fund. Its time is the sum of `Steps.spread` from today.
+pub type Stop {
+  pub readonly payout: Payout,
+  pub readonly center_fund: F64,
+  pub readonly time: F64,
+  pub readonly basis: ProofOnly<Basis>,
+}
+  // Up to rounding, a level's payout is what leaving pays for its fund, discounted to today.
+  claim every multiple: F64 {
+    if is_ordinary(@basis, multiple) {
+      is_close(
+        @payout.amount(multiple),
+        @basis.discount * @basis.paid.amount(@center_fund * multiple),
+      )
+    }
+  }
+
+// The prover only follows rounding for numbers of a moderate size.
+spec fn is_ordinary(basis: Basis, multiple: F64) -> Bool {
+  basis.paid.share <= 1.0
+    and basis.paid.floor <= 1e18
+    and 1e-10 <= basis.expected <= 1e18
+    and 1e-10 <= basis.discount <= 1e10
+    and 1e-10 <= multiple <= 1e10
+}
+
+spec fn is_close(a: F64, b: F64) -> Bool { (a - b).abs() <= 1e-14 * a + 1e-30 }
+
+pub inline fn Stop.new(day: Int, paid: Payout, expected: F64, discount: F64, time: F64) -> Stop {
+  claim identical(result.basis, Basis { day, paid, expected, discount })
+
+  // Where there's nothing to discount, the payout at the center is exact.
+  claim if discount == 1.0 { result.payout.amount(1.0) == paid.amount(expected) }
+
+  Stop {
+    payout: Payout { share: paid.share * expected, floor: paid.floor * discount },
+    center_fund: expected / discount,
+    time,
+    basis: proof_only(Basis { day, paid, expected, discount }),
+  }
+}
