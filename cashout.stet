@@ -29,6 +29,14 @@ pub data Valuation {
 
 pub fn value(policy: Policy, market: Market, options: Options = Options {}) -> Valuation
     fails Problem {
+  // Bad terms are refused. Good ones are valued, unless their amounts are too large or too small.
+  spec is_valid =
+    terms.are_valid(policy, market, options) and not schedule.has_bad_date(policy, market)
+  claim if is_valid { succeeds or fails :out_of_range } else { fails }
+
+  // This holds because the answer is checked before it's returned.
+  claim if succeeds { is_finite(result) }
+
   // If the holder may leave today, the policy is worth at least what leaving pays.
   claim if succeeds {
     every cash_out in policy.cash_outs {
@@ -98,12 +106,22 @@ pub fn value(policy: Policy, market: Market, options: Options = Options {}) -> V
   prove state.day == 0
 
   boundaries.reverse()
-  Valuation {
+  found = Valuation {
     value: state.grid.value(state.grid.center()),
     delta: slope_at_center(state.grid, market.fund, search.margin),
     boundaries,
     steps,
   }
+
+  if not is_finite(found) {
+    panic("terms that pass the range check have a finite answer")
+  }
+
+  found
+}
+
+fn is_finite(found: Valuation) -> Bool {
+  found.value.is_finite() and found.delta.is_finite() and found.boundaries.all(boundary.is_finite)
 }
 
 // A generous estimate of the share of a value that's rounding error. The exponentials account for

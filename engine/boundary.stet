@@ -26,6 +26,17 @@ pub data Boundary {
   highest_fund: F64,
 }
 
+pub inline fn is_finite(boundary: Boundary) -> Bool {
+  boundary.below.is_finite()
+    and boundary.above.is_finite()
+    and boundary.lowest_fund.is_finite()
+    and boundary.highest_fund.is_finite()
+}
+
+inline fn Threshold.is_finite(self) -> Bool {
+  if self is :at(fund) { fund.is_finite() } else { true }
+}
+
 // Says whether cashing out beats staying, or returns none for a fund that wasn't examined.
 pub fn Boundary.favors_leaving(self, fund: F64) -> Bool? {
   if not @lowest_fund <= fund <= @highest_fund { return none }

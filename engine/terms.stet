@@ -81,7 +81,25 @@ Problem is Shown {
   }
 }
 
+// The ranges that NOTES.md gives.
+pub spec fn are_valid(policy: Policy, market: Market, options: Options) -> Bool {
+  infinity = F64.infinity()
+  0.0 <= policy.guarantee < infinity
+    and 0.0 <= policy.fee < infinity
+    and 0.0 < market.fund < infinity
+    and -infinity < market.interest < infinity
+    and 0.0 <= market.volatility < infinity
+    and market.days_until(policy.maturity) >= 0
+    and options.levels >= 32
+    and 1.01 <= options.span < infinity
+    and every cash_out in policy.cash_outs {
+      0.0 <= cash_out.charge <= 1.0 and 0.0 <= cash_out.floor < infinity
+    }
+}
+
 pub fn check_terms(policy: Policy, market: Market, options: Options) fails Problem {
+  claim succeeds == are_valid(policy, market, options)
+
   if not is_at_least(policy.guarantee, 0.0) { fail :bad_guarantee }
   if not is_at_least(policy.fee, 0.0) { fail :bad_fee }
   if not (market.fund.is_finite() and market.fund > 0.0) { fail :bad_fund }
