@@ -6,7 +6,8 @@
 // and stepped.
 
 import ./payout { Payout }
-import ./rows { Rows, Stencil, lanes, min_rows }
+import ./rows { Rows, lanes, min_rows }
+import ./stencil { Stencil }
 
 pub const min_levels = min_rows * lanes
 

@@ -1,6 +1,6 @@
 // Remembers the steps for the few lengths of period that a contract usually has.
 
-import ./rows { Stencil }
+import ./stencil { Stencil }
 import ./schedule { Period }
 import ./steps { Share, Variance }
 

@@ -6,7 +6,7 @@
 
 import ./floats { larger }
 import ./payout { Payout }
-import ./steps { Weights }
+import ./stencil { Stencil }
 
 pub const lanes = 8
 pub const min_rows = 4
@@ -169,15 +169,6 @@ pub simd fn Rows.raise_to(edit self, payout: Payout) {
 
     @values[row] = values
   }
-}
-
-// A step's weights, divided by the middle one, which saves the step a multiplication. Multiplying
-// by `shrink` makes up for that in a pair of steps.
-pub type Stencil { down: F64, up: F64, shrink: F64 }
-
-pub fn Stencil.new(weights: Weights) -> Stencil {
-  Weights { down, stay, up } = weights
-  Stencil { down: down / stay, up: up / stay, shrink: stay * stay }
 }
 
 // Takes pairs of steps backward. The lowest and highest levels keep their values, which is exact

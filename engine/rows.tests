@@ -1,5 +1,5 @@
 import random
-import ./steps { Steps }
+import ./steps { Steps, Weights }
 
 type Count = Int where 4 <= it <= 21
 

@@ -1,4 +1,4 @@
-import ./rows { Stencil }
+import ./stencil { Stencil }
 import ./steps { Steps }
 
 test "the quick logarithm is never too low, and not much too high" (power: i8, fraction: u16) {
