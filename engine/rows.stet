@@ -4,6 +4,8 @@
 // that lane of that row. A row's neighbors are then simply the rows before and after it. A pass
 // loads each row once and works in place, and only has to shift lanes at its two ends.
 
+part proofs/rows
+
 import ./floats { larger }
 import ./payout { Payout }
 import ./stencil { Stencil }
@@ -48,6 +50,14 @@ pub spec fn Rows.multiple(self, level: Int) -> F64 {
   require 0 <= level < @levels()
 
   @multiples[level % @values.size][level / @values.size]
+}
+
+pub spec fn Rows.in_order(self) -> [F64] { in_order(@values) }
+
+spec fn in_order(rows: [Row]) -> [F64] {
+  claim result.size == rows.size * lanes
+
+  range_list(0, rows.size * lanes).map(level => rows[level % rows.size][level / rows.size])
 }
 
 // Each level has the value and the multiple at its own position in these lists.
@@ -196,7 +206,7 @@ pub simd fn Rows.step_back(edit self, stencil: Stencil, pairs: Int) {
 type Ratios { down: Row, up: Row }
 
 // The first and last rows each hold an edge level, which is given itself as its only neighbor.
-type Pass { first: Ratios, inner: Ratios, last: Ratios }
+type Pass { first: Ratios, inner: Ratios, last: Ratios, stencil: ProofOnly<Stencil> }
 
 inline fn Pass.new(stencil: Stencil) -> Pass {
   Stencil { down, up, .. } = stencil
@@ -205,12 +215,23 @@ inline fn Pass.new(stencil: Stencil) -> Pass {
     first: Ratios { down: with_lowest(inner.down, down + up), up: with_lowest(inner.up, 0.0) },
     inner,
     last: Ratios { down: with_highest(inner.down, 0.0), up: with_highest(inner.up, down + up) },
+    stencil: proof_only(stencil),
   }
 }
 
 // Names that begin with `half` are for values after the first step.
-inline fn Pass.step_twice(self, edit rows: [Row], finish: fn(Row) -> Row) {
+inline fn Pass.step_twice(self, edit rows: [Row], finish: pure fn(Row) -> Row) {
   require rows.size >= min_rows
+  proved require identical(self, Pass.new(@stencil))
+
+  spec levels = in_order(old rows)
+  spec half = @stencil.step(levels)
+  spec whole = @stencil.step(half)
+  claim every row in 0..rows.size { identical(rows[row], finish(row_of(whole, row))) }
+
+  proof rows_hold_their_levels(rows)
+  proof rows_mix_to_a_step(@stencil, levels)
+  proof rows_mix_to_a_step(@stencil, half)
 
   // The ends wrap around to each other, so what they need is read before it's overwritten.
   last = rows.size - 1
@@ -227,7 +248,15 @@ inline fn Pass.step_twice(self, edit rows: [Row], finish: fn(Row) -> Row) {
   // Taking four rows at once saves most of the moves between registers, which AVX2 would feel.
   var held = Held { behind: next, here, half_behind: half_bottom, half_here }, row = 3
   while row + 4 <= rows.size {
+    invariant held.is_at(row, levels, half)
+    invariant every done in 0..row - 2 { identical(rows[done], finish(row_of(whole, done))) }
+    invariant every left in row..rows.size { identical(rows[left], row_of(levels, left)) }
+
     for k in 0..4 {
+      invariant held.is_at(row + k, levels, half)
+      invariant every done in 0..row + k - 2 { identical(rows[done], finish(row_of(whole, done))) }
+      invariant every left in row + k..rows.size { identical(rows[left], row_of(levels, left)) }
+
       rows[row + k - 2] = finish(held.advance(@inner, load(rows[row + k])))
     }
 
@@ -235,9 +264,18 @@ inline fn Pass.step_twice(self, edit rows: [Row], finish: fn(Row) -> Row) {
   }
 
   for rest in row..rows.size {
+    invariant held.is_at(rest, levels, half)
+    invariant every done in 0..rest - 2 { identical(rows[done], finish(row_of(whole, done))) }
+    invariant every left in rest..rows.size { identical(rows[left], row_of(levels, left)) }
+
     rows[rest - 2] = finish(held.advance(@inner, load(rows[rest])))
   }
 
+  prove identical(@inner.mix(held.half_behind, held.half_here, half_top), row_of(whole, last - 1))
+  prove identical(
+    @last.mix(held.half_here, half_top, above_last(half_bottom, half_top)),
+    row_of(whole, last),
+  )
   rows[last - 1] = finish(@inner.mix(held.half_behind, held.half_here, half_top))
   rows[last] = finish(@last.mix(held.half_here, half_top, above_last(half_bottom, half_top)))
 }
@@ -263,6 +301,8 @@ inline fn Ratios.mix(self, below: Row, middle: Row, above: Row) -> Row {
 }
 
 inline fn times(row: Row, factor: F64) -> Row {
+  claim every k in 0..lanes { identical(result[k], row[k] * factor) }
+
   var out = [0.0; lanes]
   for k in 0..lanes { out[k] = row[k] * factor }
   out
@@ -270,6 +310,8 @@ inline fn times(row: Row, factor: F64) -> Row {
 
 // Copying lane by lane keeps the row in registers. With AVX2, a plain copy goes through the stack.
 inline fn load(row: Row) -> Row {
+  claim identical(result, row)
+
   var out = [0.0; lanes]
   for k in 0..lanes { out[k] = row[k] }
   out
