@@ -7,9 +7,12 @@
 
 import ./payout { Payout }
 import ./rows { Rows, lanes, min_rows }
-import ./stencil { Stencil }
+import ./stencil { Stencil, max_run }
 
 pub const min_levels = min_rows * lanes
+
+// Counts the pairs of steps that a grid has taken.
+pub spec data Taken { pairs: Int }
 
 pub type Grid {
   // A level's fund is its multiple times the fund at the center, which changes from date to date.
@@ -27,6 +30,8 @@ pub type Grid {
 
   // The work that's been spent on needless levels since the window last moved, in rows times pairs.
   waste: Int = 0,
+
+  pub readonly taken: ProofOnly<Taken> = proof_only(Taken { pairs: 0 }),
 }
   claim @multiples.size >= min_levels and @multiples[@multiples.size / 2] == 1.0
 
@@ -124,6 +129,14 @@ pub inline fn Grid.raise_to(edit self, payout: Payout) {
 // fall back to the best payout.
 pub inline fn Grid.step_back(edit self, stencil: Stencil, pairs: Int, lowest: Int, highest: Int) {
   require pairs >= 1, 0 <= lowest <= highest < @levels()
+  proved require pairs <= max_run
+
+  claim @taken.pairs == old @taken.pairs + pairs
+
+  // The window that takes the steps holds every level that was asked for.
+  claim @first <= lowest and highest < @first + @window.levels()
+  claim before Rows.step_back(_, used, count) { identical(used, stencil) and count == pairs }
+  claim Rows.step_back.calls.size == 1
 
   // Short runs mean frequent dates, each of which may ask for a slightly different window.
   slack = if pairs < short_run { lanes } else { 0 }
@@ -135,6 +148,7 @@ pub inline fn Grid.step_back(edit self, stencil: Stencil, pairs: Int, lowest: In
   }
 
   @window.step_back(stencil, pairs)
+  @taken = proof_only(Taken { pairs: @taken.pairs + pairs })
 }
 
 const short_run = 8

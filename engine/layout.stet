@@ -5,6 +5,7 @@
 // no shorter step would mend that.
 
 import ./grid
+import ./stencil { max_run }
 import ./steps { Share, Variance }
 import ./terms { Market, Options, Policy, Problem, years }
 
@@ -15,13 +16,15 @@ const deviations = 4.0
 // A float holds magnitudes from about e^-708 to e^709. This leaves room for the sums in a step.
 const max_exponent = 700.0
 
+pub type RunLength = Int where 1 <= it <= max_run
+
 pub data Layout {
   levels: Size,
   spacing: F64,        // The logarithm of the ratio between neighboring funds.
   reach: Size,         // How many levels on each side of the center are accurate.
   variance: Variance,  // From today until maturity.
   up_share: Share,
-  longest_run: Int,  // The most pairs of steps that the grid may take in one call.
+  longest_run: RunLength,  // The most pairs of steps that the grid may take in one call.
 }
 
 // The terms must have passed `check_terms`.
@@ -58,8 +61,12 @@ pub fn Layout.new(policy: Policy, market: Market, options: Options) -> Layout fa
 }
 
 // During a run, values may grow 4 times with each pair of steps, or by less than e^1.4. They start
-// below twice e^exponent, and must stay below e^709.7. The factor that shrinks them again has to
-// fit in a float too.
-fn longest_run(exponent: F64) -> Int {
-  (min(709.0 - exponent, 360.0) / 1.4).floor().to_int() else panic("the exponent was checked")
+// below twice e^exponent, and must stay below e^709.7.
+fn longest_run(exponent: F64) -> RunLength {
+  require 0.0 <= exponent <= max_exponent
+
+  claim exponent + 1.4 * F64(result) <= 709.001
+
+  room = ((709.0 - exponent) / 1.4).floor().to_int() else panic("the exponent was checked")
+  min(room, max_run)
 }

@@ -8,7 +8,9 @@ part proofs/rows
 
 import ./floats { larger }
 import ./payout { Payout }
-import ./stencil { Stencil }
+import ./stencil {
+  Stencil, least_scale, max_run, pair_keeps_up, shrinking_keeps_up, start_keeps_up,
+}
 
 pub const lanes = 8
 pub const min_rows = 4
@@ -52,8 +54,7 @@ pub spec fn Rows.multiple(self, level: Int) -> F64 {
   @multiples[level % @values.size][level / @values.size]
 }
 
-pub spec fn Rows.in_order(self) -> [F64] { in_order(@values) }
-
+// The rows' values, in the order of their levels.
 spec fn in_order(rows: [Row]) -> [F64] {
   claim result.size == rows.size * lanes
 
@@ -188,18 +189,35 @@ pub simd fn Rows.raise_to(edit self, payout: Payout) {
 // float has to hold them.
 pub simd fn Rows.step_back(edit self, stencil: Stencil, pairs: Int) {
   require pairs >= 1
+  proved require pairs <= max_run
 
+  spec start = in_order(old @values)
+  claim stencil.keeps_up(start, 2 * pairs, in_order(@values), 1.0)
   claim @has_multiples_of(old self)
 
   pass = Pass.new(stencil)
   var scale = stencil.shrink
+  spec var scale_so_far = 1.0
   edit rows = @values
-  for _ in 1..pairs {
+  proof start_keeps_up(stencil, start)
+  for pair in 1..pairs {
+    invariant stencil.keeps_up(start, 2 * (pair - 1), in_order(rows), scale_so_far)
+    invariant least_scale(pair - 1) <= scale_so_far <= 1.0
+      and identical(scale, scale_so_far * stencil.shrink)
+
+    spec before = in_order(rows)
     pass.step_twice(edit rows, row => row)
+    proof rows_give_their_levels(rows, stencil.step(stencil.step(before)))
+    proof pair_keeps_up(stencil, start, pair - 1, before, scale_so_far)
+    spec scale_so_far = scale
     scale *= stencil.shrink
   }
 
+  spec unshrunk = stencil.step(stencil.step(in_order(rows)))
+  proof pair_keeps_up(stencil, start, pairs - 1, in_order(rows), scale_so_far)
   pass.step_twice(edit rows, row => times(row, scale))
+  proof rows_give_their_levels_times(rows, unshrunk, scale)
+  proof shrinking_keeps_up(stencil, start, 2 * pairs, unshrunk, scale, in_order(rows))
 }
 
 // For each lane, the weights of the neighbors when the middle one is 1.

@@ -41,6 +41,15 @@ test "vector steps agree with plain ones" (count: Count, seed: u32, variance: u8
   for level, value in plain { expect (rows.value(level) - value).abs() <= 1e-14 }
 }
 
+test "the longest run agrees with plain steps, even when values grow the most" {
+  var rows = jagged_rows(each(4, 7), 1), plain = rows.all_values()
+  steps = Steps.covering(F64(max_run), each(0.0, 0.5, 1.0))
+  rows.step_back(Stencil.new(steps.weights), max_run)
+  for _ in 0..2 * max_run { plain = plain_step(plain, steps.weights) }
+
+  for level, value in plain { expect (rows.value(level) - value).abs() <= 1e-14 }
+}
+
 test "steps in which the fund can't move change nothing" {
   var rows = jagged_rows(4, 1)
   rows.step_back(Stencil.new(Steps.empty().weights), 3)

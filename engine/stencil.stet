@@ -63,52 +63,32 @@ spec fn plain_step_at(weights: Weights, values: [F64], level: Int) -> F64 {
   weights.down * values[level - 1] + weights.stay * values[level] + weights.up * values[level + 1]
 }
 
+// The most pairs of steps that may be taken before the values are shrunk. They grow by less than
+// 1e39 in that many, which keeps any real amount within the range where rounding can be followed.
+pub const max_run = 64
+
 // No value is negative or above `top`. The prover only follows rounding for a moderate `top`.
 pub spec fn are_under(values: [F64], top: F64) -> Bool {
   1e-10 <= top <= 1e18 and every value in values { 0.0 <= value <= top }
 }
 
-// Once they're multiplied by `scale`, the values are the plain ones, up to the rounding of that
-// many steps. Neither kind has grown without limit.
-pub spec fn tracks(values: [F64], scale: F64, plain: [F64], top: F64, count: Int) -> Bool {
+// If the values at the start were under some amount, then these, times `scale`, are what that many
+// plain steps would have made of them. Each step may add an error of 1e-13 of that amount.
+pub spec fn Stencil.keeps_up(self, start: [F64], count: Int, values: [F64], scale: F64) -> Bool {
+  every top: F64 {
+    if are_under(start, top) {
+      tracks(values, scale, plain_steps(@weights, start, count), top, count)
+    }
+  }
+}
+
+spec fn tracks(values: [F64], scale: F64, plain: [F64], top: F64, count: Int) -> Bool {
   values.size == plain.size and every level in 0..values.size {
     is_tracking(values[level], scale, plain[level], top, 1e-13 * F64(count) * top)
   }
 }
 
+// The value is close to the plain one, and neither is negative or anywhere near overflowing.
 spec fn is_tracking(value: F64, scale: F64, plain: F64, top: F64, error: F64) -> Bool {
   0.0 <= value <= 1e58 and 0.0 <= plain <= top + error and (value * scale - plain).abs() <= error
-}
-
-// A pair of the stencil's steps keeps up with two plain ones, if the scale is shrunk once.
-pub proof fn pair_keeps_track(
-  stencil: Stencil,
-  values: [F64],
-  scale: F64,
-  start: [F64],
-  top: F64,
-  count: Int,
-) {
-  require 0 <= count <= 1000, 1e-10 <= top <= 1e18, 5e-39 <= scale <= 1.0
-  require tracks(values, scale, plain_steps(stencil.weights, start, count), top, count)
-
-  claim tracks(
-    stencil.step(stencil.step(values)),
-    scale * stencil.shrink,
-    plain_steps(stencil.weights, start, count + 2),
-    top,
-    count + 2,
-  )
-
-  halfway = scale * stencil.weights.stay
-  step_keeps_track(stencil, values, scale, halfway, start, top, count)
-  step_keeps_track(
-    stencil,
-    stencil.step(values),
-    halfway,
-    scale * stencil.shrink,
-    start,
-    top,
-    count + 1,
-  )
 }

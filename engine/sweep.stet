@@ -4,7 +4,7 @@ import time { Date }
 import ./boundary { Boundary, Search, Threshold }
 import ./grid { Grid }
 import ./growth { Growth }
-import ./layout { Layout }
+import ./layout { Layout, RunLength }
 import ./pace { Pace, Stride }
 import ./payout { Payout }
 import ./schedule { Period }
@@ -82,7 +82,7 @@ pub type Sweep {
   low: Tail,
   high: Tail,
   search: Search,
-  longest_run: Int,
+  longest_run: RunLength,
 }
 
 pub fn Sweep.new(shape: Layout, search: Search, maturity: Stop) -> Sweep {
@@ -112,12 +112,21 @@ pub inline fn Sweep.step_back(edit self, period: Stride, remaining: [Stop]) {
   proved require @grid.covers(later.payout)
 
   claim @day == earlier.basis.day
+
+  // It takes all of the period's steps and no others, in runs that are too short to overflow.
+  claim @grid.taken.pairs == old @grid.taken.pairs + period.pairs
+  claim before Grid.step_back(_, stencil, pairs, _, _) {
+    identical(stencil, period.stencil) and pairs <= old @longest_run
+  }
+
   claim if period.days == 0 { identical(@grid, old @grid) }
 
   ahead = remaining[..remaining.size - 1]
   start = ahead[ahead.size - 1].time
   var left = period.pairs, now = remaining[ahead.size].time
   while left > 0 {
+    invariant left >= 0 and @grid.taken.pairs == old @grid.taken.pairs + period.pairs - left
+
     // A long period is cut into runs of about the same length.
     pairs = if left <= @longest_run { left } else { left.ceil_div(left.ceil_div(@longest_run)) }
     until = if pairs == left { start } else { now - (now - start) * (F64(pairs) / F64(left)) }

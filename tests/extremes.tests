@@ -1,7 +1,7 @@
 // Terms that are far from any real policy's. On 32 levels the window is the whole grid, so these
 // use larger grids too.
 
-import cashout { CashOut, Options, Valuation }
+import cashout { CashOut, Market, Options, Valuation }
 import random
 import ./formula
 import ./samples { day, market, policy, with_cash_outs }
@@ -30,6 +30,35 @@ test "amounts near the largest float survive many steps" {
   huge = cashout.value(policy(guarantee: 1e301), market(fund: 1e301), Options { levels: 400 })
   usual = cashout.value(policy(guarantee: 1.0), market(fund: 1.0), Options { levels: 400 })
   expect (huge.value / 1e301).is_near(usual.value, 1e-12)
+}
+
+// Values the same ten-year contract in a currency whose unit is worth more or less.
+fn value_in(unit: F64, now: Market, fee: F64) -> Valuation {
+  dates = [0, 900, 3650].map(days => CashOut { date: day(days), charge: 0.01, floor: 0.9 * unit })
+  contract = with_cash_outs(dates, policy(3650, unit, fee))
+  cashout.value(contract, Market { ..now, fund: unit }, Options { levels: 256 })
+}
+
+// The proof that a run can't overflow stops at 1e18. A cash-out could hide an overflow from the
+// other tests, since it replaces a NaN.
+test "amounts of any size that's accepted give the same answer, in proportion" {
+  now = market(interest: each(-2.0, 0.03, 2.0), volatility: each(0.01, 0.3, 3.0))
+  fee = each(0.02, 1.0)
+  direction = each(-1, 1)
+  usual = value_in(1.0, now, fee)
+  for power in 600..=1023 by 3 {
+    unit = 2.0.powi(direction * power)
+    found = value_in(unit, now, fee) catch :out_of_range {
+      // The terms above can take amounts at most e^107 from the unit, and the limit is e^700.
+      expect power > 850
+      return
+    }
+
+    expect (found.value / unit).is_near(usual.value, 1e-12 * usual.value)
+    expect found.delta.is_near(usual.delta, 1e-9 * usual.value)
+  }
+
+  panic("the largest and smallest floats are out of range")
 }
 
 test "any numbers at all get a finite answer or a refusal" (numbers: [F64; 7], days: u16) {

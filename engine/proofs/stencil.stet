@@ -1,6 +1,75 @@
-// Follows the rounding errors through one step.
+// Follows the rounding errors through a run of steps.
 
 part of stencil
+
+// Each pair of steps leaves at least about a quarter of the scale.
+pub spec fn least_scale(pairs: Int) -> F64 {
+  claim 0.0 <= result <= 1.0
+
+  if pairs <= 0 { 1.0 } else { least_scale(pairs - 1) * 0.249 }
+}
+
+proof fn scale_stays_in_range(pairs: Int) {
+  require 0 <= pairs < max_run
+  decreases max_run - pairs
+
+  claim least_scale(pairs) >= 5e-39
+
+  if pairs == max_run - 1 {
+    prove least_scale(63) >= 5e-39 by { unfold least_scale(63) 64 }
+  } else {
+    scale_stays_in_range(pairs + 1)
+  }
+}
+
+pub proof fn start_keeps_up(stencil: Stencil, start: [F64]) {
+  claim stencil.keeps_up(start, 0, start, 1.0)
+}
+
+// A pair of the stencil's steps keeps up with two plain ones, if the scale is shrunk once.
+pub proof fn pair_keeps_up(stencil: Stencil, start: [F64], pairs: Int, values: [F64], scale: F64) {
+  require 0 <= pairs < max_run, least_scale(pairs) <= scale <= 1.0
+  require stencil.keeps_up(start, 2 * pairs, values, scale)
+
+  spec after = scale * stencil.shrink
+  claim least_scale(pairs + 1) <= after <= 1.0
+  claim stencil.keeps_up(start, 2 * pairs + 2, stencil.step(stencil.step(values)), after)
+
+  scale_stays_in_range(pairs)
+  halfway = scale * stencil.weights.stay
+  prove is_shrunk(stencil.weights, scale, halfway) and is_shrunk(stencil.weights, halfway, after)
+  prove every top: F64 {
+    if are_under(start, top) {
+      tracks(
+        stencil.step(stencil.step(values)),
+        after,
+        plain_steps(stencil.weights, start, 2 * pairs + 2),
+        top,
+        2 * pairs + 2,
+      )
+    }
+  } by {
+    step_keeps_track(stencil, values, scale, halfway, start, top, 2 * pairs)
+    step_keeps_track(stencil, stencil.step(values), halfway, after, start, top, 2 * pairs + 1)
+  }
+}
+
+pub proof fn shrinking_keeps_up(
+  stencil: Stencil,
+  start: [F64],
+  count: Int,
+  values: [F64],
+  scale: F64,
+  shrunk: [F64],
+) {
+  require 0 <= count <= 2 * max_run,
+    0.0 <= scale <= 1.0,
+    stencil.keeps_up(start, count, values, scale)
+  require shrunk.size == values.size
+  require every level in 0..values.size { identical(shrunk[level], values[level] * scale) }
+
+  claim stencil.keeps_up(start, count, shrunk, 1.0)
+}
 
 // `after` is the scale `before`, shrunk for one step.
 spec fn is_shrunk(weights: Weights, before: F64, after: F64) -> Bool {
@@ -18,7 +87,7 @@ proof fn step_keeps_track(
   top: F64,
   count: Int,
 ) {
-  require 0 <= count <= 1001, 1e-10 <= top <= 1e18, is_shrunk(stencil.weights, before, after)
+  require 0 <= count < 2 * max_run, 1e-10 <= top <= 1e18, is_shrunk(stencil.weights, before, after)
   require tracks(values, before, plain_steps(stencil.weights, start, count), top, count)
 
   claim tracks(
