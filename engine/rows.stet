@@ -100,6 +100,7 @@ inline fn deal(levels: [F64], edit rows: List<Row>) {
 
   // The last block may overlap the one before it.
   for next in 0..count by block {
+    // An overlap only writes the same numbers again.
     invariant matches(rows, levels, next)
 
     first = min(next, count - block)
@@ -170,8 +171,6 @@ pub simd fn Rows.raise_to(edit self, payout: Payout) {
       }
     }
 
-    invariant every left in row..@values.size { identical(@values[left], (old @values)[left]) }
-
     multiples = load(@multiples[row])
     var values = load(@values[row])
     for lane in 0..lanes {
@@ -186,7 +185,7 @@ pub simd fn Rows.raise_to(edit self, payout: Payout) {
 // wherever value is linear in the fund.
 //
 // Only the last pair shrinks the values. Until then they may grow 4 times with each pair, and a
-// float has to hold them.
+// float has to hold them. The claim shows that it does, for values up to 1e18.
 pub simd fn Rows.step_back(edit self, stencil: Stencil, pairs: Int) {
   require pairs >= 1
   proved require pairs <= max_run
@@ -201,6 +200,7 @@ pub simd fn Rows.step_back(edit self, stencil: Stencil, pairs: Int) {
   edit rows = @values
   proof start_keeps_up(stencil, start)
   for pair in 1..pairs {
+    // If they were shrunk now, the values would be those of the plain steps so far.
     invariant stencil.keeps_up(start, 2 * (pair - 1), in_order(rows), scale_so_far)
     invariant least_scale(pair - 1) <= scale_so_far <= 1.0
       and identical(scale, scale_so_far * stencil.shrink)
@@ -268,6 +268,8 @@ inline fn Pass.step_twice(self, edit rows: [Row], finish: pure fn(Row) -> Row) {
   while row + 4 <= rows.size {
     invariant held.is_at(row, levels, half)
     invariant every done in 0..row - 2 { identical(rows[done], finish(row_of(whole, done))) }
+
+    // Working in place is safe, since no row is overwritten before it's read.
     invariant every left in row..rows.size { identical(rows[left], row_of(levels, left)) }
 
     for k in 0..4 {

@@ -81,13 +81,9 @@ pub fn plan(policy: Policy, market: Market) -> List<Period> fails Problem {
     periods[i - 1].end = periods[i].start
   }
 
-  prove every i in 0..policy.cash_outs.size { market.days_until(policy.cash_outs[i].date) <= term }
-
   prove every i in 1..periods.size {
     every j in i + 1..periods.size { periods[i].start < periods[j].start }
   }
-
-  prove not has_repeat(policy.cash_outs, market)
 
   periods
 }

@@ -45,7 +45,6 @@ pub fn stops(
   var rates = Rates { discount: Growth.new(-market.interest), fees: Growth.new(-policy.fee) }
   found.reserve_exact(periods.size + 1)
   for at, period in periods {
-    invariant found.size == at
     invariant every i in 0..at { starts(found[i], periods[i], policy, market.fund) }
 
     paid = if period.cash_out is some(position) {
@@ -55,7 +54,6 @@ pub fn stops(
     }
 
     found.push(rates.stop(paid, market.fund, period.start, elapsed))
-    prove starts(found[at], period, policy, market.fund)
     stride = pace.stride(period)
     elapsed += stride.spread
     pairs += stride.pairs

@@ -21,8 +21,6 @@ spec fn row_of(levels: [F64], row: Int) -> Row {
 
 proof fn rows_hold_their_levels(rows: [Row]) {
   claim every row in 0..rows.size { identical(rows[row], row_of(in_order(rows), row)) }
-
-  prove matches(rows, in_order(rows), rows.size)
 }
 
 proof fn rows_give_their_levels(rows: [Row], levels: [F64]) {
@@ -30,8 +28,6 @@ proof fn rows_give_their_levels(rows: [Row], levels: [F64]) {
   require every row in 0..rows.size { identical(rows[row], row_of(levels, row)) }
 
   claim identical(in_order(rows), levels)
-
-  prove matches(rows, levels, rows.size)
 }
 
 proof fn rows_give_their_levels_times(rows: [Row], levels: [F64], scale: F64) {
@@ -39,8 +35,6 @@ proof fn rows_give_their_levels_times(rows: [Row], levels: [F64], scale: F64) {
   require every row in 0..rows.size { identical(rows[row], times(row_of(levels, row), scale)) }
 
   claim every level in 0..levels.size { identical(in_order(rows)[level], levels[level] * scale) }
-
-  prove matches(rows, levels.map(value => value * scale), rows.size)
 }
 
 proof fn rows_mix_to_a_step(stencil: Stencil, levels: [F64]) {

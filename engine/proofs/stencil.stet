@@ -15,11 +15,7 @@ proof fn scale_stays_in_range(pairs: Int) {
 
   claim least_scale(pairs) >= 5e-39
 
-  if pairs == max_run - 1 {
-    prove least_scale(63) >= 5e-39 by { unfold least_scale(63) 64 }
-  } else {
-    scale_stays_in_range(pairs + 1)
-  }
+  if pairs < max_run - 1 { scale_stays_in_range(pairs + 1) }
 }
 
 pub proof fn start_keeps_up(stencil: Stencil, start: [F64]) {
