@@ -27,6 +27,9 @@ test "on the last date, leaving and staying break even by the formula" {
   expect last.favors_leaving(below + 1.0) == false
   expect last.favors_leaving(above - 1.0) == false
   expect last.favors_leaving(above + 1.0) == true
+
+  // A tie counts as staying.
+  expect last.favors_leaving(below) == false and last.favors_leaving(above) == false
 }
 
 test "each date that hasn't passed gets one boundary, earliest first" {
@@ -67,6 +70,16 @@ test "there's no answer for a fund that wasn't examined" {
   boundary = boundaries(anniversaries())[0]
   expect boundary.lowest_fund < 10.0 and boundary.highest_fund > 1000.0
   expect boundary.favors_leaving(each(1.0, 1e5, F64.nan())) is none
+}
+
+test "boundaries are sought over 4 standard deviations, or the span if that's wider" {
+  volatility = each(0.0, 0.01, 0.2)
+  options = Options { levels: each(32, 100, 256), span: each(1.01, 3.0) }
+  leaving = with_cash_outs([CashOut { date: day(730) }])
+  boundary = cashout.value(leaving, market(volatility: volatility), options).boundaries[0]
+  expected = 100.0 * ((0.03 - 0.02) * 2.0).exp()
+  factor = max((4.0 * volatility * 10.0.sqrt()).exp(), options.span) * (1.0 - 1e-12)
+  expect boundary.lowest_fund <= expected / factor and boundary.highest_fund >= expected * factor
 }
 
 test "a wider span finds a boundary that's far from a calm fund" {

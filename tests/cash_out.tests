@@ -63,7 +63,7 @@ test "bad cash-out terms are refused with their date" {
     CashOut { date, floor: each(-1.0, F64.infinity(), F64.nan()) },
   ]) fails :bad_floor(_)
   expect value_with([CashOut { date: day(-1), charge: 1.1 }]) fails :bad_charge(_)
-  expect value_with([CashOut { date, floor: 1e308 }]) fails :out_of_range
+  expect value_with([CashOut { date: day(each(0, 10)), floor: 1e308 }]) fails :out_of_range
   expect value_with([CashOut { date: day(3651) }]) fails :after_maturity(_)
 
   message = "{value_with([CashOut { date }, CashOut { date, charge: 0.1 }])}" catch e { "{e}" }
