@@ -35,7 +35,14 @@ pub fn value(policy: Policy, market: Market, options: Options = Options {}) -> V
   claim if is_valid { succeeds or fails :out_of_range } else { fails }
 
   // This holds because the answer is checked before it's returned.
-  claim if succeeds { is_finite(result) }
+  claim if succeeds {
+    result.value.is_finite() and result.delta.is_finite() and every it in result.boundaries {
+      it.lowest_fund.is_finite()
+        and it.highest_fund.is_finite()
+        and (if it.below is :at(fund) { fund.is_finite() })
+        and (if it.above is :at(fund) { fund.is_finite() })
+    }
+  }
 
   // If the holder may leave today, the policy is worth at least what leaving pays.
   claim if succeeds {
