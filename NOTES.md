@@ -25,4 +25,3 @@ The brief doesn't name the product or the model, so these are choices for the ow
 - `levels` is at least 32, and is rounded up to a multiple of 8. `span` is at least 1.01.
 - Terms are refused if some amount on the way could pass e^700, or a fund could fall below e^-700.
 - Where today's value has a kink at the fund, as on the day of maturity, delta is a mean of the slopes on its two sides.
-- Where the fund adds less to the best floor than rounding could explain, delta is 0.

@@ -48,7 +48,7 @@ Terms that can't be valued fail with a `Problem` that says what's wrong.
 
 ## What comes out
 - `value` is the worth of the whole policy. Subtract the fund to get the insurer's cost, net of its fees and charges.
-- `delta` is how much the value rises for each unit that the fund does.
+- `delta` is how much the value rises for each unit that the fund does. It's 0 where a floor is so far above the fund that the fund's effect is lost in rounding.
 - `boundaries` has one entry for each cash-out date. Above the fund `above`, leaving pays because it saves the fees. Below the fund `below`, it pays because of the floor. Each is `:at(fund)`, `:nowhere` or `:everywhere`, which speaks only of the funds from `lowest_fund` to `highest_fund`. `favors_leaving(fund)` puts these together, and returns none outside that range.
 - `steps` is the number of time steps that were taken.
 
@@ -71,14 +71,22 @@ A call uses one core, so value a book with a parallel loop, as examples/month_en
 Doubling the levels makes the error about four times smaller. On the default grid, the tests' ten-year policy is within 0.001% of the exact formula.
 
 ## What's proved
-- **The cash-out pass leaves no level of the window below the cash-out amount for its fund.** The levels outside the window are only tested. So are giving each level its fund, working out that amount, running the pass on each date and reading today's value from it.
-- **The schedule puts each cash-out date that hasn't passed on exactly one time step,** at its own day, and runs from today to maturity with no gap or overlap. A schedule is refused only for a repeated date or one after maturity. Counting the days between dates, and taking each period's own steps in turn, are only tested.
-- **Every step's weights are stable:** none is negative, and up to rounding they add up to 1 and leave at least half in the middle. That the steps add up to the fund's variance, and that the vector code applies the weights, is only tested.
+- **If you may leave today, the value that you get is at least the cash-out amount,** with no allowance for rounding.
+- **On each cash-out date, no level of the grid is left below the cash-out amount for its own fund,** in the window or outside it. Each date that hasn't passed gets that pass on its own day and terms, before any step goes back from it, and gets exactly one boundary, in date order.
+  - The grid holds that amount in today's money. It's proved to be `CashOut.amount` times the discount, up to rounding, for amounts up to 1e18, where the expected fund is at least 1e-10, and the discount and the level's multiple of that fund are from 1e-10 to 1e10.
+  - The discount, the expected fund and the multiples come from exponentials, and are only tested.
+- **Each cash-out date that hasn't passed lands on exactly one time step,** at its own day. The periods between the dates run from today to maturity with no gap or overlap. A valuation takes each in turn, with all of the steps for its length and no others, whether or not those were remembered. A period takes steps exactly when it takes time.
+- **The steps are stable.** No weight is negative, and up to rounding they add up to 1, leave at least half in the middle, and make up the variance that their period is given. Working out that variance, and the share of moves that are rises, is only tested.
+- **A run of the vector code gives the values that plain steps with those weights would, and doesn't overflow,** if the window's values start from 0 to 1e18. Each step may add an error of 1e-13 of the largest of them, or of 1e-10 if that's more. That real terms keep the values in that range is only tested. For larger amounts, it's proved that runs are no longer than the layout allows, and only tested that this is short enough.
+- **Bad terms are refused,** by the ranges and the rules on dates in NOTES.md. Other terms can only be refused as `:out_of_range`. When that happens is only tested.
+
+## What's checked on every call
+- An answer never holds a NaN or an infinity. If a bug led to one, the call would panic. That no terms do is only tested.
+- Some indexes and internal ranges are checked at run time too. No proof rules out a panic, or shows that a call ends.
 
 ## What's only tested
-- Value and delta agree with a plain version that steps every level, on generated terms, the value to 1 part in 10^11. So do the thresholds, and the advice to leave or stay at each level that's examined. This is what checks that the window is wide enough.
+- Value and delta agree with a plain version that steps every level. So do the thresholds, and the advice to leave or stay at each level that's examined. Nothing is proved about where the thresholds lie, or about delta.
+- That comparison is also what checks that the window is wide enough. It uses generated contracts on up to about 330 levels and on the default 1,024, and eight fixed ones on 2,048 or 4,096. Larger grids aren't compared. Values agree to 1 part in 10^11, or 4 parts on 4,096 levels, where more rounding builds up.
 - Values agree with the Black-Scholes formula and with a binomial tree. A last date's boundary breaks even by the formula.
 - No policy is worth less than any one way to leave it, or more than its fund plus its best floor.
-- Extreme terms get a finite answer or a refusal.
-
-The ranges of the terms are checked on every call. Some indexes and internal ranges are also checked at run time, and haven't been proved.
+- Extreme terms get a finite answer or a refusal, on grids of 32 to 1,024 levels. Amounts up to the largest and smallest that are accepted give the same answer in proportion. Delta stays from 0 to 1, apart from rounding, which grows with the ratio of the value to the fund.
