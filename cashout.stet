@@ -113,6 +113,10 @@ pub fn value(policy: Policy, market: Market, options: Options = Options {}) -> V
   prove state.day == 0
 
   boundaries.reverse()
+
+  // Each boundary is for the start of a period, and those are in order.
+  prove every k, it in boundaries { market.days_until(it.date) == periods[k + 1].start }
+
   found = Valuation {
     value: state.grid.value(state.grid.center()),
     delta: slope_at_center(state.grid, market.fund, search.margin),

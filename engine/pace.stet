@@ -15,7 +15,9 @@ pub type Stride {
   claim @pairs >= 0 and (@pairs > 0) == (@days > 0)
 
 fn Stride.new(days: Int, term: Int, variance: Variance, up_share: Share) -> Stride {
+  spec fresh = schedule.steps_for(days, term, variance, up_share)
   claim result.days == days
+  claim result.pairs == fresh.pairs and identical(result.stencil.weights, fresh.weights)
 
   taken = schedule.steps_for(days, term, variance, up_share)
   Stride { days, pairs: taken.pairs, spread: taken.spread(), stencil: Stencil.new(taken.weights) }

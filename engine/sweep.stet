@@ -82,9 +82,11 @@ pub type Sweep {
   search: Search,
   longest_run: RunLength,
 }
+  claim every method { @longest_run == old @longest_run }
 
 pub fn Sweep.new(shape: Layout, search: Search, maturity: Stop) -> Sweep {
   claim result.day == maturity.basis.day and result.grid.covers(maturity.payout)
+  claim result.longest_run == shape.longest_run
 
   values = Grid.new(shape.levels, shape.spacing, maturity.payout)
   low = Tail.new(:low, values, maturity.time)
