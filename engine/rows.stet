@@ -267,6 +267,8 @@ inline fn Pass.step_twice(self, edit rows: [Row], finish: pure fn(Row) -> Row) {
   var held = Held { behind: next, here, half_behind: half_bottom, half_here }, row = 3
   while row + 4 <= rows.size {
     invariant held.is_at(row, levels, half)
+
+    // The finished rows trail two behind the ones that have been read.
     invariant every done in 0..row - 2 { identical(rows[done], finish(row_of(whole, done))) }
 
     // Working in place is safe, since no row is overwritten before it's read.
