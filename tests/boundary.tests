@@ -90,3 +90,11 @@ test "a wider span finds a boundary that's far from a calm fund" {
   wide = cashout.value(leaving, calm, Options { ..coarse, span: 5.0 })
   expect fund_at(wide.boundaries[0].above).is_near(400.0 * (-0.3).exp() / 0.9, 1e-6)
 }
+
+test "a holder is told to stay when that pays better, however far apart the levels are" {
+  leaving = CashOut { date: day(0), charge: 0.1 }
+  contract = with_cash_outs([leaving], policy(guarantee: 400.0))
+  found = cashout.value(contract, market(), Options { levels: 32, span: 1e290 })
+  expect found.value > 3.0 * leaving.amount(100.0)
+  expect found.boundaries[0].favors_leaving(100.0) == false
+}
