@@ -120,7 +120,7 @@ test "contracts with regular dates agree on the default grid" (seed: u32) {
 
 // These are the terms that could mislead the window: bends far from the fund or off the grid, near
 // ties, payouts that jump about from date to date, and funds that are very calm or very wild.
-fn expect_erratic_contract_agrees(edit rng: random.Rng, levels: u32) {
+fn expect_erratic_contract_agrees(edit rng: random.Rng, levels: u32, wider_span: F64 = 1.5) {
   gap = [1, 30, 365][rng.below(3)]
   count = rng.below(25)
   days = gap * count + rng.below(2 * gap)
@@ -141,7 +141,7 @@ fn expect_erratic_contract_agrees(edit rng: random.Rng, levels: u32) {
   interest = [0.0, 1e-9, -0.05, 0.05, 0.3][rng.below(5)] * rng.float()
   guarantee = if rng.below(8) == 0 { 0.0 } else { 100.0 }
   fund = 100.0 * (deviation * (20.0 * rng.float() - 10.0) * rng.float()).exp()
-  options = Options { levels, span: [1.01, 1.5][rng.below(2)] }
+  options = Options { levels, span: [1.01, wider_span][rng.below(2)] }
   contract = with_cash_outs(dates, policy(days, guarantee, fee))
   expect_agreement(contract, market(fund, interest, volatility), options)
 }
@@ -155,6 +155,16 @@ test "erratic contracts agree with the plain version" (seed: u32) {
 test "erratic contracts agree on the default grid" (seed: u32) {
   var rng = random.new(seed)
   expect_erratic_contract_agrees(edit rng, Options {}.levels)
+}
+
+// One level may be 10^13 times the last, so a rounding error in the higher can swamp the lower.
+test "erratic contracts agree however far apart the levels are" (seed: u32) {
+  var rng = random.new(seed)
+  for _ in 0..10 {
+    levels = u32(32 + rng.below(16))
+    wider_span = (1.0 + 449.0 * rng.float()).exp()
+    expect_erratic_contract_agrees(edit rng, levels, wider_span)
+  }
 }
 
 // The plain version takes seconds on these, so there are few of them.
