@@ -88,10 +88,12 @@ pub inline fn Search.threshold(
   if distance > @reach or not gain > 0.0 { return (level, :nowhere) }
   if distance <= -@reach { return (level, :everywhere) }
 
-  // Between two neighboring levels, the gain is taken to be a straight line.
+  // Between two neighboring levels, the gain is taken to be a straight line. The funds are averaged
+  // and never subtracted, since one may be smaller than the other's rounding error.
   fund = center_fund * staying.multiple(level)
   inner_fund = center_fund * staying.multiple(level - side.outward)
-  (level, :at(fund + (inner_fund - fund) * (gain / (gain - inner_gain))))
+  rise = gain - inner_gain
+  (level, :at(fund * (-inner_gain / rise) + inner_fund * (gain / rise)))
 }
 
 // What leaving gains at a level, and at the next one inward, if there is one.
