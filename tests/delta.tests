@@ -1,6 +1,7 @@
 // Delta, where today's value has a kink close to the fund.
 
-import cashout { CashOut }
+import cashout { CashOut, Market, Policy }
+import random
 import ./samples { day, market, policy, with_cash_outs }
 
 test "a holder who should leave today has the delta of the cash-out amount" {
@@ -15,4 +16,47 @@ test "a fund that can't move has the delta of what it will be paid" {
   (days, volatility) = each((0, 0.2), (3650, 0.0))
   (fund, delta) = each((99.99, 0.0), (100.0, 0.5), (100.01, 1.0))
   expect cashout.value(policy(days, fee: 0.0), market(fund, 0.0, volatility)).delta == delta
+}
+
+// The funds at which today's value may have a kink. The policy's first date is today.
+fn kinks(contract: Policy, now: Market, years: F64) -> List<F64> {
+  CashOut { charge, floor, .. } = contract.cash_outs[0]
+  var funds: List<F64> = [
+    floor / (1.0 - charge),
+    contract.guarantee * ((contract.fee - now.interest) * years).exp(),
+  ]
+
+  boundary = cashout.value(contract, now).boundaries[0]
+  if boundary.below is :at(fund) { funds.push(fund) }
+  if boundary.above is :at(fund) { funds.push(fund) }
+  funds
+}
+
+// This judges delta by its meaning, and shares nothing with how either version measures it.
+test "delta is how much the value moves when the fund is nudged" (seed: u32) {
+  var rng = random.new(seed)
+  years = [0, 1, 10, 30][rng.below(4)]
+  count = if years == 0 { 1 } else { 1 + rng.below(5) }
+  dates = List.filled_by(count, i => {
+    date = day(365 * years * i / count)
+    CashOut { date, charge: 0.1 * rng.float(), floor: 70.0 + 40.0 * rng.float() }
+  })
+
+  contract =
+    with_cash_outs(dates, policy(365 * years, 50.0 + 60.0 * rng.float(), 0.03 * rng.float()))
+  volatility = if rng.below(4) == 0 { 0.0 } else { 0.05 + 0.3 * rng.float() }
+  now = market(100.0, 0.06 * rng.float(), volatility)
+
+  // If the fund can move, the grid's values join up in straight pieces, whose slopes differ a
+  // little.
+  tolerance = if years == 0 or volatility == 0.0 { 1e-6 } else { 0.02 }
+  for kink in kinks(contract, now, F64(years)) {
+    fund = kink * (1.0 + [1e-4, 1e-3, 0.02][rng.below(3)] * (2.0 * rng.float() - 1.0))
+    nudge = 1e-7 * fund
+    found = cashout.value(contract, Market { ..now, fund })
+    lower = cashout.value(contract, Market { ..now, fund: fund - nudge }).value
+    higher = cashout.value(contract, Market { ..now, fund: fund + nudge }).value
+    expect (found.value - lower) / nudge - tolerance <= found.delta
+    expect found.delta <= (higher - found.value) / nudge + tolerance
+  }
 }
