@@ -24,4 +24,4 @@ The brief doesn't name the product or the model, so these are choices for the ow
 - Boundaries are sought within 4 standard deviations (over the whole term) of the fund's expected value on that date, or within `span` if that's wider.
 - `levels` is at least 32, and is rounded up to a multiple of 8. `span` is at least 1.01.
 - Terms are refused if some amount on the way could pass e^700, or a fund could fall below e^-700.
-- Where today's value has a kink at the fund, as on the day of maturity, delta is a mean of the slopes on its two sides.
+- If leaving wins today, or the fund can't move (on the day of maturity, or with no volatility), delta is the exact slope of the best payout. Where that payout's floor ties with its share of the fund, it's the mean of their slopes. Otherwise it's the slope of staying, measured between the levels beside the fund.

@@ -4,10 +4,9 @@
 pub module
 
 import ./engine/boundary { Search }
-import ./engine/grid { Grid }
+import ./engine/delta { Staying }
 import ./engine/layout { Layout }
 import ./engine/pace { Pace }
-import ./engine/payout { Payout }
 import ./engine/schedule
 import ./engine/sweep { Sweep }
 import ./engine/terms
@@ -89,6 +88,7 @@ pub fn value(policy: Policy, market: Market, options: Options = Options {}) -> V
   search = Search { reach: shape.reach, margin: rounding_error(steps) }
 
   var state = Sweep.new(shape, search, stops[periods.size]), boundaries = List<Boundary>()
+  var staying: Staying? = none
   boundaries.reserve_exact(periods.size - 1)
   for i, period in reverse periods {
     invariant state.day == stops[i].basis.day
@@ -104,6 +104,10 @@ pub fn value(policy: Policy, market: Market, options: Options = Options {}) -> V
     }
 
     state.step_back(strides.stride(period), stops[..=i + 1])
+    if period.start == 0 and period.end > 0 and shape.variance > 0.0 {
+      staying = Staying(state.grid, market.fund, search.margin)
+    }
+
     if period.cash_out is some(position) {
       boundaries.push(state.cash_out(stops[i], policy.cash_outs[position].date))
     }
@@ -119,7 +123,7 @@ pub fn value(policy: Policy, market: Market, options: Options = Options {}) -> V
 
   found = Valuation {
     value: state.grid.value(state.grid.center()),
-    delta: slope_at_center(state.grid, market.fund, search.margin),
+    delta: delta.of(state.grid, staying, market.fund, search.margin),
     boundaries,
     steps,
   }
@@ -138,17 +142,3 @@ fn is_finite(found: Valuation) -> Bool {
 // A generous estimate of the share of a value that's rounding error. The exponentials account for
 // the fixed part, and each step adds a few roundings.
 fn rounding_error(steps: Int) -> F64 { 1e-12 + 1e-15 * F64(steps) }
-
-// `margin` is the share of a value that may be rounding error.
-fn slope_at_center(values: Grid, center_fund: F64, margin: F64) -> F64 {
-  below = values.center() - 1
-  above = values.center() + 1
-
-  // Levels that joined the window at different times have rounded differently. Where the floor
-  // dwarfs the fund, that could pass for a steep slope, though the policy is worth just its floor.
-  Payout { share, floor } = values.best
-  if values.value(above) - floor <= margin * (floor - share) { return 0.0 }
-
-  rise = values.value(above) - values.value(below)
-  rise / (center_fund * (values.multiple(above) - values.multiple(below)))
-}

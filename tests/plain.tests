@@ -17,7 +17,7 @@ pub fn value(policy: Policy, market: Market, options: Options) -> Plain {
 
   var values =
     funds_on(term, policy, market, size, spacing).map(fund => max(fund, policy.guarantee))
-  var choices = List<Choices>(), later = term, all_steps = 0
+  var choices = List<Choices>(), later = term, all_steps = 0, staying = List<F64>()
   for day, date in reverse dates {
     cash_out = policy.cash_outs.first_where(it => it.date == date)
     if cash_out is none and day > 0 { continue }
@@ -36,6 +36,7 @@ pub fn value(policy: Policy, market: Market, options: Options) -> Plain {
       later = day
     }
 
+    if day == 0 { staying = values }
     if cash_out is some(terms) {
       funds = funds_on(day, policy, market, size, spacing)
       levels = List.filled_by(size, i => {
@@ -49,8 +50,29 @@ pub fn value(policy: Policy, market: Market, options: Options) -> Plain {
   }
 
   funds = funds_on(0, policy, market, size, spacing)
-  delta = (values[center + 1] - values[center - 1]) / (funds[center + 1] - funds[center - 1])
+  tie = 1.0 + 1e-12 + 1e-15 * F64(all_steps)
+  delta = if deviation == 0.0 or values[center] > staying[center] * tie {
+    slope_of_best_way_out(policy, market, tie)
+  } else {
+    (staying[center + 1] - staying[center - 1]) / (funds[center + 1] - funds[center - 1])
+  }
+
   Plain { value: values[center], delta, steps: all_steps, choices }
+}
+
+// The delta for a holder who already knows when to leave. Amounts within a ratio of `tie` are
+// equal.
+fn slope_of_best_way_out(policy: Policy, market: Market, tie: F64) -> F64 {
+  var share = 0.0, floor = 0.0
+  for way in policy.cash_outs + [CashOut { date: policy.maturity, floor: policy.guarantee }] {
+    if way.date < market.today { continue }
+    years = F64(way.date.day_number() - market.today.day_number()) / 365.0
+    share = max(share, (1.0 - way.charge) * (-policy.fee * years).exp())
+    floor = max(floor, way.floor * (-market.interest * years).exp())
+  }
+
+  if share * market.fund > floor * tie { return share }
+  if floor > share * market.fund * tie { 0.0 } else { share / 2.0 }
 }
 
 fn funds_on(day: Int, policy: Policy, market: Market, size: Int, spacing: F64) -> List<F64> {
