@@ -7,6 +7,7 @@ import ./growth { Growth }
 import ./layout { Layout, RunLength }
 import ./pace { Pace, Stride }
 import ./payout { Payout }
+import ./rows { Rows }
 import ./schedule { Period }
 import ./side { Side }
 import ./stop { Stop }
@@ -87,6 +88,7 @@ pub type Sweep {
 pub fn Sweep.new(shape: Layout, search: Search, maturity: Stop) -> Sweep {
   claim result.day == maturity.basis.day and result.grid.covers(maturity.payout)
   claim result.longest_run == shape.longest_run
+  claim Rows.step_back never called
 
   values = Grid.new(shape.levels, shape.spacing, maturity.payout)
   low = Tail.new(:low, values, maturity.time)
@@ -149,6 +151,9 @@ pub inline fn Sweep.cash_out(edit self, stop: Stop, date: Date) -> Boundary {
 
   claim @grid.covers(stop.payout)
   claim @day == old @day and result.date == date
+
+  // A date takes no time, so only the periods take steps.
+  claim Rows.step_back never called
 
   below = settle(edit @low, :low, @grid, @search, stop)
   above = settle(edit @high, :high, @grid, @search, stop)
