@@ -7,6 +7,9 @@ The brief doesn't name the product or the model, so these are choices for the ow
 - **Which fees and market?** One yearly fee, taken continuously as a share of the fund. The fund is lognormal, and interest and volatility are constant.
 - **Which cash-out terms?** A list of dates. Each pays the fund less a percentage charge, or a fixed floor if that's more.
 - **Must every level be stepped?** The brief has each grid value computed from three neighbors. That's taken to name the method, and to allow skipping the levels that can't change an answer by more than rounding does.
+- **How accurate must an answer be?** The levels are spaced for the whole term and the `span`, and nothing warns when that's too coarse for a date that's very near or a fund that's very calm. README.md has an example. A day from maturity at 0.1% volatility, a fund that's 0.02% short of its guarantee gets a delta of 0.39 where it should be almost 0. The alternative is to add levels until the nearest date is resolved, which is much slower, or to refuse such terms.
+- **What if delta is lost in rounding?** Where a floor is some 10^11 times the fund or more, delta is given as 0. That's wrong if the fund is wild enough to reach the floor: at 800% for a year, it should be 0.78. Just short of that ratio, delta has been seen to pass 1 by 0.0006. The value is right in both cases, so they're answered. The alternative is to refuse them.
+- **Should `levels` have an upper limit?** It has none but a u32's. Time grows with its cube, to over a minute at 65,536, and the largest values need more than 30 GB, so a mistaken one hangs the caller or exhausts its memory. The alternative is to refuse more than some number of levels.
 
 ## Rules that must always hold
 1. On a date when I may leave, my policy is never valued below what I'd get by leaving.

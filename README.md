@@ -42,13 +42,13 @@ Rates are yearly and continuously compounded, and a year is 365 days.
 | `Policy` | `guarantee`, `maturity`, `fee` (all fees together, as a rate on the fund) and `cash_outs` |
 | `CashOut` | `date`, `charge` and `floor`. Leaving pays `(1 - charge) * fund`, or the floor if that's more. To allow it at any time, list every day. |
 | `Market` | `today`, `fund`, `interest` and `volatility` |
-| `Options`, an optional third argument | `levels` (1024) is the size of the grid. `span` (1.5) is the least factor, above and below the expected fund, over which boundaries are sought. |
+| `Options`, an optional third argument | `levels` (1024) is the size of the grid. `span` (1.5) is the least factor, above and below the expected fund, over which boundaries are sought. A wider span spreads the same levels further apart, so the value and delta get less accurate. |
 
 Terms that can't be valued fail with a `Problem` that says what's wrong.
 
 ## What comes out
 - `value` is the worth of the whole policy. Subtract the fund to get the insurer's cost, net of its fees and charges.
-- `delta` is how much the value rises for each unit that the fund does. It's 0 where a floor is so far above the fund that the fund's effect is lost in rounding.
+- `delta` is how much the value rises for each unit that the fund does. It's given as 0 where a floor is so far above the fund that the fund's part of the value is lost in rounding, even if the true delta isn't.
 - `boundaries` has one entry for each cash-out date. Above the fund `above`, leaving pays because it saves the fees. Below the fund `below`, it pays because of the floor. Each is `:at(fund)`, `:nowhere` or `:everywhere`, which speaks only of the funds from `lowest_fund` to `highest_fund`. `favors_leaving(fund)` puts these together, and returns none outside that range.
 - `steps` is the number of time steps that were taken.
 
@@ -68,7 +68,7 @@ These times are from examples/bench.stet, for a 30-year policy with a floor, on 
 
 A call uses one core, so value a book with a parallel loop, as examples/month_end.stet does. It values 20,000 policies three times each. That takes 12 s and 3.3 MB on one core, or 3.4 s and 11 MB on four.
 
-Doubling the levels makes the error about four times smaller. On the default grid, the tests' ten-year policy is within 0.001% of the exact formula.
+Doubling the levels makes the error about four times smaller. On the default grid, the tests' ten-year policy is within 0.001% of the exact formula. The error is larger if the fund is near a floor, and is likely to move by less than a level before that floor's date. On a 30-year policy, a floor that's due tomorrow can leave the value 0.13% too low, or 0.004% on 4,096 levels. The advice to leave or stay comes from the same grid, so it can be wrong where the two are closer than the grid's error.
 
 ## What's proved
 - **If you may leave today, the value that you get is at least the cash-out amount,** with no allowance for rounding.
@@ -86,7 +86,8 @@ Doubling the levels makes the error about four times smaller. On the default gri
 
 ## What's only tested
 - Value and delta agree with a plain version that steps every level. So do the thresholds, and the advice to leave or stay at each level that's examined. Nothing is proved about where the thresholds lie, or about delta.
-- That comparison is also what checks that the window is wide enough. It uses generated contracts on up to about 330 levels and on the default 1,024, and eight fixed ones on 2,048 or 4,096. Larger grids aren't compared. Values agree to 1 part in 10^11, or 4 parts on 4,096 levels, where more rounding builds up.
+- That comparison is also what checks that the window is wide enough. It uses generated contracts on up to about 330 levels, with spans of up to e^450, and on the default 1,024, and eight fixed ones on 2,048 or 4,096. Larger grids aren't compared. Values agree to 1 part in 10^11, or 4 parts on 4,096 levels, where more rounding builds up.
+- Delta is the slope that you get by valuing again with the fund nudged, even close to a kink in today's value. The test allows 0.02, or 1e-6 if the fund can't move.
 - Values agree with the Black-Scholes formula and with a binomial tree. A last date's boundary breaks even by the formula.
 - No policy is worth less than any one way to leave it, or more than its fund plus its best floor.
 - Extreme terms get a finite answer or a refusal, on grids of 32 to 1,024 levels. Amounts up to the largest and smallest that are accepted give the same answer in proportion. Delta stays from 0 to 1, apart from rounding, which grows with the ratio of the value to the fund.
