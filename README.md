@@ -87,7 +87,7 @@ Doubling the levels makes the error about four times smaller. On the default gri
 ## What's only tested
 - Value and delta agree with a plain version that steps every level. So do the thresholds, and the advice to leave or stay at each level that's examined. Nothing is proved about where the thresholds lie, or about delta.
 - That comparison is also what checks that the window is wide enough. It uses generated contracts on up to about 330 levels, with spans of up to e^450, and on the default 1,024, and eight fixed ones on 2,048 or 4,096. Larger grids aren't compared. Values agree to 1 part in 10^11, or 4 parts on 4,096 levels, where more rounding builds up.
-- Delta is the slope that you get by valuing again with the fund nudged, even close to a kink in today's value. The test allows 0.02, or 1e-6 if the fund can't move.
+- Delta is the slope that you get by valuing again with the fund nudged, even close to a kink in today's value. The test allows 0.02, on terms of a year or more with at most five evenly spaced dates and a volatility of at least 5%. It allows 1e-6 if the fund can't move.
 - Values agree with the Black-Scholes formula and with a binomial tree. A last date's boundary breaks even by the formula.
 - No policy is worth less than any one way to leave it, or more than its fund plus its best floor.
 - Extreme terms get a finite answer or a refusal, on grids of 32 to 1,024 levels. Amounts up to the largest and smallest that are accepted give the same answer in proportion. Delta stays from 0 to 1, apart from rounding, which grows with the ratio of the value to the fund.
