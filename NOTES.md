@@ -1,30 +1,33 @@
 # Notes
 
 ## Open questions about the spec
-The brief doesn't name the product or the model, so these are choices for the owner to confirm.
-- **Which guarantee?** A single-premium policy that pays the larger of its fund and a fixed amount at maturity. Deaths, further premiums and partial withdrawals aren't modelled, and the holder cashes out exactly when that pays better.
-- **Which value?** That of the whole policy, fund included, since that's what can be compared with a cash-out amount.
-- **Which fees and market?** One yearly fee, taken continuously as a share of the fund. The fund is lognormal, and interest and volatility are constant.
-- **Which cash-out terms?** A list of dates. Each pays the fund less a percentage charge, or a fixed floor if that's more.
-- **Must every level be stepped?** The brief has each grid value computed from three neighbors. That's taken to name the method, and to allow skipping the levels that can't change an answer by more than rounding does.
-- **How accurate must an answer be?** The levels are spaced for the whole term and the `span`, and nothing warns when that's too coarse for a date that's very near or a fund that's very calm. README.md has an example. A day from maturity at 0.1% volatility, a fund that's 0.02% short of its guarantee gets a delta of 0.39 where it should be almost 0. The alternative is to add levels until the nearest date is resolved, which is much slower, or to refuse such terms.
-- **What if delta is lost in rounding?** Where a floor is some 10^11 times the fund or more, delta is given as 0. That's wrong if the fund is wild enough to reach the floor: at 800% for a year, it should be 0.78. Just short of that ratio, delta has been seen to pass 1 by 0.0006. The value is right in both cases, so they're answered. The alternative is to refuse them.
-- **Should `levels` have an upper limit?** It has none but a u32's. Time grows with its cube, to over a minute at 65,536, and the largest values need more than 30 GB, so a mistaken one hangs the caller or exhausts its memory. The alternative is to refuse more than some number of levels.
+- **Is a table whose bands have all ended the same as no table?** Such bands play no part, but the last one also ends before maturity. It's refused, since a stale table would otherwise be valued as if nobody died.
+- **Which benefits "could be paid"?** Those of the bands that have a q above 0 and at least one day between today and maturity. One counts even if everyone has died or lapsed before its band, as a floor does, since a boundary may still depend on it.
+- **May a caller's program list every field or every refusal?** One that builds policies and reads answers needs no change. But Stet has a `match` on `Problem` with no `else` name the new refusals, and a pattern for `Policy` or `CashOut` with no `..` name the new field. That's taken to be acceptable, since the ticket asks for both.
 
 ## Rules that must always hold
-1. On a date when I may leave, my policy is never valued below what I'd get by leaving.
-2. Every contract date lands on exactly one time step. None is moved, merged or skipped.
+1. On a date when I'm alive and may leave, my policy is never valued below what I'd get by leaving.
+2. Every contract date lands on exactly one time step. None is moved, merged or skipped. That includes each band's end between today and maturity, even when it's also a cash-out date.
 3. Steps are always short enough to be stable, whatever the volatility, interest and fees.
 4. The fast results agree closely with a plain version's.
 5. I'm told to cash out only where that pays better than staying.
 6. Terms that can't be valued are refused. I never get a NaN or an infinity as an answer.
+7. Every holder is paid exactly once, by death, lapse, cashing out or maturity. So with no fee, charge, floor, guarantee or benefit, a policy is worth just its fund.
 
 ## Other rules
-- Cash-out dates may come in any order. Today and the day of maturity are allowed, and a date that has passed plays no part and gets no boundary. Its charge and floor still have to be valid.
+- A policy has a single premium, and no partial withdrawals. A holder who hasn't died or lapsed cashes out exactly when that pays better.
+- A grid that's too coarse for the terms, and a delta that's lost in rounding, are answered and not refused.
+- Cash-out dates may come in any order. Today and the day of maturity are allowed, and a date that has passed plays no part and gets no boundary. Its charge, floor and lapse share still have to be valid.
 - A cash-out date after maturity is refused, and so is one that's listed twice and hasn't passed.
-- The fund must be above 0, and a charge from 0 to 1. Interest may be negative. The guarantee, fee, floors and volatility may be 0, but not less.
+- A mortality table's bands may come in any order. Each starts where the one before it ends, and the first reaches back to today, when the holder is alive. A holder survives d days of a band with chance (1 − q)^(d/365).
+- A death is paid on the next contract date, or that same day if it falls on one. It pays that day's fund or its band's benefit, whichever is more, with no charge, floor or guarantee.
+- A band that ends today or earlier plays no part, and a table is cut off at maturity. Every band's q and benefit still have to be valid.
+- Two bands with the same end after today are refused, even past maturity. So is a table whose last band ends before maturity.
+- A date's lapse share of the holders still in force leaves for the cash-out amount, even at a loss, and even today or on the day of maturity. On one date, deaths are paid first, then the lapses leave, and then the rest choose.
+- Only cash-out dates get boundaries. Staying counts later deaths and lapses, but not that date's own, and a date gets its boundary even if nobody would be left by then.
+- The fund must be above 0, and a charge, a lapse share and a q from 0 to 1. Interest may be negative. The guarantee, fee, floors, benefits and volatility may be 0, but not less.
 - A tie counts as staying. Leaving has to win by more than rounding could explain, which is about 1 part in 10^11 on the default grid.
 - Boundaries are sought within 4 standard deviations (over the whole term) of the fund's expected value on that date, or within `span` if that's wider.
-- `levels` is at least 32, and is rounded up to a multiple of 8. `span` is at least 1.01.
-- Terms are refused if some amount on the way could pass e^700, or a fund could fall below e^-700.
-- If leaving wins today, or the fund can't move (on the day of maturity, or with no volatility), delta is the exact slope of the best payout. Where that payout's floor ties with its share of the fund, it's the mean of their slopes. Otherwise it's the slope of staying, measured between the levels beside the fund.
+- `levels` is at least 32, has no upper limit, and is rounded up to a multiple of 8. `span` is at least 1.01.
+- Terms are refused if some amount on the way could pass e^700, or a fund could fall below e^-700. A benefit that could be paid counts like a floor.
+- If leaving wins today, or the fund can't move (on the day of maturity, or with no volatility), delta is the value's exact slope. At a kink, as where a floor ties with a share of the fund, it's the mean of the slopes on either side. Otherwise it's the slope of staying, measured between the levels beside the fund, and those who lapse today count at the exact slope of the cash-out amount.
