@@ -4,7 +4,7 @@
 pub module
 
 import ./engine/boundary { Search }
-import ./engine/delta { Staying }
+import ./engine/delta
 import ./engine/layout { Layout }
 import ./engine/pace { Pace }
 import ./engine/schedule
@@ -88,7 +88,7 @@ pub fn value(policy: Policy, market: Market, options: Options = Options {}) -> V
   search = Search { reach: shape.reach, margin: rounding_error(steps) }
 
   var state = Sweep.new(shape, search, stops[periods.size]), boundaries = List<Boundary>()
-  var staying: Staying? = none
+  var moving_delta: F64? = none
   boundaries.reserve_exact(periods.size - 1)
   for i, period in reverse periods {
     invariant state.day == stops[i].basis.day
@@ -105,7 +105,7 @@ pub fn value(policy: Policy, market: Market, options: Options = Options {}) -> V
 
     state.step_back(strides.stride(period), stops[..=i + 1])
     if period.start == 0 and period.end > 0 and shape.variance > 0.0 {
-      staying = Staying(state.grid, market.fund, search.margin)
+      moving_delta = delta.of_moving_fund(state.grid, stops[i], market.fund, search.margin)
     }
 
     if period.cash_out is some(position) {
@@ -123,7 +123,7 @@ pub fn value(policy: Policy, market: Market, options: Options = Options {}) -> V
 
   found = Valuation {
     value: state.grid.value(state.grid.center()),
-    delta: delta.of(state.grid, staying, market.fund, search.margin),
+    delta: moving_delta else delta.of_still_fund(stops, market.fund, search.margin),
     boundaries,
     steps,
   }

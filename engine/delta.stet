@@ -4,27 +4,34 @@
 // has kinks, and so has the value of a fund that can't move, so those are given their exact slopes.
 
 import ./grid { Grid }
+import ./line { Line }
 import ./payout { Payout }
+import ./stop { Stop }
 
-// What staying is worth today, and its slope.
-pub data Staying { value: F64, delta: F64 }
-
-// `values` are today's, before any cash-out. `margin` is the share of a value that may be rounding
-// error.
-pub fn Staying.new(values: Grid, fund: F64, margin: F64) -> Staying {
-  Staying { value: values.value(values.center()), delta: slope_at_center(values, fund, margin) }
-}
-
-// `values` are today's, after any cash-out. `staying` is none if the fund can't move.
-pub fn of(values: Grid, staying: Staying?, fund: F64, margin: F64) -> F64 {
-  if staying is some(it) and values.value(values.center()) <= it.value * (1.0 + margin) {
-    return it.delta
+// `staying` holds today's values, before any cash-out. `margin` is the share of a value that may be
+// rounding error.
+pub fn of_moving_fund(staying: Grid, today: Stop, fund: F64, margin: F64) -> F64 {
+  if today.payout.amount(1.0) > staying.value(staying.center()) * (1.0 + margin) {
+    return of_still_fund([today], fund, margin)
   }
 
-  // The policy is worth just its best payout. At the bend, this takes the mean of the two slopes.
-  Payout { share, floor } = values.best
-  if (share - floor).abs() <= margin * floor { return 0.5 * share / fund }
-  if share > floor { share / fund } else { 0.0 }
+  slope_at_center(staying, fund, margin)
+}
+
+// At a kink, this takes the mean of the slopes on either side.
+pub fn of_still_fund(stops: [Stop], fund: F64, margin: F64) -> F64 {
+  0.5 * (still_value(stops, 1.0 - margin).slope + still_value(stops, 1.0 + margin).slope) / fund
+}
+
+// The straight piece of today's value at some multiple, if the fund is sure to stay on it.
+fn still_value(stops: [Stop], multiple: F64) -> Line {
+  var value = Line { base: 0.0, slope: 0.0 }
+  for stop in reverse stops {
+    leaving = stop.payout.line_at(multiple)
+    if leaving.at(multiple) > value.at(multiple) { value = leaving }
+  }
+
+  value
 }
 
 fn slope_at_center(values: Grid, center_fund: F64, margin: F64) -> F64 {

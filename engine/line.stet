@@ -1,0 +1,4 @@
+// A value that's a straight line in the fund. Steps don't change such a value.
+pub data Line { base: F64, slope: F64 }
+
+pub inline fn Line.at(self, fund: F64) -> F64 { @base + @slope * fund }
