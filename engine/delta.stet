@@ -40,7 +40,7 @@ fn slope_at_center(values: Grid, center_fund: F64, margin: F64) -> F64 {
 
   // Levels that joined the window at different times have rounded differently. Where the floor
   // dwarfs the fund, that could pass for a steep slope, though the policy is worth just its floor.
-  Payout { share, floor } = values.best
+  Payout { share, floor } = values.outline.best
   if values.value(above) - floor <= margin * (floor - share) { return 0.0 }
 
   rise = values.value(above) - values.value(below)

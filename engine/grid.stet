@@ -1,12 +1,14 @@
 // The policy's value at each fund level. Values are in today's money, so a step has nothing to
 // discount.
 //
-// Far enough down, a policy is simply worth the best floor that's still to come, and far enough up,
-// the best share of its fund. Steps don't change those values, so only a window of levels is stored
-// and stepped.
+// Far enough down and far enough up, a policy's value is a straight line in its fund. Steps don't
+// change those values, so only a window of levels is stored and stepped.
 
+import ./outline { Outline }
 import ./payout { Payout }
 import ./rows { Rows, lanes, min_rows }
+import ./side { Side }
+import ./split { Split }
 import ./stencil { Stencil, max_run }
 
 pub const min_levels = min_rows * lanes
@@ -19,8 +21,8 @@ pub type Grid {
   multiples: List<F64>,
   pub readonly spacing: F64,  // The logarithm of the ratio between neighboring funds.
 
-  // The best of the payouts so far, which is the value outside the window.
-  pub readonly best: Payout,
+  // The value outside the window.
+  pub readonly outline: Outline,
 
   window: Rows,
   first: Size,  // The window's lowest level.
@@ -56,10 +58,11 @@ pub fn Grid.new(levels: Size, spacing: F64, payout: Payout) -> Grid {
   claim every level in 0..levels { result.value(level) == payout.amount(result.multiple(level)) }
 
   multiples = ladder_of_multiples(levels, spacing)
+  outline = Outline { best: payout }
   var scratch = List.filled(levels, 0.0)
-  fill(edit scratch[..min_levels], multiples[..min_levels], payout)
+  fill(edit scratch[..min_levels], multiples[..min_levels], outline)
   window = Rows.new(scratch[..min_levels], multiples[..min_levels], levels)
-  Grid { multiples, spacing, best: payout, window, first: 0, scratch }
+  Grid { multiples, spacing, outline, window, first: 0, scratch }
 }
 
 // Each level's multiple. Most are the product of two exponentials, so that few have to be taken.
@@ -83,12 +86,12 @@ fn ladder_of_multiples(levels: Size, spacing: F64) -> List<F64> {
   ladder
 }
 
-simd fn fill(edit values: [F64], multiples: [F64], payout: Payout) {
+simd fn fill(edit values: [F64], multiples: [F64], outline: Outline) {
   require values.size == multiples.size
 
-  claim every i in 0..values.size { identical(values[i], payout.amount(multiples[i])) }
+  claim every i in 0..values.size { identical(values[i], outline.amount(multiples[i])) }
 
-  for i in 0..values.size { values[i] = payout.amount(multiples[i]) }
+  for i in 0..values.size { values[i] = outline.amount(multiples[i]) }
 }
 
 pub inline fn Grid.levels(self) -> Int { @multiples.size }
@@ -108,8 +111,19 @@ pub inline fn Grid.value(self, level: Int) -> F64 {
   if 0 <= level - @first < @window.levels() {
     @window.value(level - @first)
   } else {
-    @best.amount(@multiples[level])
+    @outline.amount(@multiples[level])
   }
+}
+
+// The innermost level that's on this side of the outline's bends, or else the grid's outermost.
+pub fn Grid.bend(self, side: Side, outline: Outline, guess: Int) -> Int {
+  side.innermost(@levels(), guess, level => side.is_past_bend(outline, @multiple(level)))
+}
+
+// That level, or one further out if that's needed to pass the outline's bends.
+pub inline fn Grid.past_bend(self, side: Side, outline: Outline, level: Int) -> Int {
+  if side.is_past_bend(outline, @multiple(level)) { return level }
+  @bend(side, outline, level)
 }
 
 // Raises each value that's below the payout for its multiple.
@@ -120,13 +134,29 @@ pub inline fn Grid.raise_to(edit self, payout: Payout) {
   claim identical(@multiples, old @multiples)
   claim every level in 0..@levels() { not @value(level) < (old self).value(level) }
 
-  @best = @best.best_with(payout)
+  @outline = @outline.raised_to(payout)
   @window.raise_to(payout)
+}
+
+// Pays some of the holders at each level the payout for its multiple.
+pub inline fn Grid.blend_with(edit self, payout: Payout, split: Split) {
+  // The outline won't be exact between the bends, so the window has to hold those levels.
+  paid = Outline.of(payout)
+  last = @first + @window.levels() - 1
+  lowest = @past_bend(:low, paid, @past_bend(:low, @outline, @first))
+  highest = @past_bend(:high, paid, @past_bend(:high, @outline, last))
+  if lowest < @first or highest > last {
+    size = (highest - lowest + 1).round_up(lanes)
+    @move_window(min(lowest, @levels() - size), size)
+  }
+
+  @outline = @outline.blended_with(payout, split)
+  @window.blend_with(payout, split)
 }
 
 // Takes pairs of steps backward, for at least the levels between `lowest` and `highest`. Those two
 // may keep their values, as the grid's own lowest and highest always do. Any level beyond them may
-// fall back to the best payout.
+// fall back to the outline.
 pub inline fn Grid.step_back(edit self, stencil: Stencil, pairs: Int, lowest: Int, highest: Int) {
   require pairs >= 1, 0 <= lowest <= highest < @levels()
   proved require pairs <= max_run
@@ -158,7 +188,7 @@ const move_cost = 4
 
 fn Grid.move_window(edit self, first: Size, size: Size) {
   // A level that's in the new window has the value that it had before.
-  claim identical(@multiples, old @multiples) and identical(@best, old @best)
+  claim identical(@multiples, old @multiples) and identical(@outline, old @outline)
   claim @first == first and @window.levels() == size
   claim every level in first..first + size { identical(@value(level), (old self).value(level)) }
 
@@ -167,7 +197,7 @@ fn Grid.move_window(edit self, first: Size, size: Size) {
   @window.write_values(edit @scratch[@first..old_end])
   for (start, stop) in [(first, min(@first, end)), (max(old_end, first), end)] {
     if start < stop {
-      fill(edit @scratch[start..stop], @multiples[start..stop], @best)
+      fill(edit @scratch[start..stop], @multiples[start..stop], @outline)
     }
   }
 

@@ -52,3 +52,33 @@ test "values are raised inside the window and outside it" (lowest: u8, size: u8)
     expect grid.value(level) == max(value, payout.amount(grid.multiple(level)))
   }
 }
+
+// A floor of 0 makes the value slope at low funds, and the others put bends on and off the grid.
+data Change { share: u8, floor: u8, paid: u8, is_choice: Bool }
+
+test "holders are paid off inside the window and outside it" (changes: List<Change>, lowest: u8) {
+  var grid = Grid.new(400, 0.01, Payout { share: 1.0, floor: each(0.0, 1.0) })
+  grid.step_back(Stencil.new(Steps.covering(1.0, 0.5).weights), 40, lowest, Int(lowest) + 20)
+  for change in changes.first_items(8) {
+    floor = if change.floor % 3 == 0 { 0.0 } else { F64(change.floor) / 100.0 }
+    payout = Payout { share: F64(change.share) / 100.0, floor }
+    paid = F64(change.paid) / 255.0
+    before = grid.all_values()
+    if change.is_choice {
+      grid.raise_to(payout)
+    } else {
+      grid.blend_with(payout, Split.paying(paid))
+    }
+
+    for level, value in before {
+      amount = payout.amount(grid.multiple(level))
+      after = if change.is_choice {
+        max(value, amount)
+      } else {
+        (1.0 - paid) * value + paid * amount
+      }
+
+      expect grid.value(level).is_near(after, 1e-14 * after)
+    }
+  }
+}

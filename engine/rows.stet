@@ -8,6 +8,7 @@ part proofs/rows
 
 import ./floats { larger }
 import ./payout { Payout }
+import ./split { Split }
 import ./stencil {
   Stencil, least_scale, max_run, pair_keeps_up, shrinking_keeps_up, start_keeps_up,
 }
@@ -175,6 +176,33 @@ pub simd fn Rows.raise_to(edit self, payout: Payout) {
     var values = load(@values[row])
     for lane in 0..lanes {
       values[lane] = larger(values[lane], payout.amount(multiples[lane]))
+    }
+
+    @values[row] = values
+  }
+}
+
+// Pays some of the holders at each level the payout for its multiple.
+pub simd fn Rows.blend_with(edit self, payout: Payout, split: Split) {
+  claim @has_multiples_of(old self)
+  claim every level in 0..@levels() {
+    identical(@value(level), split.blend((old self).value(level), payout.amount(@multiple(level))))
+  }
+
+  for row in 0..@values.size {
+    invariant every done in 0..row {
+      every lane in 0..lanes {
+        identical(
+          @values[done][lane],
+          split.blend((old @values)[done][lane], payout.amount(@multiples[done][lane])),
+        )
+      }
+    }
+
+    multiples = load(@multiples[row])
+    var values = load(@values[row])
+    for lane in 0..lanes {
+      values[lane] = split.blend(values[lane], payout.amount(multiples[lane]))
     }
 
     @values[row] = values

@@ -1,5 +1,6 @@
 // The two ends of the grid, which mirror each other.
 
+import ./outline { Outline }
 import ./payout { Payout }
 
 // A floor wins below some fund, and a share of the fund wins above one.
@@ -38,12 +39,14 @@ pub inline fn Side.outer(self, a: Int, b: Int) -> Int {
   if self is :low { min(a, b) } else { max(a, b) }
 }
 
-// Says whether a level is on this side of a payout's bend.
-pub inline fn Side.is_past_bend(self, payout: Payout, multiple: F64) -> Bool {
-  match self {
-    :low => payout.floor >= payout.share * multiple
-    :high => payout.share * multiple >= payout.floor
+// Says whether a level is on this side of all of an outline's bends.
+pub inline fn Side.is_past_bend(self, outline: Outline, multiple: F64) -> Bool {
+  outermost_piece = match self {
+    :low => outline.low_piece().at(multiple)
+    :high => outline.best.share * multiple
   }
+
+  outermost_piece >= outline.amount(multiple)
 }
 
 // Returns the innermost level that passes the test, or the grid's outermost if none does. Each

@@ -177,7 +177,7 @@ inline fn settle(
   search: Search,
   stop: Stop,
 ) -> Threshold {
-  if not side.can_win(stop.payout, staying.best, search.margin) { return :nowhere }
+  if not side.can_win(stop.payout, staying.outline.best, search.margin) { return :nowhere }
   (level, threshold) = search.threshold(side, staying, stop.center_fund, stop.payout, end.anchor)
   end.restart(level, stop.time)
   threshold

@@ -10,7 +10,7 @@
 
 import ./floats { larger, smaller }
 import ./grid { Grid }
-import ./payout { Payout }
+import ./outline { Outline }
 import ./side { Side }
 import ./stop { Stop }
 
@@ -40,11 +40,7 @@ type Target { level: F64, time: F64 }
 
 // Starts at a time when every value is the grid's best payout.
 pub inline fn Tail.new(side: Side, grid: Grid, now: F64) -> Tail {
-  Tail { anchor: bend(side, grid, grid.best, grid.center()), since: now }
-}
-
-fn bend(side: Side, grid: Grid, payout: Payout, guess: Int) -> Int {
-  side.innermost(grid.levels(), guess, level => side.is_past_bend(payout, grid.multiple(level)))
+  Tail { anchor: grid.bend(side, grid.outline, grid.center()), since: now }
 }
 
 // This side's payout has won from that level outward.
@@ -52,15 +48,9 @@ pub inline fn Tail.restart(edit self, level: Int, now: F64) {
   self = Tail { anchor: level, since: now }
 }
 
-// The anchor, or a level further out if that's needed to pass this payout's bend.
-inline fn Tail.past_bend(self, side: Side, grid: Grid, payout: Payout) -> Int {
-  if side.is_past_bend(payout, grid.multiple(@anchor)) { return @anchor }
-  bend(side, grid, payout, @anchor)
-}
-
 // A cash-out may have moved the best payout's bend past the anchor.
 pub inline fn Tail.follow_bend(edit self, side: Side, grid: Grid) {
-  level = @past_bend(side, grid, grid.best)
+  level = grid.past_bend(side, grid.outline, @anchor)
   if level != @anchor {
     @anchor = level
     @edge_until = F64.infinity()
@@ -74,7 +64,7 @@ pub data Run { from: F64, until: F64, stops: [Stop] }
 pub inline fn Tail.edge_for(edit self, side: Side, grid: Grid, run: Run, margin: F64) -> Int {
   if run.until >= @edge_until { return @edge }
   next = run.stops[run.stops.size - 1]
-  if @since - next.time <= short_time and side.can_win(next.payout, grid.best, margin) {
+  if @since - next.time <= short_time and side.can_win(next.payout, grid.outline.best, margin) {
     return @level_at(side, grid, steps_within(@since - next.time))
   }
 
@@ -119,7 +109,7 @@ inline fn Tail.plan_edge(edit self, side: Side, grid: Grid, run: Run, margin: F6
 
 // Looks ahead through the stops, from the last to the first, until this side's payout can win.
 inline fn Tail.find_target(self, side: Side, grid: Grid, stops: [Stop], margin: F64) -> Target {
-  var best = grid.best, next = stops.size
+  var best = grid.outline.best, next = stops.size
   while next > 0 and not side.can_win(stops[next - 1].payout, best, margin) {
     best = best.best_with(stops[next - 1].payout)
     next -= 1
@@ -129,12 +119,12 @@ inline fn Tail.find_target(self, side: Side, grid: Grid, stops: [Stop], margin: 
   // thresholds lie inside the bend, too.
   other = side.opposite()
   reached = if next > 0 { best.best_with(stops[next - 1].payout) } else { best }
-  moved = side.part(grid.best).best_with(other.part(reached))
+  moved = Outline { best: side.part(grid.outline.best).best_with(other.part(reached)) }
   if next == 0 {
     // Today's delta is read from the levels beside the center.
-    has_thresholds = other.strength(reached) > other.strength(grid.best)
+    has_thresholds = other.strength(reached) > other.strength(grid.outline.best)
     level = if has_thresholds {
-      side.outer(bend(side, grid, moved, @anchor), grid.center())
+      side.outer(grid.bend(side, moved, @anchor), grid.center())
     } else {
       grid.center()
     }
@@ -149,7 +139,7 @@ inline fn Tail.find_target(self, side: Side, grid: Grid, stops: [Stop], margin: 
     @since - time,
     grid.spacing,
   ) + 1.0
-  Target { level: F64(@past_bend(side, grid, moved)) + F64(side.outward) * distance, time }
+  Target { level: F64(grid.past_bend(side, moved, @anchor)) + F64(side.outward) * distance, time }
 }
 
 // Returns how many levels beyond the bend a payout of some strength is sure to beat staying, if the

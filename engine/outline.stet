@@ -1,0 +1,46 @@
+// What a policy is worth far from its bends, where steps change nothing. Nearer to them, it's worth
+// more than this.
+
+import ./floats { larger }
+import ./line { Line }
+import ./payout { Payout }
+import ./split { Split }
+
+pub data Outline {
+  // The floor and the share of the fund that a holder can expect, by always choosing the best.
+  best: Payout,
+
+  // Holders who are paid off with no floor get a share of even the lowest fund. So the value may
+  // still slope down there, along this line.
+  slant: Line = Line { base: 0.0, slope: 0.0 },
+}
+
+// A payout with no floor is one straight line, and has no bend.
+pub inline fn Outline.of(payout: Payout) -> Outline {
+  slope = if payout.floor == 0.0 { payout.share } else { 0.0 }
+  Outline { best: payout, slant: Line { base: 0.0, slope } }
+}
+
+pub inline fn Outline.amount(self, fund: F64) -> F64 { larger(@slant.at(fund), @best.amount(fund)) }
+
+// The straight piece for the lowest funds.
+pub inline fn Outline.low_piece(self) -> Line {
+  if @best.floor > @slant.base { Line { base: @best.floor, slope: 0.0 } } else { @slant }
+}
+
+// The holder may choose this payout.
+pub inline fn Outline.raised_to(self, payout: Payout) -> Outline {
+  Outline { ..self, best: @best.best_with(payout) }
+}
+
+// Some of the holders have to take this payout. The result is exact beyond the bends of both, and
+// may be too low between them.
+pub inline fn Outline.blended_with(self, payout: Payout, split: Split) -> Outline {
+  Outline {
+    best: Payout {
+      share: split.blend(@best.share, payout.share),
+      floor: split.blend(@best.floor, payout.floor),
+    },
+    slant: @low_piece().blended_with(Outline.of(payout).low_piece(), split),
+  }
+}

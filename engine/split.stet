@@ -1,0 +1,20 @@
+// How the holders in force divide on some date, into those who are paid off and those who go on.
+
+import ./steps { Share }
+
+pub type Split { pub readonly paid: Share, pub readonly kept: Share }
+  // Nobody is paid twice, and nobody is forgotten.
+  claim (@paid + @kept - 1.0).abs() <= 1e-15
+
+pub const nobody = Split.paying(0.0)
+
+pub inline fn Split.paying(paid: Share) -> Split {
+  claim identical(result.paid, paid)
+
+  Split { paid, kept: 1.0 - paid }
+}
+
+// The average over all of the holders.
+pub inline fn Split.blend(self, if_kept: F64, if_paid: F64) -> F64 {
+  @kept * if_kept + @paid * if_paid
+}
