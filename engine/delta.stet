@@ -11,11 +11,9 @@ import ./stop { Stop }
 // `staying` holds today's values, before any cash-out. `margin` is the share of a value that may be
 // rounding error.
 pub fn of_moving_fund(staying: Grid, today: Stop, fund: F64, margin: F64) -> F64 {
-  if today.payout.amount(1.0) > staying.value(staying.center()) * (1.0 + margin) {
-    return of_still_fund([today], fund, margin)
-  }
-
-  slope_at_center(staying, fund, margin)
+  leaving = of_still_fund([today], fund, margin)
+  if today.payout.amount(1.0) > staying.value(staying.center()) * (1.0 + margin) { return leaving }
+  today.lapses.blend(slope_at_center(staying, fund, margin), leaving)
 }
 
 // At a kink, this takes the mean of the slopes on either side.
@@ -28,7 +26,8 @@ fn still_value(stops: [Stop], multiple: F64) -> Line {
   var value = Line { base: 0.0, slope: 0.0 }
   for stop in reverse stops {
     leaving = stop.payout.line_at(multiple)
-    if leaving.at(multiple) > value.at(multiple) { value = leaving }
+    is_better = leaving.at(multiple) > value.at(multiple)
+    value = if is_better { leaving } else { value.blended_with(leaving, stop.lapses) }
   }
 
   value
@@ -39,9 +38,12 @@ fn slope_at_center(values: Grid, center_fund: F64, margin: F64) -> F64 {
   above = values.center() + 1
 
   // Levels that joined the window at different times have rounded differently. Where the floor
-  // dwarfs the fund, that could pass for a steep slope, though the policy is worth just its floor.
+  // dwarfs the fund, that could pass for a steep slope, though the value is on its lowest piece.
   Payout { share, floor } = values.outline.best
-  if values.value(above) - floor <= margin * (floor - share) { return 0.0 }
+  low = values.outline.low_piece()
+  if values.value(above) - low.at(values.multiple(above)) <= margin * (floor - share) {
+    return low.slope / center_fund
+  }
 
   rise = values.value(above) - values.value(below)
   rise / (center_fund * (values.multiple(above) - values.multiple(below)))

@@ -1,6 +1,7 @@
 // Puts what leaving pays on some day into the grid's terms.
 
 import ./payout { Payout }
+import ./split { Split }
 
 // How a stop was worked out. Only proofs need this.
 pub data Basis {
@@ -14,6 +15,7 @@ pub data Basis {
 // level's multiple in place of its fund. Its time is the sum of `Steps.spread` from today.
 pub type Stop {
   pub readonly payout: Payout,
+  pub readonly lapses: Split,  // Those who have to take the payout.
   pub readonly center_fund: F64,
   pub readonly time: F64,
   pub readonly basis: ProofOnly<Basis>,
@@ -39,14 +41,23 @@ spec fn is_ordinary(basis: Basis, multiple: F64) -> Bool {
 
 spec fn is_close(a: F64, b: F64) -> Bool { (a - b).abs() <= 1e-14 * a + 1e-30 }
 
-pub inline fn Stop.new(day: Int, paid: Payout, expected: F64, discount: F64, time: F64) -> Stop {
+pub inline fn Stop.new(
+  day: Int,
+  paid: Payout,
+  lapses: Split,
+  expected: F64,
+  discount: F64,
+  time: F64,
+) -> Stop {
   claim identical(result.basis, Basis { day, paid, expected, discount })
+  claim identical(result.lapses, lapses)
 
   // Where there's nothing to discount, the payout at the center is exact.
   claim if discount == 1.0 { result.payout.amount(1.0) == paid.amount(expected) }
 
   Stop {
     payout: Payout { share: paid.share * expected, floor: paid.floor * discount },
+    lapses,
     center_fund: expected / discount,
     time,
     basis: proof_only(Basis { day, paid, expected, discount }),

@@ -5,11 +5,13 @@ import ./boundary { Boundary, Search, Threshold }
 import ./grid { Grid }
 import ./growth { Growth }
 import ./layout { Layout, RunLength }
+import ./outline { Outline }
 import ./pace { Pace, Stride }
 import ./payout { Payout }
 import ./rows { Rows }
 import ./schedule { Period }
 import ./side { Side }
+import ./split { Split, nobody }
 import ./stop { Stop }
 import ./tail { Run, Tail }
 import ./terms { CashOut, Market, Policy }
@@ -20,6 +22,7 @@ pub spec fn is_for(stop: Stop, day: Int, terms: CashOut, fund: F64) -> Bool {
   stop.basis.day == day
     and stop.basis.paid.share == 1.0 - terms.charge
     and stop.basis.paid.floor == terms.floor
+    and stop.lapses.paid == terms.lapse
     and (day != 0 or stop.payout.amount(1.0) == terms.amount(fund))
 }
 
@@ -48,31 +51,41 @@ pub fn stops(
   for at, period in periods {
     invariant every i in 0..at { starts(found[i], periods[i], policy, market.fund) }
 
-    paid = if period.cash_out is some(position) {
-      terms.payout_of(policy.cash_outs[position])
+    (paid, lapses) = if period.cash_out is some(position) {
+      (terms.payout_of(policy.cash_outs[position]), Split.paying(policy.cash_outs[position].lapse))
     } else {
-      Payout { share: 0.0, floor: 0.0 }
+      (Payout { share: 0.0, floor: 0.0 }, nobody)
     }
 
-    found.push(rates.stop(paid, market.fund, period.start, elapsed))
+    found.push(rates.stop(paid, lapses, market.fund, period.start, elapsed))
     stride = pace.stride(period)
     elapsed += stride.spread
     pairs += stride.pairs
   }
 
   at_maturity = Payout { share: 1.0, floor: policy.guarantee }
-  found.push(rates.stop(at_maturity, market.fund, market.days_until(policy.maturity), elapsed))
+  found.push(
+    rates.stop(at_maturity, nobody, market.fund, market.days_until(policy.maturity), elapsed)
+  )
   (found, 2 * pairs)
 }
 
 type Rates { discount: Growth, fees: Growth }
 
 // In today's money, the fund is expected to lose just its fees.
-inline fn Rates.stop(edit self, paid: Payout, fund: F64, day: Int, elapsed: F64) -> Stop {
+inline fn Rates.stop(
+  edit self,
+  paid: Payout,
+  lapses: Split,
+  fund: F64,
+  day: Int,
+  elapsed: F64,
+) -> Stop {
   claim result.basis.day == day and identical(result.basis.paid, paid)
+  claim identical(result.lapses, lapses)
   claim if day == 0 { result.payout.amount(1.0) == paid.amount(fund) }
 
-  Stop.new(day, paid, fund * @fees.after(day), @discount.after(day), elapsed)
+  Stop.new(day, paid, lapses, fund * @fees.after(day), @discount.after(day), elapsed)
 }
 
 pub type Sweep {
@@ -145,7 +158,7 @@ pub inline fn Sweep.step_back(edit self, period: Stride, remaining: [Stop]) {
   @day = proof_only(earlier.basis.day)
 }
 
-// Lets the holder leave, and returns where that pays better than staying.
+// Pays the lapses and lets the rest choose. Returns where leaving pays better than staying.
 pub inline fn Sweep.cash_out(edit self, stop: Stop, date: Date) -> Boundary {
   proved require @day == stop.basis.day
 
@@ -157,9 +170,11 @@ pub inline fn Sweep.cash_out(edit self, stop: Stop, date: Date) -> Boundary {
 
   below = settle(edit @low, :low, @grid, @search, stop)
   above = settle(edit @high, :high, @grid, @search, stop)
+
+  // Those who lapse don't change which choice is better, so the choice can be made last.
+  @pay_off(stop.payout, stop.lapses)
   @grid.raise_to(stop.payout)
-  @low.follow_bend(:low, @grid)
-  @high.follow_bend(:high, @grid)
+  @follow_bends(@grid.outline)
   Boundary {
     date,
     below,
@@ -167,6 +182,17 @@ pub inline fn Sweep.cash_out(edit self, stop: Stop, date: Date) -> Boundary {
     lowest_fund: stop.center_fund * @grid.multiple(@grid.center() - @search.reach),
     highest_fund: stop.center_fund * @grid.multiple(@grid.center() + @search.reach),
   }
+}
+
+inline fn Sweep.pay_off(edit self, payout: Payout, split: Split) {
+  if split.paid == 0.0 { return }
+  @grid.blend_with(payout, split)
+  @follow_bends(Outline.of(payout))
+}
+
+inline fn Sweep.follow_bends(edit self, outline: Outline) {
+  @low.follow_bend(:low, @grid, outline)
+  @high.follow_bend(:high, @grid, outline)
 }
 
 // Finds one side's threshold, from which its tail then starts again.

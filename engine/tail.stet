@@ -1,7 +1,7 @@
 // Decides how far the window has to reach on one side. A level can be left out for two reasons.
 //
-// The value only departs from the best payout where that bends, and a bend spreads as the fund
-// does. So a level that's far from the last bend is still straight. On a date when this side's
+// The value only departs from its outline where a payout has bent it, and a bend spreads as the
+// fund does. So a level that's far from the last bend is still straight. On a date when this side's
 // payout wins, the side is made straight again, and the spreading starts afresh.
 //
 // Also, a level only matters by its effect on the thresholds and on today's value, and that fades
@@ -11,7 +11,9 @@
 import ./floats { larger, smaller }
 import ./grid { Grid }
 import ./outline { Outline }
+import ./payout { Payout }
 import ./side { Side }
+import ./split { Split }
 import ./stop { Stop }
 
 // What's left out lies past this many standard deviations, and is smaller than the steps' rounding
@@ -48,9 +50,9 @@ pub inline fn Tail.restart(edit self, level: Int, now: F64) {
   self = Tail { anchor: level, since: now }
 }
 
-// A cash-out may have moved the best payout's bend past the anchor.
-pub inline fn Tail.follow_bend(edit self, side: Side, grid: Grid) {
-  level = grid.past_bend(side, grid.outline, @anchor)
+// A payout may have put a bend past the anchor.
+pub inline fn Tail.follow_bend(edit self, side: Side, grid: Grid, outline: Outline) {
+  level = grid.past_bend(side, outline, @anchor)
   if level != @anchor {
     @anchor = level
     @edge_until = F64.infinity()
@@ -109,37 +111,46 @@ inline fn Tail.plan_edge(edit self, side: Side, grid: Grid, run: Run, margin: F6
 
 // Looks ahead through the stops, from the last to the first, until this side's payout can win.
 inline fn Tail.find_target(self, side: Side, grid: Grid, stops: [Stop], margin: F64) -> Target {
-  var best = grid.outline.best, next = stops.size
-  while next > 0 and not side.can_win(stops[next - 1].payout, best, margin) {
-    best = best.best_with(stops[next - 1].payout)
-    next -= 1
-  }
-
-  // On the way, the other side's payout may move the bend, but no further out than this. Its
-  // thresholds lie inside the bend, too.
   other = side.opposite()
-  reached = if next > 0 { best.best_with(stops[next - 1].payout) } else { best }
-  moved = Outline { best: side.part(grid.outline.best).best_with(other.part(reached)) }
-  if next == 0 {
-    // Today's delta is read from the levels beside the center.
-    has_thresholds = other.strength(reached) > other.strength(grid.outline.best)
-    level = if has_thresholds {
-      side.outer(grid.bend(side, moved, @anchor), grid.center())
-    } else {
-      grid.center()
+  var preview = Preview { outline: grid.outline, anchor: @anchor }, last_read = grid.center()
+  for stop in reverse stops {
+    // The other side's payout may move the bend, and its threshold lies inside that.
+    best = preview.outline.best
+    moved = preview.outline.raised_to(other.part(stop.payout))
+    if side.can_win(stop.payout, best, margin) {
+      time = @since - stop.time
+      distance = if side is :low and moved.low_piece().slope > 0.0 {
+        // A floor may first beat a slope anywhere, so all that isn't straight has to be stepped.
+        deviations * time.sqrt()
+      } else {
+        weaker = side.strength(best) * (1.0 + margin)
+        distance_to_win(side.strength(stop.payout), weaker, time, grid.spacing)
+      }
+
+      bend = F64(grid.past_bend(side, moved, preview.anchor))
+      return Target { level: bend + F64(side.outward) * (distance + 1.0), time: stop.time }
     }
 
-    return Target { level: F64(level + side.outward), time: 0.0 }
+    if other.strength(stop.payout) > other.strength(best) {
+      last_read = grid.past_bend(side, moved, last_read)
+    }
+
+    preview.pay_off(side, grid, stop.payout, stop.lapses)
+    preview.outline = preview.outline.raised_to(stop.payout)
   }
 
-  Stop { payout, time, .. } = stops[next - 1]
-  distance = distance_to_win(
-    side.strength(payout),
-    side.strength(best) * (1.0 + margin),
-    @since - time,
-    grid.spacing,
-  ) + 1.0
-  Target { level: F64(grid.past_bend(side, moved, @anchor)) + F64(side.outward) * distance, time }
+  // Today's delta is read from the levels beside the center.
+  Target { level: F64(last_read + side.outward), time: 0.0 }
+}
+
+// What the grid's outline will be at some stop. It has to change just as the sweep changes that.
+// Any bend that it no longer shows is inside the anchor.
+type Preview { outline: Outline, anchor: Int }
+
+inline fn Preview.pay_off(edit self, side: Side, grid: Grid, payout: Payout, split: Split) {
+  if split.paid == 0.0 { return }
+  @anchor = grid.past_bend(side, Outline.of(payout), grid.past_bend(side, @outline, @anchor))
+  @outline = @outline.blended_with(payout, split)
 }
 
 // Returns how many levels beyond the bend a payout of some strength is sure to beat staying, if the

@@ -1,6 +1,5 @@
 import ./stencil { Stencil }
 import ./steps { Steps }
-import ./payout { Payout }
 
 test "the quick logarithm is never too low, and not much too high" (power: i8, fraction: u16) {
   x = (1.0 + F64(fraction) / 65_536.0) * 2.0.powi(power)

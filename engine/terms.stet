@@ -20,6 +20,9 @@ pub data CashOut {
   date: Date,
   charge: F64 = 0.0,  // A share of the fund, from 0 to 1.
   floor: F64 = 0.0,
+
+  // This share of the holders still in force, from 0 to 1, leaves on the date even at a loss.
+  lapse: F64 = 0.0,
 }
 
 // What leaving on this date pays, if the fund then stands at `fund`.
@@ -60,6 +63,7 @@ pub type Problem =
   | too_few_levels
   | bad_span
   | out_of_range
+  | bad_lapse(Date)
 
 Problem is Shown {
   fn text(self) -> Text {
@@ -77,6 +81,7 @@ Problem is Shown {
       :too_few_levels => "the grid must have at least {grid.min_levels} levels"
       :bad_span => "the span must be a finite number, {min_span} or more"
       :out_of_range => "these terms could lead to amounts that a 64-bit float can't hold"
+      :bad_lapse(date) => "the lapse share on {date} must be from 0 to 1"
     }
   }
 }
@@ -93,7 +98,9 @@ pub spec fn are_valid(policy: Policy, market: Market, options: Options) -> Bool 
     and options.levels >= 32
     and 1.01 <= options.span < infinity
     and every cash_out in policy.cash_outs {
-      0.0 <= cash_out.charge <= 1.0 and 0.0 <= cash_out.floor < infinity
+      0.0 <= cash_out.charge <= 1.0
+        and 0.0 <= cash_out.floor < infinity
+        and 0.0 <= cash_out.lapse <= 1.0
     }
 }
 
@@ -108,9 +115,10 @@ pub fn check_terms(policy: Policy, market: Market, options: Options) fails Probl
   if market.days_until(policy.maturity) < 0 { fail :already_matured }
   if options.levels < grid.min_levels { fail :too_few_levels }
   if not is_at_least(options.span, min_span) { fail :bad_span }
-  for CashOut { date, charge, floor } in policy.cash_outs {
+  for CashOut { date, charge, floor, lapse } in policy.cash_outs {
     if not 0.0 <= charge <= 1.0 { fail :bad_charge(date) }
     if not is_at_least(floor, 0.0) { fail :bad_floor(date) }
+    if not 0.0 <= lapse <= 1.0 { fail :bad_lapse(date) }
   }
 }
 

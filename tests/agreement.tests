@@ -3,7 +3,7 @@
 import cashout { CashOut, Market, Options, Policy, Valuation }
 import random
 import ./plain { Level }
-import ./samples { anniversaries, day, market, policy, with_cash_outs }
+import ./samples { anniversaries, day, market, policy, with_cash_outs, with_exits }
 import ./tree
 
 type Days = Int where 0 <= it <= 4000
@@ -89,7 +89,7 @@ test "generated terms agree with the plain version" (drawn: Drawn) {
 }
 
 // Drawn dates seldom make leaving pay on many dates in a row, as a real contract's do.
-fn expect_regular_contract_agrees(edit rng: random.Rng, levels: u32) {
+fn regular_terms(edit rng: random.Rng, levels: u32) -> (Policy, Market, Options) {
   gap = [1, 7, 30, 91, 365][rng.below(5)]
   count = 1 + rng.below(30)
   days = gap * count + rng.below(2 * gap)
@@ -104,7 +104,12 @@ fn expect_regular_contract_agrees(edit rng: random.Rng, levels: u32) {
   volatility = 0.02 + 0.3 * rng.float()
   fund = 100.0 * (volatility * years.sqrt() * (6.0 * rng.float() - 3.0)).exp()
   now = market(fund, 0.07 * rng.float() - 0.01, volatility)
-  expect_agreement(contract, now, Options { levels, span: 1.01 })
+  (contract, now, Options { levels, span: 1.01 })
+}
+
+fn expect_regular_contract_agrees(edit rng: random.Rng, levels: u32) {
+  (contract, now, options) = regular_terms(edit rng, levels)
+  expect_agreement(contract, now, options)
 }
 
 test "contracts with regular dates agree with the plain version" (seed: u32) {
@@ -120,7 +125,11 @@ test "contracts with regular dates agree on the default grid" (seed: u32) {
 
 // These are the terms that could mislead the window: bends far from the fund or off the grid, near
 // ties, payouts that jump about from date to date, and funds that are very calm or very wild.
-fn expect_erratic_contract_agrees(edit rng: random.Rng, levels: u32, wider_span: F64 = 1.5) {
+fn erratic_terms(
+  edit rng: random.Rng,
+  levels: u32,
+  wider_span: F64 = 1.5,
+) -> (Policy, Market, Options) {
   gap = [1, 30, 365][rng.below(3)]
   count = rng.below(25)
   days = gap * count + rng.below(2 * gap)
@@ -143,7 +152,12 @@ fn expect_erratic_contract_agrees(edit rng: random.Rng, levels: u32, wider_span:
   fund = 100.0 * (deviation * (20.0 * rng.float() - 10.0) * rng.float()).exp()
   options = Options { levels, span: [1.01, wider_span][rng.below(2)] }
   contract = with_cash_outs(dates, policy(days, guarantee, fee))
-  expect_agreement(contract, market(fund, interest, volatility), options)
+  (contract, market(fund, interest, volatility), options)
+}
+
+fn expect_erratic_contract_agrees(edit rng: random.Rng, levels: u32, wider_span: F64 = 1.5) {
+  (contract, now, options) = erratic_terms(edit rng, levels, wider_span)
+  expect_agreement(contract, now, options)
 }
 
 test "erratic contracts agree with the plain version" (seed: u32) {
@@ -180,6 +194,39 @@ test "erratic contracts agree on grids of thousands of levels" {
   (levels, seed) = each((2048, 41), (2048, 42), (2048, 43), (4096, 30))
   var rng = random.new(seed)
   expect_erratic_contract_agrees(edit rng, u32(levels))
+}
+
+fn expect_exits_agree(edit rng: random.Rng, levels: u32, wider_span: F64 = 1.5) {
+  (contract, now, options) = if rng.below(2) == 0 {
+    regular_terms(edit rng, levels)
+  } else {
+    erratic_terms(edit rng, levels, wider_span)
+  }
+
+  volatility = if rng.below(10) == 0 { 0.0 } else { now.volatility }
+  expect_agreement(with_exits(edit rng, contract), Market { ..now, volatility }, options)
+}
+
+test "contracts with exits agree with the plain version" (seed: u32) {
+  var rng = random.new(seed)
+  for _ in 0..5 {
+    levels = u32(32 + rng.below(300))
+    expect_exits_agree(edit rng, levels)
+  }
+}
+
+test "contracts with exits agree on the default grid" (seed: u32) {
+  var rng = random.new(seed)
+  expect_exits_agree(edit rng, Options {}.levels)
+}
+
+test "contracts with exits agree however far apart the levels are" (seed: u32) {
+  var rng = random.new(seed)
+  for _ in 0..10 {
+    levels = u32(32 + rng.below(16))
+    wider_span = (1.0 + 449.0 * rng.float()).exp()
+    expect_exits_agree(edit rng, levels, wider_span)
+  }
 }
 
 test "a month-end policy agrees with the plain version" {

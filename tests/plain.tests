@@ -44,35 +44,72 @@ pub fn value(policy: Policy, market: Market, options: Options) -> Plain {
         Level { fund: funds[i], staying: values[i], leaving }
       })
 
-      values = levels.map(level => max(level.staying, level.leaving))
+      values = levels.map(level => {
+        terms.lapse * level.leaving + (1.0 - terms.lapse) * max(level.staying, level.leaving)
+      })
+
       choices.insert(0, Choices { terms, levels })
     }
   }
 
   funds = funds_on(0, policy, market, size, spacing)
   tie = 1.0 + 1e-12 + 1e-15 * F64(all_steps)
-  delta = if deviation == 0.0 or values[center] > staying[center] * tie {
-    slope_of_best_way_out(policy, market, tie)
+  now = policy.cash_outs.first_where(it => it.date == market.today)
+    else CashOut { date: market.today, charge: 1.0 }
+  leaving_slope = mean_slope(market.fund, tie, fund => paid(1.0 - now.charge, now.floor, fund))
+  delta = if deviation == 0.0 {
+    mean_slope(market.fund, tie, fund => foreseen(policy, Market { ..market, fund }))
+  } else if paid(1.0 - now.charge, now.floor, market.fund).worth > staying[center] * tie {
+    leaving_slope
   } else {
-    (staying[center + 1] - staying[center - 1]) / (funds[center + 1] - funds[center - 1])
+    rise = staying[center + 1] - staying[center - 1]
+    now.lapse * leaving_slope + (1.0 - now.lapse) * rise / (funds[center + 1] - funds[center - 1])
   }
 
   Plain { value: values[center], delta, steps: all_steps, choices }
 }
 
-// The delta for a holder who already knows when to leave. Amounts within a ratio of `tie` are
-// equal.
-fn slope_of_best_way_out(policy: Policy, market: Market, tie: F64) -> F64 {
-  var share = 0.0, floor = 0.0
-  for way in policy.cash_outs + [CashOut { date: policy.maturity, floor: policy.guarantee }] {
-    if way.date < market.today { continue }
-    years = F64(way.date.day_number() - market.today.day_number()) / 365.0
-    share = max(share, (1.0 - way.charge) * (-policy.fee * years).exp())
-    floor = max(floor, way.floor * (-market.interest * years).exp())
+// An amount, and how much it rises for each unit that the fund does.
+data Sloped { worth: F64, slope: F64 }
+
+fn paid(share: F64, floor: F64, fund: F64) -> Sloped {
+  if share * fund > floor {
+    Sloped { worth: share * fund, slope: share }
+  } else {
+    Sloped { worth: floor, slope: 0.0 }
+  }
+}
+
+fn average(chance: F64, then: Sloped, otherwise: Sloped) -> Sloped {
+  Sloped {
+    worth: chance * then.worth + (1.0 - chance) * otherwise.worth,
+    slope: chance * then.slope + (1.0 - chance) * otherwise.slope,
+  }
+}
+
+// A kink within a ratio of `tie` from the fund is at the fund.
+fn mean_slope(fund: F64, tie: F64, value_at: fn(F64) -> Sloped) -> F64 {
+  (value_at(fund / tie).slope + value_at(fund * tie).slope) / 2.0
+}
+
+// Today's value, for a holder who knows just how the fund will grow.
+fn foreseen(policy: Policy, market: Market) -> Sloped {
+  var worth = Sloped { worth: 0.0, slope: 0.0 }
+  for day, date in reverse market.today.through(policy.maturity) {
+    after_fees = (-policy.fee * F64(day) / 365.0).exp()
+    discount = (-market.interest * F64(day) / 365.0).exp()
+    if date == policy.maturity {
+      worth = paid(after_fees, policy.guarantee * discount, market.fund)
+    }
+
+    if policy.cash_outs.first_where(it => it.date == date) is some(terms) {
+      leaving = paid((1.0 - terms.charge) * after_fees, terms.floor * discount, market.fund)
+      worth =
+        average(terms.lapse, leaving, if leaving.worth > worth.worth { leaving } else { worth })
+    }
   }
 
-  if share * market.fund > floor * tie { return share }
-  if floor > share * market.fund * tie { 0.0 } else { share / 2.0 }
+  worth
 }
 
 fn funds_on(day: Int, policy: Policy, market: Market, size: Int, spacing: F64) -> List<F64> {

@@ -1,6 +1,7 @@
 // The terms that the tests share.
 
 import cashout { CashOut, Market, Policy }
+import random
 import time { Date }
 
 pub fn day(days: Int) -> Date {
@@ -22,4 +23,19 @@ pub fn with_cash_outs(take cash_outs: List<CashOut>, base: Policy = policy()) ->
 // A date on each anniversary of the ten-year policy, with a charge that falls from 4.5% to 0.5%.
 pub fn anniversaries(floor: F64 = 0.0) -> List<CashOut> {
   List.filled_by(9, i => CashOut { date: day(365 * (i + 1)), charge: 0.005 * F64(9 - i), floor })
+}
+
+// 7 January of a year, which is today in 2027.
+pub fn january(year: Int) -> Date { Date.of(year, 1, 7) else panic("the tests' dates are valid") }
+
+// Mostly a small share, but sometimes nobody, a trace, anyone or everyone.
+fn some_share(edit rng: random.Rng) -> F64 {
+  if rng.below(30) == 0 { return 1.0 }
+  [0.0, 1e-12, 0.01, 0.1, 0.1, 1.0][rng.below(6)] * rng.float()
+}
+
+// Has some holders leave the contract without choosing to.
+pub fn with_exits(edit rng: random.Rng, take contract: Policy) -> Policy {
+  for edit cash_out in contract.cash_outs { cash_out.lapse = some_share(edit rng) }
+  contract
 }
