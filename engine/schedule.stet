@@ -1,12 +1,13 @@
-// Cuts the time until maturity at each cash-out date, and then cuts each period into steps. Since
-// the dates come first, none has to be moved to fit the steps.
+// Cuts the time until maturity at each cash-out date and each band's end, and then cuts each period
+// into steps. Since the dates come first, none has to be moved to fit the steps.
 
+import ./mortality { BandEnd }
 import ./steps { Share, Steps, Variance }
 import ./terms { CashOut, Market, Policy, Problem }
 
 // `start` and `end` are days from today. The holder may have the right to leave as it starts, on
-// the terms at that position in the policy's list.
-pub data Period { start: i32, end: i32, cash_out: Size? }
+// the terms at that position in the policy's list. `band` is likewise the one that it lies in.
+pub data Period { start: i32, end: i32, cash_out: Size?, band: Size? = none }
 
 // The periods run from today to maturity with no gap or overlap.
 spec fn fills(periods: [Period], term: Int) -> Bool {
@@ -163,6 +164,30 @@ fn open_periods(cash_outs: [CashOut], market: Market, term: i32) -> List<Period>
   }
 
   periods
+}
+
+// Cuts the periods of a plan again wherever a band ends inside one, and gives each its band.
+pub fn cut_at_bands(take periods: List<Period>, ends: [BandEnd]) -> List<Period> {
+  if ends.is_empty() { return periods }
+  var pieces = List<Period>(), next = 0
+  pieces.reserve_exact(periods.size + ends.size)
+  for period in periods {
+    var rest = period
+    while ends[next].day < period.end {
+      // A band that ends on a cash-out date needs no cut of its own.
+      if ends[next].day > rest.start {
+        day = i32(ends[next].day)
+        pieces.push(Period { ..rest, end: day, band: ends[next].band })
+        rest = Period { start: day, end: period.end, cash_out: none }
+      }
+
+      next += 1
+    }
+
+    pieces.push(Period { ..rest, band: ends[next].band })
+  }
+
+  pieces
 }
 
 // `variance` is the fund's over the `term` days from today until maturity.

@@ -52,3 +52,16 @@ test "the steps before each date add up to its share of the variance" (days: Lis
   expect covered.is_near(100.0, 1e-11)
   expect reached == distinct.filter(n => n >= 0).sorted()
 }
+
+fn cut(dates: [Int], ends: [Int]) -> List<(Int, Int, Size?, Size?)> {
+  bands = List.filled_by(ends.size, i => BandEnd { day: ends[i], band: i })
+  cut_at_bands(plan_for(dates), bands).map(it => (Int(it.start), Int(it.end), it.cash_out, it.band))
+}
+
+test "a band's end makes one cut, unless there's one already or it isn't before maturity" {
+  expect cut([], [each(40, 41), 90]) == [(0, 40, none, 0)]
+  expect cut([10], []) == [(0, 10, none, none), (10, 40, 0, none)]
+  expect cut([10, 30], [3, 4, 10, 50])
+    == [(0, 3, none, 0), (3, 4, none, 1), (4, 10, none, 2), (10, 30, 0, 3), (30, 40, 1, 3)]
+  expect cut([0, 40], [1, 40]) == [(0, 0, none, 0), (0, 1, 0, 0), (1, 40, none, 1), (40, 40, 1, 1)]
+}

@@ -33,6 +33,14 @@ pub fn payout_of(cash_out: CashOut) -> Payout {
   Payout { share: 1.0 - cash_out.charge, floor: cash_out.floor }
 }
 
+// One band of a mortality table. It starts where the one before it ends, and the first reaches back
+// to today.
+pub data Band {
+  end: Date,
+  q: F64,        // The chance of dying within a year, from 0 to 1.
+  benefit: F64,  // A death pays this, or the fund if that's more.
+}
+
 // How things stand on the date of the valuation.
 pub data Market { today: Date, fund: F64, interest: F64, volatility: F64 }
 
@@ -64,6 +72,8 @@ pub type Problem =
   | bad_span
   | out_of_range
   | bad_lapse(Date)
+  | repeated_band(Date)
+  | short_table(Date)
 
 Problem is Shown {
   fn text(self) -> Text {
@@ -82,6 +92,8 @@ Problem is Shown {
       :bad_span => "the span must be a finite number, {min_span} or more"
       :out_of_range => "these terms could lead to amounts that a 64-bit float can't hold"
       :bad_lapse(date) => "the lapse share on {date} must be from 0 to 1"
+      :repeated_band(date) => "more than one mortality band ends on {date}"
+      :short_table(date) => "the last mortality band ends on {date}, before the policy matures"
     }
   }
 }
