@@ -6,6 +6,7 @@ pub module
 import ./engine/boundary { Search }
 import ./engine/delta
 import ./engine/layout { Layout }
+import ./engine/mortality
 import ./engine/pace { Pace }
 import ./engine/schedule
 import ./engine/sweep { Sweep }
@@ -13,6 +14,7 @@ import ./engine/terms
 
 pub type Policy = terms.Policy
 pub type CashOut = terms.CashOut
+pub type Band = terms.Band
 pub type Market = terms.Market
 pub type Options = terms.Options
 pub type Problem = terms.Problem
@@ -80,16 +82,17 @@ pub fn value(policy: Policy, market: Market, options: Options = Options {}) -> V
   }
 
   terms.check_terms(policy, market, options)
-  shape = Layout.new(policy, market, options)
-  periods = schedule.plan(policy, market)
   term = market.days_until(policy.maturity)
+  band_ends = mortality.ends_of(policy.mortality, market, term)
+  shape = Layout.new(policy, market, options, band_ends)
+  periods = schedule.cut_at_bands(schedule.plan(policy, market), band_ends)
   var strides = Pace.new(term, shape.variance, shape.up_share)
   (stops, steps) = sweep.stops(policy, market, periods, edit strides)
   search = Search { reach: shape.reach, margin: rounding_error(steps) }
 
   var state = Sweep.new(shape, search, stops[periods.size]), boundaries = List<Boundary>()
   var moving_delta: F64? = none
-  boundaries.reserve_exact(periods.size - 1)
+  boundaries.reserve_exact(min(periods.size - 1, policy.cash_outs.size))
   for i, period in reverse periods {
     invariant state.day == stops[i].basis.day
     invariant i == 0 or state.grid.covers(stops[i].payout)

@@ -28,6 +28,7 @@ fn still_value(stops: [Stop], multiple: F64) -> Line {
     leaving = stop.payout.line_at(multiple)
     is_better = leaving.at(multiple) > value.at(multiple)
     value = if is_better { leaving } else { value.blended_with(leaving, stop.lapses) }
+    value = value.blended_with(stop.death_payout.line_at(multiple), stop.deaths)
   }
 
   value

@@ -5,6 +5,7 @@
 // no shorter step would mend that.
 
 import ./grid
+import ./mortality { BandEnd }
 import ./stencil { max_run }
 import ./steps { Share, Variance }
 import ./terms { Market, Options, Policy, Problem, years }
@@ -28,13 +29,15 @@ pub data Layout {
 }
 
 // The terms must have passed `check_terms`.
-pub fn Layout.new(policy: Policy, market: Market, options: Options) -> Layout fails Problem {
-  term = years(market.days_until(policy.maturity))
+pub fn Layout.new(policy: Policy, market: Market, options: Options, ends: [BandEnd]) -> Layout
+    fails Problem {
+  days = market.days_until(policy.maturity)
+  term = years(days)
   deviation = market.volatility * term.sqrt()
   accurate_width = max(deviations * deviation, options.span.ln())
   width = accurate_width + deviations * deviation
 
-  var largest_floor = policy.guarantee
+  var largest_floor = max(policy.guarantee, mortality.largest_benefit(policy.mortality, ends, days))
   for cash_out in policy.cash_outs {
     if cash_out.floor > largest_floor and market.days_until(cash_out.date) >= 0 {
       largest_floor = cash_out.floor

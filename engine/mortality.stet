@@ -1,6 +1,7 @@
-// Puts a mortality table's bands in order.
+// Puts a mortality table's bands in order, and works out who dies in them.
 
-import ./terms { Band, Market, Problem }
+import ./split { Split, nobody }
+import ./terms { Band, Market, Problem, years }
 
 // The band at that position in the table ends this many days from today.
 pub data BandEnd { day: Int, band: Size }
@@ -25,4 +26,27 @@ pub fn ends_of(bands: [Band], market: Market, term: Int) -> List<BandEnd> fails 
   }
 
   ends
+}
+
+// The largest benefit of a band in which someone may die before the `term` is over, or else 0.
+pub fn largest_benefit(bands: [Band], ends: [BandEnd], term: Int) -> F64 {
+  var largest = 0.0, start = 0
+  for end in ends {
+    Band { q, benefit, .. } = bands[end.band]
+    if start < term and q > 0.0 and benefit > largest { largest = benefit }
+    start = end.day
+  }
+
+  largest
+}
+
+// Those who die during some days of a band, and the least that they're paid.
+pub data Deaths { split: Split, benefit: F64 }
+
+pub const no_deaths = Deaths { split: nobody, benefit: 0.0 }
+
+pub fn deaths_in(band: Band, days: Int) -> Deaths {
+  // A benefit that can't be paid may be too large to discount.
+  if days == 0 or band.q == 0.0 { return no_deaths }
+  Deaths { split: Split.keeping_exp(years(days) * (-band.q).log1p()), benefit: band.benefit }
 }

@@ -14,6 +14,16 @@ pub inline fn Split.paying(paid: Share) -> Split {
   Split { paid, kept: 1.0 - paid }
 }
 
+// A share of e^`exponent` goes on. Whichever part is smaller is worked out first, so that it isn't
+// lost in the other's rounding.
+pub fn Split.keeping_exp(exponent: F64) -> Split {
+  require exponent <= 0.0
+
+  if exponent > -0.5 { return Split.paying(-exponent.expm1()) }
+  kept: Share = exponent.exp()
+  Split { paid: 1.0 - kept, kept }
+}
+
 // The average over all of the holders.
 pub inline fn Split.blend(self, if_kept: F64, if_paid: F64) -> F64 {
   @kept * if_kept + @paid * if_paid

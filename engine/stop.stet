@@ -1,7 +1,15 @@
-// Puts what leaving pays on some day into the grid's terms.
+// Puts what's paid on some day into the grid's terms.
 
+import ./mortality { Deaths }
 import ./payout { Payout }
 import ./split { Split }
+
+// What's paid on some day, in that day's money.
+pub data Due {
+  leaving: Payout,
+  lapses: Split,
+  deaths: Deaths,  // Since the stop before.
+}
 
 // How a stop was worked out. Only proofs need this.
 pub data Basis {
@@ -16,6 +24,8 @@ pub data Basis {
 pub type Stop {
   pub readonly payout: Payout,
   pub readonly lapses: Split,  // Those who have to take the payout.
+  pub readonly death_payout: Payout,
+  pub readonly deaths: Split,
   pub readonly center_fund: F64,
   pub readonly time: F64,
   pub readonly basis: ProofOnly<Basis>,
@@ -41,23 +51,19 @@ spec fn is_ordinary(basis: Basis, multiple: F64) -> Bool {
 
 spec fn is_close(a: F64, b: F64) -> Bool { (a - b).abs() <= 1e-14 * a + 1e-30 }
 
-pub inline fn Stop.new(
-  day: Int,
-  paid: Payout,
-  lapses: Split,
-  expected: F64,
-  discount: F64,
-  time: F64,
-) -> Stop {
-  claim identical(result.basis, Basis { day, paid, expected, discount })
-  claim identical(result.lapses, lapses)
+pub inline fn Stop.new(day: Int, due: Due, expected: F64, discount: F64, time: F64) -> Stop {
+  claim identical(result.basis, Basis { day, paid: due.leaving, expected, discount })
+  claim identical(result.lapses, due.lapses)
 
   // Where there's nothing to discount, the payout at the center is exact.
-  claim if discount == 1.0 { result.payout.amount(1.0) == paid.amount(expected) }
+  claim if discount == 1.0 { result.payout.amount(1.0) == due.leaving.amount(expected) }
 
+  Due { leaving: paid, lapses, deaths } = due
   Stop {
     payout: Payout { share: paid.share * expected, floor: paid.floor * discount },
     lapses,
+    death_payout: Payout { share: expected, floor: deaths.benefit * discount },
+    deaths: deaths.split,
     center_fund: expected / discount,
     time,
     basis: proof_only(Basis { day, paid, expected, discount }),

@@ -5,6 +5,7 @@ import ./boundary { Boundary, Search, Threshold }
 import ./grid { Grid }
 import ./growth { Growth }
 import ./layout { Layout, RunLength }
+import ./mortality { no_deaths }
 import ./outline { Outline }
 import ./pace { Pace, Stride }
 import ./payout { Payout }
@@ -12,7 +13,7 @@ import ./rows { Rows }
 import ./schedule { Period }
 import ./side { Side }
 import ./split { Split, nobody }
-import ./stop { Stop }
+import ./stop { Due, Stop }
 import ./tail { Run, Tail }
 import ./terms { CashOut, Market, Policy }
 
@@ -45,47 +46,44 @@ pub fn stops(
   claim result.0[periods.size].basis.day == market.days_until(policy.maturity)
   claim result.0[periods.size].basis.paid == Payout { share: 1.0, floor: policy.guarantee }
 
-  var found = List<Stop>(), elapsed = 0.0, pairs = 0
+  var found = List<Stop>(), elapsed = 0.0, pairs = 0, deaths = no_deaths
   var rates = Rates { discount: Growth.new(-market.interest), fees: Growth.new(-policy.fee) }
   found.reserve_exact(periods.size + 1)
   for at, period in periods {
     invariant every i in 0..at { starts(found[i], periods[i], policy, market.fund) }
 
-    (paid, lapses) = if period.cash_out is some(position) {
-      (terms.payout_of(policy.cash_outs[position]), Split.paying(policy.cash_outs[position].lapse))
+    due = if period.cash_out is some(position) {
+      cash_out = policy.cash_outs[position]
+      Due { leaving: terms.payout_of(cash_out), lapses: Split.paying(cash_out.lapse), deaths }
     } else {
-      (Payout { share: 0.0, floor: 0.0 }, nobody)
+      Due { leaving: Payout { share: 0.0, floor: 0.0 }, lapses: nobody, deaths }
     }
 
-    found.push(rates.stop(paid, lapses, market.fund, period.start, elapsed))
+    found.push(rates.stop(due, market.fund, period.start, elapsed))
     stride = pace.stride(period)
     elapsed += stride.spread
     pairs += stride.pairs
+
+    // A period's deaths are paid at the next stop.
+    if period.band is some(band) {
+      deaths = mortality.deaths_in(policy.mortality[band], stride.days)
+    }
   }
 
-  at_maturity = Payout { share: 1.0, floor: policy.guarantee }
-  found.push(
-    rates.stop(at_maturity, nobody, market.fund, market.days_until(policy.maturity), elapsed)
-  )
+  last = Due { leaving: Payout { share: 1.0, floor: policy.guarantee }, lapses: nobody, deaths }
+  found.push(rates.stop(last, market.fund, market.days_until(policy.maturity), elapsed))
   (found, 2 * pairs)
 }
 
 type Rates { discount: Growth, fees: Growth }
 
 // In today's money, the fund is expected to lose just its fees.
-inline fn Rates.stop(
-  edit self,
-  paid: Payout,
-  lapses: Split,
-  fund: F64,
-  day: Int,
-  elapsed: F64,
-) -> Stop {
-  claim result.basis.day == day and identical(result.basis.paid, paid)
-  claim identical(result.lapses, lapses)
-  claim if day == 0 { result.payout.amount(1.0) == paid.amount(fund) }
+inline fn Rates.stop(edit self, due: Due, fund: F64, day: Int, elapsed: F64) -> Stop {
+  claim result.basis.day == day and identical(result.basis.paid, due.leaving)
+  claim identical(result.lapses, due.lapses)
+  claim if day == 0 { result.payout.amount(1.0) == due.leaving.amount(fund) }
 
-  Stop.new(day, paid, lapses, fund * @fees.after(day), @discount.after(day), elapsed)
+  Stop.new(day, due, fund * @fees.after(day), @discount.after(day), elapsed)
 }
 
 pub type Sweep {
@@ -116,7 +114,7 @@ pub fn Sweep.new(shape: Layout, search: Search, maturity: Stop) -> Sweep {
   }
 }
 
-// Goes back from the last of the stops to the one before it.
+// Goes back from the last of the stops to the one before it, and counts the deaths between them.
 pub inline fn Sweep.step_back(edit self, period: Stride, remaining: [Stop]) {
   require remaining.size >= 2
 
@@ -137,8 +135,11 @@ pub inline fn Sweep.step_back(edit self, period: Stride, remaining: [Stop]) {
   claim if period.days == 0 { identical(@grid, old @grid) }
 
   ahead = remaining[..remaining.size - 1]
+  end = remaining[ahead.size]
+  @pay_off(end.death_payout, end.deaths)
+
   start = ahead[ahead.size - 1].time
-  var left = period.pairs, now = remaining[ahead.size].time
+  var left = period.pairs, now = end.time
   while left > 0 {
     invariant left >= 0 and @grid.taken.pairs == old @grid.taken.pairs + period.pairs - left
 

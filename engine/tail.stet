@@ -137,6 +137,7 @@ inline fn Tail.find_target(self, side: Side, grid: Grid, stops: [Stop], margin: 
 
     preview.pay_off(side, grid, stop.payout, stop.lapses)
     preview.outline = preview.outline.raised_to(stop.payout)
+    preview.pay_off(side, grid, stop.death_payout, stop.deaths)
   }
 
   // Today's delta is read from the levels beside the center.

@@ -12,6 +12,7 @@ pub data Policy {
   maturity: Date,
   fee: F64,  // All of the fees together, as the rate at which they're taken from the fund.
   cash_outs: List<CashOut> = [],  // In any order. Those that have already passed play no part.
+  mortality: List<Band> = [],  // Likewise. With no bands, nobody dies.
 }
 
 // A date on which the holder may leave, and be paid the fund less a charge, or a floor if that's
@@ -72,6 +73,8 @@ pub type Problem =
   | bad_span
   | out_of_range
   | bad_lapse(Date)
+  | bad_q(Date)
+  | bad_benefit(Date)
   | repeated_band(Date)
   | short_table(Date)
 
@@ -92,6 +95,8 @@ Problem is Shown {
       :bad_span => "the span must be a finite number, {min_span} or more"
       :out_of_range => "these terms could lead to amounts that a 64-bit float can't hold"
       :bad_lapse(date) => "the lapse share on {date} must be from 0 to 1"
+      :bad_q(date) => "the chance of death q in the band to {date} must be from 0 to 1"
+      :bad_benefit(date) => "the benefit in the band to {date} must be a finite number, 0 or more"
       :repeated_band(date) => "more than one mortality band ends on {date}"
       :short_table(date) => "the last mortality band ends on {date}, before the policy matures"
     }
@@ -109,6 +114,7 @@ pub spec fn are_valid(policy: Policy, market: Market, options: Options) -> Bool 
     and market.days_until(policy.maturity) >= 0
     and options.levels >= 32
     and 1.01 <= options.span < infinity
+    and (every band in policy.mortality { 0.0 <= band.q <= 1.0 and 0.0 <= band.benefit < infinity })
     and every cash_out in policy.cash_outs {
       0.0 <= cash_out.charge <= 1.0
         and 0.0 <= cash_out.floor < infinity
@@ -131,6 +137,11 @@ pub fn check_terms(policy: Policy, market: Market, options: Options) fails Probl
     if not 0.0 <= charge <= 1.0 { fail :bad_charge(date) }
     if not is_at_least(floor, 0.0) { fail :bad_floor(date) }
     if not 0.0 <= lapse <= 1.0 { fail :bad_lapse(date) }
+  }
+
+  for Band { end, q, benefit } in policy.mortality {
+    if not 0.0 <= q <= 1.0 { fail :bad_q(end) }
+    if not is_at_least(benefit, 0.0) { fail :bad_benefit(end) }
   }
 }
 

@@ -1,7 +1,8 @@
 // A plain version of the whole calculation, one level and one step at a time. It calls none of the
 // package's code, and leaves out the checks on the terms.
 
-import cashout { CashOut, Market, Options, Policy }
+import cashout { Band, CashOut, Market, Options, Policy }
+import time { Date }
 
 pub data Level { fund: F64, staying: F64, leaving: F64 }
 pub data Choices { terms: CashOut, levels: List<Level> }
@@ -20,9 +21,16 @@ pub fn value(policy: Policy, market: Market, options: Options) -> Plain {
   var choices = List<Choices>(), later = term, all_steps = 0, staying = List<F64>()
   for day, date in reverse dates {
     cash_out = policy.cash_outs.first_where(it => it.date == date)
-    if cash_out is none and day > 0 { continue }
+    if day > 0 and not is_contract_date(policy, date) { continue }
 
     if day < later {
+      if deaths(policy, dates[later], later - day) is some(dead) {
+        funds = funds_on(later, policy, market, size, spacing)
+        for i, edit worth in values {
+          worth = dead.survival * worth + dead.chance * max(funds[i], dead.benefit)
+        }
+      }
+
       years = F64(later - day) / 365.0
       variance = (deviation / spacing).powi(2) * (F64(later - day) / F64(term))
       var steps = 2
@@ -69,6 +77,22 @@ pub fn value(policy: Policy, market: Market, options: Options) -> Plain {
   Plain { value: values[center], delta, steps: all_steps, choices }
 }
 
+fn is_contract_date(policy: Policy, date: Date) -> Bool {
+  date == policy.maturity
+    or policy.cash_outs.any(it => it.date == date)
+    or policy.mortality.any(it => it.end == date)
+}
+
+data Deaths { chance: F64, survival: F64, benefit: F64 }
+
+// Those who die in the days up to a contract date, which all lie in one band.
+fn deaths(policy: Policy, date: Date, days: Int) -> Deaths? {
+  bands = policy.mortality.filter(it => it.end >= date)
+  Band { q, benefit, .. } = try bands.min_by(it => it.end)
+  years = F64(days) / 365.0
+  Deaths { chance: -(years * (-q).log1p()).expm1(), survival: (1.0 - q).pow(years), benefit }
+}
+
 // An amount, and how much it rises for each unit that the fund does.
 data Sloped { worth: F64, slope: F64 }
 
@@ -94,8 +118,10 @@ fn mean_slope(fund: F64, tie: F64, value_at: fn(F64) -> Sloped) -> F64 {
 
 // Today's value, for a holder who knows just how the fund will grow.
 fn foreseen(policy: Policy, market: Market) -> Sloped {
+  dates = market.today.through(policy.maturity)
   var worth = Sloped { worth: 0.0, slope: 0.0 }
-  for day, date in reverse market.today.through(policy.maturity) {
+  for day, date in reverse dates {
+    if not is_contract_date(policy, date) { continue }
     after_fees = (-policy.fee * F64(day) / 365.0).exp()
     discount = (-market.interest * F64(day) / 365.0).exp()
     if date == policy.maturity {
@@ -106,6 +132,11 @@ fn foreseen(policy: Policy, market: Market) -> Sloped {
       leaving = paid((1.0 - terms.charge) * after_fees, terms.floor * discount, market.fund)
       worth =
         average(terms.lapse, leaving, if leaving.worth > worth.worth { leaving } else { worth })
+    }
+
+    since = dates[..day].find_last_where(it => is_contract_date(policy, it)) else 0
+    if day > 0 and deaths(policy, date, day - since) is some(dead) {
+      worth = average(dead.chance, paid(after_fees, dead.benefit * discount, market.fund), worth)
     }
   }
 

@@ -1,6 +1,6 @@
 // The terms that the tests share.
 
-import cashout { CashOut, Market, Policy }
+import cashout { Band, CashOut, Market, Policy }
 import random
 import time { Date }
 
@@ -34,8 +34,34 @@ fn some_share(edit rng: random.Rng) -> F64 {
   [0.0, 1e-12, 0.01, 0.1, 0.1, 1.0][rng.below(6)] * rng.float()
 }
 
-// Has some holders leave the contract without choosing to.
+// Gives a contract lapses, deaths or both. Its bands end on its cash-out dates and between them,
+// and their benefits are nothing, the same throughout or all over the place.
 pub fn with_exits(edit rng: random.Rng, take contract: Policy) -> Policy {
-  for edit cash_out in contract.cash_outs { cash_out.lapse = some_share(edit rng) }
+  kind = rng.below(4)
+  if kind != 0 {
+    for edit cash_out in contract.cash_outs { cash_out.lapse = some_share(edit rng) }
+  }
+
+  if kind == 1 { return contract }
+  term = market().days_until(contract.maturity)
+  var ends: List<Date> = [day(term + 100 * rng.below(2))]
+  for _ in 0..rng.below(12) {
+    on_cash_out = rng.choice(contract.cash_outs)?.date
+    ends.push_unique(
+      if rng.below(2) == 0 and on_cash_out is some(date) {
+        date
+      } else {
+        day(rng.below(term + 3) - 1)
+      }
+    )
+  }
+
+  usual = [0.0, 100.0, 100.0, 150.0][rng.below(4)]
+  noise = [0.0, 0.01, 0.3, 5.0][rng.below(4)]
+  for end in ends {
+    jump = if rng.below(10) == 0 { 0.0 } else { (noise * (2.0 * rng.float() - 1.0)).exp() }
+    contract.mortality.push(Band { end, q: some_share(edit rng), benefit: usual * jump })
+  }
+
   contract
 }

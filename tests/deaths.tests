@@ -1,0 +1,149 @@
+// Holders who die. The numbered cases are the owner's.
+
+import cashout { Band, Boundary, CashOut, Market, Policy }
+import time { Date }
+import ./samples { day, january, market, with_cash_outs }
+
+const early = Band { end: january(2032), q: 0.02, benefit: 100.0 }
+const late = Band { end: january(2040), q: 0.05, benefit: 120.0 }
+
+fn mortal(take mortality: List<Band> = [early, late]) -> Policy {
+  Policy { guarantee: 100.0, maturity: january(2037), fee: 0.02, mortality }
+}
+
+fn leaving_in_2030(base: Policy, lapse: F64 = 0.0) -> Policy {
+  with_cash_outs([CashOut { date: january(2030), charge: 0.02, lapse }], base)
+}
+
+fn expect_answer(
+  contract: Policy,
+  value: F64,
+  delta: F64,
+  now: Market = market(),
+) -> List<Boundary> {
+  found = cashout.value(contract, now)
+  expect found.value.is_near(value, 0.002)
+  expect found.delta.is_near(delta, 0.001)
+  found.boundaries
+}
+
+fn expect_one(boundaries: [Boundary], date: Date, above: F64) {
+  expect boundaries.map(it => it.date) == [date]
+  expect boundaries[0].below == :nowhere
+  expect boundaries[0].above is :at(fund) and fund.is_near(above, 0.05)
+}
+
+fn never_favors_leaving(boundary: Boundary) -> Bool {
+  boundary.below == :nowhere and boundary.above == :nowhere
+}
+
+test "case 1: bands may come in any order, and run past maturity" {
+  expect expect_answer(mortal(), 100.049, 0.542) == []
+  same = each(mortal([late, early]), mortal([early, Band { ..late, end: january(2037) }]))
+  expect cashout.value(same, market()) == cashout.value(mortal(), market())
+  expect expect_answer(mortal([]), 97.550, 0.559) == []
+}
+
+test "case 2: a date's own lapses change the value, but not its boundary" {
+  (lapse, value, delta) = each((0.0, 102.282, 0.636), (0.1, 101.361, 0.663), (1.0, 93.071, 0.902))
+  expect_one(expect_answer(leaving_in_2030(mortal(), lapse), value, delta), january(2030), 115.40)
+}
+
+test "case 3: deaths are paid first, then the lapses leave, and then the rest choose" {
+  contract = Policy {
+    guarantee: 100.0,
+    maturity: day(730),
+    fee: 0.0,
+    cash_outs: [CashOut { date: january(2028), charge: 0.05, lapse: 0.2 }],
+    mortality: [Band { end: day(730), q: 0.1, benefit: 150.0 }],
+  }
+
+  boundaries = expect_answer(contract, 104.28, 0.171, market(80.0, 0.0, 0.0))
+  expect boundaries.map(never_favors_leaving) == [true]
+}
+
+test "case 4: holders may lapse today, but a band that ends today plays no part" {
+  ended = Band { end: day(0), q: 1.0, benefit: 500.0 }
+  today = CashOut { date: day(0), charge: 0.02, lapse: 0.25 }
+  contract = with_cash_outs([today], mortal([early, late, ended]))
+  expect_one(expect_answer(contract, 99.537, 0.651), day(0), 104.80)
+}
+
+test "case 5: a date gets its boundary even if nobody is left by then" {
+  fatal = Band { end: january(2028), q: 1.0, benefit: 110.0 }
+  contract = leaving_in_2030(mortal([early, late, fatal]))
+  expect_one(expect_answer(contract, 111.268, 0.365), january(2030), 115.40)
+}
+
+fn twenty_years(lapse: F64, bands: Int) -> Policy {
+  cash_outs = List.filled_by(19, i => {
+    CashOut { date: january(2028 + i), charge: 0.01 * F64(max(7 - i, 0)), lapse }
+  })
+
+  mortality = List.filled_by(bands, i => {
+    Band { end: january(2028 + i), q: 0.01 * 1.1.powi(i), benefit: 100.0 }
+  })
+
+  Policy { guarantee: 100.0, maturity: january(2047), fee: 0.02, cash_outs, mortality }
+}
+
+test "case 6: twenty years of deaths and lapses" {
+  (contract, value, delta, above) = each(
+    (twenty_years(0.05, 20), 92.491, 0.841, 106.01),
+    (twenty_years(0.0, 20), 96.192, 0.725, 117.31),
+    (twenty_years(0.0, 0), 94.406, 0.771, 115.25),
+  )
+  boundaries = expect_answer(contract, value, delta)
+  expect boundaries.size == 19
+  expect_one(boundaries[9..10], january(2037), above)
+}
+
+fn expect_just_the_fund(take contract: Policy, now: Market) {
+  for edit it in contract.cash_outs { it = CashOut { date: it.date, lapse: it.lapse } }
+  for edit band in contract.mortality { band.benefit = 0.0 }
+  found = cashout.value(Policy { ..contract, guarantee: 0.0, fee: 0.0 }, now)
+  expect found.value.is_near(now.fund, 1e-9) and found.delta.is_near(1.0, 1e-9)
+  expect found.boundaries.all(never_favors_leaving)
+}
+
+test "case 7: with nothing taken or promised, a policy is worth just its fund" {
+  expect_just_the_fund(twenty_years(0.05, 20), market())
+}
+
+fn refusal(take bands: List<Band>, lapse: F64 = 0.0) -> Text {
+  "{cashout.value(leaving_in_2030(mortal(bands), lapse), market())}" catch e { "{e}" }
+}
+
+test "case 8: bad terms are refused with their date" {
+  expect refusal([Band { ..early, q: each(1.01, -0.01, F64.nan()) }, late])
+    == "the chance of death q in the band to 2032-01-07 must be from 0 to 1"
+  passed = Band { end: january(2026), q: 0.1, benefit: each(-1.0, F64.infinity(), F64.nan()) }
+  expect refusal([early, late, passed])
+    == "the benefit in the band to 2026-01-07 must be a finite number, 0 or more"
+  expect refusal([early, late], F64.nan()) == "the lapse share on 2030-01-07 must be from 0 to 1"
+  expect refusal([early, late, early]) == "more than one mortality band ends on 2032-01-07"
+  expect refusal([early, Band { ..late, end: Date { year: 2037, month: 1, day: 6 } }])
+    == "the last mortality band ends on 2037-01-06, before the policy matures"
+  expect refusal([Band { ..early, benefit: 1e305 }, late])
+    == "these terms could lead to amounts that a 64-bit float can't hold"
+}
+
+test "a benefit that can't be paid doesn't put the terms out of range" {
+  now = market(interest: -0.05, volatility: each(0.0, 0.2))
+  (end, q) = each((day(0), 0.5), (day(100), 0.0), (january(2050), 0.5))
+  found = [0.0, F64.max_value()].map(benefit => {
+    cashout.value(
+      mortal([early, Band { ..late, end: january(2037) }, Band { end, q, benefit }]),
+      now,
+    )
+  })
+
+  expect found[0] == found[1]
+}
+
+test "the benefit of the band that maturity cuts off can put the terms out of range" {
+  expect cashout.value(
+    mortal([early, Band { ..late, benefit: 1e305 }]),
+    market(),
+  ) fails :out_of_range
+}
