@@ -1,6 +1,6 @@
 // The package against its references, and against what must hold for any terms.
 
-import cashout { CashOut, Market, Options, Policy, Valuation }
+import cashout { Band, CashOut, Market, Options, Policy, Valuation }
 import random
 import ./plain { Level }
 import ./samples { anniversaries, day, market, policy, with_cash_outs, with_exits }
@@ -229,6 +229,13 @@ test "contracts with exits agree however far apart the levels are" (seed: u32) {
   }
 }
 
+test "contracts with exits agree on grids of thousands of levels" {
+  set_time_limit(120s)
+  (levels, seed) = each((2048, 1), (2048, 2), (2048, 3), (4096, 4))
+  var rng = random.new(seed)
+  expect_exits_agree(edit rng, u32(levels))
+}
+
 test "a month-end policy agrees with the plain version" {
   (gap, floor) = each((365, 0.0), (30, 85.0), (1, 0.0))
   dates = List.filled_by(1824 / gap, i => {
@@ -254,6 +261,21 @@ test "cash-out rights agree with a binomial tree" {
   floor = each(0.0, 98.0)
   dates = List.filled_by(1094 / gap, i => CashOut { date: day(gap * (i + 1)), charge: 0.01, floor })
   contract = with_cash_outs(dates, policy(1095, fee: 0.04))
+  found = cashout.value(contract, market(), Options { levels: 512 })
+  expect found.value.is_near(tree.value(contract, market()), 0.005)
+}
+
+test "deaths and lapses agree with a binomial tree" {
+  (gap, floor) = each((7, 0.0), (91, 98.0))
+  dates = List.filled_by(730 / gap, i => {
+    CashOut { date: day(gap * (i + 1)), charge: 0.02, floor, lapse: 0.001 * F64(gap) }
+  })
+
+  mortality = [(100, 0.3, 130.0), (364, 0.1, 0.0), (900, 0.2, 90.0)].map(((days, q, benefit)) => {
+    Band { end: day(days), q, benefit }
+  })
+
+  contract = Policy { ..with_cash_outs(dates, policy(730, fee: 0.04)), mortality }
   found = cashout.value(contract, market(), Options { levels: 512 })
   expect found.value.is_near(tree.value(contract, market()), 0.005)
 }

@@ -1,8 +1,10 @@
 // Holders who die. The numbered cases are the owner's.
 
-import cashout { Band, Boundary, CashOut, Market, Policy }
+import cashout { Band, Boundary, CashOut, Market, Options, Policy }
+import random
 import time { Date }
-import ./samples { day, january, market, with_cash_outs }
+import ./formula
+import ./samples { day, january, market, policy, with_cash_outs, with_exits }
 
 const early = Band { end: january(2032), q: 0.02, benefit: 100.0 }
 const late = Band { end: january(2040), q: 0.05, benefit: 120.0 }
@@ -98,16 +100,75 @@ test "case 6: twenty years of deaths and lapses" {
   expect_one(boundaries[9..10], january(2037), above)
 }
 
-fn expect_just_the_fund(take contract: Policy, now: Market) {
+fn expect_just_the_fund(take contract: Policy, now: Market, options: Options = Options {}) {
   for edit it in contract.cash_outs { it = CashOut { date: it.date, lapse: it.lapse } }
   for edit band in contract.mortality { band.benefit = 0.0 }
-  found = cashout.value(Policy { ..contract, guarantee: 0.0, fee: 0.0 }, now)
+  found = cashout.value(Policy { ..contract, guarantee: 0.0, fee: 0.0 }, now, options)
   expect found.value.is_near(now.fund, 1e-9) and found.delta.is_near(1.0, 1e-9)
   expect found.boundaries.all(never_favors_leaving)
 }
 
 test "case 7: with nothing taken or promised, a policy is worth just its fund" {
   expect_just_the_fund(twenty_years(0.05, 20), market())
+}
+
+test "every holder is paid exactly once, whatever the deaths and lapses" (seed: u32) {
+  var rng = random.new(seed)
+  gap = [1, 30, 365][rng.below(3)]
+  count = rng.below(40)
+  dates = List.filled_by(count + 1, i => CashOut { date: day(gap * i) })
+  contract = with_cash_outs(dates.filter(_ => rng.below(4) > 0), policy(gap * count))
+  volatility = [0.0, 0.01, 0.5][rng.below(3)]
+  now = market(1.0 + 200.0 * rng.float(), 0.2 * rng.float() - 0.1, volatility)
+  expect_just_the_fund(with_exits(edit rng, contract), now, Options { levels: 256 })
+}
+
+test "thirty years of daily deaths and lapses don't round into a reason to leave" {
+  dates = List.filled_by(10_951, i => CashOut { date: day(i), lapse: 1e-4 })
+  contract = Policy {
+    ..with_cash_outs(dates, policy(10_950)),
+    mortality: [Band { ..late, end: day(10_950) }],
+  }
+
+  expect_just_the_fund(contract, market(), Options { levels: 64 })
+}
+
+test "with no right to leave, each ending is worth what the formula says" {
+  now = market(each(60.0, 100.0, 170.0))
+  var alive = 1.0, start = 0, value = 0.0, delta = 0.0
+  for (band, end) in [(early, 1826), (late, 3653)] {
+    dying = alive * (1.0 - (1.0 - band.q).pow(F64(end - start) / 365.0))
+    paid = formula.held(now, band.benefit, 0.02, end)
+    value += dying * paid.value
+    delta += dying * paid.delta
+    alive -= dying
+    start = end
+  }
+
+  matured = formula.held(now, 100.0, 0.02, 3653)
+  found = cashout.value(mortal(), now)
+  expect found.value.is_near(value + alive * matured.value, 0.001)
+  expect found.delta.is_near(delta + alive * matured.delta, 0.000_05)
+}
+
+test "a death gets neither the guarantee nor a floor, and pays no charge" {
+  end = day(each(1, 1000, 3650))
+  leaving = CashOut { date: end, charge: 0.5, floor: 500.0, lapse: 1.0 }
+  mortality: List<Band> = [Band { end, q: 1.0, benefit: 0.0 }, late]
+  contract = Policy { ..with_cash_outs([leaving], policy(guarantee: 900.0, fee: 0.0)), mortality }
+  expect cashout.value(contract, market()).value.is_near(100.0, 1e-9)
+}
+
+test "a chance that's too small to take from 1 still counts" {
+  now = market(interest: 0.0, volatility: 0.0)
+  rare = Policy { ..policy(365, 0.0, 0.0), mortality: [Band { ..late, q: 1e-20, benefit: 1e22 }] }
+  expect cashout.value(rare, now).value.is_near(200.0, 1e-9)
+  doomed = Policy {
+    ..policy(3650, 1e32, 0.0),
+    mortality: [Band { ..late, q: 0.999, benefit: 0.0 }],
+  }
+
+  expect cashout.value(doomed, now).value.is_near(200.0, 1e-9)
 }
 
 fn refusal(take bands: List<Band>, lapse: F64 = 0.0) -> Text {

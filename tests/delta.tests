@@ -1,6 +1,6 @@
 // Delta, where today's value has a kink close to the fund.
 
-import cashout { CashOut, Market, Policy }
+import cashout { Band, CashOut, Market, Options, Policy }
 import random
 import ./samples { day, market, policy, with_cash_outs }
 
@@ -59,4 +59,39 @@ test "delta is how much the value moves when the fund is nudged" (seed: u32) {
     expect (found.value - lower) / nudge - tolerance <= found.delta
     expect found.delta <= (higher - found.value) / nudge + tolerance
   }
+}
+
+test "delta is still the value's slope when holders die and lapse" (seed: u32) {
+  var rng = random.new(seed)
+  count = 1 + rng.below(4)
+  dates = List.filled_by(count + 1, i => CashOut {
+    date: day(365 * i),
+    charge: 0.1 * rng.float(),
+    floor: 70.0 + 40.0 * rng.float(),
+    lapse: rng.float().powi(2),
+  })
+
+  mortality = [200, 365 * count].map(days => {
+    Band { end: day(days), q: 0.5 * rng.float(), benefit: 70.0 + 60.0 * rng.float() }
+  })
+
+  contract = Policy { ..with_cash_outs(dates, policy(365 * count)), mortality }
+  (volatility, tolerance) = if rng.below(2) == 0 { (0.0, 1e-6) } else { (0.2, 0.02) }
+  now = market(100.0, 0.06 * rng.float(), volatility)
+  options = Options { levels: if volatility == 0.0 { 32 } else { 512 } }
+  for fund in [dates[0].floor / (1.0 - dates[0].charge) * 1.0001, 60.0 + 80.0 * rng.float()] {
+    nudge = 1e-7 * fund
+    found = cashout.value(contract, Market { ..now, fund }, options)
+    lower = cashout.value(contract, Market { ..now, fund: fund - nudge }, options).value
+    higher = cashout.value(contract, Market { ..now, fund: fund + nudge }, options).value
+    expect (found.value - lower) / nudge - tolerance <= found.delta
+    expect found.delta <= (higher - found.value) / nudge + tolerance
+  }
+}
+
+test "at a death benefit's kink, a fund that can't move has the mean of the two slopes" {
+  mortality: List<Band> = [Band { end: day(365), q: 0.25, benefit: 100.0 }]
+  (fund, delta) = each((99.99, 0.75), (100.0, 0.875), (100.01, 1.0))
+  found = cashout.value(Policy { ..policy(365, 0.0, 0.0), mortality }, market(fund, 0.0, 0.0))
+  expect found.delta.is_near(delta, 1e-14)
 }

@@ -1,7 +1,7 @@
 // Terms that are far from any real policy's. On 32 levels the window is the whole grid, so these
 // use larger grids too.
 
-import cashout { CashOut, Market, Options, Valuation }
+import cashout { Band, CashOut, Market, Options, Policy, Valuation }
 import random
 import ./formula
 import ./samples { day, market, policy, with_cash_outs }
@@ -23,6 +23,18 @@ test "extreme terms get a finite answer or a refusal" {
   dates = [0, 1, 3650].map(days => CashOut { date: day(days), charge: 0.5, floor: amount })
   contract = with_cash_outs(dates, policy(3650, amount, each(0.0, 9.0)))
   options = Options { levels: each(32, 64, 128, 1024) }
+  expect (is_finite(cashout.value(contract, now, options)) catch e { e is :out_of_range })
+}
+
+test "extreme deaths and lapses get a finite answer or a refusal" {
+  now = market(each(1e-290, 1.0, 1e290), each(-5.0, 0.0), each(0.0, 3.0))
+  (floor, benefit) = each((0.0, 1e280), (1e280, 0.0), (1e-300, 1.0), (0.0, 0.0))
+  (lapse, q) = each((5e-324, 1.0), (1.0, 5e-324), (1.0 - 1e-16, 1.0 - 1e-16), (0.5, 0.5))
+  charge = each(0.5, 1.0)
+  dates = [0, 1, 3650].map(days => CashOut { date: day(days), charge, floor, lapse })
+  mortality = [1, 2, 4000].map(days => Band { end: day(days), q, benefit })
+  contract = Policy { ..with_cash_outs(dates, policy(3650, 1.0)), mortality }
+  options = Options { levels: each(32, 200) }
   expect (is_finite(cashout.value(contract, now, options)) catch e { e is :out_of_range })
 }
 

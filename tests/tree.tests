@@ -2,6 +2,7 @@
 // weights, so it can catch a mistake in the method that the plain version would repeat.
 
 import cashout { Market, Policy }
+import time { Date }
 
 pub fn value(policy: Policy, market: Market) -> F64 {
   dates = market.today.through(policy.maturity)
@@ -27,7 +28,28 @@ pub fn value(policy: Policy, market: Market) -> F64 {
         fund *= rise * rise
       }
     }
+
+    // Each of the days back to the last contract date has its own deaths, which are paid now.
+    if is_contract_date(policy, date) {
+      for died in reverse 1..=day {
+        if died < day and is_contract_date(policy, dates[died]) { break }
+        bands = policy.mortality.filter(it => it.end >= dates[died])
+        band = bands.min_by(it => it.end) else break
+        survival = (1.0 - band.q).pow(1.0 / 365.0)
+        var fund = market.fund * rise.powi(-day)
+        for i in 0..=day {
+          values[i] = survival * values[i] + (1.0 - survival) * max(fund, band.benefit)
+          fund *= rise * rise
+        }
+      }
+    }
   }
 
   values[0]
+}
+
+fn is_contract_date(policy: Policy, date: Date) -> Bool {
+  (
+    policy.cash_outs.map(it => it.date) + policy.mortality.map(it => it.end) + [policy.maturity]
+  ).has(date)
 }
