@@ -1,7 +1,8 @@
 // Times an insurer's month-end run. Each policy of a made-up book is valued as the market stands,
-// with a higher interest rate and with a higher volatility. An argument sets the size of the book.
+// with a higher interest rate and with a higher volatility. A number as an argument sets the size
+// of the book, and `--exits` gives each policy yearly bands and lapses.
 
-import cashout { CashOut, Market, Options, Policy, Threshold }
+import cashout { Band, CashOut, Market, Options, Policy, Threshold }
 import parallel
 import random
 import time { Date }
@@ -46,6 +47,23 @@ fn holding(number: Int) -> Holding {
   }
 }
 
+// About 5% lapse each year. The holder's chance of death starts at up to 2%, and rises by a tenth
+// on each birthday.
+fn with_exits(take policy: Policy, number: Int) -> Policy {
+  var rng = random.new(-1 - number)
+  term = Int(policy.maturity.day_number() - today.day_number())
+  lapse = 0.05 * F64(term) / 365.0 / F64(policy.cash_outs.size + 1)
+  for edit cash_out in policy.cash_outs { cash_out.lapse = lapse }
+
+  birthday = 1 + rng.below(365)
+  q = between(edit rng, 0.002, 0.02)
+  policy.mortality = List.filled_by(term / 365 + 2, year => {
+    Band { end: day(birthday + 365 * year), q: q * 1.1.powi(year), benefit: policy.guarantee }
+  })
+
+  policy
+}
+
 fn fund_at(threshold: Threshold) -> F64 {
   if threshold is :at(fund) { fund } else { 0.0 }
 }
@@ -60,8 +78,9 @@ fn Totals.add(edit self, policy: Policy, market: Market, options: Options = Opti
   }
 }
 
-fn Totals.add_holding(edit self, number: Int) {
-  Holding { policy, market } = holding(number)
+fn Totals.add_holding(edit self, number: Int, has_exits: Bool) {
+  Holding { policy: plain, market } = holding(number)
+  policy = if has_exits { with_exits(plain, number) } else { plain }
   @add(policy, market)
   @add(policy, Market { ..market, interest: market.interest + 0.01 })
   @add(policy, Market { ..market, volatility: market.volatility + 0.02 })
@@ -76,7 +95,8 @@ fn Totals.merge(edit self, other: Totals) {
 }
 
 fn main() {
-  size = match Env.args() {
+  has_exits = Env.args().any(arg => arg == "--exits")
+  size = match Env.args().filter(arg => arg != "--exits") {
     [count] => count.to_int() else panic("the argument is a number of policies")
     else => 20_000
   }
@@ -86,7 +106,7 @@ fn main() {
     size,
     500,
     Totals {},
-    Totals.add_holding,
+    (edit part, number) => part.add_holding(number, has_exits),
     (edit all, take part) => all.merge(part),
   )
   Console.print("value {totals.value}\ndelta {totals.delta}\nthresholds {totals.thresholds}")
