@@ -18,16 +18,21 @@ pub fn of_moving_fund(staying: Grid, today: Stop, fund: F64, margin: F64) -> F64
 
 // At a kink, this takes the mean of the slopes on either side.
 pub fn of_still_fund(stops: [Stop], fund: F64, margin: F64) -> F64 {
-  0.5 * (still_value(stops, 1.0 - margin).slope + still_value(stops, 1.0 + margin).slope) / fund
+  var below = Line { base: 0.0, slope: 0.0 }, above = below
+  for stop in reverse stops {
+    below = before_stop(stop, below, 1.0 - margin)
+    above = before_stop(stop, above, 1.0 + margin)
+  }
+
+  0.5 * (below.slope + above.slope) / fund
 }
 
-// The straight piece of today's value at some multiple, if the fund is sure to stay on it.
-fn still_value(stops: [Stop], multiple: F64) -> Line {
-  var value = Line { base: 0.0, slope: 0.0 }
-  for stop in reverse stops {
-    leaving = stop.payout.line_at(multiple)
-    is_better = leaving.at(multiple) > value.at(multiple)
-    value = if is_better { leaving } else { value.blended_with(leaving, stop.lapses) }
+// Takes the value's straight piece at some multiple back through a stop.
+inline fn before_stop(stop: Stop, staying: Line, multiple: F64) -> Line {
+  leaving = stop.payout.line_at(multiple)
+  var value = if leaving.at(multiple) > staying.at(multiple) { leaving } else { staying }
+  if stop.lapses.paid > 0.0 { value = value.blended_with(leaving, stop.lapses) }
+  if stop.deaths.paid > 0.0 {
     value = value.blended_with(stop.death_payout.line_at(multiple), stop.deaths)
   }
 

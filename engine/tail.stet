@@ -84,7 +84,8 @@ inline fn Tail.level_at(self, side: Side, grid: Grid, distance: F64) -> Int {
 }
 
 // Chooses an edge that lasts for the run, and for long enough that the window seldom has to move.
-inline fn Tail.plan_edge(edit self, side: Side, grid: Grid, run: Run, margin: F64) {
+// Daily dates seldom need this, and are slower if it's inline.
+fn Tail.plan_edge(edit self, side: Side, grid: Grid, run: Run, margin: F64) {
   target = @target else @find_target(side, grid, run.stops, margin)
   @target = target
   offset = F64(side.outward) * (target.level - F64(@anchor))
