@@ -197,10 +197,18 @@ test "erratic contracts agree on grids of thousands of levels" {
 }
 
 fn expect_exits_agree(edit rng: random.Rng, levels: u32, wider_span: F64 = 1.5) {
-  (contract, now, options) = if rng.below(2) == 0 {
+  (drawn, now, options) = if rng.below(2) == 0 {
     regular_terms(edit rng, levels)
   } else {
     erratic_terms(edit rng, levels, wider_span)
+  }
+
+  // Lapses with no floor, or with nothing but a floor, tilt the value far from its bends.
+  var contract = drawn
+  tilting = [0.0, 0.0, 0.1, 0.5][rng.below(4)]
+  for edit cash_out in contract.cash_outs {
+    if rng.float() < tilting { cash_out.floor = 0.0 }
+    if rng.float() < 0.3 * tilting { cash_out.charge = 1.0 }
   }
 
   volatility = if rng.below(10) == 0 { 0.0 } else { now.volatility }
