@@ -34,11 +34,6 @@ pub inline fn Side.opposite(self) -> Side {
   if self is :low { :high } else { :low }
 }
 
-// Whichever of two levels is further out on this side.
-pub inline fn Side.outer(self, a: Int, b: Int) -> Int {
-  if self is :low { min(a, b) } else { max(a, b) }
-}
-
 // Says whether a level is on this side of all of an outline's bends.
 pub inline fn Side.is_past_bend(self, outline: Outline, multiple: F64) -> Bool {
   outermost_piece = match self {

@@ -244,6 +244,18 @@ test "contracts with exits agree on grids of thousands of levels" {
   expect_exits_agree(edit rng, u32(levels))
 }
 
+// The window has to allow for the high floor, although the deaths before it all but hide its bend.
+test "a bend that deaths have faded still moves the thresholds" {
+  first = each(CashOut { date: day(400) }, CashOut { date: day(400), charge: 0.5, floor: 100.0 })
+  dates: List<CashOut> = [first, CashOut { date: day(900), charge: 0.5, floor: 140.0 }]
+  mortality = [(400, 0.0), (800, 0.7), (1095, 0.0)].map(((days, q)) => {
+    Band { end: day(days), q, benefit: 50.0 }
+  })
+
+  contract = Policy { ..with_cash_outs(dates, policy(1095, each(80.0, 139.0), 0.001)), mortality }
+  expect_agreement(contract, market(interest: 0.0, volatility: each(0.01, 0.03)), Options {})
+}
+
 test "a month-end policy agrees with the plain version" {
   (gap, floor) = each((365, 0.0), (30, 85.0), (1, 0.0))
   dates = List.filled_by(1824 / gap, i => {
