@@ -31,8 +31,9 @@ pub data Valuation {
 pub fn value(policy: Policy, market: Market, options: Options = Options {}) -> Valuation
     fails Problem {
   // Bad terms are refused. Good ones are valued, unless their amounts are too large or too small.
-  spec is_valid =
-    terms.are_valid(policy, market, options) and not schedule.has_bad_date(policy, market)
+  spec is_valid = terms.are_valid(policy, market, options)
+    and not schedule.has_bad_date(policy, market)
+    and not mortality.is_bad_table(policy.mortality, market, market.days_until(policy.maturity))
   claim if is_valid { succeeds or fails :out_of_range } else { fails }
 
   // This holds because the answer is checked before it's returned.
@@ -81,11 +82,33 @@ pub fn value(policy: Policy, market: Market, options: Options = Options {}) -> V
     }
   }
 
+  // Each band's end between today and maturity starts exactly one of the periods that are stepped.
+  claim before sweep.stops(_, _, cut, _) {
+    every band in policy.mortality {
+      if 0 < market.days_until(band.end) < market.days_until(policy.maturity) {
+        any i in 0..cut.size {
+          every j in 0..cut.size { (cut[j].start == market.days_until(band.end)) == (j == i) }
+        }
+      }
+    }
+  }
+
   terms.check_terms(policy, market, options)
   term = market.days_until(policy.maturity)
   band_ends = mortality.ends_of(policy.mortality, market, term)
   shape = Layout.new(policy, market, options, band_ends)
-  periods = schedule.cut_at_bands(schedule.plan(policy, market), band_ends)
+  periods = schedule.cut_at_bands(schedule.plan(policy, market), band_ends, proof_only(term))
+  prove every i in 0..policy.mortality.size {
+    not 0 < market.days_until(policy.mortality[i].end) < term or any k in 1..periods.size {
+      periods[k].start == market.days_until(policy.mortality[i].end)
+    }
+  }
+
+  prove every i in 0..policy.cash_outs.size {
+    market.days_until(policy.cash_outs[i].date) < 0
+      or any period in periods { period.cash_out == i }
+  }
+
   var strides = Pace.new(term, shape.variance, shape.up_share)
   (stops, steps) = sweep.stops(policy, market, periods, edit strides)
   search = Search { reach: shape.reach, margin: rounding_error(steps) }
@@ -95,15 +118,25 @@ pub fn value(policy: Policy, market: Market, options: Options = Options {}) -> V
   boundaries.reserve_exact(min(periods.size - 1, policy.cash_outs.size))
   for i, period in reverse periods {
     invariant state.day == stops[i].basis.day
-    invariant i == 0 or state.grid.covers(stops[i].payout)
+    invariant not stops[i].basis.may_leave or state.grid.covers(stops[i].payout)
     invariant if i == 0 and periods.size > 1 and periods[1].start == 0 {
       state.grid.covers(stops[1].payout)
     }
 
-    invariant boundaries.size == periods.size - max(i, 1)
-    invariant every k, boundary in boundaries {
-      periods[periods.size - 1 - k].cash_out is some(position)
-        and boundary.date == policy.cash_outs[position].date
+    invariant every k in i..periods.size {
+      if periods[k].cash_out is some(position) {
+        any boundary in boundaries { boundary.date == policy.cash_outs[position].date }
+      }
+    }
+
+    invariant every boundary in boundaries {
+      i < periods.size
+        and market.days_until(boundary.date) >= periods[i].start
+        and any cash_out in policy.cash_outs { cash_out.date == boundary.date }
+    }
+
+    invariant every k in 1..boundaries.size {
+      market.days_until(boundaries[k].date) < market.days_until(boundaries[k - 1].date)
     }
 
     state.step_back(strides.stride(period), stops[..=i + 1])
@@ -119,10 +152,9 @@ pub fn value(policy: Policy, market: Market, options: Options = Options {}) -> V
   // The answer is read from today's values.
   prove state.day == 0
 
+  spec latest_first = boundaries
   boundaries.reverse()
-
-  // Each boundary is for the start of a period, and those are in order.
-  prove every k, it in boundaries { market.days_until(it.date) == periods[k + 1].start }
+  prove every k, it in latest_first { boundaries[boundaries.size - 1 - k].date == it.date }
 
   found = Valuation {
     value: state.grid.value(state.grid.center()),

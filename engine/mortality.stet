@@ -6,19 +6,67 @@ import ./terms { Band, Market, Problem, years }
 // The band at that position in the table ends this many days from today.
 pub data BandEnd { day: Int, band: Size }
 
+// Two bands have the same end after today, or there are bands and they all end before maturity.
+pub spec fn is_bad_table(bands: [Band], market: Market, term: Int) -> Bool {
+  has_repeat(bands, market)
+    or (bands.size > 0 and every band in bands { market.days_until(band.end) < term })
+}
+
+spec fn has_repeat(bands: [Band], market: Market) -> Bool {
+  any i in 0..bands.size {
+    any j in 0..bands.size {
+      i != j
+        and market.days_until(bands[i].end) > 0
+        and market.days_until(bands[i].end) == market.days_until(bands[j].end)
+    }
+  }
+}
+
+pub spec fn are_in_order(ends: [BandEnd]) -> Bool {
+  every i in 0..ends.size {
+    ends[i].day > 0 and every j in i + 1..ends.size { ends[i].day < ends[j].day }
+  }
+}
+
+// Each of the ends is its own band's, and no band that ends after today is missing.
+spec fn are_ends_of(ends: [BandEnd], bands: [Band], market: Market) -> Bool {
+  (every end in ends {
+    end.band < bands.size and end.day == market.days_until(bands[end.band].end) and end.day > 0
+  })
+    and every i in 0..bands.size {
+      market.days_until(bands[i].end) <= 0 or any end in ends { end.band == i }
+    }
+}
+
 // Returns the ends that are after today, earliest first. Maturity is `term` days from today.
 pub fn ends_of(bands: [Band], market: Market, term: Int) -> List<BandEnd> fails Problem {
+  claim fails == is_bad_table(bands, market, term)
+  claim if succeeds { are_ends_of(result, bands, market) and are_in_order(result) }
+  claim if succeeds { result.size == 0 or result[result.size - 1].day >= term }
+
   var ends = List<BandEnd>()
   ends.reserve_exact(bands.size)
   for position, band in bands {
+    invariant are_ends_of(ends, bands[..position], market)
+    invariant every i in 0..ends.size {
+      every j in i + 1..ends.size { ends[i].band != ends[j].band }
+    }
+
     day = market.days_until(band.end)
     if day > 0 { ends.push(BandEnd { day, band: position }) }
   }
 
+  spec before = ends
   ends.sort_by(end => end.day)
+  prove every end in before { ends.has(end) }
+  prove are_ends_of(ends, bands, market)
   for i in 1..ends.size {
+    invariant every k in 1..i { ends[k - 1].day < ends[k].day }
+
     if ends[i - 1].day == ends[i].day { fail :repeated_band(bands[ends[i].band].end) }
   }
+
+  prove are_in_order(ends)
 
   // A table that has run out isn't taken for no table, which would value a holder who can't die.
   if bands.max_by(band => market.days_until(band.end)) is some(last) {
@@ -46,6 +94,12 @@ pub data Deaths { split: Split, benefit: F64 }
 pub const no_deaths = Deaths { split: nobody, benefit: 0.0 }
 
 pub fn deaths_in(band: Band, days: Int) -> Deaths {
+  claim if days == 0 or band.q == 0.0 {
+    result.split.paid == 0.0
+  } else {
+    identical(result.benefit, band.benefit)
+  }
+
   // A benefit that can't be paid may be too large to discount.
   if days == 0 or band.q == 0.0 { return no_deaths }
   Deaths { split: Split.keeping_exp(years(days) * (-band.q).log1p()), benefit: band.benefit }

@@ -21,7 +21,12 @@ pub inline fn Outline.of(payout: Payout) -> Outline {
   Outline { best: payout, slant: Line { base: 0.0, slope } }
 }
 
-pub inline fn Outline.amount(self, fund: F64) -> F64 { larger(@slant.at(fund), @best.amount(fund)) }
+pub inline fn Outline.amount(self, fund: F64) -> F64 {
+  claim result >= @best.amount(fund) and not result < @slant.at(fund)
+  claim if @slant.base == 0.0 and @slant.slope == 0.0 { result == @best.amount(fund) }
+
+  larger(@slant.at(fund), @best.amount(fund))
+}
 
 // The straight piece for the lowest funds.
 pub inline fn Outline.low_piece(self) -> Line {

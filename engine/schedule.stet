@@ -71,6 +71,10 @@ pub fn plan(policy: Policy, market: Market) -> List<Period> fails Problem {
     }
   }
 
+  claim if succeeds {
+    every period in result { period.band is none }
+  }
+
   term = i32(market.days_until(policy.maturity))
   var periods = open_periods(policy.cash_outs, market, term)
   for i in 1..periods.size {
@@ -108,6 +112,7 @@ fn open_periods(cash_outs: [CashOut], market: Market, term: i32) -> List<Period>
         and result[k].start == market.days_until(cash_outs[i].date)
         and 0 <= result[k].start <= term
         and result[k].end == term
+        and result[k].band is none
     }
   }
 
@@ -136,6 +141,7 @@ fn open_periods(cash_outs: [CashOut], market: Market, term: i32) -> List<Period>
         and periods[k].start == market.days_until(cash_outs[i].date)
         and 0 <= periods[k].start <= term
         and periods[k].end == term
+        and periods[k].band is none
     }
 
     invariant every k in 1..periods.size {
@@ -166,14 +172,122 @@ fn open_periods(cash_outs: [CashOut], market: Market, term: i32) -> List<Period>
   periods
 }
 
+// The first period starts today with no date, and each of the others starts later than the last.
+spec fn start_in_order(periods: [Period]) -> Bool {
+  periods[0].cash_out is none and every i in 1..periods.size {
+    every j in i + 1..periods.size { periods[i].start < periods[j].start }
+  }
+}
+
+// Wherever one of the periods starts, a piece starts on the same terms.
+spec fn keeps_dates(pieces: [Period], periods: [Period]) -> Bool {
+  every period in periods {
+    any piece in pieces {
+      piece.start == period.start and piece.cash_out == period.cash_out
+    }
+  }
+}
+
+spec fn starts_on_a_date(piece: Period, periods: [Period], ends: [BandEnd]) -> Bool {
+  if piece.cash_out is none {
+    return any end in ends { end.day == piece.start }
+  }
+
+  any period in periods {
+    period.start == piece.start and period.cash_out == piece.cash_out
+  }
+}
+
+// The band lasts to the piece's end, and the one before it was over by the piece's start.
+spec fn lies_in_its_band(piece: Period, ends: [BandEnd]) -> Bool {
+  any k in 0..ends.size {
+    piece.band == ends[k].band
+      and piece.end <= ends[k].day
+      and (k == 0 or ends[k - 1].day <= piece.start)
+  }
+}
+
 // Cuts the periods of a plan again wherever a band ends inside one, and gives each its band.
-pub fn cut_at_bands(take periods: List<Period>, ends: [BandEnd]) -> List<Period> {
+pub fn cut_at_bands(
+  take periods: List<Period>,
+  ends: [BandEnd],
+  term: ProofOnly<Int>,
+) -> List<Period> {
+  spec plan = old periods
+  proved require fills(plan, term) and start_in_order(plan)
+  proved require every i, period in plan {
+    period.band is none and (i == 0 or period.cash_out is not none)
+  }
+
+  proved require mortality.are_in_order(ends)
+    and (ends.size == 0 or ends[ends.size - 1].day >= term)
+
+  // No two dates share a step.
+  claim fills(result, term) and start_in_order(result)
+
+  // No date is skipped or moved.
+  claim keeps_dates(result, plan)
+  claim every end in ends {
+    end.day >= term or any piece in result { piece.start == end.day }
+  }
+
+  // There are no other cuts, and each piece has its own band.
+  claim every i in 1..result.size { starts_on_a_date(result[i], plan, ends) }
+  claim every piece in result {
+    if ends.size == 0 { piece.band is none } else { lies_in_its_band(piece, ends) }
+  }
+
   if ends.is_empty() { return periods }
   var pieces = List<Period>(), next = 0
   pieces.reserve_exact(periods.size + ends.size)
-  for period in periods {
+  for at, period in periods {
+    invariant 0 <= next < ends.size
+    invariant if at == 0 {
+      pieces.size == 0 and next == 0
+    } else {
+      fills(pieces, periods[at - 1].end) and start_in_order(pieces)
+    }
+
+    invariant at == 0
+      or pieces.size == 1
+      or at == periods.size
+      or pieces[pieces.size - 1].start < periods[at].start
+    invariant keeps_dates(pieces, periods[..at])
+    invariant every k in 0..next {
+      ends[k].day < periods[at - 1].end and any piece in pieces { piece.start == ends[k].day }
+    }
+
+    invariant at == 0 or ends[next].day >= periods[at - 1].end
+    invariant every i in 1..pieces.size { starts_on_a_date(pieces[i], periods, ends) }
+    invariant every piece in pieces { lies_in_its_band(piece, ends) }
+
     var rest = period
     while ends[next].day < period.end {
+      invariant 0 <= next < ends.size and rest.end == period.end and ends[next].day >= rest.start
+      invariant rest == period or (period.start < rest.start < rest.end and rest.cash_out is none)
+      invariant if pieces.size == 0 {
+        at == 0 and rest == period
+      } else {
+        fills(pieces, rest.start)
+          and start_in_order(pieces)
+          and starts_on_a_date(rest, periods, ends)
+      }
+
+      invariant pieces.size <= 1 or pieces[pieces.size - 1].start < rest.start
+      invariant keeps_dates(pieces, periods[..at])
+        and (rest == period or any piece in pieces {
+          piece.start == period.start and piece.cash_out == period.cash_out
+        })
+
+      invariant every k in 0..next {
+        ends[k].day < period.end
+          and (ends[k].day == rest.start or any piece in pieces { piece.start == ends[k].day })
+      }
+
+      invariant next == 0 or ends[next - 1].day <= rest.start
+      invariant every i in 1..pieces.size { starts_on_a_date(pieces[i], periods, ends) }
+      invariant every piece in pieces { lies_in_its_band(piece, ends) }
+
       // A band that ends on a cash-out date needs no cut of its own.
       if ends[next].day > rest.start {
         day = i32(ends[next].day)

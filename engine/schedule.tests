@@ -55,7 +55,8 @@ test "the steps before each date add up to its share of the variance" (days: Lis
 
 fn cut(dates: [Int], ends: [Int]) -> List<(Int, Int, Size?, Size?)> {
   bands = List.filled_by(ends.size, i => BandEnd { day: ends[i], band: i })
-  cut_at_bands(plan_for(dates), bands).map(it => (Int(it.start), Int(it.end), it.cash_out, it.band))
+  cut_at_bands(plan_for(dates), bands, proof_only(40))
+    .map(it => (Int(it.start), Int(it.end), it.cash_out, it.band))
 }
 
 test "a band's end makes one cut, unless there's one already or it isn't before maturity" {

@@ -26,5 +26,12 @@ pub fn Split.keeping_exp(exponent: F64) -> Split {
 
 // The average over all of the holders.
 pub inline fn Split.blend(self, if_kept: F64, if_paid: F64) -> F64 {
+  claim identical(result, @kept * if_kept + @paid * if_paid)
+
+  // If both groups get the same amount, no money is made or lost.
+  claim if if_kept == if_paid and 1e-10 <= if_kept <= 1e18 {
+    (result - if_kept).abs() <= 1e-14 * if_kept
+  }
+
   @kept * if_kept + @paid * if_paid
 }

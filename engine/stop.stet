@@ -6,14 +6,17 @@ import ./split { Split }
 
 // What's paid on some day, in that day's money.
 pub data Due {
-  leaving: Payout,
+  leaving: Payout?,  // It's none on a day that only ends a band.
   lapses: Split,
   deaths: Deaths,  // Since the stop before.
 }
 
+pub inline fn Due.paid(self) -> Payout { @leaving else Payout { share: 0.0, floor: 0.0 } }
+
 // How a stop was worked out. Only proofs need this.
 pub data Basis {
-  day: Int,       // Days from today.
+  day: Int,  // Days from today.
+  may_leave: Bool,
   paid: Payout,   // What leaving pays, in that day's money.
   expected: F64,  // The fund that's expected on that day, in today's money.
   discount: F64,  // What 1 on that day is worth today.
@@ -40,6 +43,13 @@ pub type Stop {
     }
   }
 
+// A death is paid the whole fund or the benefit, in today's money.
+pub spec fn Stop.pays(self, deaths: Deaths) -> Bool {
+  identical(@deaths, deaths.split)
+    and identical(@death_payout.share, @basis.expected)
+    and identical(@death_payout.floor, deaths.benefit * @basis.discount)
+}
+
 // The prover only follows rounding for numbers of a moderate size.
 spec fn is_ordinary(basis: Basis, multiple: F64) -> Bool {
   basis.paid.share <= 1.0
@@ -52,13 +62,21 @@ spec fn is_ordinary(basis: Basis, multiple: F64) -> Bool {
 spec fn is_close(a: F64, b: F64) -> Bool { (a - b).abs() <= 1e-14 * a + 1e-30 }
 
 pub inline fn Stop.new(day: Int, due: Due, expected: F64, discount: F64, time: F64) -> Stop {
-  claim identical(result.basis, Basis { day, paid: due.leaving, expected, discount })
-  claim identical(result.lapses, due.lapses)
+  claim identical(result.basis, Basis {
+    day,
+    may_leave: due.leaving is not none,
+    paid: due.paid(),
+    expected,
+    discount,
+  })
+
+  claim identical(result.lapses, due.lapses) and result.pays(due.deaths)
 
   // Where there's nothing to discount, the payout at the center is exact.
-  claim if discount == 1.0 { result.payout.amount(1.0) == due.leaving.amount(expected) }
+  claim if discount == 1.0 { result.payout.amount(1.0) == due.paid().amount(expected) }
 
-  Due { leaving: paid, lapses, deaths } = due
+  Due { leaving, lapses, deaths } = due
+  paid = due.paid()
   Stop {
     payout: Payout { share: paid.share * expected, floor: paid.floor * discount },
     lapses,
@@ -66,6 +84,6 @@ pub inline fn Stop.new(day: Int, due: Due, expected: F64, discount: F64, time: F
     deaths: deaths.split,
     center_fund: expected / discount,
     time,
-    basis: proof_only(Basis { day, paid, expected, discount }),
+    basis: proof_only(Basis { day, may_leave: leaving is not none, paid, expected, discount }),
   }
 }

@@ -5,7 +5,7 @@ import ./boundary { Boundary, Search, Threshold }
 import ./grid { Grid }
 import ./growth { Growth }
 import ./layout { Layout, RunLength }
-import ./mortality { no_deaths }
+import ./mortality { Deaths, no_deaths }
 import ./outline { Outline }
 import ./pace { Pace, Stride }
 import ./payout { Payout }
@@ -29,6 +29,7 @@ pub spec fn is_for(stop: Stop, day: Int, terms: CashOut, fund: F64) -> Bool {
 
 spec fn starts(stop: Stop, period: Period, policy: Policy, fund: F64) -> Bool {
   stop.basis.day == period.start
+    and stop.basis.may_leave == (period.cash_out is not none)
     and if period.cash_out is some(i) {
       i < policy.cash_outs.size and is_for(stop, period.start, policy.cash_outs[i], fund)
     }
@@ -46,28 +47,29 @@ pub fn stops(
   claim result.0[periods.size].basis.day == market.days_until(policy.maturity)
   claim result.0[periods.size].basis.paid == Payout { share: 1.0, floor: policy.guarantee }
 
+  // A period's deaths are paid at the stop that ends it.
+  claim every i in 1..=periods.size { result.0[i].pays(deaths_during(periods[i - 1], policy)) }
+
   var found = List<Stop>(), elapsed = 0.0, pairs = 0, deaths = no_deaths
   var rates = Rates { discount: Growth.new(-market.interest), fees: Growth.new(-policy.fee) }
   found.reserve_exact(periods.size + 1)
   for at, period in periods {
     invariant every i in 0..at { starts(found[i], periods[i], policy, market.fund) }
+    invariant every i in 1..at { found[i].pays(deaths_during(periods[i - 1], policy)) }
+    invariant at == 0 or identical(deaths, deaths_during(periods[at - 1], policy))
 
     due = if period.cash_out is some(position) {
       cash_out = policy.cash_outs[position]
       Due { leaving: terms.payout_of(cash_out), lapses: Split.paying(cash_out.lapse), deaths }
     } else {
-      Due { leaving: Payout { share: 0.0, floor: 0.0 }, lapses: nobody, deaths }
+      Due { leaving: none, lapses: nobody, deaths }
     }
 
     found.push(rates.stop(due, market.fund, period.start, elapsed))
     stride = pace.stride(period)
     elapsed += stride.spread
     pairs += stride.pairs
-
-    // A period's deaths are paid at the next stop.
-    if period.band is some(band) {
-      deaths = mortality.deaths_in(policy.mortality[band], stride.days)
-    }
+    deaths = deaths_during(period, policy)
   }
 
   last = Due { leaving: Payout { share: 1.0, floor: policy.guarantee }, lapses: nobody, deaths }
@@ -75,13 +77,19 @@ pub fn stops(
   (found, 2 * pairs)
 }
 
+inline fn deaths_during(period: Period, policy: Policy) -> Deaths {
+  band = period.band else return no_deaths
+  mortality.deaths_in(policy.mortality[band], period.end - period.start)
+}
+
 type Rates { discount: Growth, fees: Growth }
 
 // In today's money, the fund is expected to lose just its fees.
 inline fn Rates.stop(edit self, due: Due, fund: F64, day: Int, elapsed: F64) -> Stop {
-  claim result.basis.day == day and identical(result.basis.paid, due.leaving)
-  claim identical(result.lapses, due.lapses)
-  claim if day == 0 { result.payout.amount(1.0) == due.leaving.amount(fund) }
+  claim result.basis.day == day and identical(result.basis.paid, due.paid())
+  claim result.basis.may_leave == (due.leaving is not none)
+  claim identical(result.lapses, due.lapses) and result.pays(due.deaths)
+  claim if day == 0 { result.payout.amount(1.0) == due.paid().amount(fund) }
 
   Stop.new(day, due, fund * @fees.after(day), @discount.after(day), elapsed)
 }
@@ -122,7 +130,8 @@ pub inline fn Sweep.step_back(edit self, period: Stride, remaining: [Stop]) {
   spec later = remaining[remaining.size - 1]
   spec earlier = remaining[remaining.size - 2]
   proved require @day == later.basis.day and period.days == later.basis.day - earlier.basis.day
-  proved require @grid.covers(later.payout)
+  proved require not later.basis.may_leave or @grid.covers(later.payout)
+  proved require period.days > 0 or later.deaths.paid == 0.0
 
   claim @day == earlier.basis.day
 
@@ -133,6 +142,14 @@ pub inline fn Sweep.step_back(edit self, period: Stride, remaining: [Stop]) {
   }
 
   claim if period.days == 0 { identical(@grid, old @grid) }
+
+  // The deaths are paid once, at the period's end.
+  claim Grid.blend_with.calls.size == if later.deaths.paid == 0.0 { 0 } else { 1 }
+  claim before Grid.blend_with(_, payout, split) {
+    identical(payout, later.death_payout)
+      and identical(split, later.deaths)
+      and Grid.step_back never called
+  }
 
   ahead = remaining[..remaining.size - 1]
   end = remaining[ahead.size]
@@ -165,6 +182,12 @@ pub inline fn Sweep.cash_out(edit self, stop: Stop, date: Date) -> Boundary {
 
   claim @grid.covers(stop.payout)
   claim @day == old @day and result.date == date
+
+  // The lapses are paid once.
+  claim Grid.blend_with.calls.size == if stop.lapses.paid == 0.0 { 0 } else { 1 }
+  claim before Grid.blend_with(_, payout, split) {
+    identical(payout, stop.payout) and identical(split, stop.lapses)
+  }
 
   // A date takes no time, so only the periods take steps.
   claim Rows.step_back never called
