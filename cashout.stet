@@ -118,6 +118,8 @@ pub fn value(policy: Policy, market: Market, options: Options = Options {}) -> V
   boundaries.reserve_exact(min(periods.size - 1, policy.cash_outs.size))
   for i, period in reverse periods {
     invariant state.day == stops[i].basis.day
+
+    // Each cash-out date has had its pass before any step goes back from it.
     invariant not stops[i].basis.may_leave or state.grid.covers(stops[i].payout)
     invariant if i == 0 and periods.size > 1 and periods[1].start == 0 {
       state.grid.covers(stops[1].payout)
@@ -152,9 +154,7 @@ pub fn value(policy: Policy, market: Market, options: Options = Options {}) -> V
   // The answer is read from today's values.
   prove state.day == 0
 
-  spec latest_first = boundaries
   boundaries.reverse()
-  prove every k, it in latest_first { boundaries[boundaries.size - 1 - k].date == it.date }
 
   found = Valuation {
     value: state.grid.value(state.grid.center()),

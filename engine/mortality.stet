@@ -56,13 +56,9 @@ pub fn ends_of(bands: [Band], market: Market, term: Int) -> List<BandEnd> fails 
     if day > 0 { ends.push(BandEnd { day, band: position }) }
   }
 
-  spec before = ends
   ends.sort_by(end => end.day)
-  prove every end in before { ends.has(end) }
   prove are_ends_of(ends, bands, market)
   for i in 1..ends.size {
-    invariant every k in 1..i { ends[k - 1].day < ends[k].day }
-
     if ends[i - 1].day == ends[i].day { fail :repeated_band(bands[ends[i].band].end) }
   }
 

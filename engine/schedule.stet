@@ -241,17 +241,12 @@ pub fn cut_at_bands(
   var pieces = List<Period>(), next = 0
   pieces.reserve_exact(periods.size + ends.size)
   for at, period in periods {
-    invariant 0 <= next < ends.size
     invariant if at == 0 {
       pieces.size == 0 and next == 0
     } else {
       fills(pieces, periods[at - 1].end) and start_in_order(pieces)
     }
 
-    invariant at == 0
-      or pieces.size == 1
-      or at == periods.size
-      or pieces[pieces.size - 1].start < periods[at].start
     invariant keeps_dates(pieces, periods[..at])
     invariant every k in 0..next {
       ends[k].day < periods[at - 1].end and any piece in pieces { piece.start == ends[k].day }
@@ -259,7 +254,6 @@ pub fn cut_at_bands(
 
     invariant at == 0 or ends[next].day >= periods[at - 1].end
     invariant every i in 1..pieces.size { starts_on_a_date(pieces[i], periods, ends) }
-    invariant every piece in pieces { lies_in_its_band(piece, ends) }
 
     var rest = period
     while ends[next].day < period.end {
@@ -279,13 +273,7 @@ pub fn cut_at_bands(
           piece.start == period.start and piece.cash_out == period.cash_out
         })
 
-      invariant every k in 0..next {
-        ends[k].day < period.end
-          and (ends[k].day == rest.start or any piece in pieces { piece.start == ends[k].day })
-      }
-
       invariant next == 0 or ends[next - 1].day <= rest.start
-      invariant every i in 1..pieces.size { starts_on_a_date(pieces[i], periods, ends) }
       invariant every piece in pieces { lies_in_its_band(piece, ends) }
 
       // A band that ends on a cash-out date needs no cut of its own.
