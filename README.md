@@ -1,6 +1,6 @@
 # cashout
 
-A Stet package that values a savings guarantee, and marks where cashing out beats staying. The policy pays its fund or a guaranteed amount at maturity, whichever is more, and its holder may leave early on the dates that you list.
+A Stet package that values a savings guarantee, and marks where cashing out beats staying. The policy pays its fund or a guaranteed amount at maturity, whichever is more, and its holder may leave early on the dates that you list. Holders may also die, or lapse when it doesn't pay.
 
 Add it to your project with `stet add DIR local/cashout`, where DIR is this folder.
 
@@ -34,28 +34,52 @@ on 2032-01-07, leave if the fund is above 117109
 ```
 examples/demo.stet has a fuller contract. Build and run it with `stet build examples/demo.stet -o tmp/demo && tmp/demo`.
 
+## Deaths and lapses
+Give the policy a mortality table, and its cash-out dates a lapse share. This one imports `Band` too, and is worth 101361 in the market above, with a delta of 0.663.
+
+```stet
+policy = Policy {
+  guarantee: 100_000.0,
+  maturity: Date { year: 2037, month: 1, day: 7 },
+  fee: 0.02,
+  cash_outs: [CashOut { date: Date { year: 2030, month: 1, day: 7 }, charge: 0.02, lapse: 0.1 }],
+  mortality: [
+    Band { end: Date { year: 2032, month: 1, day: 7 }, q: 0.02, benefit: 100_000.0 },
+    Band { end: Date { year: 2040, month: 1, day: 7 }, q: 0.05, benefit: 120_000.0 },
+  ],
+}
+```
+- Bands may come in any order. Each starts where the one before it ends, and the first reaches back to today, when the holder is alive. A holder survives d days of a band with chance (1 − q)^(d/365). The table has to reach maturity, where it's cut off. With no bands, nobody dies.
+- A death is paid on the next contract date, or that same day if it falls on one. The contract dates are the bands' ends, the cash-out dates and maturity. It pays that day's fund or its band's benefit, whichever is more, with no charge, floor or guarantee.
+- A date's `lapse` share of the holders still in force leaves for the cash-out amount, even at a loss, and even today or on the day of maturity.
+- On one date, deaths are paid first, then the lapses leave, and then the rest choose.
+- A boundary is advice for a holder who is alive and free to choose. Staying counts later deaths and lapses, but not that date's own. A cash-out date gets its boundary even if nobody would be left by then.
+
 ## What goes in
-Rates are yearly and continuously compounded, and a year is 365 days.
+Interest and fees are yearly and continuously compounded, and a year is 365 days.
 
 | Type | Fields |
 |-|-|
-| `Policy` | `guarantee`, `maturity`, `fee` (all fees together, as a rate on the fund) and `cash_outs` |
-| `CashOut` | `date`, `charge` and `floor`. Leaving pays `(1 - charge) * fund`, or the floor if that's more. To allow it at any time, list every day. |
+| `Policy` | `guarantee`, `maturity`, `fee` (all fees together, as a rate on the fund), `cash_outs` and `mortality` |
+| `CashOut` | `date`, `charge`, `floor` and `lapse`. Leaving pays `(1 - charge) * fund`, or the floor if that's more. To allow it at any time, list every day. |
+| `Band` | `end`, `q` (the chance of dying within a year, as in a life table) and `benefit` |
 | `Market` | `today`, `fund`, `interest` and `volatility` |
 | `Options`, an optional third argument | `levels` (1024) is the size of the grid. `span` (1.5) is the least factor, above and below the expected fund, over which boundaries are sought. A wider span spreads the same levels further apart, so the value and delta get less accurate. |
 
 Terms that can't be valued fail with a `Problem` that says what's wrong.
 
+**`levels` has no upper limit, and a huge grid can take days or exhaust memory.** Time grows with the cube of the levels. 65,536 take about a minute and a half, so a million would take days, and the largest that's accepted would need over 30 GB.
+
 ## What comes out
-- `value` is the worth of the whole policy. Subtract the fund to get the insurer's cost, net of its fees and charges.
-- `delta` is how much the value rises for each unit that the fund does. It's given as 0 where a floor is so far above the fund that the fund's part of the value is lost in rounding, even if the true delta isn't.
+- `value` is the expected worth of the whole policy, over all of the ways that it can end. Subtract the fund to get the insurer's cost, net of its fees and charges.
+- `delta` is how much the value rises for each unit that the fund does. Where a floor or a benefit is so far above the fund that the fund's part of the value is lost in rounding, it's given as the slope at the lowest funds, even if the true delta is more. That's 0, unless some holders die with no benefit or lapse with no floor.
 - `boundaries` has one entry for each cash-out date. Above the fund `above`, leaving pays because it saves the fees. Below the fund `below`, it pays because of the floor. Each is `:at(fund)`, `:nowhere` or `:everywhere`, which speaks only of the funds from `lowest_fund` to `highest_fund`. `favors_leaving(fund)` puts these together, and returns none outside that range.
 - `steps` is the number of time steps that were taken.
 
 ## Method and speed
 The fund is lognormal. The grid is evenly spaced in its logarithm, and moves with its expected growth. Values are kept in today's money, so each is an average of three neighboring levels one step later. Time is cut at the contract's dates first, and each period then gets as many steps as stability needs. The vector code works on eight levels at once, and takes two steps in each pass.
 
-Only a window of the grid is stepped, typically under a third of it. Outside it, a level is either worth just a floor or a share of its fund, or is too far away to affect an answer. The window reaches 7 standard deviations, so what it leaves out is no larger than the steps' rounding errors. engine/tail.stet explains how it's chosen.
+Only a window of the grid is stepped, typically under a third of it. Outside it, a level's value is either a straight line in its fund, or too far away to affect an answer. The window reaches 7 standard deviations, so what it leaves out is no larger than the steps' rounding errors. engine/tail.stet explains how it's chosen.
 
 These times are from examples/bench.stet, for a 30-year policy with a floor, on one core with AVX-512. With AVX2 they're up to twice as long.
 
@@ -66,16 +90,25 @@ These times are from examples/bench.stet, for a 30-year policy with a floor, on 
 | 4,096 | 7 ms | 8 ms |
 | 16,384 | 0.32 s | 0.22 s |
 
-A call uses one core, so value a book with a parallel loop, as examples/month_end.stet does. It values 20,000 policies three times each. That takes 12 s and 3.3 MB on one core, or 3.4 s and 11 MB on four.
+A call uses one core, so value a book with a parallel loop, as examples/month_end.stet does. It values 20,000 policies three times each. With `--exits`, each policy also has yearly bands, and lapses on every cash-out date.
 
-Doubling the levels makes the error about four times smaller. On the default grid, the tests' ten-year policy is within 0.001% of the exact formula. The error is larger if the fund is near a floor, and is likely to move by less than a level before that floor's date. On a 30-year policy, a floor that's due tomorrow can leave the value 0.13% too low, or 0.004% on 4,096 levels. The advice to leave or stay comes from the same grid, so it can be wrong where the two are closer than the grid's error.
+| Book | One core | Four cores |
+|-|-:|-:|
+| No deaths or lapses | 12 s, 4.5 MB | 4.1 s, 15 MB |
+| Yearly bands and lapses | 16 s, 5.5 MB | 5.5 s, 21 MB |
+
+Deaths and lapses cost the most where dates are daily, or where a benefit is far from the guarantee. Such a policy can take two to five times as long as it would without them.
+
+Doubling the levels makes the error about four times smaller. On the default grid, the tests' ten-year policy is within 0.001% of the exact formula. The error is larger if the fund is near a floor, and is likely to move by less than a level before that floor's date. On a 30-year policy, a floor that's due tomorrow can leave the value 0.13% too low, or 0.004% on 4,096 levels. A very calm fund a day from maturity can get a delta of 0.39 where it should be almost 0. Nothing warns of this. The advice to leave or stay comes from the same grid, so it can be wrong where the two are closer than the grid's error.
 
 ## What's proved
 - **If you may leave today, the value that you get is at least the cash-out amount,** with no allowance for rounding.
-- **On each cash-out date, no level of the grid is left below the cash-out amount for its own fund,** in the window or outside it. Each date that hasn't passed gets that pass on its own day and terms, before any step goes back from it, and gets exactly one boundary, in date order.
+- **On each cash-out date, no level of the grid leaves a living holder below the cash-out amount for its own fund,** in the window or outside it. Each date that hasn't passed gets that pass on its own day and terms, before any step goes back from it, and gets exactly one boundary, in date order.
   - The grid holds that amount in today's money. It's proved to be `CashOut.amount` times the discount, up to rounding, for amounts up to 1e18, where the expected fund is at least 1e-10, and the discount and the level's multiple of that fund are from 1e-10 to 1e10.
   - The discount, the expected fund and the multiples come from exponentials, and are only tested.
-- **Each cash-out date that hasn't passed lands on exactly one time step,** at its own day. The periods between the dates run from today to maturity with no gap or overlap. A valuation takes each in turn, with all of the steps for its length and no others, whether or not those were remembered. A period takes steps exactly when it takes time.
+- **Each cash-out date that hasn't passed, and each band's end between today and maturity, lands on exactly one time step,** at its own day, even if it's both. The periods between the dates run from today to maturity with no gap or overlap. A valuation takes each in turn, with all of the steps for its length and no others, whether or not those were remembered. A period takes steps exactly when it takes time.
+- **Each date's lapses and each period's deaths are paid off in one pass,** and the shares who are paid and who go on add up to 1, up to rounding. The lapses are that date's own share, and get its cash-out amount. The deaths are paid at the period's end. Each level of the window becomes the average over the two groups.
+  - Each period is given the band that it lies in. Working out its deaths from that band is only tested, and so are the values outside the window, and that a whole valuation makes and loses no money.
 - **The steps are stable.** No weight is negative, and up to rounding they add up to 1, leave at least half in the middle, and make up the variance that their period is given. Working out that variance, and the share of moves that are rises, is only tested.
 - **A run of the vector code gives the values that plain steps with those weights would, and doesn't overflow,** if the window's values start from 0 to 1e18. Each step may add an error of 1e-13 of the largest of them, or of 1e-10 if that's more. That real terms keep the values in that range is only tested. For larger amounts, it's proved that runs are no longer than the layout allows, and only tested that this is short enough.
 - **Bad terms are refused,** by the ranges and the rules on dates in NOTES.md. Other terms can only be refused as `:out_of_range`. When that happens is only tested.
@@ -86,8 +119,9 @@ Doubling the levels makes the error about four times smaller. On the default gri
 
 ## What's only tested
 - Value and delta agree with a plain version that steps every level. So do the thresholds, and the advice to leave or stay at each level that's examined. Nothing is proved about where the thresholds lie, or about delta.
-- That comparison is also what checks that the window is wide enough. It uses generated contracts on up to about 330 levels, with spans of up to e^450, and on the default 1,024, and eight fixed ones on 2,048 or 4,096. Larger grids aren't compared. Values agree to 1 part in 10^11, or 4 parts on 4,096 levels, where more rounding builds up.
-- Delta is the slope that you get by valuing again with the fund nudged, even close to a kink in today's value. The test allows 0.02, on terms of a year or more with at most five evenly spaced dates and a volatility of at least 5%. It allows 1e-6 if the fund can't move.
-- Values agree with the Black-Scholes formula and with a binomial tree. A last date's boundary breaks even by the formula.
-- No policy is worth less than any one way to leave it, or more than its fund plus its best floor.
-- Extreme terms get a finite answer or a refusal, on grids of 32 to 1,024 levels. Amounts up to the largest and smallest that are accepted give the same answer in proportion. Delta stays from 0 to 1, apart from rounding, which grows with the ratio of the value to the fund.
+- That comparison is also what checks that the window is wide enough. It uses generated contracts on up to about 330 levels, with spans of up to e^450, and on the default 1,024, and twelve fixed ones on 2,048 or 4,096, with and without deaths and lapses. Larger grids aren't compared. Values agree to 1 part in 10^11, or 4 parts on 4,096 levels, where more rounding builds up.
+- Delta is the slope that you get by valuing again with the fund nudged, even close to a kink in today's value. The test allows 0.02, on terms of a year or more with at most five evenly spaced cash-out dates, at most two bands and a volatility of at least 5%. It allows 1e-6 if the fund can't move.
+- With no fee, charge, floor, guarantee or benefit, a policy is worth its fund to within 1e-9, whatever its deaths and lapses.
+- Values agree with the Black-Scholes formula and with a binomial tree, with and without deaths and lapses. A last date's boundary breaks even by the formula.
+- No policy without deaths or lapses is worth less than any one way to leave it, or more than its fund plus its best floor.
+- Extreme terms get a finite answer or a refusal, on grids of 32 to 1,024 levels. Without deaths or lapses, amounts up to the largest and smallest that are accepted give the same answer in proportion, and delta stays from 0 to 1, apart from rounding, which grows with the ratio of the value to the fund.

@@ -47,7 +47,8 @@ pub data Market { today: Date, fund: F64, interest: F64, volatility: F64 }
 
 pub data Options {
   // The number of fund levels, which is rounded up to a multiple of 8. Doubling it makes the error
-  // about 4 times smaller, and takes up to 8 times as long.
+  // about 4 times smaller, and takes up to 8 times as long. It has no upper limit, so a huge one
+  // can take days or exhaust memory.
   levels: u32 = 1024,
 
   // However calm the fund is, boundaries are sought at least this many times above and below its
