@@ -1,9 +1,7 @@
 # Notes
 
 ## Open questions about the spec
-- **Is a table whose bands have all ended the same as no table?** Such bands play no part, but the last one also ends before maturity. It's refused, since a stale table would otherwise be valued as if nobody died.
-- **Which benefits "could be paid"?** Those of the bands that have a q above 0 and at least one day between today and maturity. One counts even if everyone has died or lapsed before its band, as a floor does, since a boundary may still depend on it.
-- **May a caller's program list every field or every refusal?** One that builds policies and reads answers needs no change. But a `match` on `Problem` with no `else` has to name the new refusals, and a pattern for `Policy` or `CashOut` with no `..` has to name the new field. That's taken to be acceptable, since no new field or refusal could avoid it.
+- **How should a boundary say that leaving pays only between two funds?** A fixed charge on a later date can do that. A middling fund does better to leave now and avoid it, and a large one does better to wait for a smaller share to be taken. "Leave above" would then break rule 5. So `above` is `:nowhere`, and a new field, `between`, gives both ends. A report that reads only `below` and `above` never advises a loss, but misses this advice.
 
 ## Rules that must always hold
 1. On a date when I'm alive and may leave, my policy is never valued below what I'd get by leaving.
@@ -13,17 +11,22 @@
 5. I'm told to cash out only where that pays better than staying.
 6. Terms that can't be valued are refused. I never get a NaN or an infinity as an answer.
 7. Every holder is paid exactly once, by death, lapse, cashing out or maturity. So with no fee, charge, floor, guarantee or benefit, a policy is worth just its fund.
+8. Leaving never pays less than its floor, or less than 0.
+9. Raising a fixed charge never raises the value, apart from rounding.
+10. A policy whose fixed charges are all 0 gets the answers that it got before there were any.
 
 ## Other rules
 - A policy has a single premium, and no partial withdrawals. A holder who hasn't died or lapsed cashes out exactly when that pays better.
 - A grid that's too coarse for the terms, and a delta that's lost in rounding, are answered and not refused.
-- Cash-out dates may come in any order. Today and the day of maturity are allowed, and a date that has passed plays no part and gets no boundary. Its charge, floor and lapse share still have to be valid.
+- Leaving pays the fund less both charges, or the floor if that's more, whether the holder chooses or lapses. The share is taken of the whole fund. Deaths and the payment at maturity bear no charge.
+- Cash-out dates may come in any order. Today and the day of maturity are allowed, and a date that has passed plays no part and gets no boundary. Its charges, floor and lapse share still have to be valid.
 - A cash-out date after maturity is refused, and so is one that's listed twice and hasn't passed.
 - A band that ends today or earlier plays no part. Its q and benefit still have to be valid, as do those of a band past maturity.
-- Two bands with the same end after today are refused, even past maturity. So is a table whose last band ends before maturity.
-- The fund must be above 0, and a charge, a lapse share and a q from 0 to 1. Interest may be negative. The guarantee, fee, floors, benefits and volatility may be 0, but not less.
-- A tie counts as staying. Leaving has to win by more than rounding could explain, which is about 1 part in 10^11 on the default grid.
+- Two bands with the same end after today are refused, even past maturity. So is a table whose last band ends before maturity, even if all of its bands have ended.
+- The fund must be above 0, and a charge on the fund, a lapse share and a q from 0 to 1. Interest may be negative. The guarantee, fee, fixed charges, floors, benefits and volatility may be 0, but not less.
+- A tie counts as staying. Leaving has to win by more than rounding could explain, which on the default grid is about 1 part in 10^11 of the amount before any fixed charge.
 - Boundaries are sought within 4 standard deviations (over the whole term) of the fund's expected value on that date, or within `span` if that's wider.
 - `levels` is at least 32, and is rounded up to a multiple of 8. `span` is at least 1.01.
-- Terms are refused if some amount on the way could pass e^700, or a fund could fall below e^-700. A benefit that could be paid counts like a floor.
+- Terms are refused if some amount on the way could pass e^700, or a fund could fall below e^-700. A fixed charge that hasn't passed counts like a floor. So does the benefit of a band that has a q above 0 and a day between today and maturity, even if nobody would be left to get it.
 - If leaving wins today, or the fund can't move (on the day of maturity, or with no volatility), delta is the value's exact slope. At a kink, as where a floor ties with a share of the fund, it's the mean of the slopes on either side. Otherwise it's the slope of staying, measured between the levels beside the fund, and those who lapse today count at the exact slope of the cash-out amount.
+- A program that builds policies and reads answers needs no change when terms are added. One that lists every field or every refusal may have to name new ones.
