@@ -4,6 +4,7 @@
 // Far enough down and far enough up, a policy's value is a straight line in its fund. Steps don't
 // change those values, so only a window of levels is stored and stepped.
 
+import ./line { Line }
 import ./outline { Outline }
 import ./payout { Payout }
 import ./rows { Rows, lanes, min_rows }
@@ -124,6 +125,24 @@ pub fn Grid.bend(self, side: Side, outline: Outline, guess: Int) -> Int {
 pub inline fn Grid.past_bend(self, side: Side, outline: Outline, level: Int) -> Int {
   if side.is_past_bend(outline, @multiple(level)) { return level }
   @bend(side, outline, level)
+}
+
+// Says whether the window holds every level.
+pub inline fn Grid.is_whole(self) -> Bool { @window.levels() == @levels() }
+
+// Makes the window hold every level, until some steps ask for fewer.
+pub fn Grid.widen(edit self) {
+  claim @is_whole() and identical(@multiples, old @multiples)
+  claim every level in 0..@levels() { identical(@value(level), (old self).value(level)) }
+
+  @move_window(0, @levels())
+}
+
+// Returns the lowest and highest levels whose values the line beats by more than the margin.
+pub inline fn Grid.beaten_by(self, line: Line, margin: F64) -> (Int, Int)? {
+  require @is_whole()
+
+  @window.beaten_by(line, margin)
 }
 
 // Raises each value that's below the payout for its multiple.

@@ -42,6 +42,15 @@ test "a window that's too large is narrowed before long" {
   expect grid.window.levels() == 48
 }
 
+test "a window that's widened holds every level, with the value that it had" (lowest: u8) {
+  var grid = Grid.new(512, 0.01, kinked)
+  grid.step_back(Stencil.new(Steps.covering(1.0, 0.5).weights), 40, lowest, Int(lowest) + 100)
+  before = grid.all_values()
+  expect not grid.is_whole()
+  grid.widen()
+  expect grid.is_whole() and grid.all_values() == before
+}
+
 test "values are raised inside the window and outside it" (lowest: u8, size: u8) {
   var grid = Grid.new(512, 0.01, kinked)
   grid.step_back(Stencil.new(Steps.covering(1.0, 0.5).weights), 40, lowest, Int(lowest) + size)

@@ -7,6 +7,7 @@
 part proofs/rows
 
 import ./floats { larger }
+import ./line { Line }
 import ./payout { Payout }
 import ./split { Split }
 import ./stencil {
@@ -207,6 +208,25 @@ pub simd fn Rows.blend_with(edit self, payout: Payout, split: Split) {
 
     @values[row] = values
   }
+}
+
+// Returns the lowest and highest levels whose values the line beats by more than the margin.
+pub simd fn Rows.beaten_by(self, line: Line, margin: F64) -> (Int, Int)? {
+  count = @values.size
+  var first_rows = [count; lanes], last_rows = [-1; lanes]
+  for row in 0..count {
+    multiples = load(@multiples[row])
+    values = load(@values[row])
+    for lane in 0..lanes {
+      wins = line.gain(multiples[lane], values[lane], margin) > 0.0
+      first_rows[lane] = min(first_rows[lane], if wins { row } else { count })
+      last_rows[lane] = if wins { row } else { last_rows[lane] }
+    }
+  }
+
+  low_lane = try last_rows.find_where(row => row >= 0)
+  high_lane = try last_rows.find_last_where(row => row >= 0)
+  (low_lane * count + first_rows[low_lane], high_lane * count + last_rows[high_lane])
 }
 
 // Takes pairs of steps backward. The lowest and highest levels keep their values, which is exact

@@ -64,3 +64,12 @@ test "a value is raised to its payout, and never lowered" (count: Count, seed: u
     expect rows.value(level) == max(value, max(0.9 * multiples[level], 0.3))
   }
 }
+
+test "the first and last levels that a line beats are found" (count: Count, seed: u32, base: u8) {
+  values = jagged(count, seed)
+  multiples = jagged(count, Int(seed) + 1)
+  line = Line { base: -F64(base) / 255.0, slope: 0.9 }
+  wins = List.filled_by(values.size, i => line.at(multiples[i]) > values[i] * 1.25)
+  found = jagged_rows(count, seed).beaten_by(line, 0.25)
+  expect found.map(it => it.0) == wins.find(true) and found.map(it => it.1) == wins.find_last(true)
+}
