@@ -20,6 +20,7 @@ pub type Options = terms.Options
 pub type Problem = terms.Problem
 pub type Boundary = boundary.Boundary
 pub type Threshold = boundary.Threshold
+pub type Stretch = boundary.Stretch
 
 pub data Valuation {
   value: F64,                  // What the whole policy is worth today, including its fund.
@@ -43,6 +44,7 @@ pub fn value(policy: Policy, market: Market, options: Options = Options {}) -> V
         and it.highest_fund.is_finite()
         and (if it.below is :at(fund) { fund.is_finite() })
         and (if it.above is :at(fund) { fund.is_finite() })
+        and (if it.between is :funds(low, high) { low.is_finite() and high.is_finite() })
     }
   }
 

@@ -1,16 +1,22 @@
 // Finds where cashing out beats staying, on one date.
 //
-// The value of staying never falls as the fund rises, and never rises faster than in proportion to
-// it. So a floor can only win below some fund, and a share of the fund can only win above one. Each
-// of those two thresholds is sought from where it last was.
+// The value of staying never falls as the fund rises, so a floor can only win below some fund. With
+// no fixed charges, it never rises faster than in proportion to the fund, so a share of the fund
+// can only win above one. Each of those two thresholds is sought from where it last was.
+//
+// With them, staying may catch up again at higher funds. Its slope never falls, so a straight line
+// still wins over just one stretch.
 
 import time { Date }
 import ./grid { Grid }
-import ./payout { Payout }
+import ./line { Line }
 import ./side { Side }
 
 // `nowhere` and `everywhere` only speak of the funds that were examined.
 pub type Threshold = nowhere | at(F64) | everywhere
+
+// From one fund to a higher one. The first is 0 if the stretch goes below those that were examined.
+pub type Stretch = nowhere | funds(F64, F64)
 
 pub data Boundary {
   date: Date,
@@ -18,8 +24,12 @@ pub data Boundary {
   // Below this fund, the cash-out floor is worth more than staying.
   below: Threshold,
 
-  // Above this fund, the fund less its charge is worth more than staying.
+  // Above this fund, the fund less its charges is worth more than staying.
   above: Threshold,
+
+  // This takes the place of `above` if staying is better again at higher funds. Only a fixed charge
+  // on a later date can cause that.
+  between: Stretch = :nowhere,
 
   // The range of funds that were examined.
   lowest_fund: F64,
@@ -29,12 +39,17 @@ pub data Boundary {
 pub inline fn is_finite(boundary: Boundary) -> Bool {
   boundary.below.is_finite()
     and boundary.above.is_finite()
+    and boundary.between.is_finite()
     and boundary.lowest_fund.is_finite()
     and boundary.highest_fund.is_finite()
 }
 
 inline fn Threshold.is_finite(self) -> Bool {
   if self is :at(fund) { fund.is_finite() } else { true }
+}
+
+inline fn Stretch.is_finite(self) -> Bool {
+  if self is :funds(low, high) { low.is_finite() and high.is_finite() } else { true }
 }
 
 // Says whether cashing out beats staying, or returns none for a fund that wasn't examined.
@@ -52,7 +67,7 @@ pub fn Boundary.favors_leaving(self, fund: F64) -> Bool? {
     :everywhere => true
   }
 
-  floor_wins or share_wins
+  floor_wins or share_wins or (@between is :funds(low, high) and low < fund < high)
 }
 
 pub data Search {
@@ -63,37 +78,67 @@ pub data Search {
   margin: F64,
 }
 
-// `staying` holds the value of staying on some date, and `payout` is in its terms. Returns the
-// innermost level at which this side's part of the payout wins, and the threshold that goes with
-// it. If it wins at no level, that's the outermost.
+// `staying` holds the value of staying on some date, and `leaving`, in its terms, is the piece of a
+// payout that can win on this side. Returns the innermost level at which it wins, and the threshold
+// that goes with it. If it wins at no level, that's the outermost.
 pub inline fn Search.threshold(
   self,
   side: Side,
   staying: Grid,
   center_fund: F64,
-  payout: Payout,
+  leaving: Line,
   guess: Int,
 ) -> (Int, Threshold) {
   require @reach < staying.center()
 
   // From one date to the next, a threshold mostly stays between the same two levels.
-  part = side.part(payout)
-  var crossing = @crossing_at(side, staying, part, guess)
+  var crossing = @crossing_at(side, staying, leaving, guess)
   if not (crossing.gain > 0.0 and crossing.inner_gain <= 0.0) {
-    crossing = @find_crossing(side, staying, part, guess)
+    crossing = @find_crossing(side, staying, leaving, guess)
   }
 
+  (crossing.level, @place(side, staying, center_fund, crossing))
+}
+
+// Looks at every level for where `leaving` wins, and returns a boundary's `above` and `between`.
+pub fn Search.stretch(
+  self,
+  staying: Grid,
+  center_fund: F64,
+  leaving: Line,
+) -> (Threshold, Stretch) {
+  require @reach < staying.center(), staying.is_whole()
+
+  (lowest, highest) = staying.beaten_by(leaving, @margin) else return (:nowhere, :nowhere)
+  above = @place(:high, staying, center_fund, @crossing_at(:high, staying, leaving, lowest))
+  below = @place(:low, staying, center_fund, @crossing_at(:low, staying, leaving, highest))
+  match (above, below) {
+    (:nowhere, _) | (_, :nowhere) => (:nowhere, :nowhere)
+    (_, :everywhere) => (above, :nowhere)
+    (:everywhere, :at(high)) => (:nowhere, :funds(0.0, high))
+    (:at(low), :at(high)) => (:nowhere, :funds(low, high))
+  }
+}
+
+// The threshold that goes with the innermost level at which leaving wins.
+inline fn Search.place(
+  self,
+  side: Side,
+  staying: Grid,
+  center_fund: F64,
+  crossing: Crossing,
+) -> Threshold {
   Crossing { level, gain, inner_gain } = crossing
   distance = side.outward * (level - staying.center())
-  if distance > @reach or not gain > 0.0 { return (level, :nowhere) }
-  if distance <= -@reach { return (level, :everywhere) }
+  if distance > @reach or not gain > 0.0 { return :nowhere }
+  if distance <= -@reach { return :everywhere }
 
   // Between two neighboring levels, the gain is taken to be a straight line. The funds are averaged
   // and never subtracted, since one may be smaller than the other's rounding error.
   fund = center_fund * staying.multiple(level)
   inner_fund = center_fund * staying.multiple(level - side.outward)
   rise = gain - inner_gain
-  (level, :at(fund * (-inner_gain / rise) + inner_fund * (gain / rise)))
+  :at(fund * (-inner_gain / rise) + inner_fund * (gain / rise))
 }
 
 // What leaving gains at a level, and at the next one inward, if there is one.
@@ -103,19 +148,23 @@ inline fn Search.crossing_at(
   self,
   side: Side,
   staying: Grid,
-  payout: Payout,
+  leaving: Line,
   level: Int,
 ) -> Crossing {
   inner = (level - side.outward).clamp(0, staying.levels() - 1)
-  Crossing { level, gain: @gain(staying, payout, level), inner_gain: @gain(staying, payout, inner) }
+  Crossing {
+    level,
+    gain: @gain(staying, leaving, level),
+    inner_gain: @gain(staying, leaving, inner),
+  }
 }
 
-fn Search.find_crossing(self, side: Side, staying: Grid, payout: Payout, guess: Int) -> Crossing {
-  level = side.innermost(staying.levels(), guess, it => @gain(staying, payout, it) > 0.0)
-  @crossing_at(side, staying, payout, level)
+fn Search.find_crossing(self, side: Side, staying: Grid, leaving: Line, guess: Int) -> Crossing {
+  level = side.innermost(staying.levels(), guess, it => @gain(staying, leaving, it) > 0.0)
+  @crossing_at(side, staying, leaving, level)
 }
 
 // What leaving gains over staying, at one level.
-inline fn Search.gain(self, staying: Grid, payout: Payout, level: Int) -> F64 {
-  payout.amount(staying.multiple(level)) - staying.value(level) * (1.0 + @margin)
+inline fn Search.gain(self, staying: Grid, leaving: Line, level: Int) -> F64 {
+  leaving.gain(staying.multiple(level), staying.value(level), @margin)
 }

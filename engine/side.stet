@@ -1,5 +1,6 @@
 // The two ends of the grid, which mirror each other.
 
+import ./line { Line }
 import ./outline { Outline }
 import ./payout { Payout }
 
@@ -14,6 +15,14 @@ pub inline fn Side.part(self, payout: Payout) -> Payout {
   match self {
     :low => Payout { ..payout, share: 0.0 }
     :high => Payout { ..payout, floor: 0.0 }
+  }
+}
+
+// The same part, as a straight line.
+pub inline fn Side.piece(self, payout: Payout) -> Line {
+  match self {
+    :low => Line { base: payout.floor, slope: 0.0 }
+    :high => Line { base: 0.0, slope: payout.share }
   }
 }
 

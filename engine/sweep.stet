@@ -228,7 +228,8 @@ inline fn settle(
   stop: Stop,
 ) -> Threshold {
   if not side.can_win(stop.payout, staying.outline.best, search.margin) { return :nowhere }
-  (level, threshold) = search.threshold(side, staying, stop.center_fund, stop.payout, end.anchor)
+  leaving = side.piece(stop.payout)
+  (level, threshold) = search.threshold(side, staying, stop.center_fund, leaving, end.anchor)
   end.restart(level, stop.time)
   threshold
 }
