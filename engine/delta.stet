@@ -45,7 +45,7 @@ fn slope_at_center(values: Grid, center_fund: F64, margin: F64) -> F64 {
 
   // Levels that joined the window at different times have rounded differently. Where the floor
   // dwarfs the fund, that could pass for a steep slope, though the value is on its lowest piece.
-  Payout { share, floor } = values.outline.best
+  Payout { share, floor, .. } = values.outline.best
   low = values.outline.low_piece()
   if values.value(above) - low.at(values.multiple(above)) <= margin * (floor - share) {
     return low.slope / center_fund

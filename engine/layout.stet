@@ -8,7 +8,7 @@ import ./grid
 import ./mortality { BandEnd }
 import ./stencil { max_run }
 import ./steps { Share, Variance }
-import ./terms { Market, Options, Policy, Problem, years }
+import ./terms { CashOut, Market, Options, Policy, Problem, years }
 
 // The grid is accurate for this many standard deviations on each side of its center. It goes on for
 // as many again, to keep the error from its edges away.
@@ -25,7 +25,8 @@ pub data Layout {
   reach: Size,         // How many levels on each side of the center are accurate.
   variance: Variance,  // From today until maturity.
   up_share: Share,
-  longest_run: RunLength,  // The most pairs of steps that the grid may take in one call.
+  longest_run: RunLength,   // The most pairs of steps that the grid may take in one call.
+  has_fixed_charges: Bool,  // On some date that hasn't passed.
 }
 
 // The terms must have passed `check_terms`.
@@ -38,14 +39,16 @@ pub fn Layout.new(policy: Policy, market: Market, options: Options, ends: [BandE
   width = accurate_width + deviations * deviation
 
   var largest_floor = max(policy.guarantee, mortality.largest_benefit(policy.mortality, ends, days))
-  for cash_out in policy.cash_outs {
-    if cash_out.floor > largest_floor and market.days_until(cash_out.date) >= 0 {
-      largest_floor = cash_out.floor
+  var largest_charge = 0.0
+  for CashOut { date, fixed_charge, floor, .. } in policy.cash_outs {
+    if floor > largest_floor and market.days_until(date) >= 0 { largest_floor = floor }
+    if fixed_charge > largest_charge and market.days_until(date) >= 0 {
+      largest_charge = fixed_charge
     }
   }
 
   // No fund, value or factor on the way has a logarithm that's further from 0 than this.
-  exponent = max(market.fund.ln().abs(), largest_floor.ln())
+  exponent = max(market.fund.ln().abs(), max(largest_floor, largest_charge).ln())
     + width
     + (market.interest.abs() + policy.fee) * term
   if not exponent <= max_exponent { fail :out_of_range }
@@ -60,7 +63,15 @@ pub fn Layout.new(policy: Policy, market: Market, options: Options, ends: [BandE
   // neither creates money nor loses it.
   up_share = 1.0 / (1.0 + spacing.exp())
   variance = (deviation / spacing).powi(2)
-  Layout { levels, spacing, reach, variance, up_share, longest_run: longest_run(exponent) }
+  Layout {
+    levels,
+    spacing,
+    reach,
+    variance,
+    up_share,
+    longest_run: longest_run(exponent),
+    has_fixed_charges: largest_charge > 0.0,
+  }
 }
 
 // During a run, values may grow 4 times with each pair of steps, or by less than e^1.4. They start

@@ -1,5 +1,8 @@
 // What a policy is worth far from its bends, where steps change nothing. Nearer to them, it's worth
 // more than this.
+//
+// Fixed charges can bend the value at any height, and an outline doesn't follow that. With them,
+// only its floor and its piece for the lowest funds hold, and the grid has to step every level.
 
 import ./floats { larger }
 import ./line { Line }
@@ -10,14 +13,14 @@ pub data Outline {
   // The floor and the share of the fund that a holder can expect, by always choosing the best.
   best: Payout,
 
-  // Holders who are paid off with no floor get a share of even the lowest fund. So the value may
-  // still slope down there, along this line.
+  // Holders who are paid off with no floor or fixed charge get a share of even the lowest fund. So
+  // the value may still slope down there, along this line.
   slant: Line = Line { base: 0.0, slope: 0.0 },
 }
 
-// A payout with no floor is one straight line, and has no bend.
+// A payout with no floor or fixed charge is one straight line, and has no bend.
 pub inline fn Outline.of(payout: Payout) -> Outline {
-  slope = if payout.floor == 0.0 { payout.share } else { 0.0 }
+  slope = if payout.floor == 0.0 and payout.fixed_charge == 0.0 { payout.share } else { 0.0 }
   Outline { best: payout, slant: Line { base: 0.0, slope } }
 }
 

@@ -18,11 +18,12 @@ pub inline fn Side.part(self, payout: Payout) -> Payout {
   }
 }
 
-// The same part, as a straight line.
-pub inline fn Side.piece(self, payout: Payout) -> Line {
+// The same part, as a straight line. Taking off a fixed charge leaves rounding errors in proportion
+// to the charge, however little remains, so the margin is taken of that too.
+pub inline fn Side.piece(self, payout: Payout, margin: F64) -> Line {
   match self {
     :low => Line { base: payout.floor, slope: 0.0 }
-    :high => Line { base: 0.0, slope: payout.share }
+    :high => Line { base: -payout.fixed_charge * (1.0 + margin), slope: payout.share }
   }
 }
 

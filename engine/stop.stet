@@ -78,7 +78,11 @@ pub inline fn Stop.new(day: Int, due: Due, expected: F64, discount: F64, time: F
   Due { leaving, lapses, deaths } = due
   paid = due.paid()
   Stop {
-    payout: Payout { share: paid.share * expected, floor: paid.floor * discount },
+    payout: Payout {
+      share: paid.share * expected,
+      fixed_charge: paid.fixed_charge * discount,
+      floor: paid.floor * discount,
+    },
     lapses,
     death_payout: Payout { share: expected, floor: deaths.benefit * discount },
     deaths: deaths.split,

@@ -1,7 +1,7 @@
 // The work of a valuation, as it goes from maturity back to today.
 
 import time { Date }
-import ./boundary { Boundary, Search, Threshold }
+import ./boundary { Boundary, Search, Stretch, Threshold }
 import ./grid { Grid }
 import ./growth { Growth }
 import ./layout { Layout, RunLength }
@@ -22,6 +22,7 @@ import ./terms { CashOut, Market, Policy }
 pub spec fn is_for(stop: Stop, day: Int, terms: CashOut, fund: F64) -> Bool {
   stop.basis.day == day
     and stop.basis.paid.share == 1.0 - terms.charge
+    and stop.basis.paid.fixed_charge == terms.fixed_charge
     and stop.basis.paid.floor == terms.floor
     and stop.lapses.paid == terms.lapse
     and (day != 0 or stop.payout.amount(1.0) == terms.amount(fund))
@@ -101,6 +102,9 @@ pub type Sweep {
   high: Tail,
   search: Search,
   longest_run: RunLength,
+
+  // The outline can't stand in for any level of such a policy, so all of them are stepped.
+  has_fixed_charges: Bool,
 }
   claim every method { @longest_run == old @longest_run }
 
@@ -109,7 +113,8 @@ pub fn Sweep.new(shape: Layout, search: Search, maturity: Stop) -> Sweep {
   claim result.longest_run == shape.longest_run
   claim Rows.step_back never called
 
-  values = Grid.new(shape.levels, shape.spacing, maturity.payout)
+  var values = Grid.new(shape.levels, shape.spacing, maturity.payout)
+  if shape.has_fixed_charges { values.widen() }
   low = Tail.new(:low, values, maturity.time)
   high = Tail.new(:high, values, maturity.time)
   Sweep {
@@ -119,6 +124,7 @@ pub fn Sweep.new(shape: Layout, search: Search, maturity: Stop) -> Sweep {
     high,
     search,
     longest_run: shape.longest_run,
+    has_fixed_charges: shape.has_fixed_charges,
   }
 }
 
@@ -164,8 +170,7 @@ pub inline fn Sweep.step_back(edit self, period: Stride, remaining: [Stop]) {
     pairs = if left <= @longest_run { left } else { left.ceil_div(left.ceil_div(@longest_run)) }
     until = if pairs == left { start } else { now - (now - start) * (F64(pairs) / F64(left)) }
     run = Run { from: now, until, stops: ahead }
-    lowest = @low.edge_for(:low, @grid, run, @search.margin)
-    highest = @high.edge_for(:high, @grid, run, @search.margin)
+    (lowest, highest) = @edges_for(run)
 
     // If the edges have crossed, then no level both bends and matters.
     @grid.step_back(period.stencil, pairs, min(lowest, highest), highest)
@@ -174,6 +179,12 @@ pub inline fn Sweep.step_back(edit self, period: Stride, remaining: [Stop]) {
   }
 
   @day = proof_only(earlier.basis.day)
+}
+
+inline fn Sweep.edges_for(edit self, run: Run) -> (Int, Int) {
+  if @has_fixed_charges { return (0, @grid.levels() - 1) }
+  lowest = @low.edge_for(:low, @grid, run, @search.margin)
+  (lowest, @high.edge_for(:high, @grid, run, @search.margin))
 }
 
 // Pays the lapses and lets the rest choose. Returns where leaving pays better than staying.
@@ -193,7 +204,11 @@ pub inline fn Sweep.cash_out(edit self, stop: Stop, date: Date) -> Boundary {
   claim Rows.step_back never called
 
   below = settle(edit @low, :low, @grid, @search, stop)
-  above = settle(edit @high, :high, @grid, @search, stop)
+  (above, between) = if @has_fixed_charges {
+    @search.stretch(@grid, stop.center_fund, Side.high.piece(stop.payout, @search.margin))
+  } else {
+    (settle(edit @high, :high, @grid, @search, stop), Stretch.nowhere)
+  }
 
   // Those who lapse don't change which choice is better, so the choice can be made last.
   @pay_off(stop.payout, stop.lapses)
@@ -203,6 +218,7 @@ pub inline fn Sweep.cash_out(edit self, stop: Stop, date: Date) -> Boundary {
     date,
     below,
     above,
+    between,
     lowest_fund: stop.center_fund * @grid.multiple(@grid.center() - @search.reach),
     highest_fund: stop.center_fund * @grid.multiple(@grid.center() + @search.reach),
   }
@@ -228,7 +244,7 @@ inline fn settle(
   stop: Stop,
 ) -> Threshold {
   if not side.can_win(stop.payout, staying.outline.best, search.margin) { return :nowhere }
-  leaving = side.piece(stop.payout)
+  leaving = side.piece(stop.payout, search.margin)
   (level, threshold) = search.threshold(side, staying, stop.center_fund, leaving, end.anchor)
   end.restart(level, stop.time)
   threshold

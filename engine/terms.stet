@@ -15,11 +15,12 @@ pub data Policy {
   mortality: List<Band> = [],  // Likewise. With no bands, nobody dies.
 }
 
-// A date on which the holder may leave, and be paid the fund less a charge, or a floor if that's
+// A date on which the holder may leave, and be paid the fund less its charges, or a floor if that's
 // more.
 pub data CashOut {
   date: Date,
-  charge: F64 = 0.0,  // A share of the fund, from 0 to 1.
+  charge: F64 = 0.0,        // A share of the whole fund, from 0 to 1.
+  fixed_charge: F64 = 0.0,  // In money.
   floor: F64 = 0.0,
 
   // This share of the holders still in force, from 0 to 1, leaves on the date even at a loss.
@@ -27,11 +28,17 @@ pub data CashOut {
 }
 
 // What leaving on this date pays, if the fund then stands at `fund`.
-pub fn CashOut.amount(self, fund: F64) -> F64 { larger((1.0 - @charge) * fund, @floor) }
+pub fn CashOut.amount(self, fund: F64) -> F64 {
+  larger((1.0 - @charge) * fund - @fixed_charge, @floor)
+}
 
 // The terms must have passed `check_terms`.
 pub fn payout_of(cash_out: CashOut) -> Payout {
-  Payout { share: 1.0 - cash_out.charge, floor: cash_out.floor }
+  Payout {
+    share: 1.0 - cash_out.charge,
+    fixed_charge: cash_out.fixed_charge,
+    floor: cash_out.floor,
+  }
 }
 
 // One band of a mortality table. It starts where the one before it ends, and the first reaches back
@@ -78,6 +85,7 @@ pub type Problem =
   | bad_benefit(Date)
   | repeated_band(Date)
   | short_table(Date)
+  | bad_fixed_charge(Date)
 
 Problem is Shown {
   fn text(self) -> Text {
@@ -100,6 +108,7 @@ Problem is Shown {
       :bad_benefit(date) => "the benefit in the band to {date} must be a finite number, 0 or more"
       :repeated_band(date) => "more than one mortality band ends on {date}"
       :short_table(date) => "the last mortality band ends on {date}, before the policy matures"
+      :bad_fixed_charge(date) => "the fixed charge on {date} must be a finite number, 0 or more"
     }
   }
 }
@@ -118,6 +127,7 @@ pub spec fn are_valid(policy: Policy, market: Market, options: Options) -> Bool 
     and (every band in policy.mortality { 0.0 <= band.q <= 1.0 and 0.0 <= band.benefit < infinity })
     and every cash_out in policy.cash_outs {
       0.0 <= cash_out.charge <= 1.0
+        and 0.0 <= cash_out.fixed_charge < infinity
         and 0.0 <= cash_out.floor < infinity
         and 0.0 <= cash_out.lapse <= 1.0
     }
@@ -134,8 +144,9 @@ pub fn check_terms(policy: Policy, market: Market, options: Options) fails Probl
   if market.days_until(policy.maturity) < 0 { fail :already_matured }
   if options.levels < grid.min_levels { fail :too_few_levels }
   if not is_at_least(options.span, min_span) { fail :bad_span }
-  for CashOut { date, charge, floor, lapse } in policy.cash_outs {
+  for CashOut { date, charge, fixed_charge, floor, lapse } in policy.cash_outs {
     if not 0.0 <= charge <= 1.0 { fail :bad_charge(date) }
+    if not is_at_least(fixed_charge, 0.0) { fail :bad_fixed_charge(date) }
     if not is_at_least(floor, 0.0) { fail :bad_floor(date) }
     if not 0.0 <= lapse <= 1.0 { fail :bad_lapse(date) }
   }
