@@ -1,9 +1,11 @@
 // The package against its references, and against what must hold for any terms.
 
-import cashout { Band, CashOut, Market, Options, Policy, Valuation }
+import cashout { Band, Boundary, CashOut, Market, Options, Policy, Valuation }
 import random
 import ./plain { Level }
-import ./samples { anniversaries, day, market, policy, with_cash_outs, with_exits }
+import ./samples {
+  anniversaries, day, market, policy, with_cash_outs, with_exits, with_fixed_charges,
+}
 import ./tree
 
 type Days = Int where 0 <= it <= 4000
@@ -48,27 +50,43 @@ fn rounding(steps: Int) -> F64 { 1e-12 + 1e-15 * F64(steps) }
 fn agreement(steps: Int) -> F64 { min(rounding(steps), max(1e-11, 3e-16 * F64(steps))) }
 
 // At a threshold, leaving has to win, and by no more than the allowance for rounding.
-fn expect_break_even(fund: F64, leaving: F64, levels: [Level], steps: Int) {
-  above = max(levels.partition_point(level => level.fund < fund), 1)
+// `leaving` is the amount before any fixed charge is `charged`.
+fn expect_break_even(fund: F64, leaving: F64, levels: [Level], steps: Int, charged: F64 = 0.0) {
+  // A threshold on the outermost level may be rounded to just past it.
+  above = levels.partition_point(level => level.fund < fund).clamp(1, levels.size - 1)
   (low, high) = (levels[above - 1], levels[above])
   part = (fund - low.fund) / (high.fund - low.fund)
-  staying = low.staying + part * (high.staying - low.staying)
-  expect staying < leaving <= staying * (1.0 + 2.0 * rounding(steps))
+  staying = low.staying + part * (high.staying - low.staying) + charged
+
+  // A later fixed charge can make staying rise faster than in proportion to the fund, which
+  // magnifies the rounding in the threshold itself. Otherwise there's no slack.
+  slope = (high.staying - low.staying) / (high.fund - low.fund)
+  slack = 1e-12 * max(slope * fund - staying, 0.0)
+  expect staying - slack < leaving <= staying * (1.0 + 2.0 * rounding(steps)) + slack
+}
+
+fn share_thresholds(boundary: Boundary) -> List<F64> {
+  if boundary.above is :at(fund) { return [fund] }
+  :funds(low, high) = boundary.between else return []
+  if low == 0.0 { [high] } else { [low, high] }
 }
 
 fn expect_agreement(contract: Policy, now: Market, options: Options) {
   fast = cashout.value(contract, now, options)
   slow = plain.value(contract, now, options)
-  expect fast.value.is_near(slow.value, agreement(slow.steps) * slow.value)
-  expect fast.delta.is_near(slow.delta, 1e-9 * slow.value / now.fund)
+
+  // This is just the value, unless fixed charges have made it a small difference of larger amounts.
+  scale = max(slow.value, slow.delta * now.fund)
+  expect fast.value.is_near(slow.value, agreement(slow.steps) * scale)
+  expect fast.delta.is_near(slow.delta, 1e-9 * scale / now.fund)
   expect fast.boundaries.map(it => it.date) == slow.choices.map(it => it.terms.date)
   expect fast.steps == slow.steps
 
   for i, boundary in fast.boundaries {
     plain.Choices { terms, levels } = slow.choices[i]
     if boundary.below is :at(fund) { expect_break_even(fund, terms.floor, levels, slow.steps) }
-    if boundary.above is :at(fund) {
-      expect_break_even(fund, (1.0 - terms.charge) * fund, levels, slow.steps)
+    for fund in share_thresholds(boundary) {
+      expect_break_even(fund, (1.0 - terms.charge) * fund, levels, slow.steps, terms.fixed_charge)
     }
 
     var examined = 0
@@ -76,7 +94,9 @@ fn expect_agreement(contract: Policy, now: Market, options: Options) {
       advice = boundary.favors_leaving(level.fund) else continue
       examined += 1
       if advice { expect level.leaving > level.staying }
-      if not advice { expect level.leaving <= level.staying * (1.0 + 1e-10) }
+      if not advice {
+        expect level.leaving <= level.staying * (1.0 + 1e-10) + 1e-10 * terms.fixed_charge
+      }
     }
 
     expect examined >= Int(options.levels) / 2 - 2
@@ -196,7 +216,7 @@ test "erratic contracts agree on grids of thousands of levels" {
   expect_erratic_contract_agrees(edit rng, u32(levels))
 }
 
-fn expect_exits_agree(edit rng: random.Rng, levels: u32, wider_span: F64 = 1.5) {
+fn mixed_terms(edit rng: random.Rng, levels: u32, wider_span: F64) -> (Policy, Market, Options) {
   (drawn, now, options) = if rng.below(2) == 0 {
     regular_terms(edit rng, levels)
   } else {
@@ -212,7 +232,12 @@ fn expect_exits_agree(edit rng: random.Rng, levels: u32, wider_span: F64 = 1.5) 
   }
 
   volatility = if rng.below(10) == 0 { 0.0 } else { now.volatility }
-  expect_agreement(with_exits(edit rng, contract), Market { ..now, volatility }, options)
+  (contract, Market { ..now, volatility }, options)
+}
+
+fn expect_exits_agree(edit rng: random.Rng, levels: u32, wider_span: F64 = 1.5) {
+  (contract, now, options) = mixed_terms(edit rng, levels, wider_span)
+  expect_agreement(with_exits(edit rng, contract), now, options)
 }
 
 test "contracts with exits agree with the plain version" (seed: u32) {
@@ -242,6 +267,72 @@ test "contracts with exits agree on grids of thousands of levels" {
   (levels, seed) = each((2048, 1), (2048, 2), (2048, 3), (4096, 4))
   var rng = random.new(seed)
   expect_exits_agree(edit rng, u32(levels))
+}
+
+fn charged_terms(
+  edit rng: random.Rng,
+  levels: u32,
+  wider_span: F64 = 1.5,
+) -> (Policy, Market, Options) {
+  (drawn, now, options) = mixed_terms(edit rng, levels, wider_span)
+  contract = if rng.below(3) == 0 { drawn } else { with_exits(edit rng, drawn) }
+  (with_fixed_charges(edit rng, contract), now, options)
+}
+
+fn expect_fixed_charges_agree(edit rng: random.Rng, levels: u32, wider_span: F64 = 1.5) {
+  (contract, now, options) = charged_terms(edit rng, levels, wider_span)
+  expect_agreement(contract, now, options)
+}
+
+test "contracts with fixed charges agree with the plain version" (seed: u32) {
+  var rng = random.new(seed)
+  for _ in 0..5 {
+    levels = u32(32 + rng.below(300))
+    expect_fixed_charges_agree(edit rng, levels)
+  }
+}
+
+test "contracts with fixed charges agree on the default grid" (seed: u32) {
+  var rng = random.new(seed)
+  expect_fixed_charges_agree(edit rng, Options {}.levels)
+}
+
+test "contracts with fixed charges agree however far apart the levels are" (seed: u32) {
+  var rng = random.new(seed)
+  for _ in 0..10 {
+    levels = u32(32 + rng.below(16))
+    wider_span = (1.0 + 449.0 * rng.float()).exp()
+    expect_fixed_charges_agree(edit rng, levels, wider_span)
+  }
+}
+
+// Leaving seldom pays only between two funds in the contracts above. It often does if some dates
+// take a share, and others force holders out for a fixed charge.
+fn switching_terms(edit rng: random.Rng) -> (Policy, Market) {
+  floor = [0.0, 70.0][rng.below(2)]
+  dates = List.filled_by(2 + rng.below(6), i => {
+    date = day(365 * i)
+    if rng.below(2) == 0 { return CashOut { date, charge: 0.15 * rng.float(), floor } }
+    CashOut { date, fixed_charge: 30.0 * rng.float(), floor, lapse: min(1.2 * rng.float(), 1.0) }
+  })
+
+  base = policy(365 * dates.size, 100.0 * rng.float(), 0.01 * rng.float())
+  (with_cash_outs(dates, base), market(volatility: [0.0, 0.05, 0.2][rng.below(3)]))
+}
+
+test "contracts that switch between the two charges agree, wherever leaving pays" {
+  var rng = random.new(1), closed = 0, open = 0
+  options = Options { levels: 128 }
+  for _ in 0..300 {
+    (contract, now) = switching_terms(edit rng)
+    expect_agreement(contract, now, options)
+    for boundary in cashout.value(contract, now, options).boundaries {
+      :funds(low, _) = boundary.between else continue
+      if low > 0.0 { closed += 1 } else { open += 1 }
+    }
+  }
+
+  expect closed >= 20 and open >= 20
 }
 
 // The window has to allow for the high floor, although the deaths before it all but hide its bend.
@@ -296,6 +387,18 @@ test "deaths and lapses agree with a binomial tree" {
   })
 
   contract = Policy { ..with_cash_outs(dates, policy(730, fee: 0.04)), mortality }
+  found = cashout.value(contract, market(), Options { levels: 512 })
+  expect found.value.is_near(tree.value(contract, market()), 0.005)
+}
+
+test "fixed charges agree with a binomial tree" {
+  (gap, floor, lapse) = each((7, 0.0, 0.0), (91, 0.0, 0.1), (91, 98.0, 0.1))
+  dates = List.filled_by(730 / gap, i => {
+    fixed_charge = F64(i % 4)
+    CashOut { date: day(gap * (i + 1)), charge: 0.01, fixed_charge, floor, lapse }
+  })
+
+  contract = with_cash_outs(dates, policy(730, fee: 0.04))
   found = cashout.value(contract, market(), Options { levels: 512 })
   expect found.value.is_near(tree.value(contract, market()), 0.005)
 }

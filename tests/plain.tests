@@ -48,7 +48,7 @@ pub fn value(policy: Policy, market: Market, options: Options) -> Plain {
     if cash_out is some(terms) {
       funds = funds_on(day, policy, market, size, spacing)
       levels = List.filled_by(size, i => {
-        leaving = max((1.0 - terms.charge) * funds[i], terms.floor)
+        leaving = max((1.0 - terms.charge) * funds[i] - terms.fixed_charge, terms.floor)
         Level { fund: funds[i], staying: values[i], leaving }
       })
 
@@ -64,10 +64,10 @@ pub fn value(policy: Policy, market: Market, options: Options) -> Plain {
   tie = 1.0 + 1e-12 + 1e-15 * F64(all_steps)
   now = policy.cash_outs.first_where(it => it.date == market.today)
     else CashOut { date: market.today, charge: 1.0 }
-  leaving_slope = mean_slope(market.fund, tie, fund => paid(1.0 - now.charge, now.floor, fund))
+  leaving_slope = mean_slope(market.fund, tie, fund => cashed_out(now, fund))
   delta = if deviation == 0.0 {
     mean_slope(market.fund, tie, fund => foreseen(policy, Market { ..market, fund }))
-  } else if paid(1.0 - now.charge, now.floor, market.fund).worth > staying[center] * tie {
+  } else if cashed_out(now, market.fund).worth > staying[center] * tie {
     leaving_slope
   } else {
     rise = staying[center + 1] - staying[center - 1]
@@ -96,12 +96,17 @@ fn deaths(policy: Policy, date: Date, days: Int) -> Deaths? {
 // An amount, and how much it rises for each unit that the fund does.
 data Sloped { worth: F64, slope: F64 }
 
-fn paid(share: F64, floor: F64, fund: F64) -> Sloped {
-  if share * fund > floor {
-    Sloped { worth: share * fund, slope: share }
+fn paid(share: F64, floor: F64, fund: F64, less: F64 = 0.0) -> Sloped {
+  if share * fund - less > floor {
+    Sloped { worth: share * fund - less, slope: share }
   } else {
     Sloped { worth: floor, slope: 0.0 }
   }
+}
+
+fn cashed_out(terms: CashOut, fund: F64, after_fees: F64 = 1.0, discount: F64 = 1.0) -> Sloped {
+  share = (1.0 - terms.charge) * after_fees
+  paid(share, terms.floor * discount, fund, less: terms.fixed_charge * discount)
 }
 
 fn average(chance: F64, then: Sloped, otherwise: Sloped) -> Sloped {
@@ -129,7 +134,7 @@ fn foreseen(policy: Policy, market: Market) -> Sloped {
     }
 
     if policy.cash_outs.first_where(it => it.date == date) is some(terms) {
-      leaving = paid((1.0 - terms.charge) * after_fees, terms.floor * discount, market.fund)
+      leaving = cashed_out(terms, market.fund, after_fees, discount)
       worth =
         average(terms.lapse, leaving, if leaving.worth > worth.worth { leaving } else { worth })
     }

@@ -65,3 +65,25 @@ pub fn with_exits(edit rng: random.Rng, take contract: Policy) -> Policy {
 
   contract
 }
+
+// Gives a contract fixed charges that are flat, fall, rise, come and go, or jump about. They may be
+// a trace of the fund or more than all of it. Some take the place of the charges on the fund.
+pub fn with_fixed_charges(edit rng: random.Rng, take contract: Policy) -> Policy {
+  size = [1e-9, 0.1, 10.0, 10.0, 30.0, 200.0][rng.below(6)] * rng.float()
+  kind = rng.below(5)
+  replacing = [0.0, 0.5, 1.0][rng.below(3)]
+  count = contract.cash_outs.size
+  for i, edit cash_out in contract.cash_outs {
+    cash_out.fixed_charge = size * match kind {
+      0 => 1.0
+      1 => F64(count - 1 - i) / F64(count)
+      2 => F64(i) / F64(count)
+      3 => F64(rng.below(2))
+      else => (10.0 * rng.float() - 5.0).exp()
+    }
+
+    if cash_out.fixed_charge > 0.0 and rng.float() < replacing { cash_out.charge = 0.0 }
+  }
+
+  contract
+}

@@ -23,7 +23,7 @@ pub fn value(policy: Policy, market: Market) -> F64 {
     if policy.cash_outs.first_where(it => it.date == date) is some(terms) {
       var fund = market.fund * rise.powi(-day)
       for i in 0..=day {
-        leaving = max((1.0 - terms.charge) * fund, terms.floor)
+        leaving = max((1.0 - terms.charge) * fund - terms.fixed_charge, terms.floor)
         values[i] = leaving + (1.0 - terms.lapse) * max(values[i] - leaving, 0.0)
         fund *= rise * rise
       }
