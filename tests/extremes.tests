@@ -12,6 +12,7 @@ fn is_finite(found: Valuation) -> Bool {
     numbers.extend([boundary.lowest_fund.ln(), boundary.highest_fund])
     if boundary.below is :at(fund) { numbers.push(fund) }
     if boundary.above is :at(fund) { numbers.push(fund) }
+    if boundary.between is :funds(low, high) { numbers.extend([low, high]) }
   }
 
   numbers.all(number => number.is_finite())
@@ -38,6 +39,17 @@ test "extreme deaths and lapses get a finite answer or a refusal" {
   expect (is_finite(cashout.value(contract, now, options)) catch e { e is :out_of_range })
 }
 
+test "extreme fixed charges get a finite answer or a refusal" {
+  now = market(each(1e-290, 1.0, 1e290), each(-5.0, 0.0, 60.0), each(0.0, 3.0))
+  fixed_charge = each(5e-324, 1e-290, 1.0, 1e280, 1e300)
+  (floor, lapse) = each((0.0, 0.0), (0.0, 1.0), (1e280, 0.5), (1e-300, 1.0))
+  first = CashOut { date: day(0), charge: 0.5 }
+  dates = [1, 3650].map(days => CashOut { date: day(days), fixed_charge, floor, lapse })
+  contract = with_cash_outs(dates + [first], policy(3650, 1.0))
+  options = Options { levels: each(32, 200) }
+  expect (is_finite(cashout.value(contract, now, options)) catch e { e is :out_of_range })
+}
+
 test "amounts near the largest float survive many steps" {
   huge = cashout.value(policy(guarantee: 1e301), market(fund: 1e301), Options { levels: 400 })
   usual = cashout.value(policy(guarantee: 1.0), market(fund: 1.0), Options { levels: 400 })
@@ -45,8 +57,11 @@ test "amounts near the largest float survive many steps" {
 }
 
 // Values the same ten-year contract in a currency whose unit is worth more or less.
-fn value_in(unit: F64, now: Market, fee: F64) -> Valuation {
-  dates = [0, 900, 3650].map(days => CashOut { date: day(days), charge: 0.01, floor: 0.9 * unit })
+fn value_in(unit: F64, now: Market, fee: F64, fixed: F64) -> Valuation {
+  dates = [0, 900, 3650].map(days => {
+    CashOut { date: day(days), charge: 0.01, fixed_charge: fixed * unit, floor: 0.9 * unit }
+  })
+
   contract = with_cash_outs(dates, policy(3650, unit, fee))
   cashout.value(contract, Market { ..now, fund: unit }, Options { levels: 256 })
 }
@@ -55,12 +70,12 @@ fn value_in(unit: F64, now: Market, fee: F64) -> Valuation {
 // other tests, since it replaces a NaN.
 test "amounts of any size that's accepted give the same answer, in proportion" {
   now = market(interest: each(-2.0, 0.03, 2.0), volatility: each(0.01, 0.3, 3.0))
-  fee = each(0.02, 1.0)
+  (fee, fixed) = each((0.02, 0.0), (1.0, 0.0), (0.02, 0.03))
   direction = each(-1, 1)
-  usual = value_in(1.0, now, fee)
+  usual = value_in(1.0, now, fee, fixed)
   for power in 600..=1023 by 3 {
     unit = 2.0.powi(direction * power)
-    found = value_in(unit, now, fee) catch :out_of_range {
+    found = value_in(unit, now, fee, fixed) catch :out_of_range {
       // The terms above can take amounts at most e^107 from the unit, and the limit is e^700.
       expect power > 850
       return

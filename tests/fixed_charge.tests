@@ -1,7 +1,11 @@
 // Charges that are a sum of money. The numbered cases are the owner's.
 
-import cashout { Band, Boundary, CashOut, Market, Policy, Threshold }
-import ./samples { day, january, market, policy, with_cash_outs }
+import cashout { Band, Boundary, CashOut, Market, Options, Policy, Threshold }
+import random
+import ./formula
+import ./samples {
+  anniversaries, day, january, market, policy, with_cash_outs, with_exits, with_fixed_charges,
+}
 
 fn to_2037(take cash_outs: List<CashOut>) -> Policy {
   Policy { guarantee: 100.0, maturity: january(2037), fee: 0.02, cash_outs }
@@ -130,4 +134,83 @@ test "a later fixed charge can make leaving pay only between two funds" {
     and low.is_near(from, 1e-6)
     and high.is_near(120.0, 1e-6)
   expect boundary.favors_leaving(119.0) == true and boundary.favors_leaving(121.0) == false
+}
+
+test "a holder who has to leave gets what the formula says a call on the fund is worth" {
+  now = market(each(30.0, 100.0))
+  (fixed_charge, floor) = each((40.0, 0.0), (90.0, 0.0), (20.0, 60.0))
+  forced = CashOut { date: day(1825), charge: 0.1, fixed_charge, floor, lapse: 1.0 }
+  found = cashout.value(with_cash_outs([forced]), now)
+  exact = formula.held(Market { ..now, fund: 0.9 * now.fund }, floor + fixed_charge, 0.02, 1825)
+  expect found.value.is_near(exact.value - fixed_charge * (-0.03 * 5.0).exp(), 0.002)
+  expect found.delta.is_near(0.9 * exact.delta, 0.000_2)
+}
+
+test "leaving never pays less than its floor, or less than 0" (fund: u8, fixed: u8, floor: u8) {
+  today = CashOut {
+    date: day(0),
+    charge: 0.1,
+    fixed_charge: F64(fixed),
+    floor: F64(floor),
+    lapse: 1.0,
+  }
+
+  now = market(F64(fund) + 0.5)
+  found = cashout.value(with_cash_outs([today]), now, Options { levels: 32 })
+  expect found.value == today.amount(now.fund) and found.value >= today.floor
+}
+
+test "raising a fixed charge never raises the value" (seed: u32) {
+  var rng = random.new(seed)
+  gap = [1, 30, 365][rng.below(3)]
+  floor = [0.0, 90.0][rng.below(2)]
+  dates = List.filled_by(1 + rng.below(12), i => {
+    CashOut { date: day(gap * i), charge: 0.1 * rng.float().powi(3), floor }
+  })
+
+  base = policy(gap * (dates.size - rng.below(2)), 150.0 * rng.float(), 0.05 * rng.float())
+  var contract = with_exits(edit rng, with_cash_outs(dates, base))
+  if rng.below(2) == 0 { contract = with_fixed_charges(edit rng, contract) }
+  now = market(30.0 + 170.0 * rng.float(), 0.1 * rng.float() - 0.03, [0.0, 0.01, 0.3][rng.below(3)])
+  options = Options { levels: u32(32 + rng.below(300)) }
+  var before = cashout.value(contract, now, options).value
+  for rise in [1e-300, 1e-9, 0.1, 10.0, 1e3, 1e250] {
+    contract.cash_outs[rng.below(dates.size)].fixed_charge += rise * rng.float()
+    after = cashout.value(contract, now, options).value
+    expect 0.0 <= after <= before * (1.0 + 1e-12)
+    before = after
+  }
+}
+
+test "a policy whose fixed charges are 0 gets the answers that it got before there were any" {
+  (volatility, value, delta, below, above) = each(
+    (0.2, 102.03439841623538, 0.6049205371898846, 64.72696697528153, 133.61303388978354),
+    (0.0, 93.87177400858594, 0.9173679383477922, 93.33612137449623, 89.97771921320472),
+  )
+  fixed_charge = each(0.0, -0.0)
+  dates = anniversaries(floor: 90.0).map(it => CashOut { ..it, fixed_charge, lapse: 0.05 })
+  mortality: List<Band> = [Band { end: day(3650), q: 0.02, benefit: 110.0 }]
+  found =
+    cashout.value(Policy { ..with_cash_outs(dates), mortality }, market(volatility: volatility))
+  expect found.value == value and found.delta == delta
+  expect found.boundaries[4].below == :at(below) and found.boundaries[4].above == :at(above)
+  expect found.boundaries.all(it => it.between == :nowhere)
+}
+
+// The two charges are worth the same today, and leave little or nothing of the center's fund.
+test "rounding in a fixed charge doesn't turn a tie into a reason to leave" (n: u8) {
+  interest = 0.0003 * F64(n)
+  fixed_charge = each(100.0, 99.9999, 50.0)
+  first = CashOut { date: day(365), fixed_charge: fixed_charge * interest.exp() }
+  last = CashOut { date: day(730), fixed_charge: fixed_charge * (2.0 * interest).exp(), lapse: 1.0 }
+  tied = with_cash_outs([first, last], policy(730, fee: 0.0))
+  found = cashout.value(tied, market(100.0, interest, 0.0), Options { levels: 64 })
+  expect never_favors_leaving(found.boundaries[0])
+}
+
+test "leaving pays from just where the fund covers the charge, if staying pays nothing" {
+  first = CashOut { date: day(0), fixed_charge: 90.0 }
+  last = CashOut { date: day(365), charge: 1.0, lapse: 1.0 }
+  found = cashout.value(with_cash_outs([first, last]), market(), Options { levels: 32 })
+  expect found.boundaries[0].above is :at(fund) and fund.is_near(90.0, 1e-9)
 }
