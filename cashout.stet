@@ -149,7 +149,12 @@ pub fn value(policy: Policy, market: Market, options: Options = Options {}) -> V
     }
 
     if period.cash_out is some(position) {
-      boundaries.push(state.cash_out(stops[i], policy.cash_outs[position].date))
+      marked = state.cash_out(stops[i], policy.cash_outs[position].date)
+      if not boundary.is_finite(marked) {
+        panic("terms that pass the range check have finite boundaries")
+      }
+
+      boundaries.push(marked)
     }
   }
 
@@ -165,15 +170,11 @@ pub fn value(policy: Policy, market: Market, options: Options = Options {}) -> V
     steps,
   }
 
-  if not is_finite(found) {
+  if not (found.value.is_finite() and found.delta.is_finite()) {
     panic("terms that pass the range check have a finite answer")
   }
 
   found
-}
-
-fn is_finite(found: Valuation) -> Bool {
-  found.value.is_finite() and found.delta.is_finite() and found.boundaries.all(boundary.is_finite)
 }
 
 // A generous estimate of the share of a value that's rounding error. The exponentials account for

@@ -151,7 +151,7 @@ inline fn Search.crossing_at(
   leaving: Line,
   level: Int,
 ) -> Crossing {
-  inner = (level - side.outward).clamp(0, staying.levels() - 1)
+  inner = if side is :low { min(level + 1, staying.levels() - 1) } else { max(level - 1, 0) }
   Crossing {
     level,
     gain: @gain(staying, leaving, level),

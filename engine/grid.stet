@@ -189,7 +189,7 @@ pub inline fn Grid.step_back(edit self, stencil: Stencil, pairs: Int, lowest: In
 
   // Short runs mean frequent dates, each of which may ask for a slightly different window.
   slack = if pairs < short_run { lanes } else { 0 }
-  size = min(max((highest - lowest + 1 + slack).round_up(lanes), min_levels), @levels())
+  size = min(max(highest - lowest + 1 + slack, min_levels).round_up(lanes), @levels())
   @waste += max(@window.levels() - size, 0) / lanes * pairs
   is_too_small = lowest < @first or highest >= @first + @window.levels()
   if is_too_small or @waste > move_cost * @window.levels() / lanes {

@@ -13,6 +13,7 @@ import ./rows { Rows }
 import ./schedule { Period }
 import ./side { Side }
 import ./split { Split, nobody }
+import ./stencil { Stencil }
 import ./stop { Due, Stop }
 import ./tail { Run, Tail }
 import ./terms { CashOut, Market, Policy }
@@ -161,30 +162,41 @@ pub inline fn Sweep.step_back(edit self, period: Stride, remaining: [Stop]) {
   end = remaining[ahead.size]
   @pay_off(end.death_payout, end.deaths)
 
-  start = ahead[ahead.size - 1].time
-  var left = period.pairs, now = end.time
-  while left > 0 {
-    invariant left >= 0 and @grid.taken.pairs == old @grid.taken.pairs + period.pairs - left
-
-    // A long period is cut into runs of about the same length.
-    pairs = if left <= @longest_run { left } else { left.ceil_div(left.ceil_div(@longest_run)) }
-    until = if pairs == left { start } else { now - (now - start) * (F64(pairs) / F64(left)) }
-    run = Run { from: now, until, stops: ahead }
-    (lowest, highest) = @edges_for(run)
-
-    // If the edges have crossed, then no level both bends and matters.
-    @grid.step_back(period.stencil, pairs, min(lowest, highest), highest)
-    left -= pairs
-    now = until
+  whole = Run { from: end.time, until: ahead[ahead.size - 1].time, stops: ahead }
+  if period.pairs > @longest_run {
+    @take_runs(period.stencil, period.pairs, whole)
+  } else if period.pairs > 0 {
+    @take_run(period.stencil, period.pairs, whole)
   }
 
   @day = proof_only(earlier.basis.day)
 }
 
-inline fn Sweep.edges_for(edit self, run: Run) -> (Int, Int) {
-  if @has_fixed_charges { return (0, @grid.levels() - 1) }
-  lowest = @low.edge_for(:low, @grid, run, @search.margin)
-  (lowest, @high.edge_for(:high, @grid, run, @search.margin))
+// Cuts a long period into runs of about the same length. Daily dates seldom need this, and are
+// slower if it's inline.
+fn Sweep.take_runs(edit self, stencil: Stencil, all_pairs: Int, whole: Run) {
+  start = whole.until
+  var left = all_pairs, now = whole.from
+  while left > 0 {
+    invariant left >= 0 and @grid.taken.pairs == old @grid.taken.pairs + all_pairs - left
+
+    pairs = left.ceil_div(left.ceil_div(@longest_run))
+    until = if pairs == left { start } else { now - (now - start) * (F64(pairs) / F64(left)) }
+    @take_run(stencil, pairs, Run { from: now, until, stops: whole.stops })
+    left -= pairs
+    now = until
+  }
+}
+
+inline fn Sweep.take_run(edit self, stencil: Stencil, pairs: Int, run: Run) {
+  var lowest = 0, highest = @grid.levels() - 1
+  if not @has_fixed_charges {
+    lowest = @low.edge_for(:low, @grid, run, @search.margin)
+    highest = @high.edge_for(:high, @grid, run, @search.margin)
+  }
+
+  // If the edges have crossed, then no level both bends and matters.
+  @grid.step_back(stencil, pairs, min(lowest, highest), highest)
 }
 
 // Pays the lapses and lets the rest choose. Returns where leaving pays better than staying.

@@ -157,7 +157,7 @@ pub fn check_terms(policy: Policy, market: Market, options: Options) fails Probl
   }
 }
 
-fn is_at_least(number: F64, least: F64) -> Bool { number.is_finite() and number >= least }
+fn is_at_least(number: F64, least: F64) -> Bool { least <= number < F64.infinity() }
 
 pub fn Market.days_until(self, date: Date) -> Int {
   claim result == time.epoch_day(date) - time.epoch_day(@today)
