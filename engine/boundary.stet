@@ -7,6 +7,7 @@
 // With them, staying may catch up again at higher funds. Its slope never falls, so a straight line
 // still wins over just one stretch.
 
+import hint
 import time { Date }
 import ./grid { Grid }
 import ./line { Line }
@@ -100,7 +101,7 @@ pub inline fn Search.threshold(
   (crossing.level, @place(side, staying, center_fund, crossing))
 }
 
-// Looks at every level for where `leaving` wins, and returns a boundary's `above` and `between`.
+// Finds where `leaving` wins if there are fixed charges, as a boundary's `above` and `between`.
 pub fn Search.stretch(
   self,
   staying: Grid,
@@ -109,7 +110,8 @@ pub fn Search.stretch(
 ) -> (Threshold, Stretch) {
   require @reach < staying.center(), staying.is_whole()
 
-  (lowest, highest) = staying.beaten_by(leaving, @margin) else return (:nowhere, :nowhere)
+  hint.no_inline()  // Otherwise it slows the daily dates of policies that never call it.
+  (lowest, highest) = @winning_levels(staying, leaving) else return (:nowhere, :nowhere)
   above = @place(:high, staying, center_fund, @crossing_at(:high, staying, leaving, lowest))
   below = @place(:low, staying, center_fund, @crossing_at(:low, staying, leaving, highest))
   match (above, below) {
@@ -118,6 +120,14 @@ pub fn Search.stretch(
     (:everywhere, :at(high)) => (:nowhere, :funds(0.0, high))
     (:at(low), :at(high)) => (:nowhere, :funds(low, high))
   }
+}
+
+// The lowest and highest levels at which `leaving` wins. Mostly it wins at the top of the grid,
+// which saves looking at every level.
+fn Search.winning_levels(self, staying: Grid, leaving: Line) -> (Int, Int)? {
+  top = staying.levels() - 1
+  if not @gain(staying, leaving, top) > 0.0 { return staying.beaten_by(leaving, @margin) }
+  (Side.high.innermost(top + 1, staying.center(), it => @gain(staying, leaving, it) > 0.0), top)
 }
 
 // The threshold that goes with the innermost level at which leaving wins.

@@ -1,4 +1,5 @@
-// Times a 30-year policy on several grids, with yearly and with daily cash-out dates.
+// Times a 30-year policy on several grids, with yearly and with daily cash-out dates, and then
+// again with a fixed charge on each.
 
 import cashout { CashOut, Market, Options, Policy }
 import time { Date }
@@ -8,9 +9,9 @@ const term = 30 * 365
 
 fn day(days: Int) -> Date { today.plus_days(days) else panic("it's a valid date") }
 
-fn time_valuation(levels: u32, days_between: Int) {
+fn time_valuation(levels: u32, days_between: Int, fixed_charge: F64) {
   cash_outs = List.filled_by(term / days_between, i => {
-    CashOut { date: day((i + 1) * days_between), charge: 0.02, floor: 70.0 }
+    CashOut { date: day((i + 1) * days_between), charge: 0.02, fixed_charge, floor: 70.0 }
   })
 
   policy = Policy { guarantee: 100.0, maturity: day(term), fee: 0.015, cash_outs }
@@ -30,7 +31,10 @@ fn time_valuation(levels: u32, days_between: Int) {
 }
 
 fn main() {
-  for levels in [u32(256), 1024, 4096, 16_384] {
-    for days_between in [365, 1] { time_valuation(levels, days_between) }
+  for fixed_charge in [0.0, 2.0] {
+    Console.print("With a fixed charge of {fixed_charge}")
+    for levels in [u32(256), 1024, 4096, 16_384] {
+      for days_between in [365, 1] { time_valuation(levels, days_between, fixed_charge) }
+    }
   }
 }

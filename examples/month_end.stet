@@ -1,6 +1,7 @@
 // Times an insurer's month-end run. Each policy of a made-up book is valued as the market stands,
 // with a higher interest rate and with a higher volatility. A number as an argument sets the size
-// of the book, and `--exits` gives each policy yearly bands and lapses.
+// of the book, `--exits` gives each policy yearly bands and lapses, and `--fixed` takes its charges
+// as shares of the guarantee and not of the fund.
 
 import cashout { Band, CashOut, Market, Options, Policy, Threshold }
 import parallel
@@ -64,6 +65,15 @@ fn with_exits(take policy: Policy, number: Int) -> Policy {
   policy
 }
 
+fn with_fixed_charges(take policy: Policy) -> Policy {
+  for edit cash_out in policy.cash_outs {
+    cash_out.fixed_charge = cash_out.charge * policy.guarantee
+    cash_out.charge = 0.0
+  }
+
+  policy
+}
+
 fn fund_at(threshold: Threshold) -> F64 {
   if threshold is :at(fund) { fund } else { 0.0 }
 }
@@ -78,9 +88,10 @@ fn Totals.add(edit self, policy: Policy, market: Market, options: Options = Opti
   }
 }
 
-fn Totals.add_holding(edit self, number: Int, has_exits: Bool) {
+fn Totals.add_holding(edit self, number: Int, has_exits: Bool, is_fixed: Bool) {
   Holding { policy: plain, market } = holding(number)
-  policy = if has_exits { with_exits(plain, number) } else { plain }
+  charged = if is_fixed { with_fixed_charges(plain) } else { plain }
+  policy = if has_exits { with_exits(charged, number) } else { charged }
   @add(policy, market)
   @add(policy, Market { ..market, interest: market.interest + 0.01 })
   @add(policy, Market { ..market, volatility: market.volatility + 0.02 })
@@ -96,7 +107,8 @@ fn Totals.merge(edit self, other: Totals) {
 
 fn main() {
   has_exits = Env.args().any(arg => arg == "--exits")
-  size = match Env.args().filter(arg => arg != "--exits") {
+  is_fixed = Env.args().any(arg => arg == "--fixed")
+  size = match Env.args().filter(arg => arg != "--exits" and arg != "--fixed") {
     [count] => count.to_int() else panic("the argument is a number of policies")
     else => 20_000
   }
@@ -106,7 +118,7 @@ fn main() {
     size,
     500,
     Totals {},
-    (edit part, number) => part.add_holding(number, has_exits),
+    (edit part, number) => part.add_holding(number, has_exits, is_fixed),
     (edit all, take part) => all.merge(part),
   )
   Console.print("value {totals.value}\ndelta {totals.delta}\nthresholds {totals.thresholds}")
