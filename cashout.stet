@@ -139,6 +139,7 @@ pub fn value(policy: Policy, market: Market, options: Options = Options {}) -> V
         and any cash_out in policy.cash_outs { cash_out.date == boundary.date }
     }
 
+    invariant every marked in boundaries { boundary.is_finite(marked) }
     invariant every k in 1..boundaries.size {
       market.days_until(boundaries[k].date) < market.days_until(boundaries[k - 1].date)
     }

@@ -118,6 +118,8 @@ pub inline fn Grid.value(self, level: Int) -> F64 {
 
 // The innermost level that's on this side of the outline's bends, or else the grid's outermost.
 pub fn Grid.bend(self, side: Side, outline: Outline, guess: Int) -> Int {
+  claim 0 <= result < @levels()
+
   side.innermost(@levels(), guess, level => side.is_past_bend(outline, @multiple(level)))
 }
 
@@ -159,6 +161,8 @@ pub inline fn Grid.raise_to(edit self, payout: Payout) {
 
 // Pays some of the holders at each level the payout for its multiple.
 pub inline fn Grid.blend_with(edit self, payout: Payout, split: Split) {
+  claim if (old self).is_whole() { @is_whole() }
+
   // The outline won't be exact between the bends, so the window has to hold those levels.
   paid = Outline.of(payout)
   last = @first + @window.levels() - 1

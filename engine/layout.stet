@@ -29,9 +29,20 @@ pub data Layout {
   has_fixed_charges: Bool,  // On some date that hasn't passed.
 }
 
+spec fn any_fixed_charge(cash_outs: [CashOut], market: Market) -> Bool {
+  any cash_out in cash_outs {
+    cash_out.fixed_charge > 0.0 and market.days_until(cash_out.date) >= 0
+  }
+}
+
 // The terms must have passed `check_terms`.
 pub fn Layout.new(policy: Policy, market: Market, options: Options, ends: [BandEnd]) -> Layout
     fails Problem {
+  claim succeeds or fails :out_of_range
+  claim if succeeds {
+    result.has_fixed_charges == any_fixed_charge(policy.cash_outs, market)
+  }
+
   days = market.days_until(policy.maturity)
   term = years(days)
   deviation = market.volatility * term.sqrt()
@@ -40,7 +51,10 @@ pub fn Layout.new(policy: Policy, market: Market, options: Options, ends: [BandE
 
   var largest_floor = max(policy.guarantee, mortality.largest_benefit(policy.mortality, ends, days))
   var largest_charge = 0.0
-  for CashOut { date, fixed_charge, floor, .. } in policy.cash_outs {
+  for at, CashOut { date, fixed_charge, floor, .. } in policy.cash_outs {
+    invariant largest_charge >= 0.0
+    invariant (largest_charge > 0.0) == any_fixed_charge(policy.cash_outs[..at], market)
+
     if floor > largest_floor and market.days_until(date) >= 0 { largest_floor = floor }
     if fixed_charge > largest_charge and market.days_until(date) >= 0 {
       largest_charge = fixed_charge

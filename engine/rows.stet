@@ -210,11 +210,49 @@ pub simd fn Rows.blend_with(edit self, payout: Payout, split: Split) {
   }
 }
 
+spec fn Rows.is_beaten(self, level: Int, line: Line, margin: F64) -> Bool {
+  require 0 <= level < @levels()
+
+  line.gain(@multiple(level), @value(level), margin) > 0.0
+}
+
 // Returns the lowest and highest levels whose values the line beats by more than the margin.
 pub simd fn Rows.beaten_by(self, line: Line, margin: F64) -> (Int, Int)? {
+  claim if result is some((lowest, highest)) {
+    0 <= lowest <= highest < @levels()
+      and @is_beaten(lowest, line, margin)
+      and @is_beaten(highest, line, margin)
+  }
+
+  claim every level in 0..@levels() {
+    if @is_beaten(level, line, margin) {
+      result is some((lowest, highest)) and lowest <= level <= highest
+    }
+  }
+
   count = @values.size
   var first_rows = [count; lanes], last_rows = [-1; lanes]
   for row in 0..count {
+    invariant every lane in 0..lanes {
+      if last_rows[lane] < 0 {
+        first_rows[lane] == count
+      } else {
+        0 <= first_rows[lane] <= last_rows[lane] < row
+          and line.gain(@multiples[first_rows[lane]][lane], @values[first_rows[lane]][lane], margin)
+            > 0.0
+          and line.gain(@multiples[last_rows[lane]][lane], @values[last_rows[lane]][lane], margin)
+            > 0.0
+      }
+    }
+
+    invariant every done in 0..row {
+      every lane in 0..lanes {
+        if line.gain(@multiples[done][lane], @values[done][lane], margin) > 0.0 {
+          first_rows[lane] <= done <= last_rows[lane]
+        }
+      }
+    }
+
     multiples = load(@multiples[row])
     values = load(@values[row])
     for lane in 0..lanes {

@@ -39,27 +39,33 @@ pub type Stop {
       is_close(
         @payout.amount(multiple),
         @basis.discount * @basis.paid.amount(@center_fund * multiple),
+        @payout.fixed_charge,
       )
     }
   }
 
-// A death is paid the whole fund or the benefit, in today's money.
+// A death is paid the whole fund or the benefit, with no charge, in today's money.
 pub spec fn Stop.pays(self, deaths: Deaths) -> Bool {
   identical(@deaths, deaths.split)
     and identical(@death_payout.share, @basis.expected)
+    and @death_payout.fixed_charge == 0.0
     and identical(@death_payout.floor, deaths.benefit * @basis.discount)
 }
 
 // The prover only follows rounding for numbers of a moderate size.
 spec fn is_ordinary(basis: Basis, multiple: F64) -> Bool {
   basis.paid.share <= 1.0
+    and basis.paid.fixed_charge <= 1e18
     and basis.paid.floor <= 1e18
     and 1e-10 <= basis.expected <= 1e18
     and 1e-10 <= basis.discount <= 1e10
     and 1e-10 <= multiple <= 1e10
 }
 
-spec fn is_close(a: F64, b: F64) -> Bool { (a - b).abs() <= 1e-14 * a + 1e-30 }
+// Rounding errors are in proportion to the amount before a fixed charge is taken off.
+spec fn is_close(a: F64, b: F64, charged: F64) -> Bool {
+  (a - b).abs() <= 1e-14 * (a + charged) + 1e-30
+}
 
 pub inline fn Stop.new(day: Int, due: Due, expected: F64, discount: F64, time: F64) -> Stop {
   claim identical(result.basis, Basis {
@@ -77,6 +83,10 @@ pub inline fn Stop.new(day: Int, due: Due, expected: F64, discount: F64, time: F
 
   Due { leaving, lapses, deaths } = due
   paid = due.paid()
+  prove identical(paid.share * expected * 1.0, paid.share * expected)
+  prove if discount == 1.0 { identical(discount, 1.0) }
+  prove identical(paid.fixed_charge * 1.0, paid.fixed_charge)
+  prove identical(paid.floor * 1.0, paid.floor)
   Stop {
     payout: Payout {
       share: paid.share * expected,

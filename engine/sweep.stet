@@ -105,13 +105,17 @@ pub type Sweep {
   longest_run: RunLength,
 
   // The outline can't stand in for any level of such a policy, so all of them are stepped.
-  has_fixed_charges: Bool,
+  pub readonly has_fixed_charges: Bool,
 }
-  claim every method { @longest_run == old @longest_run }
+  claim every method {
+    @longest_run == old @longest_run and @has_fixed_charges == old @has_fixed_charges
+  }
+  claim if @has_fixed_charges { @grid.is_whole() }
 
 pub fn Sweep.new(shape: Layout, search: Search, maturity: Stop) -> Sweep {
   claim result.day == maturity.basis.day and result.grid.covers(maturity.payout)
   claim result.longest_run == shape.longest_run
+    and result.has_fixed_charges == shape.has_fixed_charges
   claim Rows.step_back never called
 
   var values = Grid.new(shape.levels, shape.spacing, maturity.payout)
@@ -175,6 +179,10 @@ pub inline fn Sweep.step_back(edit self, period: Stride, remaining: [Stop]) {
 // Cuts a long period into runs of about the same length. Daily dates seldom need this, and are
 // slower if it's inline.
 fn Sweep.take_runs(edit self, stencil: Stencil, all_pairs: Int, whole: Run) {
+  proved require all_pairs >= 0
+
+  claim @grid.taken.pairs == old @grid.taken.pairs + all_pairs
+
   start = whole.until
   var left = all_pairs, now = whole.from
   while left > 0 {
@@ -189,6 +197,8 @@ fn Sweep.take_runs(edit self, stencil: Stencil, all_pairs: Int, whole: Run) {
 }
 
 inline fn Sweep.take_run(edit self, stencil: Stencil, pairs: Int, run: Run) {
+  proved require pairs <= @longest_run
+
   var lowest = 0, highest = @grid.levels() - 1
   if not @has_fixed_charges {
     lowest = @low.edge_for(:low, @grid, run, @search.margin)
@@ -202,6 +212,9 @@ inline fn Sweep.take_run(edit self, stencil: Stencil, pairs: Int, run: Run) {
 // Pays the lapses and lets the rest choose. Returns where leaving pays better than staying.
 pub inline fn Sweep.cash_out(edit self, stop: Stop, date: Date) -> Boundary {
   proved require @day == stop.basis.day
+
+  // A fixed charge is never left to the outline.
+  proved require @has_fixed_charges or stop.basis.paid.fixed_charge == 0.0
 
   claim @grid.covers(stop.payout)
   claim @day == old @day and result.date == date

@@ -29,7 +29,23 @@ pub data CashOut {
 
 // What leaving on this date pays, if the fund then stands at `fund`.
 pub fn CashOut.amount(self, fund: F64) -> F64 {
+  // The floor is paid in full, and a holder never owes anything.
+  claim if @floor >= 0.0 { result >= @floor and result >= 0.0 }
+
+  // Nobody is paid less than the fund after its charges, or more than that and the floor allow.
+  spec net = (1.0 - @charge) * fund - @fixed_charge
+  claim if @floor >= 0.0 { not result < net and (result == net or result == @floor) }
+  claim if @floor >= 0.0 and @fixed_charge == 0.0 {
+    result == larger((1.0 - @charge) * fund, @floor)
+  }
+
   larger((1.0 - @charge) * fund - @fixed_charge, @floor)
+}
+
+pub proof fn a_higher_fixed_charge_never_pays_more(terms: CashOut, higher: F64, fund: F64) {
+  require terms.floor >= 0.0, 0.0 <= terms.fixed_charge <= higher
+
+  claim CashOut { ..terms, fixed_charge: higher }.amount(fund) <= terms.amount(fund)
 }
 
 // The terms must have passed `check_terms`.
