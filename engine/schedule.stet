@@ -247,6 +247,7 @@ pub fn cut_at_bands(
       fills(pieces, periods[at - 1].end) and start_in_order(pieces)
     }
 
+    // No date so far has been skipped, and no cut has been made without one.
     invariant keeps_dates(pieces, periods[..at])
     invariant every k in 0..next {
       ends[k].day < periods[at - 1].end and any piece in pieces { piece.start == ends[k].day }
@@ -268,6 +269,8 @@ pub fn cut_at_bands(
       }
 
       invariant pieces.size <= 1 or pieces[pieces.size - 1].start < rest.start
+
+      // Once this period has been cut, its own date is among the pieces too.
       invariant keeps_dates(pieces, periods[..at])
         and (rest == period or any piece in pieces {
           piece.start == period.start and piece.cash_out == period.cash_out
