@@ -2,6 +2,7 @@
 
 ## Open questions about the spec
 - **How should a boundary say that leaving pays only between two funds?** A fixed charge on a later date can do that. A middling fund does better to leave now and avoid it, and a large one does better to wait for a smaller share to be taken. "Leave above" would then break rule 5. So `above` is `:nowhere`, and a new field, `between`, gives both ends. A report that reads only `below` and `above` never advises a loss, but misses this advice.
+- **Does "a few times as long" cover large grids?** It's taken to be about the default grid, where a fixed charge takes three to five times as long. On 4,096 levels it takes about 6 times, and on 16,384 from 10 to 15.
 
 ## Rules that must always hold
 1. On a date when I'm alive and may leave, my policy is never valued below what I'd get by leaving.
@@ -18,7 +19,6 @@
 ## Other rules
 - A policy has a single premium, and no partial withdrawals. A holder who hasn't died or lapsed cashes out exactly when that pays better.
 - A grid that's too coarse for the terms, and a delta that's lost in rounding, are answered and not refused.
-- Leaving pays the fund less both charges, or the floor if that's more, whether the holder chooses or lapses. The share is taken of the whole fund. Deaths and the payment at maturity bear no charge.
 - Cash-out dates may come in any order. Today and the day of maturity are allowed, and a date that has passed plays no part and gets no boundary. Its charges, floor and lapse share still have to be valid.
 - A cash-out date after maturity is refused, and so is one that's listed twice and hasn't passed.
 - A band that ends today or earlier plays no part. Its q and benefit still have to be valid, as do those of a band past maturity.

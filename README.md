@@ -55,60 +55,77 @@ policy = Policy {
 - On one date, deaths are paid first, then the lapses leave, and then the rest choose.
 - A boundary is advice for a holder who is alive and free to choose. Staying counts later deaths and lapses, but not that date's own. A cash-out date gets its boundary even if nobody would be left by then.
 
+## Fixed charges
+A cash-out date may charge a sum of money, such as a share of the premium or a flat fee, as well as a share of the fund. With this date in place of its own, the first policy is worth 99026, and its holder should leave above 128239.
+
+```stet
+CashOut { date: Date { year: 2032, month: 1, day: 7 }, charge: 0.02, fixed_charge: 3_000.0 }
+```
+- Leaving pays the fund less both charges, or the floor if that's more. The share is taken of the whole fund, and the floor is paid in full. With no floor, a holder whose fund can't cover the charges gets 0 and owes nothing.
+- Those who lapse pay it too. Deaths and the payment at maturity bear no charge.
+- **Leaving may then pay only between two funds, so read a boundary's `between` too,** or call `favors_leaving`. Say that it costs 3% to leave in 2028, and 5,000 in 2029. With a fee of 1% and a guarantee of 50,000, leaving in 2028 pays from 65963 to 242316. A larger fund does better to wait for the flat charge.
+- **A policy with a fixed charge takes three to five times as long** on the default grid, and more on a larger one. See the times below.
+
 ## What goes in
 Interest and fees are yearly and continuously compounded, and a year is 365 days.
 
 | Type | Fields |
 |-|-|
 | `Policy` | `guarantee`, `maturity`, `fee` (all fees together, as a rate on the fund), `cash_outs` and `mortality` |
-| `CashOut` | `date`, `charge`, `floor` and `lapse`. Leaving pays `(1 - charge) * fund`, or the floor if that's more. To allow it at any time, list every day. |
+| `CashOut` | `date`, `charge`, `fixed_charge`, `floor` and `lapse`. Leaving pays `(1 - charge) * fund - fixed_charge`, or the floor if that's more. To allow it at any time, list every day. |
 | `Band` | `end`, `q` (the chance of dying within a year, as in a life table) and `benefit` |
 | `Market` | `today`, `fund`, `interest` and `volatility` |
 | `Options`, an optional third argument | `levels` (1024) is the size of the grid. `span` (1.5) is the least factor, above and below the expected fund, over which boundaries are sought. A wider span spreads the same levels further apart, so the value and delta get less accurate. |
 
 Terms that can't be valued fail with a `Problem` that says what's wrong.
 
-**`levels` has no upper limit, and a huge grid can take days or exhaust memory.** Time grows with the cube of the levels. 65,536 take about a minute and a half, so a million would take days, and the largest that's accepted would need over 30 GB.
+**`levels` has no upper limit, and a huge grid can take days or exhaust memory.** Time grows with the cube of the levels. 65,536 take about a minute and a half, and 40,000 with a fixed charge take 50 s, so a million would take days, and the largest that's accepted would need over 30 GB.
 
 ## What comes out
 - `value` is the expected worth of the whole policy, over all of the ways that it can end. Subtract the fund to get the insurer's cost, net of its fees and charges.
-- `delta` is how much the value rises for each unit that the fund does. Where a floor or a benefit is so far above the fund that the fund's part of the value is lost in rounding, it's given as the slope at the lowest funds, even if the true delta is more. That's 0, unless some holders die with no benefit or lapse with no floor.
-- `boundaries` has one entry for each cash-out date. Above the fund `above`, leaving pays because it saves the fees. Below the fund `below`, it pays because of the floor. Each is `:at(fund)`, `:nowhere` or `:everywhere`, which speaks only of the funds from `lowest_fund` to `highest_fund`. `favors_leaving(fund)` puts these together, and returns none outside that range.
+- `delta` is how much the value rises for each unit that the fund does. Where a floor or a benefit is so far above the fund that the fund's part of the value is lost in rounding, it's given as the slope at the lowest funds, even if the true delta is more. That's 0, unless some holders die with no benefit or lapse with no floor or fixed charge.
+- `boundaries` has one entry for each cash-out date. Above the fund `above`, leaving pays because it saves the fees. Below the fund `below`, it pays because of the floor. Each is `:at(fund)`, `:nowhere` or `:everywhere`, which speaks only of the funds from `lowest_fund` to `highest_fund`. If a later fixed charge makes staying better again at higher funds in that range, `above` is `:nowhere` and `between` is `:funds(low, high)`, where `low` is 0 if leaving pays right down to `lowest_fund`. Otherwise `between` is `:nowhere`. `favors_leaving(fund)` puts these together, and returns none outside that range.
 - `steps` is the number of time steps that were taken.
 
 ## Method and speed
 The fund is lognormal. The grid is evenly spaced in its logarithm, and moves with its expected growth. Values are kept in today's money, so each is an average of three neighboring levels one step later. Time is cut at the contract's dates first, and each period then gets as many steps as stability needs. The vector code works on eight levels at once, and takes two steps in each pass.
 
-Only a window of the grid is stepped, typically under a third of it. Outside it, a level's value is either a straight line in its fund, or too far away to affect an answer. The window reaches 7 standard deviations, so what it leaves out is no larger than the steps' rounding errors. engine/tail.stet explains how it's chosen.
+Only a window of the grid is stepped, typically under a third of it. Outside it, a level's value is either a straight line in its fund, or too far away to affect an answer. The window reaches 7 standard deviations, so what it leaves out is no larger than the steps' rounding errors. engine/tail.stet explains how it's chosen. A fixed charge can bend the value at any fund, so if a date that hasn't passed has one, every level is stepped.
 
 These times are from examples/bench.stet, for a 30-year policy with a floor, on one core with AVX-512. With AVX2 they're up to twice as long.
 
-| Levels | Yearly dates | Daily dates |
-|-:|-:|-:|
-| 256 | 0.02 ms | 1.3 ms |
-| 1,024 | 0.13 ms | 1.5 ms |
-| 4,096 | 7 ms | 8 ms |
-| 16,384 | 0.32 s | 0.22 s |
+| Levels | Yearly dates | Daily dates | Yearly, with fixed charges | Daily, with fixed charges |
+|-:|-:|-:|-:|-:|
+| 256 | 0.02 ms | 1.0 ms | 0.02 ms | 1.8 ms |
+| 1,024 | 0.11 ms | 1.2 ms | 0.45 ms | 3.9 ms |
+| 4,096 | 5 ms | 6 ms | 28 ms | 40 ms |
+| 16,384 | 0.32 s | 0.23 s | 3.4 s | 3.4 s |
 
-A call uses one core, so value a book with a parallel loop, as examples/month_end.stet does. It values 20,000 policies three times each. With `--exits`, each policy also has yearly bands, and lapses on every cash-out date.
+So fixed charges take about 6 times as long on 4,096 levels, and 10 to 15 times on 16,384, which no longer fit in the fastest cache. The gap is wider still there for a fund with no volatility, whose window is tiny.
+
+A call uses one core, so value a book with a parallel loop, as examples/month_end.stet does. It values 20,000 policies three times each. With `--exits`, each policy also has yearly bands, and lapses on every cash-out date. With `--fixed`, its charges are fixed sums.
 
 | Book | One core | Four cores |
 |-|-:|-:|
-| No deaths or lapses | 12 s, 4.5 MB | 4.1 s, 15 MB |
-| Yearly bands and lapses | 16 s, 5.5 MB | 5.5 s, 21 MB |
+| No deaths or lapses | 13 s, 5.5 MB | 3.6 s, 17 MB |
+| Yearly bands and lapses | 18 s, 6 MB | 5.5 s, 21 MB |
+| Fixed charges | 41 s, 5.5 MB | 11 s, 17 MB |
+| Fixed charges, bands and lapses | 54 s, 6 MB | 14 s, 22 MB |
 
 Deaths and lapses cost the most where dates are daily, or where a benefit is far from the guarantee. Such a policy can take two to five times as long as it would without them.
 
 Doubling the levels makes the error about four times smaller. On the default grid, the tests' ten-year policy is within 0.001% of the exact formula. The error is larger if the fund is near a floor, and is likely to move by less than a level before that floor's date. On a 30-year policy, a floor that's due tomorrow can leave the value 0.13% too low, or 0.004% on 4,096 levels. A very calm fund a day from maturity can get a delta of 0.39 where it should be almost 0. Nothing warns of this. The advice to leave or stay comes from the same grid, so it can be wrong where the two are closer than the grid's error.
 
 ## What's proved
+- **The cash-out amount is never less than its floor, or less than 0,** and raising a fixed charge never raises it. With a fixed charge of 0, it's just the fund less its share, or the floor. Deaths and the payment at maturity are given no charge.
 - **If you may leave today, the value that you get is at least the cash-out amount,** with no allowance for rounding.
 - **On each cash-out date, no level of the grid leaves a living holder below the cash-out amount for its own fund,** in the window or outside it. Each date that hasn't passed gets that pass on its own day and terms, before any step goes back from it, and gets exactly one boundary, in date order.
-  - The grid holds that amount in today's money. It's proved to be `CashOut.amount` times the discount, up to rounding, for amounts up to 1e18, where the expected fund is at least 1e-10, and the discount and the level's multiple of that fund are from 1e-10 to 1e10.
+  - The grid holds that amount in today's money. It's proved to be `CashOut.amount` times the discount, up to rounding, for amounts up to 1e18, where the expected fund is at least 1e-10, and the discount and the level's multiple of that fund are from 1e-10 to 1e10. The rounding is a share of the amount before any fixed charge.
   - The discount, the expected fund and the multiples come from exponentials, and are only tested.
 - **Each cash-out date that hasn't passed, and each band's end between today and maturity, lands on exactly one time step,** at its own day, even if it's both. The periods between the dates run from today to maturity with no gap or overlap. A valuation takes each in turn, with all of the steps for its length and no others, whether or not those were remembered. A period takes steps exactly when it takes time.
 - **Each date's lapses and each period's deaths are paid off in one pass,** and the shares who are paid and who go on add up to 1, up to rounding. The lapses are that date's own share, and get its cash-out amount. The deaths are paid at the period's end. Each level of the window becomes the average over the two groups.
   - Each period is given the band that it lies in. Working out its deaths from that band is only tested, and so are the values outside the window, and that a whole valuation makes and loses no money.
+- **A policy with a fixed charge that hasn't passed keeps every level in its window,** from maturity to today.
 - **The steps are stable.** No weight is negative, and up to rounding they add up to 1, leave at least half in the middle, and make up the variance that their period is given. Working out that variance, and the share of moves that are rises, is only tested.
 - **A run of the vector code gives the values that plain steps with those weights would, and doesn't overflow,** if the window's values start from 0 to 1e18. Each step may add an error of 1e-13 of the largest of them, or of 1e-10 if that's more. That real terms keep the values in that range is only tested. For larger amounts, it's proved that runs are no longer than the layout allows, and only tested that this is short enough.
 - **Bad terms are refused,** by the ranges and the rules on dates in NOTES.md. Other terms can only be refused as `:out_of_range`. When that happens is only tested.
@@ -119,9 +136,10 @@ Doubling the levels makes the error about four times smaller. On the default gri
 
 ## What's only tested
 - Value and delta agree with a plain version that steps every level. So do the thresholds, and the advice to leave or stay at each level that's examined. Nothing is proved about where the thresholds lie, or about delta.
-- That comparison is also what checks that the window is wide enough. It uses generated contracts on up to about 330 levels, with spans of up to e^450, and on the default 1,024, and twelve fixed ones on 2,048 or 4,096, with and without deaths and lapses. Larger grids aren't compared. Values agree to 1 part in 10^11, or 4 parts on 4,096 levels, where more rounding builds up.
+- That comparison is also what checks that the window is wide enough. It uses generated contracts on up to about 330 levels, with spans of up to e^450, and on the default 1,024, and twelve fixed ones on 2,048 or 4,096, with and without deaths and lapses. Larger grids aren't compared, and contracts with fixed charges stop at 1,024 levels. Values agree to 1 part in 10^11, or 4 parts on 4,096 levels, where more rounding builds up. If fixed charges leave the value below the fund times delta, it's 1 part of that.
 - Delta is the slope that you get by valuing again with the fund nudged, even close to a kink in today's value. The test allows 0.02, on terms of a year or more with at most five evenly spaced cash-out dates, at most two bands and a volatility of at least 5%. It allows 1e-6 if the fund can't move.
+- Raising a fixed charge never raises a policy's value by more than 1 part in 10^12. Two policies whose fixed charges are 0 still get, to the last digit, answers that were recorded before there were any.
 - With no fee, charge, floor, guarantee or benefit, a policy is worth its fund to within 1e-9, whatever its deaths and lapses.
-- Values agree with the Black-Scholes formula and with a binomial tree, with and without deaths and lapses. A last date's boundary breaks even by the formula.
-- No policy without deaths or lapses is worth less than any one way to leave it, or more than its fund plus its best floor.
-- Extreme terms get a finite answer or a refusal, on grids of 32 to 1,024 levels. Without deaths or lapses, amounts up to the largest and smallest that are accepted give the same answer in proportion, and delta stays from 0 to 1, apart from rounding, which grows with the ratio of the value to the fund.
+- Values agree with the Black-Scholes formula and with a binomial tree, with and without deaths, lapses and fixed charges. A last date's boundary breaks even by the formula.
+- No policy without deaths, lapses or fixed charges is worth less than any one way to leave it, or more than its fund plus its best floor.
+- Extreme terms get a finite answer or a refusal, on grids of 32 to 1,024 levels. Without deaths or lapses, amounts up to the largest and smallest that are accepted give the same answer in proportion. If there are no fixed charges either, delta stays from 0 to 1, apart from rounding, which grows with the ratio of the value to the fund.
