@@ -7,7 +7,6 @@
 // With them, staying may catch up again at higher funds. Its slope never falls, so a straight line
 // still wins over just one stretch.
 
-import hint
 import time { Date }
 import ./grid { Grid }
 import ./line { Line }
@@ -101,8 +100,9 @@ pub inline fn Search.threshold(
   (crossing.level, @place(side, staying, center_fund, crossing))
 }
 
-// Finds where `leaving` wins if there are fixed charges, as a boundary's `above` and `between`.
-pub fn Search.stretch(
+// Finds where `leaving` wins if there are fixed charges, as a boundary's `above` and `between`. As
+// a `simd fn` it isn't inlined, which would slow the policies that never call it.
+pub simd fn Search.stretch(
   self,
   staying: Grid,
   center_fund: F64,
@@ -110,7 +110,6 @@ pub fn Search.stretch(
 ) -> (Threshold, Stretch) {
   require @reach < staying.center(), staying.is_whole()
 
-  hint.no_inline()  // Otherwise it slows the daily dates of policies that never call it.
   (lowest, highest) = @winning_levels(staying, leaving) else return (:nowhere, :nowhere)
   above = @place(:high, staying, center_fund, @crossing_at(:high, staying, leaving, lowest))
   below = @place(:low, staying, center_fund, @crossing_at(:low, staying, leaving, highest))
