@@ -108,7 +108,7 @@ A call uses one core, so value a book with a parallel loop, as examples/month_en
 | Book | One core | Four cores |
 |-|-:|-:|
 | No deaths or lapses | 13 s, 5.5 MB | 3.6 s, 17 MB |
-| Yearly bands and lapses | 18 s, 6 MB | 5.5 s, 21 MB |
+| Yearly bands and lapses | 18 s, 6 MB | 4.8 s, 23 MB |
 | Fixed charges | 41 s, 5.5 MB | 11 s, 17 MB |
 | Fixed charges, bands and lapses | 54 s, 6 MB | 14 s, 22 MB |
 
