@@ -117,18 +117,18 @@ Deaths and lapses cost the most where dates are daily, or where a benefit is far
 Doubling the levels makes the error about four times smaller. On the default grid, the tests' ten-year policy is within 0.001% of the exact formula. The error is larger if the fund is near a floor, and is likely to move by less than a level before that floor's date. On a 30-year policy, a floor that's due tomorrow can leave the value 0.13% too low, or 0.004% on 4,096 levels. A very calm fund a day from maturity can get a delta of 0.39 where it should be almost 0. Nothing warns of this. The advice to leave or stay comes from the same grid, so it can be wrong where the two are closer than the grid's error.
 
 ## What's proved
-- **The cash-out amount is never less than its floor, or less than 0,** and raising a fixed charge never raises it. With a fixed charge of 0, it's just the fund less its share, or the floor. Deaths and the payment at maturity are given no charge.
-- **If you may leave today, the value that you get is at least the cash-out amount,** with no allowance for rounding.
-- **On each cash-out date, no level of the grid leaves a living holder below the cash-out amount for its own fund,** in the window or outside it. Each date that hasn't passed gets that pass on its own day and terms, before any step goes back from it, and gets exactly one boundary, in date order.
-  - The grid holds that amount in today's money. It's proved to be `CashOut.amount` times the discount, up to rounding, for amounts up to 1e18, where the expected fund is at least 1e-10, and the discount and the level's multiple of that fund are from 1e-10 to 1e10. The rounding is a share of the amount before any fixed charge.
-  - The discount, the expected fund and the multiples come from exponentials, and are only tested.
-- **Each cash-out date that hasn't passed, and each band's end between today and maturity, lands on exactly one time step,** at its own day, even if it's both. The periods between the dates run from today to maturity with no gap or overlap. A valuation takes each in turn, with all of the steps for its length and no others, whether or not those were remembered. A period takes steps exactly when it takes time.
-- **Each date's lapses and each period's deaths are paid off in one pass,** and the shares who are paid and who go on add up to 1, up to rounding. The lapses are that date's own share, and get its cash-out amount. The deaths are paid at the period's end. Each level of the window becomes the average over the two groups.
-  - Each period is given the band that it lies in. Working out its deaths from that band is only tested, and so are the values outside the window, and that a whole valuation makes and loses no money.
-- **A policy with a fixed charge that hasn't passed keeps every level in its window,** from maturity to today.
-- **The steps are stable.** No weight is negative, and up to rounding they add up to 1, leave at least half in the middle, and make up the variance that their period is given. Working out that variance, and the share of moves that are rises, is only tested.
-- **A run of the vector code gives the values that plain steps with those weights would, and doesn't overflow,** if the window's values start from 0 to 1e18. Each step may add an error of 1e-13 of the largest of them, or of 1e-10 if that's more. That real terms keep the values in that range is only tested. For larger amounts, it's proved that runs are no longer than the layout allows, and only tested that this is short enough.
-- **Bad terms are refused,** by the ranges and the rules on dates in NOTES.md. Other terms can only be refused as `:out_of_range`. When that happens is only tested.
+No proof says that the value, delta or a boundary is right, or puts an upper limit on the value. The rules below cover parts of the calculation. That the parts add up to the right answer is only tested. So is working out the numbers that they're given: the discount, the expected fund, each level's fund, the fund's variance, its chance of rising and the chance of death in a period.
+
+- **Leaving pays the fund less both charges, or the floor if that's more.** So it never pays less than its floor, or less than 0, and raising a fixed charge never makes it pay more. Deaths and the payment at maturity are given no charge.
+- **If you may leave today, the value that you get is at least what leaving pays,** with no allowance for rounding.
+- **On every cash-out date, a living holder is valued at no less than what leaving pays,** at every level of the grid. The grid discounts that amount to today. It's proved to do so up to rounding in the amount before any fixed charge, but only for moderate sizes. Those are amounts up to 1e18, an expected fund of at least 1e-10, a discount from 1e-10 to 1e10, and levels within 1e10 times of the expected fund.
+- **Each cash-out date that hasn't passed gets exactly one boundary,** in date order.
+- **Every contract date lands on exactly one time step, on its own day.** That covers each cash-out date that hasn't passed, and each band's end between today and maturity, even if a date is both. The periods between them run from today to maturity with no gap or overlap. Each gets all of the steps for its length and no others, and is given the band that it lies in.
+- **Each date's lapses and each period's deaths are counted once. Only part of this is proved.** The grid is told just once to pay each group: that date's lapse share at its cash-out amount, and the deaths at the period's end. The shares who are paid and who go on add up to 1, up to rounding. That the grid then pays them as it was told, and that no money is made or lost, is only tested.
+- **If a date that hasn't passed has a fixed charge, every level of the grid is stepped,** from maturity to today.
+- **The steps are stable.** Each is an average of three levels, with no negative weight. Up to rounding, the weights add up to 1, leave at least half in the middle, and make up the variance that their period is given.
+- **The vector code gives the values that plain steps would, and doesn't overflow,** on values from 0 to 1e18. Each step may add an error of 1e-13 times the largest value, or 1e-23 if that's more. That real terms keep the values in that range, and that larger ones don't overflow, is only tested.
+- **Bad terms are refused,** by the ranges and the rules on dates in NOTES.md. That the refusal names the right problem and date is only tested. Other terms can only be refused as `:out_of_range`, and when that happens is only tested too.
 
 ## What's checked on every call
 - An answer never holds a NaN or an infinity. If a bug led to one, the call would panic. That no terms do is only tested.
