@@ -1,8 +1,7 @@
 # Notes
 
 ## Open questions about the spec
-- **How should a boundary say that leaving pays only between two funds?** A fixed charge on a later date can do that. A middling fund does better to leave now and avoid it, and a large one does better to wait for a smaller share to be taken. "Leave above" would then break rule 5. So `above` is `:nowhere`, and a new field, `between`, gives both ends. A report that reads only `below` and `above` never advises a loss, but misses this advice.
-- **Does "a few times as long" cover large grids?** It's taken to be about the default grid, where a fixed charge takes three to five times as long. On 4,096 levels it takes about 6 times, and on 16,384 from 10 to 15.
+None.
 
 ## Rules that must always hold
 1. On a date when I'm alive and may leave, my policy is never valued below what I'd get by leaving.
@@ -14,7 +13,6 @@
 7. Every holder is paid exactly once, by death, lapse, cashing out or maturity. So with no fee, charge, floor, guarantee or benefit, a policy is worth just its fund.
 8. Leaving never pays less than its floor, or less than 0.
 9. Raising a fixed charge never raises the value, apart from rounding.
-10. A policy whose fixed charges are all 0 gets the answers that it got before there were any.
 
 ## Other rules
 - A policy has a single premium, and no partial withdrawals. A holder who hasn't died or lapsed cashes out exactly when that pays better.

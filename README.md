@@ -138,7 +138,7 @@ No proof says that the value, delta or a boundary is right, or puts an upper lim
 - Value and delta agree with a plain version that steps every level. So do the thresholds, and the advice to leave or stay at each level that's examined. Nothing is proved about where the thresholds lie, or about delta.
 - That comparison is also what checks that the window is wide enough. It uses generated contracts on up to about 330 levels, with spans of up to e^450, and on the default 1,024, and twelve fixed ones on 2,048 or 4,096, with and without deaths and lapses. Larger grids aren't compared, and contracts with fixed charges stop at 1,024 levels. Values agree to 1 part in 10^11, or 4 parts on 4,096 levels, where more rounding builds up. If fixed charges leave the value below the fund times delta, it's 1 part of that.
 - Delta is the slope that you get by valuing again with the fund nudged, even close to a kink in today's value. The test allows 0.02, on terms of a year or more with at most five evenly spaced cash-out dates, at most two bands and a volatility of at least 5%. It allows 1e-6 if the fund can't move.
-- Raising a fixed charge never raises a policy's value by more than 1 part in 10^12. Two policies whose fixed charges are 0 still get, to the last digit, answers that were recorded before there were any.
+- Raising a fixed charge never raises a policy's value by more than 1 part in 10^12.
 - With no fee, charge, floor, guarantee or benefit, a policy is worth its fund to within 1e-9, whatever its deaths and lapses.
 - Values agree with the Black-Scholes formula and with a binomial tree, with and without deaths, lapses and fixed charges. A last date's boundary breaks even by the formula.
 - No policy without deaths, lapses or fixed charges is worth less than any one way to leave it, or more than its fund plus its best floor.

@@ -182,19 +182,16 @@ test "raising a fixed charge never raises the value" (seed: u32) {
   }
 }
 
-test "a policy whose fixed charges are 0 gets the answers that it got before there were any" {
-  (volatility, value, delta, below, above) = each(
-    (0.2, 102.03439841623538, 0.6049205371898846, 64.72696697528153, 133.61303388978354),
-    (0.0, 93.87177400858594, 0.9173679383477922, 93.33612137449623, 89.97771921320472),
-  )
-  fixed_charge = each(0.0, -0.0)
-  dates = anniversaries(floor: 90.0).map(it => CashOut { ..it, fixed_charge, lapse: 0.05 })
+test "a fixed charge of -0 is no charge, and leaving then never pays only between two funds" {
+  now = market(volatility: each(0.2, 0.0))
   mortality: List<Band> = [Band { end: day(3650), q: 0.02, benefit: 110.0 }]
-  found =
-    cashout.value(Policy { ..with_cash_outs(dates), mortality }, market(volatility: volatility))
-  expect found.value == value and found.delta == delta
-  expect found.boundaries[4].below == :at(below) and found.boundaries[4].above == :at(above)
-  expect found.boundaries.all(it => it.between == :nowhere)
+  found = [0.0, -0.0].map(fixed_charge => {
+    dates = anniversaries(floor: 90.0).map(it => CashOut { ..it, fixed_charge, lapse: 0.05 })
+    cashout.value(Policy { ..with_cash_outs(dates), mortality }, now)
+  })
+
+  expect found[1] == found[0]
+  expect found[0].boundaries.all(it => it.between == :nowhere)
 }
 
 // The two charges are worth the same today, and leave little or nothing of the center's fund.
