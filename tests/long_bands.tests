@@ -1,8 +1,9 @@
 // Bands of more than a year, which are valued in yearly pieces. The numbered cases are the owner's.
 
-import cashout { Band, CashOut, Policy }
+import cashout { Band, CashOut, Market, Options, Policy }
+import random
 import time { Date }
-import ./samples { january, market, with_cash_outs }
+import ./samples { day, in_yearly_pieces, january, market, policy, with_cash_outs }
 
 fn to_2057(take mortality: List<Band>) -> Policy {
   Policy { guarantee: 100.0, maturity: january(2057), fee: 0.02, mortality }
@@ -39,4 +40,54 @@ test "case 2: pieces are counted back from a 29 February that's past maturity" {
   contract = Policy { guarantee: 0.0, maturity: january(2029), fee: 0.0, mortality: [band] }
   found = cashout.value(contract, market(100.0, 0.05, 0.0))
   expect found.value.is_near(166.001_499, 1e-6) and found.delta.is_near(0.25, 0.002)
+}
+
+// Half of these are within a day of the end of February, so that many share a day and month.
+fn some_date(edit rng: random.Rng, year: Int) -> Date {
+  days = if rng.below(2) == 0 { 50 + rng.below(5) } else { rng.below(365) }
+  january(year).plus_days(days) else panic("it's a valid date")
+}
+
+test "entering a band in yearly pieces never changes an answer" (seed: u32) {
+  var rng = random.new(seed)
+  today = some_date(edit rng, 2095 + rng.below(4))  // 2100 has no 29 February.
+  maturity = max(today, some_date(edit rng, today.year + rng.below(12)))
+  var ends: List<Date> = [max(maturity, some_date(edit rng, maturity.year + rng.below(9)))]
+  var dates = List<Date>()
+  for _ in 0..rng.below(5) {
+    ends.push_unique(some_date(edit rng, today.year - 2 + rng.below(16)))
+    dates.push_unique(min(maturity, some_date(edit rng, today.year + rng.below(12))))
+  }
+
+  contract = Policy {
+    guarantee: 100.0,
+    maturity,
+    fee: 0.02,
+    cash_outs: dates.map(date => CashOut { date, charge: 0.02, floor: 90.0, lapse: 0.1 }),
+    mortality: ends.map(end => {
+      Band { end, q: min(1.2 * rng.float(), 1.0), benefit: 200.0 * rng.float() }
+    }),
+  }
+
+  now = Market { ..market(volatility: each(0.0, 0.2)), today }
+  options = Options { levels: 64 }
+  expect cashout.value(contract, now, options)
+    == cashout.value(in_yearly_pieces(contract, today), now, options)
+}
+
+// Only the benefit is worth anything, and a death is best paid on its own day.
+test "no death is paid more than a year late" (term: u16, beyond: u16, percent: u8) {
+  days = Int(term) / 4
+  q = F64(percent % 100) / 100.0
+  mortality: List<Band> = [Band { end: day(days + beyond), q, benefit: 100.0 }]
+  contract = Policy { ..policy(days, 0.0, 0.0), mortality }
+  found = cashout.value(contract, market(1e-12, 0.05, 0.0), Options { levels: 32 })
+  var at_once = 0.0, alive = 1.0
+  for died in 1..=days {
+    left = (1.0 - q).pow(F64(died) / 365.0)
+    at_once += 100.0 * (alive - left) * (-0.05 * F64(died) / 365.0).exp()
+    alive = left
+  }
+
+  expect at_once * (-0.05).exp() - 1e-9 <= found.value <= at_once + 1e-9
 }

@@ -3,12 +3,14 @@
 
 import cashout { Band, CashOut, Market, Options, Policy }
 import time { Date }
+import ./samples
 
 pub data Level { fund: F64, staying: F64, leaving: F64 }
 pub data Choices { terms: CashOut, levels: List<Level> }
 pub data Plain { value: F64, delta: F64, steps: Int, choices: List<Choices> }
 
-pub fn value(policy: Policy, market: Market, options: Options) -> Plain {
+pub fn value(entered: Policy, market: Market, options: Options) -> Plain {
+  policy = samples.in_yearly_pieces(entered, market.today)
   dates = market.today.through(policy.maturity)
   term = dates.size - 1
   size = Int(options.levels).round_up(8)

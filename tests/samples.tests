@@ -28,6 +28,23 @@ pub fn anniversaries(floor: F64 = 0.0) -> List<CashOut> {
 // 7 January of a year, which is today in 2027.
 pub fn january(year: Int) -> Date { Date.of(year, 1, 7) else panic("the tests' dates are valid") }
 
+// The same policy, with each band entered in yearly pieces that are counted back from its end.
+pub fn in_yearly_pieces(contract: Policy, today: Date) -> Policy {
+  var mortality = List<Band>()
+  for band in contract.mortality {
+    start = (contract.mortality.map(it => it.end).filter(end => end < band.end) + [today]).max()
+      else panic("today is in the list")
+    mortality.push(band)
+    for years in 1..=band.end.year {
+      end = band.end.plus_months(-12 * years) else panic("it's in the year 0 or later")
+      if end <= start { break }
+      mortality.push(Band { ..band, end })
+    }
+  }
+
+  Policy { ..contract, mortality }
+}
+
 // Mostly a small share, but sometimes nobody, a trace, anyone or everyone.
 fn some_share(edit rng: random.Rng) -> F64 {
   if rng.below(30) == 0 { return 1.0 }

@@ -3,8 +3,10 @@
 
 import cashout { Market, Policy }
 import time { Date }
+import ./samples
 
-pub fn value(policy: Policy, market: Market) -> F64 {
+pub fn value(entered: Policy, market: Market) -> F64 {
+  policy = samples.in_yearly_pieces(entered, market.today)
   dates = market.today.through(policy.maturity)
   rise = (market.volatility / 365.0.sqrt()).exp()
   up = (((market.interest - policy.fee) / 365.0).exp() - 1.0 / rise) / (rise - 1.0 / rise)
