@@ -5,7 +5,7 @@ None.
 
 ## Rules that must always hold
 1. On a date when I'm alive and may leave, my policy is never valued below what I'd get by leaving.
-2. Every contract date lands on exactly one time step. None is moved, merged or skipped. That includes each band's end between today and maturity, even when it's also a cash-out date.
+2. Every contract date lands on exactly one time step. None is moved, merged or skipped. That includes the end of each band, and of each yearly piece of one, between today and maturity, even when it's also a cash-out date.
 3. Steps are always short enough to be stable, whatever the volatility, interest and fees.
 4. The fast results agree closely with a plain version's.
 5. I'm told to cash out only where that pays better than staying.
@@ -13,6 +13,7 @@ None.
 7. Every holder is paid exactly once, by death, lapse, cashing out or maturity. So with no fee, charge, floor, guarantee or benefit, a policy is worth just its fund.
 8. Leaving never pays less than its floor, or less than 0.
 9. Raising a fixed charge never raises the value, apart from rounding.
+10. Entering a band in its yearly pieces never changes an answer.
 
 ## Other rules
 - A policy has a single premium, and no partial withdrawals. A holder who hasn't died or lapsed cashes out exactly when that pays better.

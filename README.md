@@ -35,7 +35,7 @@ on 2032-01-07, leave if the fund is above 117109
 examples/demo.stet has a fuller contract. Build and run it with `stet build examples/demo.stet -o tmp/demo && tmp/demo`.
 
 ## Deaths and lapses
-Give the policy a mortality table, and its cash-out dates a lapse share. This one imports `Band` too, and is worth 101361 in the market above, with a delta of 0.663.
+Give the policy a mortality table, and its cash-out dates a lapse share. This one imports `Band` too, and is worth 101835 in the market above, with a delta of 0.653.
 
 ```stet
 policy = Policy {
@@ -50,7 +50,8 @@ policy = Policy {
 }
 ```
 - Bands may come in any order. Each starts where the one before it ends, and the first reaches back to today, when the holder is alive. A holder survives d days of a band with chance (1 − q)^(d/365). The table has to reach maturity, where it's cut off. With no bands, nobody dies.
-- A death is paid on the next contract date, or that same day if it falls on one. The contract dates are the bands' ends, the cash-out dates and maturity. It pays that day's fund or its band's benefit, whichever is more, with no charge, floor or guarantee.
+- A band is valued as if it had been entered in yearly pieces with the same q and benefit, counted back from its end, even if that's past maturity. A piece ends on the band's own day and month, or on 28 February where the year has no 29th. A band of a year or less stays whole.
+- A death is paid on the next contract date, or that same day if it falls on one. The contract dates are the pieces' ends, the cash-out dates and maturity. It pays that day's fund or its band's benefit, whichever is more, with no charge, floor or guarantee.
 - A date's `lapse` share of the holders still in force leaves for the cash-out amount, even at a loss, and even today or on the day of maturity.
 - On one date, deaths are paid first, then the lapses leave, and then the rest choose.
 - A boundary is advice for a holder who is alive and free to choose. Staying counts later deaths and lapses, but not that date's own. A cash-out date gets its boundary even if nobody would be left by then.

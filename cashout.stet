@@ -8,6 +8,7 @@ import ./engine/delta
 import ./engine/layout { Layout }
 import ./engine/mortality
 import ./engine/pace { Pace }
+import ./engine/pieces
 import ./engine/schedule
 import ./engine/sweep { Sweep }
 import ./engine/terms
@@ -97,7 +98,8 @@ pub fn value(policy: Policy, market: Market, options: Options = Options {}) -> V
 
   terms.check_terms(policy, market, options)
   term = market.days_until(policy.maturity)
-  band_ends = mortality.ends_of(policy.mortality, market, term)
+  entered_ends = mortality.ends_of(policy.mortality, market, term)
+  band_ends = pieces.ends_of(policy.mortality, entered_ends, market, term)
   shape = Layout.new(policy, market, options, band_ends)
   periods = schedule.cut_at_bands(schedule.plan(policy, market), band_ends, proof_only(term))
   prove every i in 0..policy.mortality.size {

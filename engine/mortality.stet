@@ -3,7 +3,7 @@
 import ./split { Split, nobody }
 import ./terms { Band, Market, Problem, years }
 
-// The band at that position in the table ends this many days from today.
+// The band at that position in the table, or a piece of it, ends this many days from today.
 pub data BandEnd { day: Int, band: Size }
 
 // Two bands have the same end after today, or there are bands and they all end before maturity.

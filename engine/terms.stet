@@ -58,7 +58,7 @@ pub fn payout_of(cash_out: CashOut) -> Payout {
 }
 
 // One band of a mortality table. It starts where the one before it ends, and the first reaches back
-// to today.
+// to today. One of more than a year is valued in yearly pieces, counted back from its end.
 pub data Band {
   end: Date,
   q: F64,        // The chance of dying within a year, from 0 to 1.

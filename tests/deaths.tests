@@ -1,4 +1,5 @@
-// Holders who die. The numbered cases are the owner's.
+// Holders who die. The numbered cases are the owner's. Where a band is longer than a year, their
+// figures come from the Black-Scholes formula for each of its pieces.
 
 import cashout { Band, Boundary, CashOut, Market, Options, Policy }
 import random
@@ -40,15 +41,15 @@ fn never_favors_leaving(boundary: Boundary) -> Bool {
 }
 
 test "case 1: bands may come in any order, and run past maturity" {
-  expect expect_answer(mortal(), 100.049, 0.542) == []
+  expect expect_answer(mortal(), 100.876, 0.538) == []
   same = each(mortal([late, early]), mortal([early, Band { ..late, end: january(2037) }]))
   expect cashout.value(same, market()) == cashout.value(mortal(), market())
   expect expect_answer(mortal([]), 97.550, 0.559) == []
 }
 
 test "case 2: a date's own lapses change the value, but not its boundary" {
-  (lapse, value, delta) = each((0.0, 102.282, 0.636), (0.1, 101.361, 0.663), (1.0, 93.071, 0.902))
-  expect_one(expect_answer(leaving_in_2030(mortal(), lapse), value, delta), january(2030), 115.40)
+  (lapse, value, delta) = each((0.0, 102.809, 0.625), (0.1, 101.835, 0.653), (1.0, 93.070, 0.901))
+  expect_one(expect_answer(leaving_in_2030(mortal(), lapse), value, delta), january(2030), 117.09)
 }
 
 test "case 3: deaths are paid first, then the lapses leave, and then the rest choose" {
@@ -68,13 +69,13 @@ test "case 4: holders may lapse today, but a band that ends today plays no part"
   ended = Band { end: day(0), q: 1.0, benefit: 500.0 }
   today = CashOut { date: day(0), charge: 0.02, lapse: 0.25 }
   contract = with_cash_outs([today], mortal([early, late, ended]))
-  expect_one(expect_answer(contract, 99.537, 0.651), day(0), 104.80)
+  expect_one(expect_answer(contract, 100.157, 0.649), day(0), 106.80)
 }
 
 test "case 5: a date gets its boundary even if nobody is left by then" {
   fatal = Band { end: january(2028), q: 1.0, benefit: 110.0 }
   contract = leaving_in_2030(mortal([early, late, fatal]))
-  expect_one(expect_answer(contract, 111.268, 0.365), january(2030), 115.40)
+  expect_one(expect_answer(contract, 111.268, 0.365), january(2030), 117.09)
 }
 
 fn twenty_years(lapse: F64, bands: Int) -> Policy {
@@ -136,7 +137,9 @@ test "thirty years of daily deaths and lapses don't round into a reason to leave
 test "with no right to leave, each ending is worth what the formula says" {
   now = market(each(60.0, 100.0, 170.0))
   var alive = 1.0, start = 0, value = 0.0, delta = 0.0
-  for (band, end) in [(early, 1826), (late, 3653)] {
+  for year in 2028..=2037 {
+    band = if year <= 2032 { early } else { late }
+    end = now.days_until(january(year))
     dying = alive * (1.0 - (1.0 - band.q).pow(F64(end - start) / 365.0))
     paid = formula.held(now, band.benefit, 0.02, end)
     value += dying * paid.value

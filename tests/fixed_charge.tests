@@ -95,7 +95,7 @@ test "case 5: deaths and the payment at maturity bear no charge" {
   ]
 
   contract = Policy { ..to_2037([CashOut { date: january(2037), fixed_charge: 50.0 }]), mortality }
-  expect expect_answer(contract, 100.049, 0.542).map(never_favors_leaving) == [true]
+  expect expect_answer(contract, 100.876, 0.538).map(never_favors_leaving) == [true]
   held = cashout.value(Policy { ..contract, cash_outs: [] }, market())
   expect cashout.value(contract, market()).value.is_near(held.value, 1e-9)
 }
