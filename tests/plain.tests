@@ -10,7 +10,8 @@ pub data Choices { terms: CashOut, levels: List<Level> }
 pub data Plain { value: F64, delta: F64, steps: Int, choices: List<Choices> }
 
 pub fn value(entered: Policy, market: Market, options: Options) -> Plain {
-  policy = samples.in_yearly_pieces(entered, market.today)
+  maturity = min(entered.maturity, samples.last_death(entered, market.today) else entered.maturity)
+  policy = Policy { ..samples.in_yearly_pieces(entered, market.today), maturity }
   dates = market.today.through(policy.maturity)
   term = dates.size - 1
   size = Int(options.levels).round_up(8)

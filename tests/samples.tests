@@ -45,6 +45,15 @@ pub fn in_yearly_pieces(contract: Policy, today: Date) -> Policy {
   Policy { ..contract, mortality }
 }
 
+// The first end of a band or a piece whose q is 100%, that's after today and every cash-out date.
+pub fn last_death(contract: Policy, today: Date) -> Date? {
+  in_yearly_pieces(contract, today).mortality
+    .filter(it => it.q == 1.0 and it.end > today)
+    .map(it => it.end)
+    .filter(end => contract.cash_outs.all(it => end > it.date))
+    .min()
+}
+
 // Mostly a small share, but sometimes nobody, a trace, anyone or everyone.
 fn some_share(edit rng: random.Rng) -> F64 {
   if rng.below(30) == 0 { return 1.0 }

@@ -1,8 +1,9 @@
 // Policies whose holders have all died before maturity. The numbered case is the owner's.
 
-import cashout { Band, CashOut, Policy }
+import cashout { Band, CashOut, Market, Options, Policy }
+import random
 import time { Date }
-import ./samples { january, market }
+import ./samples { day, january, last_death, market, policy, with_cash_outs }
 
 const never_due = Date { year: 9999, month: 12, day: 31 }
 
@@ -37,4 +38,52 @@ test "case 6: a whole-life policy is valued as if it matured when its last holde
 test "case 6: the table still has to reach the maturity that was entered" {
   message = "{cashout.value(whole_life([january(2057)]), market())}" catch e { "{e}" }
   expect message == "the last mortality band ends on 2057-01-07, before the policy matures"
+}
+
+fn outcome(contract: Policy, now: Market) -> Text {
+  "{cashout.value(contract, now, Options { levels: 64 })}" catch e { "{e}" }
+}
+
+// Dates are often on a band's end or a day from it, and some benefits are too large to value.
+test "moving maturity past the last death never changes an answer or a refusal" (seed: u32) {
+  var rng = random.new(seed), ends = List<Int>(), dates = List<Int>()
+  for _ in 0..rng.below(6) { ends.push_unique(200 * rng.below(20) - 200) }
+  for _ in 0..rng.below(4) { dates.push_unique(200 * rng.below(20) - 201 + rng.below(3)) }
+  bands = ends.map(days => {
+    benefit = if rng.below(8) == 0 { 1e305 } else { 200.0 * rng.float() }
+    Band { end: day(days), q: min(1.5 * rng.float(), 1.0), benefit }
+  })
+
+  contract = Policy {
+    ..policy(),
+    cash_outs: dates.map(days => CashOut { date: day(days), floor: 90.0, lapse: 0.1 }),
+    mortality: bands + [Band { end: day(40_000 + rng.below(365)), q: 1.0, benefit: 100.0 }],
+  }
+
+  now = market(100.0, [0.03, 8.0][rng.below(2)], [0.0, 0.2][rng.below(2)])
+  last = last_death(contract, now.today) else panic("nobody outlives the last band")
+  later = day(each(now.days_until(last) + 1, 10_000, 40_000))
+  expect outcome(Policy { ..contract, maturity: later }, now)
+    == outcome(Policy { ..contract, maturity: last }, now)
+}
+
+// Ten years of this interest are too large, though one isn't.
+test "a policy isn't cut short while anyone may be alive, or has a choice to come" {
+  (q, leaving) = each((1.0 - 1e-16, 100), (1.0, 365), (1.0, 366))
+  mortality = [(365, q), (3650, 0.0)].map(((days, chance)) => {
+    Band { end: day(days), q: chance, benefit: 0.0 }
+  })
+
+  contract = with_cash_outs([CashOut { date: day(leaving) }], Policy { ..policy(), mortality })
+  expect cashout.value(contract, market(interest: 100.0)) fails :out_of_range
+}
+
+test "bands past the last death are still checked" {
+  (band, problem) = each(
+    (Band { end: never_due, q: 0.5, benefit: 1.0 }, "more than one mortality band"),
+    (Band { end: january(3000), q: 1.5, benefit: 1.0 }, "the chance of death"),
+  )
+  var contract = whole_life([january(2057), never_due])
+  contract.mortality.push(band)
+  expect outcome(contract, market()).starts_with(problem)
 }
