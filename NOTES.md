@@ -14,8 +14,10 @@ None.
 8. Leaving never pays less than its floor, or less than 0.
 9. Raising a fixed charge never raises the value, apart from rounding.
 10. Entering a band in its yearly pieces never changes an answer.
+11. Take the first band or yearly piece whose q is 100%, and that ends after today and after every cash-out date. Moving maturity later than its end never changes an answer.
 
 ## Other rules
+- Where rule 11 finds a day before maturity, that day stands for maturity in rule 2, in the range over which boundaries are sought, and in deciding whether amounts are too large. Every other refusal goes by the terms as they were entered.
 - A policy has a single premium, and no partial withdrawals. A holder who hasn't died or lapsed cashes out exactly when that pays better.
 - A grid that's too coarse for the terms, and a delta that's lost in rounding, are answered and not refused.
 - Cash-out dates may come in any order. Today and the day of maturity are allowed, and a date that has passed plays no part and gets no boundary. Its charges, floor and lapse share still have to be valid.

@@ -52,6 +52,7 @@ policy = Policy {
 - Bands may come in any order. Each starts where the one before it ends, and the first reaches back to today, when the holder is alive. A holder survives d days of a band with chance (1 − q)^(d/365). The table has to reach maturity, where it's cut off. With no bands, nobody dies.
 - A band is valued as if it had been entered in yearly pieces with the same q and benefit, counted back from its end, even if that's past maturity. A piece ends on the band's own day and month, or on 28 February where the year has no 29th. A band of a year or less stays whole.
 - A death is paid on the next contract date, or that same day if it falls on one. The contract dates are the pieces' ends, the cash-out dates and maturity. It pays that day's fund or its band's benefit, whichever is more, with no charge, floor or guarantee.
+- Nobody outlives a band or a piece whose q is 100%. If one ends before maturity, and after today and every cash-out date, the policy is valued as if it matured at the first such end. So a whole-life policy may have a maturity of 9999-12-31, though its table still has to reach that day.
 - A date's `lapse` share of the holders still in force leaves for the cash-out amount, even at a loss, and even today or on the day of maturity.
 - On one date, deaths are paid first, then the lapses leave, and then the rest choose.
 - A boundary is advice for a holder who is alive and free to choose. Staying counts later deaths and lapses, but not that date's own. A cash-out date gets its boundary even if nobody would be left by then.

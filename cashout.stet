@@ -34,7 +34,7 @@ pub fn value(policy: Policy, market: Market, options: Options = Options {}) -> V
     fails Problem {
   // Bad terms are refused. Good ones are valued, unless their amounts are too large or too small.
   spec is_valid = terms.are_valid(policy, market, options)
-    and not schedule.has_bad_date(policy, market)
+    and not schedule.has_bad_date(policy, market, market.days_until(policy.maturity))
     and not mortality.is_bad_table(policy.mortality, market, market.days_until(policy.maturity))
   claim if is_valid { succeeds or fails :out_of_range } else { fails }
 
@@ -97,11 +97,11 @@ pub fn value(policy: Policy, market: Market, options: Options = Options {}) -> V
   }
 
   terms.check_terms(policy, market, options)
-  term = market.days_until(policy.maturity)
-  entered_ends = mortality.ends_of(policy.mortality, market, term)
+  entered_ends = mortality.ends_of(policy.mortality, market, market.days_until(policy.maturity))
+  term = pieces.term_of(policy, entered_ends, market)
   band_ends = pieces.ends_of(policy.mortality, entered_ends, market, term)
-  shape = Layout.new(policy, market, options, band_ends)
-  periods = schedule.cut_at_bands(schedule.plan(policy, market), band_ends, proof_only(term))
+  shape = Layout.new(policy, market, options, band_ends, term)
+  periods = schedule.cut_at_bands(schedule.plan(policy, market, term), band_ends, proof_only(term))
   prove every i in 0..policy.mortality.size {
     not 0 < market.days_until(policy.mortality[i].end) < term or any k in 1..periods.size {
       periods[k].start == market.days_until(policy.mortality[i].end)

@@ -35,15 +35,19 @@ spec fn any_fixed_charge(cash_outs: [CashOut], market: Market) -> Bool {
   }
 }
 
-// The terms must have passed `check_terms`.
-pub fn Layout.new(policy: Policy, market: Market, options: Options, ends: [BandEnd]) -> Layout
-    fails Problem {
+// The terms must have passed `check_terms`. The policy is over in that many days.
+pub fn Layout.new(
+  policy: Policy,
+  market: Market,
+  options: Options,
+  ends: [BandEnd],
+  days: Int,
+) -> Layout fails Problem {
   claim succeeds or fails :out_of_range
   claim if succeeds {
     result.has_fixed_charges == any_fixed_charge(policy.cash_outs, market)
   }
 
-  days = market.days_until(policy.maturity)
   term = years(days)
   deviation = market.volatility * term.sqrt()
   accurate_width = max(deviations * deviation, options.span.ln())

@@ -3,7 +3,7 @@
 
 import time { Date, Year }
 import ./mortality { BandEnd }
-import ./terms { Band, Market }
+import ./terms { Band, Market, Policy }
 
 // The same day and month in another year, or 28 February if that year has no 29th.
 pub fn anniversary(date: Date, year: Year) -> Date {
@@ -14,6 +14,27 @@ pub fn anniversary(date: Date, year: Year) -> Date {
 fn next_end(date: Date, end: Date) -> Date {
   this_year = anniversary(end, date.year)
   if this_year > date { this_year } else { anniversary(end, date.year + 1) }
+}
+
+// The days from today until the policy is over. That's at maturity, unless a piece that nobody
+// outlives ends sooner, and after every cash-out date. `ends` are the bands' own.
+pub fn term_of(policy: Policy, ends: [BandEnd], market: Market) -> Int {
+  to_maturity = market.days_until(policy.maturity)
+  if not policy.mortality.any(band => band.q == 1.0) { return to_maturity }
+
+  var reached = market.today
+  for cash_out in policy.cash_outs { reached = max(reached, cash_out.date) }
+  for BandEnd { band, .. } in ends {
+    Band { end, q, .. } = policy.mortality[band]
+    if end <= reached { continue }
+    if q == 1.0 {
+      return min(market.days_until(next_end(reached, end)), to_maturity)
+    }
+
+    reached = end
+  }
+
+  to_maturity
 }
 
 // Takes the bands' own ends, and returns those of their pieces, as far as the first to reach the

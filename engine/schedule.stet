@@ -18,11 +18,10 @@ spec fn fills(periods: [Period], term: Int) -> Bool {
     and every period in periods { period.start <= period.end }
 }
 
-// Some date is after maturity, or is listed twice and hasn't passed.
-pub spec fn has_bad_date(policy: Policy, market: Market) -> Bool {
-  has_repeat(policy.cash_outs, market) or any late in policy.cash_outs {
-    market.days_until(late.date) > market.days_until(policy.maturity)
-  }
+// Some date is after the `term`, or is listed twice and hasn't passed.
+pub spec fn has_bad_date(policy: Policy, market: Market, term: Int) -> Bool {
+  has_repeat(policy.cash_outs, market)
+    or any late in policy.cash_outs { market.days_until(late.date) > term }
 }
 
 spec fn has_repeat(cash_outs: [CashOut], market: Market) -> Bool {
@@ -36,11 +35,11 @@ spec fn has_repeat(cash_outs: [CashOut], market: Market) -> Bool {
 }
 
 // Returns the period that starts today, and then one for each cash-out date that hasn't passed.
-pub fn plan(policy: Policy, market: Market) -> List<Period> fails Problem {
-  require market.days_until(policy.maturity) >= 0
+pub fn plan(policy: Policy, market: Market, term: Int) -> List<Period> fails Problem {
+  require term >= 0
 
-  claim fails == has_bad_date(policy, market)
-  claim if succeeds { fills(result, market.days_until(policy.maturity)) }
+  claim fails == has_bad_date(policy, market, term)
+  claim if succeeds { fills(result, term) }
 
   // No date is skipped.
   claim if succeeds {
@@ -75,8 +74,7 @@ pub fn plan(policy: Policy, market: Market) -> List<Period> fails Problem {
     every period in result { period.band is none }
   }
 
-  term = i32(market.days_until(policy.maturity))
-  var periods = open_periods(policy.cash_outs, market, term)
+  var periods = open_periods(policy.cash_outs, market, i32(term))
   for i in 1..periods.size {
     // Two sets of terms for one date are refused, since either could be the one that was meant.
     if periods[i - 1].cash_out is some(earlier) and periods[i - 1].start == periods[i].start {

@@ -12,7 +12,7 @@ fn steps_in(period: Period) -> Steps { steps_for(period.end - period.start, 40, 
 fn plan_for(days: [Int]) -> List<Period> {
   cash_outs = days.map(n => CashOut { date: day(n) })
   policy = Policy { guarantee: 1.0, maturity: day(40), fee: 0.0, cash_outs }
-  plan(policy, Market { today: day(0), fund: 1.0, interest: 0.0, volatility: 0.1 })
+  plan(policy, Market { today: day(0), fund: 1.0, interest: 0.0, volatility: 0.1 }, 40)
 }
 
 fn outline(days: [Int]) -> List<(Int, Int, Int)> {

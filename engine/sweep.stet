@@ -44,9 +44,11 @@ pub fn stops(
   periods: [Period],
   edit pace: Pace,
 ) -> (List<Stop>, Int) {
+  require periods.size > 0
+
   claim result.0.size == periods.size + 1
   claim every i, period in periods { starts(result.0[i], period, policy, market.fund) }
-  claim result.0[periods.size].basis.day == market.days_until(policy.maturity)
+  claim result.0[periods.size].basis.day == periods[periods.size - 1].end
   claim result.0[periods.size].basis.paid == Payout { share: 1.0, floor: policy.guarantee }
 
   // A period's deaths are paid at the stop that ends it.
@@ -75,7 +77,7 @@ pub fn stops(
   }
 
   last = Due { leaving: Payout { share: 1.0, floor: policy.guarantee }, lapses: nobody, deaths }
-  found.push(rates.stop(last, market.fund, market.days_until(policy.maturity), elapsed))
+  found.push(rates.stop(last, market.fund, periods[periods.size - 1].end, elapsed))
   (found, 2 * pairs)
 }
 
