@@ -15,6 +15,7 @@ None.
 9. Raising a fixed charge never raises the value, apart from rounding.
 10. Entering a band in its yearly pieces never changes an answer.
 11. Take the first band or yearly piece whose q is 100%, and that ends after today and after every cash-out date. Moving maturity later than its end never changes an answer.
+12. With the default options, a policy with no bands and one cash-out date is valued to within 0.02%, and its delta to within 0.01, however close that date is to today or to maturity. Advice to leave loses less than 0.02%. This covers terms of up to 40 years, volatility from 5% to 30%, interest and fees from 0 to 6%, charges up to a tenth of the fund, and a guarantee and floor up to twice the fund.
 
 ## Other rules
 - Where rule 11 finds a day before maturity, that day stands for maturity in rule 2, in the range over which boundaries are sought, and in deciding whether amounts are too large. Every other refusal goes by the terms as they were entered.

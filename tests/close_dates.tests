@@ -1,7 +1,10 @@
 // Dates that are close to today or to maturity. The numbered cases are the owner's.
 
 import cashout { Band, CashOut, Market, Policy }
-import ./samples { day, january, market, policy }
+import random
+import ./formula
+import ./integral
+import ./samples { day, january, market, policy, with_cash_outs }
 
 fn maturing_in(year: Int, cash_out: CashOut) -> Policy {
   Policy { guarantee: 100.0, maturity: january(year), fee: 0.02, cash_outs: [cash_out] }
@@ -32,4 +35,65 @@ test "case 4: a floor in two days, with both charges, deaths and lapses" {
 test "case 7: a calm fund a day from maturity" {
   found = cashout.value(policy(1), market(99.96, volatility: 0.005))
   expect found.value.is_near(99.9927, 0.0002) and found.delta.is_near(0.077, 0.002)
+}
+
+// A number in the range, which is at one of its ends half of the time.
+fn up_to(edit rng: random.Rng, low: F64, high: F64) -> F64 {
+  low + (high - low) * (2.0 * rng.float() - 0.5).clamp(0.0, 1.0)
+}
+
+// From none of the days to all of them, and as often under a week as from one week to seven.
+fn some_of(edit rng: random.Rng, days: Int) -> Int {
+  drawn = F64(days + 2).pow(rng.float()).to_int() else panic("it's under days + 2")
+  drawn - 1
+}
+
+// Any terms that rule 12 of NOTES.md covers. The floor is often just where it bends the value near
+// the fund, or near the guarantee, which is where a grid does worst.
+fn covered_terms(edit rng: random.Rng) -> (Policy, Market) {
+  term = if rng.below(3) == 0 { 1 + some_of(edit rng, 14_609) } else { 14_610 - rng.below(4000) }
+  gap = some_of(edit rng, if rng.below(2) == 0 { term } else { min(term, 20) })
+  is_early = rng.below(2) == 0
+  volatility = up_to(edit rng, 0.05, 0.3)
+  guarantee = up_to(edit rng, 0.0, 200.0)
+  charge = up_to(edit rng, 0.0, 0.1)
+  fixed_charge = if rng.below(3) == 0 { up_to(edit rng, 0.0, 10.0) } else { 0.0 }
+  bend = if is_early { 100.0 * (1.0 - charge) - fixed_charge } else { guarantee }
+  deviation = volatility * (F64(gap + 1) / 365.0).sqrt()
+  near_bend = min(bend * (deviation * (3.0 * rng.float() - 1.5)).exp(), 200.0)
+  floor = if rng.below(4) == 0 { up_to(edit rng, 0.0, 200.0) } else { near_bend }
+  leaving = CashOut {
+    date: day(if is_early { gap } else { term - gap }),
+    charge,
+    fixed_charge,
+    floor,
+    lapse: if rng.below(3) == 0 { up_to(edit rng, 0.0, 1.0) } else { 0.0 },
+  }
+
+  contract = with_cash_outs([leaving], policy(term, guarantee, up_to(edit rng, 0.0, 0.06)))
+  (contract, market(100.0, up_to(edit rng, 0.0, 0.06), volatility))
+}
+
+test "with one cash-out date, the value is within 0.02% and delta within 0.01" (seed: u32) {
+  var rng = random.new(seed)
+  (contract, now) = covered_terms(edit rng)
+  found = cashout.value(contract, now)
+  exact = integral.answer(contract, now)
+  expect found.value.is_near(exact.value, 0.0002 * exact.value)
+  expect found.delta.is_near(exact.delta, 0.01)
+}
+
+test "a calm fund gets the formula's delta, however near it is to its guarantee" (seed: u32) {
+  var rng = random.new(seed)
+  days = 1 + some_of(edit rng, 1000)
+  years = F64(days) / 365.0
+  volatility = 0.001 * 50.0.pow(rng.float())
+  fund = 100.0 * (volatility * years.sqrt() * (6.0 * rng.float() - 3.0) - 0.01 * years).exp()
+  now = market(fund, 0.03, volatility)
+
+  // A cash-out that pays nothing changes nothing, but its boundary has to be sought.
+  worthless = CashOut { date: day(rng.below(days + 1)), charge: 1.0 }
+  found = cashout.value(with_cash_outs(List.filled(each(0, 1), worthless), policy(days)), now)
+  exact = formula.held(now, 100.0, 0.02, days)
+  expect found.value.is_near(exact.value, 0.001) and found.delta.is_near(exact.delta, 0.004)
 }
