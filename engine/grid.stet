@@ -66,6 +66,48 @@ pub fn Grid.new(levels: Size, spacing: F64, payout: Payout) -> Grid {
   Grid { multiples, spacing, outline, window, first: 0, scratch }
 }
 
+// The same values, with `ratio` levels in the place of each. Between two of the old levels, the
+// value is taken to be a straight line in the fund, so no money is made or lost.
+pub fn Grid.refined(self, ratio: Int) -> Grid {
+  require ratio >= 1
+
+  claim result.levels() == @levels() * ratio and identical(result.taken, @taken)
+  claim if @is_whole() { result.is_whole() }
+
+  size = min(@window.levels() + lanes, @levels())
+  first = (@first - 1).clamp(0, @levels() - size)
+  parts = List.filled_by(ratio, i => (@spacing * F64(i) / F64(ratio)).expm1() / @spacing.expm1())
+  @resampled(@levels() * ratio, first * ratio, size * ratio, (edit values) => {
+    for at in 0..size {
+      below = @value(first + at)
+      rise = @rise_from(first + at)
+      for i, edit value in values[at * ratio..][..ratio] { value = below + parts[i] * rise }
+    }
+  })
+}
+
+// How much more the next level is worth. Past the highest, the last straight line carries on.
+inline fn Grid.rise_from(self, level: Int) -> F64 {
+  if level + 1 < @levels() { return @value(level + 1) - @value(level) }
+  (@value(level) - @value(level - 1)) * @spacing.exp()
+}
+
+// A grid that spreads another number of levels over the same funds. `write` fills in its window.
+inline fn Grid.resampled(
+  self,
+  levels: Size,
+  first: Size,
+  size: Size,
+  write: fn(edit [F64]),
+) -> Grid {
+  spacing = @spacing * (F64(@levels()) / F64(levels))
+  multiples = ladder_of_multiples(levels, spacing)
+  var scratch = List.filled(levels, 0.0)
+  write(edit scratch[first..first + size])
+  window = Rows.new(scratch[first..first + size], multiples[first..first + size], levels)
+  Grid { multiples, spacing, outline: @outline, window, first, scratch, taken: @taken }
+}
+
 // Each level's multiple. Most are the product of two exponentials, so that few have to be taken.
 fn ladder_of_multiples(levels: Size, spacing: F64) -> List<F64> {
   claim result.size == levels and result[levels / 2] == 1.0

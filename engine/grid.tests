@@ -91,3 +91,19 @@ test "holders are paid off inside the window and outside it" (changes: List<Chan
     }
   }
 }
+
+test "a finer grid joins the old values with straight lines, wherever the window is" (lowest: u8) {
+  ratio = each(2, 16)
+  var grid = Grid.new(320, 0.01, Payout { share: 1.0, floor: each(0.0, 1.0) })
+  highest = min(Int(lowest) + 100, 319)
+  grid.step_back(Stencil.new(Steps.covering(1.0, 0.5).weights), 40, lowest, highest)
+  grid.blend_with(kinked, Split.paying(0.5))
+  finer = grid.refined(ratio)
+  expect finer.levels() == 320 * ratio and finer.multiple(160 * ratio) == 1.0
+  for level, value in finer.all_values() {
+    below = min(level / ratio, 318)
+    part = (finer.multiple(level) - grid.multiple(below))
+      / (grid.multiple(below + 1) - grid.multiple(below))
+    expect value.is_near((1.0 - part) * grid.value(below) + part * grid.value(below + 1), 1e-13)
+  }
+}
