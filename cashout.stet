@@ -5,9 +5,10 @@ pub module
 
 import ./engine/boundary { Search }
 import ./engine/delta
+import ./engine/fineness
 import ./engine/layout { Layout }
 import ./engine/mortality
-import ./engine/pace { Pace }
+import ./engine/pace { Pace, Spreading }
 import ./engine/pieces
 import ./engine/schedule
 import ./engine/sweep { Sweep }
@@ -86,7 +87,7 @@ pub fn value(policy: Policy, market: Market, options: Options = Options {}) -> V
   }
 
   // Each band's end between today and maturity starts exactly one of the periods that are stepped.
-  claim before sweep.stops(_, _, cut, _) {
+  claim before sweep.stops(_, _, cut, _, _) {
     every band in policy.mortality {
       if 0 < market.days_until(band.end) < market.days_until(policy.maturity) {
         any i in 0..cut.size {
@@ -113,12 +114,13 @@ pub fn value(policy: Policy, market: Market, options: Options = Options {}) -> V
       or any period in periods { period.cash_out == i }
   }
 
-  var strides = Pace.new(term, shape.variance, shape.up_share)
-  (stops, steps) = sweep.stops(policy, market, periods, edit strides)
+  grids = fineness.of_periods(periods, shape, term)
+  var strides = Pace.new(Spreading { term, variance: shape.variance, spacing: shape.spacing })
+  (stops, steps) = sweep.stops(policy, market, periods, grids, edit strides)
   search = Search { reach: shape.reach, margin: rounding_error(steps) }
 
-  var state = Sweep.new(shape, search, stops[periods.size]), boundaries = List<Boundary>()
-  var moving_delta: F64? = none
+  var state = Sweep.new(shape, search, stops[periods.size], grids[periods.size - 1])
+  var boundaries = List<Boundary>(), moving_delta: F64? = none
   boundaries.reserve_exact(min(periods.size - 1, policy.cash_outs.size))
   for i, period in reverse periods {
     invariant state.day == stops[i].basis.day
@@ -146,7 +148,10 @@ pub fn value(policy: Policy, market: Market, options: Options = Options {}) -> V
       market.days_until(boundaries[k].date) < market.days_until(boundaries[k - 1].date)
     }
 
-    state.step_back(strides.stride(period), stops[..=i + 1])
+    state.step_back(strides.stride(period, grids[i]), stops[..=i + 1])
+
+    // What's paid on a date has to bend the finer of the two grids that meet there.
+    if i > 0 { state.refine(grids[i - 1]) }
     if period.start == 0 and period.end > 0 and shape.variance > 0.0 {
       moving_delta = delta.of_moving_fund(state.grid, stops[i], market.fund, search.margin)
     }

@@ -22,6 +22,9 @@ pub type Grid {
   multiples: List<F64>,
   pub readonly spacing: F64,  // The logarithm of the ratio between neighboring funds.
 
+  // How many levels have taken the place of each of the layout's.
+  pub readonly fineness: Int = 1,
+
   // The value outside the window.
   pub readonly outline: Outline,
 
@@ -52,7 +55,7 @@ pub spec fn Grid.covers(self, payout: Payout) -> Bool {
 pub fn whole_rows(levels: u32) -> Size { Int(levels).round_up(lanes) }
 
 // Each value starts at the payout for its multiple.
-pub fn Grid.new(levels: Size, spacing: F64, payout: Payout) -> Grid {
+pub fn Grid.new(levels: Size, spacing: F64, payout: Payout, fineness: Int = 1) -> Grid {
   require levels >= min_levels, levels % lanes == 0
 
   claim result.levels() == levels
@@ -63,7 +66,7 @@ pub fn Grid.new(levels: Size, spacing: F64, payout: Payout) -> Grid {
   var scratch = List.filled(levels, 0.0)
   fill(edit scratch[..min_levels], multiples[..min_levels], outline)
   window = Rows.new(scratch[..min_levels], multiples[..min_levels], levels)
-  Grid { multiples, spacing, outline, window, first: 0, scratch }
+  Grid { multiples, spacing, fineness, outline, window, first: 0, scratch }
 }
 
 // The same values, with `ratio` levels in the place of each. Between two of the old levels, the
@@ -105,7 +108,8 @@ inline fn Grid.resampled(
   var scratch = List.filled(levels, 0.0)
   write(edit scratch[first..first + size])
   window = Rows.new(scratch[first..first + size], multiples[first..first + size], levels)
-  Grid { multiples, spacing, outline: @outline, window, first, scratch, taken: @taken }
+  fineness = @fineness * levels / @levels()
+  Grid { multiples, spacing, fineness, outline: @outline, window, first, scratch, taken: @taken }
 }
 
 // Each level's multiple. Most are the product of two exponentials, so that few have to be taken.
@@ -138,6 +142,9 @@ simd fn fill(edit values: [F64], multiples: [F64], outline: Outline) {
 }
 
 pub inline fn Grid.levels(self) -> Int { @multiples.size }
+
+// Puts a stop's time in terms of this grid's levels.
+pub inline fn Grid.time(self, time: F64) -> F64 { time * F64(@fineness * @fineness) }
 
 // The level whose multiple is exactly 1.
 pub inline fn Grid.center(self) -> Int { @levels() / 2 }

@@ -7,7 +7,7 @@
 import ./grid
 import ./mortality { BandEnd }
 import ./stencil { max_run }
-import ./steps { Share, Variance }
+import ./steps { Variance }
 import ./terms { CashOut, Market, Options, Policy, Problem, years }
 
 // The grid is accurate for this many standard deviations on each side of its center. It goes on for
@@ -17,14 +17,16 @@ const deviations = 4.0
 // A float holds magnitudes from about e^-708 to e^709. This leaves room for the sums in a step.
 const max_exponent = 700.0
 
+// A finer grid reaches up to a level higher, so levels that are further apart than this aren't cut.
+pub const max_cut_spacing = 1.0
+
 pub type RunLength = Int where 1 <= it <= max_run
 
 pub data Layout {
   levels: Size,
-  spacing: F64,        // The logarithm of the ratio between neighboring funds.
-  reach: Size,         // How many levels on each side of the center are accurate.
-  variance: Variance,  // From today until maturity.
-  up_share: Share,
+  spacing: F64,             // The logarithm of the ratio between neighboring funds.
+  reach: Size,              // How many levels on each side of the center are accurate.
+  variance: Variance,       // From today until maturity.
   longest_run: RunLength,   // The most pairs of steps that the grid may take in one call.
   has_fixed_charges: Bool,  // On some date that hasn't passed.
 }
@@ -77,17 +79,13 @@ pub fn Layout.new(
   reach = (accurate_width / width * F64(levels_above_center)).ceil().to_int(0, levels_above_center)
     else panic("the accurate part is within the grid")
 
-  // A rise gains more than a fall loses. This share makes them cancel exactly, so that the grid
-  // neither creates money nor loses it.
-  up_share = 1.0 / (1.0 + spacing.exp())
   variance = (deviation / spacing).powi(2)
   Layout {
     levels,
     spacing,
     reach,
     variance,
-    up_share,
-    longest_run: longest_run(exponent),
+    longest_run: longest_run(exponent + max_cut_spacing),
     has_fixed_charges: largest_charge > 0.0,
   }
 }
@@ -95,7 +93,7 @@ pub fn Layout.new(
 // During a run, values may grow 4 times with each pair of steps, or by less than e^1.4. They start
 // below twice e^exponent, and must stay below e^709.7.
 fn longest_run(exponent: F64) -> RunLength {
-  require 0.0 <= exponent <= max_exponent
+  require 0.0 <= exponent <= max_exponent + max_cut_spacing
 
   claim exponent + 1.4 * F64(result) <= 709.001
 

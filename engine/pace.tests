@@ -4,11 +4,12 @@ fn numbers(stride: Stride) -> (Int, Int, [F64; 4]) {
 }
 
 test "a remembered stride is the same as a fresh one" (lengths: List<u8>) {
-  var pace = Pace.new(255, 700.0, 0.4)
+  spreading = Spreading { term: 255, variance: 700.0, spacing: 0.4 }
+  var pace = Pace.new(spreading)
   for length in lengths {
-    days = Int(length) % 12
-    fresh = Stride.new(days, 255, 700.0, 0.4)
-    remembered = pace.stride(Period { start: 3, end: i32(3 + days), cash_out: none })
+    (days, fineness) = (Int(length) % 12, 1 + Int(length) / 128)
+    fresh = Stride.new(days, fineness, spreading)
+    remembered = pace.stride(Period { start: 3, end: i32(3 + days), cash_out: none }, fineness)
     expect numbers(remembered) == numbers(fresh)
   }
 }

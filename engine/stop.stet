@@ -23,7 +23,8 @@ pub data Basis {
 }
 
 // A day on which the policy may end. Its payout is in the grid's terms: today's money, for a
-// level's multiple in place of its fund. Its time is the sum of `Steps.spread` from today.
+// level's multiple in place of its fund. Its time is the sum of `Steps.spread` from today, on the
+// layout's own grid.
 pub type Stop {
   pub readonly payout: Payout,
   pub readonly lapses: Split,  // Those who have to take the payout.

@@ -2,6 +2,7 @@
 
 import time { Date }
 import ./boundary { Boundary, Search, Stretch, Threshold }
+import ./fineness { Fineness }
 import ./grid { Grid }
 import ./growth { Growth }
 import ./layout { Layout, RunLength }
@@ -42,9 +43,10 @@ pub fn stops(
   policy: Policy,
   market: Market,
   periods: [Period],
+  fineness: [Fineness],
   edit pace: Pace,
 ) -> (List<Stop>, Int) {
-  require periods.size > 0
+  require periods.size > 0, fineness.size == periods.size
 
   claim result.0.size == periods.size + 1
   claim every i, period in periods { starts(result.0[i], period, policy, market.fund) }
@@ -70,8 +72,12 @@ pub fn stops(
     }
 
     found.push(rates.stop(due, market.fund, period.start, elapsed))
-    stride = pace.stride(period)
+    stride = pace.stride(period, fineness[at])
     elapsed += stride.spread
+    if at > 0 and fineness[at - 1] > fineness[at] {
+      elapsed += tail.regridding_time / F64(fineness[at] * fineness[at])
+    }
+
     pairs += stride.pairs
     deaths = deaths_during(period, policy)
   }
@@ -114,22 +120,23 @@ pub type Sweep {
   }
   claim if @has_fixed_charges { @grid.is_whole() }
 
-pub fn Sweep.new(shape: Layout, search: Search, maturity: Stop) -> Sweep {
+pub fn Sweep.new(shape: Layout, search: Search, maturity: Stop, fineness: Fineness) -> Sweep {
   claim result.day == maturity.basis.day and result.grid.covers(maturity.payout)
   claim result.longest_run == shape.longest_run
     and result.has_fixed_charges == shape.has_fixed_charges
   claim Rows.step_back never called
 
-  var values = Grid.new(shape.levels, shape.spacing, maturity.payout)
+  spacing = shape.spacing / F64(fineness)
+  var values = Grid.new(shape.levels * fineness, spacing, maturity.payout, fineness)
   if shape.has_fixed_charges { values.widen() }
-  low = Tail.new(:low, values, maturity.time)
-  high = Tail.new(:high, values, maturity.time)
+  low = Tail.new(:low, values, values.time(maturity.time))
+  high = Tail.new(:high, values, values.time(maturity.time))
   Sweep {
     grid: values,
     day: proof_only(maturity.basis.day),
     low,
     high,
-    search,
+    search: Search { ..search, reach: search.reach * fineness },
     longest_run: shape.longest_run,
     has_fixed_charges: shape.has_fixed_charges,
   }
@@ -168,7 +175,8 @@ pub inline fn Sweep.step_back(edit self, period: Stride, remaining: [Stop]) {
   end = remaining[ahead.size]
   @pay_off(end.death_payout, end.deaths)
 
-  whole = Run { from: end.time, until: ahead[ahead.size - 1].time, stops: ahead }
+  start = ahead[ahead.size - 1]
+  whole = Run { from: @grid.time(end.time), until: @grid.time(start.time), stops: ahead }
   if period.pairs > @longest_run {
     @take_runs(period.stencil, period.pairs, whole)
   } else if period.pairs > 0 {
@@ -209,6 +217,23 @@ inline fn Sweep.take_run(edit self, stencil: Stencil, pairs: Int, run: Run) {
 
   // If the edges have crossed, then no level both bends and matters.
   @grid.step_back(stencil, pairs, min(lowest, highest), highest)
+}
+
+// Carries on with a grid of this fineness, if that's finer.
+pub inline fn Sweep.refine(edit self, fineness: Fineness) {
+  claim @day == old @day
+
+  if fineness > @grid.fineness { @regrid(@grid.refined(fineness / @grid.fineness)) }
+}
+
+fn Sweep.regrid(edit self, take other: Grid) {
+  proved require not @has_fixed_charges or other.is_whole()
+
+  ratio = F64(other.fineness) / F64(@grid.fineness)
+  @low.regrid(:low, other, ratio)
+  @high.regrid(:high, other, ratio)
+  @search.reach = @search.reach / @grid.fineness * other.fineness
+  @grid = other
 }
 
 // Pays the lapses and lets the rest choose. Returns where leaving pays better than staying.
@@ -273,6 +298,6 @@ inline fn settle(
   if not side.can_win(stop.payout, staying.outline.best, search.margin) { return :nowhere }
   leaving = side.piece(stop.payout, search.margin)
   (level, threshold) = search.threshold(side, staying, stop.center_fund, leaving, end.anchor)
-  end.restart(level, stop.time)
+  end.restart(level, staying.time(stop.time))
   threshold
 }

@@ -23,6 +23,11 @@ const deviations = 7.0
 // Over this little time, it's enough to know that a bend moves at most a level with each step.
 const short_time = 5.0
 
+// A change of grid moves a bend by up to one of the coarser grid's levels. On that grid it counts
+// for this much time, which is ample, and means that no short time includes one.
+pub const regridding_time = short_time
+
+// Its levels and times are those of the grid that's in use.
 pub type Tail {
   // At the time `since`, the value was straight from this level outward.
   pub readonly anchor: Int,
@@ -50,6 +55,18 @@ pub inline fn Tail.restart(edit self, level: Int, now: F64) {
   self = Tail { anchor: level, since: now }
 }
 
+// The grid has been replaced by one with `ratio` times as many levels.
+pub fn Tail.regrid(edit self, side: Side, grid: Grid, ratio: F64) {
+  anchor = (F64(@anchor) * ratio).to_int() else panic("it's a level of the grid")
+  self = Tail {
+    anchor: (anchor + side.outward).clamp(0, grid.levels() - 1),
+    since: @since * ratio * ratio,
+    target: @target.map(it => {
+      Target { level: it.level * ratio + F64(2 * side.outward), time: it.time * ratio * ratio }
+    }),
+  }
+}
+
 // A payout may have put a bend past the anchor.
 pub inline fn Tail.follow_bend(edit self, side: Side, grid: Grid, outline: Outline) {
   level = grid.past_bend(side, outline, @anchor)
@@ -66,8 +83,9 @@ pub data Run { from: F64, until: F64, stops: [Stop] }
 pub inline fn Tail.edge_for(edit self, side: Side, grid: Grid, run: Run, margin: F64) -> Int {
   if run.until >= @edge_until { return @edge }
   next = run.stops[run.stops.size - 1]
-  if @since - next.time <= short_time and side.can_win(next.payout, grid.outline.best, margin) {
-    return @level_at(side, grid, steps_within(@since - next.time))
+  time = @since - grid.time(next.time)
+  if time <= short_time and side.can_win(next.payout, grid.outline.best, margin) {
+    return @level_at(side, grid, steps_within(time))
   }
 
   @plan_edge(side, grid, run, margin)
@@ -119,7 +137,7 @@ inline fn Tail.find_target(self, side: Side, grid: Grid, stops: [Stop], margin: 
     best = preview.outline.best
     moved = preview.outline.raised_to(other.part(stop.payout))
     if side.can_win(stop.payout, best, margin) {
-      time = @since - stop.time
+      time = @since - grid.time(stop.time)
       distance = if side is :low and moved.low_piece().slope > 0.0 {
         // A floor may first beat a slope anywhere, so all that isn't straight has to be stepped.
         deviations * time.sqrt()
@@ -129,7 +147,10 @@ inline fn Tail.find_target(self, side: Side, grid: Grid, stops: [Stop], margin: 
       }
 
       bend = F64(grid.past_bend(side, moved, preview.anchor))
-      return Target { level: bend + F64(side.outward) * (distance + 1.0), time: stop.time }
+      return Target {
+        level: bend + F64(side.outward) * (distance + 1.0),
+        time: grid.time(stop.time),
+      }
     }
 
     if other.strength(stop.payout) > other.strength(best) {

@@ -15,32 +15,38 @@ pub fn value(entered: Policy, market: Market, options: Options) -> Plain {
   dates = market.today.through(policy.maturity)
   term = dates.size - 1
   size = Int(options.levels).round_up(8)
-  center = size / 2
   deviation = market.volatility * (F64(term) / 365.0).sqrt()
-  spacing = (max(4.0 * deviation, options.span.ln()) + 4.0 * deviation) / F64(center - 1)
+  coarse = (max(4.0 * deviation, options.span.ln()) + 4.0 * deviation) / F64(size / 2 - 1)
+  days = List
+    .filled_by(term + 1, day => day)
+    .filter(day => day == 0 or is_contract_date(policy, dates[day]))
+  plan = Plan { days, size, spacing: coarse, variance: (deviation / coarse).powi(2) }
 
-  var values =
-    funds_on(term, policy, market, size, spacing).map(fund => max(fund, policy.guarantee))
+  var grid = plan.grid_until(term)
+  var values = funds_on(term, policy, market, grid).map(fund => max(fund, policy.guarantee))
   var choices = List<Choices>(), later = term, all_steps = 0, staying = List<F64>()
-  for day, date in reverse dates {
-    cash_out = policy.cash_outs.first_where(it => it.date == date)
-    if day > 0 and not is_contract_date(policy, date) { continue }
-
+  for day in reverse days {
+    cash_out = policy.cash_outs.first_where(it => it.date == dates[day])
     if day < later {
       if deaths(policy, dates[later], later - day) is some(dead) {
-        funds = funds_on(later, policy, market, size, spacing)
+        funds = funds_on(later, policy, market, grid)
         for i, edit worth in values {
           worth = dead.survival * worth + dead.chance * max(funds[i], dead.benefit)
         }
       }
 
       years = F64(later - day) / 365.0
-      variance = (deviation / spacing).powi(2) * (F64(later - day) / F64(term))
+      variance = (deviation / grid.spacing).powi(2) * (F64(later - day) / F64(term))
       var steps = 2
       while variance / F64(steps) > 0.5 { steps += 2 }
       discount = (-market.interest * years / F64(steps)).exp()
       for _ in 0..steps {
-        values = step_back(values, variance / F64(steps), spacing, discount)
+        values = step_back(values, variance / F64(steps), grid.spacing, discount)
+      }
+
+      if day > 0 and plan.grid_until(day).size > grid.size {
+        values = moved(values, grid, plan.grid_until(day))
+        grid = plan.grid_until(day)
       }
 
       all_steps += steps
@@ -49,8 +55,8 @@ pub fn value(entered: Policy, market: Market, options: Options) -> Plain {
 
     if day == 0 { staying = values }
     if cash_out is some(terms) {
-      funds = funds_on(day, policy, market, size, spacing)
-      levels = List.filled_by(size, i => {
+      funds = funds_on(day, policy, market, grid)
+      levels = List.filled_by(grid.size, i => {
         leaving = max((1.0 - terms.charge) * funds[i] - terms.fixed_charge, terms.floor)
         Level { fund: funds[i], staying: values[i], leaving }
       })
@@ -63,7 +69,8 @@ pub fn value(entered: Policy, market: Market, options: Options) -> Plain {
     }
   }
 
-  funds = funds_on(0, policy, market, size, spacing)
+  funds = funds_on(0, policy, market, grid)
+  center = grid.size / 2
   tie = 1.0 + 1e-12 + 1e-15 * F64(all_steps)
   now = policy.cash_outs.first_where(it => it.date == market.today)
     else CashOut { date: market.today, charge: 1.0 }
@@ -78,6 +85,42 @@ pub fn value(entered: Policy, market: Market, options: Options) -> Plain {
   }
 
   Plain { value: values[center], delta, steps: all_steps, choices }
+}
+
+data Grid { size: Int, spacing: F64 }
+
+// `days` are today and the contract dates. The rest is for the grid that the options ask for.
+data Plan { days: List<Int>, size: Int, spacing: F64, variance: F64 }
+
+// The grid for the period that ends on this day.
+fn Plan.grid_until(self, day: Int) -> Grid {
+  count = @days.find(day) else panic("it's a contract date")
+  @grid_for(day, count)
+}
+
+// The coarsest grid on which that many days have a variance of a 32nd of the plan's size, within
+// the limits that NOTES.md gives for the `count`th period.
+fn Plan.grid_for(self, days: Int, count: Int) -> Grid {
+  var cuts = 1
+  while @variance > 0.0
+      and @spacing <= 1.0
+      and @variance * F64(cuts * cuts * days) < F64(@size * @days[@days.size - 1]) / 32.0
+      and 2 * cuts * count <= 128
+      and @spacing / F64(2 * cuts) >= 5e-6 {
+    cuts *= 2
+  }
+
+  Grid { size: @size * cuts, spacing: @spacing / F64(cuts) }
+}
+
+// Reads each new level's value from the straight line through two of the old.
+fn moved(values: [F64], from: Grid, to: Grid) -> List<F64> {
+  List.filled_by(to.size, i => {
+    below = min(i * from.size / to.size, from.size - 2)
+    past = F64(i * from.size - below * to.size) / F64(to.size)
+    part = (past * from.spacing).expm1() / from.spacing.expm1()
+    values[below] + part * (values[below + 1] - values[below])
+  })
 }
 
 fn is_contract_date(policy: Policy, date: Date) -> Bool {
@@ -151,7 +194,8 @@ fn foreseen(policy: Policy, market: Market) -> Sloped {
   worth
 }
 
-fn funds_on(day: Int, policy: Policy, market: Market, size: Int, spacing: F64) -> List<F64> {
+fn funds_on(day: Int, policy: Policy, market: Market, grid: Grid) -> List<F64> {
+  Grid { size, spacing } = grid
   growth = (market.interest - policy.fee) * F64(day) / 365.0
   List.filled_by(size, i => market.fund * (growth + F64(i - size / 2) * spacing).exp())
 }
