@@ -2,6 +2,7 @@
 
 import cashout { Band, CashOut, Market, Policy }
 import random
+import time { Date }
 import ./formula
 import ./integral
 import ./samples { day, january, market, policy, with_cash_outs }
@@ -30,6 +31,15 @@ test "case 4: a floor in two days, with both charges, deaths and lapses" {
   leaving = CashOut { date: day(2), charge: 0.01, fixed_charge: 1.0, floor: 100.0, lapse: 0.1 }
   mortality = List.filled_by(30, i => Band { end: january(2028 + i), q: 0.01, benefit: 100.0 })
   expect_answer(Policy { ..maturing_in(2057, leaving), mortality }, market(101.0), 100.205, 0.250)
+}
+
+test "case 5: a holder isn't told to leave at a loss on the day before maturity" {
+  contract =
+    maturing_in(2057, CashOut { date: Date { year: 2057, month: 1, day: 6 }, floor: 100.3 })
+  boundary = cashout.value(contract, market(91.0)).boundaries[0]
+  expect boundary.below is :at(fund) and fund.is_near(99.76, 0.05)
+  expect boundary.favors_leaving(each(99.5, 104.0)) == true
+  expect boundary.favors_leaving(each(100.0, 101.0)) == false
 }
 
 test "case 7: a calm fund a day from maturity" {
