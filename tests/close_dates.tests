@@ -1,6 +1,6 @@
 // Dates that are close to today or to maturity. The numbered cases are the owner's.
 
-import cashout { Band, CashOut, Market, Policy }
+import cashout { Band, Boundary, CashOut, Market, Policy }
 import random
 import time { Date }
 import ./formula
@@ -91,6 +91,40 @@ test "with one cash-out date, the value is within 0.02% and delta within 0.01" (
   exact = integral.answer(contract, now)
   expect found.value.is_near(exact.value, 0.0002 * exact.value)
   expect found.delta.is_near(exact.delta, 0.01)
+}
+
+// Staying curves upward as the fund rises, so each of leaving's two straight pieces loses the most
+// at an end of the funds where it's advised.
+fn worst_loss(contract: Policy, now: Market, boundary: Boundary) -> F64 {
+  CashOut { charge, fixed_charge, floor, .. } = contract.cash_outs[0]
+  var funds: List<F64> = [
+    boundary.lowest_fund,
+    boundary.highest_fund,
+    (floor + fixed_charge) / (1.0 - charge),
+  ]
+  if boundary.below is :at(fund) { funds.push(fund * (1.0 - 1e-12)) }
+  if boundary.above is :at(fund) { funds.push(fund * (1.0 + 1e-12)) }
+  var worst = 0.0
+  for fund in funds.filter(it => boundary.favors_leaving(it) == true) {
+    (leaving, staying) = integral.choices(contract, now, fund)
+    worst = max(worst, 1.0 - leaving / staying)
+  }
+
+  worst
+}
+
+test "with one cash-out date, advice to leave loses less than 0.02%" (seed: u32) {
+  var rng = random.new(seed)
+  (contract, now) = covered_terms(edit rng)
+  expect worst_loss(contract, now, cashout.value(contract, now).boundaries[0]) < 0.0002
+}
+
+// Drawn terms seldom put the threshold where the grid is at its worst, so this tries it everywhere.
+test "advice just before the longest maturity loses less than 0.02%, wherever the levels fall" {
+  now = market(100.0 * (0.005 * F64(each(0..6))).exp(), 0.03, 0.3)
+  (gap, floor) = each((1, 100.3), (2, 101.0), (7, 101.5), (30, 103.0), (90, 106.0), (120, 107.0))
+  contract = with_cash_outs([CashOut { date: day(14_610 - gap), floor }], policy(14_610))
+  expect worst_loss(contract, now, cashout.value(contract, now).boundaries[0]) < 0.0002
 }
 
 test "a calm fund gets the formula's delta, however near it is to its guarantee" (seed: u32) {
