@@ -28,7 +28,7 @@ None.
 - The fund must be above 0, and a charge on the fund, a lapse share and a q from 0 to 1. Interest may be negative. The guarantee, fee, fixed charges, floors, benefits and volatility may be 0, but not less.
 - A tie counts as staying. Leaving has to win by more than rounding could explain, which on the default grid is about 1 part in 10^11 of the amount before any fixed charge.
 - Boundaries are sought within 4 standard deviations (over the whole term) of the fund's expected value on that date, or within `span` if that's wider.
-- A period that ends close to today is stepped on a finer grid. Its levels are cut in two until the fund's variance from today to its end is `levels` / 32, with a level as the unit. The nth period is cut at most 128 / n times finer, levels are never cut closer than 0.0005%, and those that are over e times apart aren't cut.
+- A period that ends close to today is stepped on a finer grid. Its levels are cut in two until the fund's variance from today to its end is `levels` / 32, with a level as the unit. So are the periods from a cash-out date to a close maturity, by the variance between those. The nth period from either end is cut at most 128 / n times finer, levels are never cut closer than 0.0005%, and those that are over e times apart aren't cut.
 - `levels` is at least 32, and is rounded up to a multiple of 8. `span` is at least 1.01.
 - Terms are refused if some amount on the way could pass e^700, or a fund could fall below e^-700. A fixed charge that hasn't passed counts like a floor. So does the benefit of a band that has a q above 0 and a day between today and maturity, even if nobody would be left to get it.
 - If leaving wins today, or the fund can't move (on the day of maturity, or with no volatility), delta is the value's exact slope. At a kink, as where a floor ties with a share of the fund, it's the mean of the slopes on either side. Otherwise it's the slope of staying, measured between the levels beside the fund, and those who lapse today count at the exact slope of the cash-out amount.

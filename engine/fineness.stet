@@ -1,7 +1,8 @@
 // Decides how fine a grid each period is stepped on.
 //
 // A grid only sees where a payout bends if the fund has time to spread over several levels before
-// an answer is read. So on the way from today to a close date, each level is cut into several.
+// an answer is read. So each level is cut into several on the way from today to a close date, and
+// from a cash-out date to a close maturity.
 
 import ./layout { Layout, max_cut_spacing }
 import ./schedule { Period }
@@ -9,7 +10,8 @@ import ./schedule { Period }
 // How many levels take the place of each of the layout's. It's a power of 2.
 pub type Fineness = Int where 1 <= it <= finest
 
-// The nth period gets at most an nth of this, which limits the work for a calm fund's many dates.
+// The nth period from either end gets at most an nth of this, which limits the work for a calm fund
+// with many dates.
 const finest = 128
 
 // Between closer levels than this, rounding would blur delta.
@@ -24,6 +26,17 @@ pub fn of_periods(periods: [Period], shape: Layout, term: Int) -> List<Fineness>
   for i, period in periods.first_items(finest) {
     if period.end > period.start { count += 1 }
     if count > 0 { found[i] = needed(period.end, term, shape, finest / count) }
+  }
+
+  // A cash-out on the day of maturity has a period that takes no time, and so isn't counted.
+  end = if periods[periods.size - 1].start == term { periods.size - 1 } else { periods.size }
+  var for_boundary: Fineness = 1
+  for i in max(end - finest, 0)..periods.size {
+    if i < end and periods[i].cash_out is not none {
+      for_boundary = needed(term - periods[i].start, term, shape, finest / (end - i))
+    }
+
+    found[i] = max(found[i], for_boundary)
   }
 
   found

@@ -27,8 +27,14 @@ test "the grid is only finer on the way from today to a close date" {
   expect for_dates([0, 1, 2, 31, 500]) == [1, 16, 8, 4, 1, 1]
 }
 
-test "a very calm fund's later periods get less, and a still one's get none" {
-  expect for_dates([1, 2, 3, 4], 1e-9) == [128, 64, 32, 32, 16]
+test "the grid is only finer on the way from a cash-out date to a close maturity" {
+  expect for_dates([3872, 4000]) == [1, 1, 1]
+  expect for_dates([3873]) == [1, 2]
+  expect for_dates([1, 3500, 3969, 3999, 4000]) == [16, 1, 1, 4, 16, 16]
+}
+
+test "a very calm fund gets less away from the ends, and a still one gets none" {
+  expect for_dates([1, 2, 3, 4], 1e-9) == [128, 64, 32, 64, 128]
   expect for_dates([1], 0.0) == [1, 1]
 }
 

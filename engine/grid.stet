@@ -89,6 +89,21 @@ pub fn Grid.refined(self, ratio: Int) -> Grid {
   })
 }
 
+// Keeps one level in each `ratio`, with its value.
+pub fn Grid.coarsened(self, ratio: Int) -> Grid {
+  require ratio >= 1
+
+  claim result.levels() == @levels() / ratio and identical(result.taken, @taken)
+  claim if @is_whole() { result.is_whole() }
+
+  levels = @levels() / ratio
+  size = min(max(@window.levels().ceil_div(ratio), min_levels).round_up(lanes), levels)
+  first = min(@first.ceil_div(ratio), levels - size)
+  @resampled(levels, first, size, (edit values) => {
+    for at, edit value in values { value = @value((first + at) * ratio) }
+  })
+}
+
 // How much more the next level is worth. Past the highest, the last straight line carries on.
 inline fn Grid.rise_from(self, level: Int) -> F64 {
   if level + 1 < @levels() { return @value(level + 1) - @value(level) }

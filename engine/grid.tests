@@ -107,3 +107,16 @@ test "a finer grid joins the old values with straight lines, wherever the window
     expect value.is_near((1.0 - part) * grid.value(below) + part * grid.value(below + 1), 1e-13)
   }
 }
+
+test "a coarser grid keeps its levels' values, wherever the window is" (lowest: u8, size: u8) {
+  ratio = each(2, 16)
+  var grid = Grid.new(512, 0.01, kinked, ratio)
+  grid.blend_with(Payout { share: 1.0, floor: 0.5 }, Split.paying(0.5))
+  grid.step_back(Stencil.new(Steps.covering(1.0, 0.5).weights), 40, lowest, Int(lowest) + size)
+  coarser = grid.coarsened(ratio)
+  expect coarser.levels() == 512 / ratio and coarser.fineness == 1
+  for level, value in coarser.all_values() {
+    expect coarser.multiple(level).is_near(grid.multiple(level * ratio), 1e-13)
+    expect value.is_near(grid.value(level * ratio), 1e-13)
+  }
+}

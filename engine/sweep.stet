@@ -74,7 +74,9 @@ pub fn stops(
     found.push(rates.stop(due, market.fund, period.start, elapsed))
     stride = pace.stride(period, fineness[at])
     elapsed += stride.spread
-    if at > 0 and fineness[at - 1] > fineness[at] {
+
+    // A change of grid counts as part of the period that has the coarser one.
+    if fineness[at] < max(fineness[max(at - 1, 0)], fineness[min(at + 1, periods.size - 1)]) {
       elapsed += tail.regridding_time / F64(fineness[at] * fineness[at])
     }
 
@@ -174,6 +176,9 @@ pub inline fn Sweep.step_back(edit self, period: Stride, remaining: [Stop]) {
   ahead = remaining[..remaining.size - 1]
   end = remaining[ahead.size]
   @pay_off(end.death_payout, end.deaths)
+  if period.days > 0 and period.fineness < @grid.fineness {
+    @regrid(@grid.coarsened(@grid.fineness / period.fineness))
+  }
 
   start = ahead[ahead.size - 1]
   whole = Run { from: @grid.time(end.time), until: @grid.time(start.time), stops: ahead }

@@ -20,7 +20,8 @@ pub fn value(entered: Policy, market: Market, options: Options) -> Plain {
   days = List
     .filled_by(term + 1, day => day)
     .filter(day => day == 0 or is_contract_date(policy, dates[day]))
-  plan = Plan { days, size, spacing: coarse, variance: (deviation / coarse).powi(2) }
+  exits = days.filter(day => policy.cash_outs.any(it => it.date == dates[day]))
+  plan = Plan { days, exits, size, spacing: coarse, variance: (deviation / coarse).powi(2) }
 
   var grid = plan.grid_until(term)
   var values = funds_on(term, policy, market, grid).map(fund => max(fund, policy.guarantee))
@@ -35,6 +36,8 @@ pub fn value(entered: Policy, market: Market, options: Options) -> Plain {
         }
       }
 
+      values = moved(values, grid, plan.grid_until(later))
+      grid = plan.grid_until(later)
       years = F64(later - day) / 365.0
       variance = (deviation / grid.spacing).powi(2) * (F64(later - day) / F64(term))
       var steps = 2
@@ -89,13 +92,17 @@ pub fn value(entered: Policy, market: Market, options: Options) -> Plain {
 
 data Grid { size: Int, spacing: F64 }
 
-// `days` are today and the contract dates. The rest is for the grid that the options ask for.
-data Plan { days: List<Int>, size: Int, spacing: F64, variance: F64 }
+// `days` are today and the contract dates, and `exits` are the cash-out dates among them. The rest
+// is for the grid that the options ask for.
+data Plan { days: List<Int>, exits: List<Int>, size: Int, spacing: F64, variance: F64 }
 
 // The grid for the period that ends on this day.
 fn Plan.grid_until(self, day: Int) -> Grid {
-  count = @days.find(day) else panic("it's a contract date")
-  @grid_for(day, count)
+  position = @days.find(day) else panic("it's a contract date")
+  from_today = @grid_for(day, position)
+  exit = @exits.last_where(it => it < day) else return from_today
+  to_maturity = @grid_for(@days[@days.size - 1] - exit, @days.count(it => it > exit))
+  if to_maturity.size > from_today.size { to_maturity } else { from_today }
 }
 
 // The coarsest grid on which that many days have a variance of a 32nd of the plan's size, within
@@ -113,9 +120,10 @@ fn Plan.grid_for(self, days: Int, count: Int) -> Grid {
   Grid { size: @size * cuts, spacing: @spacing / F64(cuts) }
 }
 
-// Reads each new level's value from the straight line through two of the old.
+// A level that's new gets its value from the straight line through two of the old.
 fn moved(values: [F64], from: Grid, to: Grid) -> List<F64> {
   List.filled_by(to.size, i => {
+    if to.size <= from.size { return values[i * from.size / to.size] }
     below = min(i * from.size / to.size, from.size - 2)
     past = F64(i * from.size - below * to.size) / F64(to.size)
     part = (past * from.spacing).expm1() / from.spacing.expm1()
