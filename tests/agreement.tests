@@ -306,6 +306,42 @@ test "contracts with fixed charges agree however far apart the levels are" (seed
   }
 }
 
+// Puts years between a contract's early dates and its late ones, so that the grid has to change on
+// the way. Its volatility and rates shrink to match, or else stay as they are.
+fn stretched_terms(edit rng: random.Rng, levels: u32) -> (Policy, Market, Options) {
+  (drawn, now, options) = mixed_terms(edit rng, levels, 1.5)
+  term = now.days_until(drawn.maturity)
+  added = (term + 1) * [3, 30, 300][rng.below(3)] % 15_000
+  last_early = rng.below(term + 1)
+  var contract = Policy { ..drawn, maturity: day(term + added) }
+  for edit cash_out in contract.cash_outs {
+    days = now.days_until(cash_out.date)
+    if days > last_early { cash_out.date = day(days + added) }
+  }
+
+  if rng.below(2) == 0 { contract = with_exits(edit rng, contract) }
+  if rng.below(4) == 0 { contract = with_fixed_charges(edit rng, contract) }
+  shrink = if rng.below(2) == 0 { 1.0 } else { F64(term + 1) / F64(term + added + 1) }
+  contract.fee *= shrink
+  (contract, market(now.fund, now.interest * shrink, now.volatility * shrink.sqrt()), options)
+}
+
+fn expect_close_dates_agree(edit rng: random.Rng, levels: u32) {
+  (contract, now, options) = stretched_terms(edit rng, levels)
+  expect_agreement(contract, now, options)
+}
+
+test "long contracts with dates close to their ends agree with the plain version" (seed: u32) {
+  var rng = random.new(seed)
+  levels = u32(32 + rng.below(300))
+  expect_close_dates_agree(edit rng, levels)
+}
+
+test "long contracts with dates close to their ends agree on the default grid" (seed: u32) {
+  var rng = random.new(seed)
+  expect_close_dates_agree(edit rng, Options {}.levels)
+}
+
 // Leaving seldom pays only between two funds in the contracts above. It often does if some dates
 // take a share, and others force holders out for a fixed charge.
 fn switching_terms(edit rng: random.Rng) -> (Policy, Market) {
