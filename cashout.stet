@@ -86,15 +86,34 @@ pub fn value(policy: Policy, market: Market, options: Options = Options {}) -> V
     }
   }
 
-  // Each band's end between today and maturity starts exactly one of the periods that are stepped.
+  // The periods that are stepped last until maturity, or until everyone has died if that's sooner.
   claim before sweep.stops(_, _, cut, _, _) {
-    every band in policy.mortality {
-      if 0 < market.days_until(band.end) < market.days_until(policy.maturity) {
-        any i in 0..cut.size {
-          every j in 0..cut.size { (cut[j].start == market.days_until(band.end)) == (j == i) }
+    cut.size > 0 and pieces.is_term(cut[cut.size - 1].end, policy, market)
+  }
+
+  // Each band's end between today and then starts exactly one of them.
+  claim before sweep.stops(_, _, cut, _, _) {
+    cut.size > 0 and every band in policy.mortality {
+      if 0 < market.days_until(band.end) < cut[cut.size - 1].end {
+        schedule.starts_just_one(market.days_until(band.end), cut)
+      }
+    }
+  }
+
+  // So does the end of each of its yearly pieces.
+  claim before sweep.stops(_, _, cut, _, _) {
+    cut.size > 0 and every band in policy.mortality {
+      every day in 1..cut[cut.size - 1].end {
+        if pieces.ends_a_piece(day, band, policy.mortality, market) {
+          schedule.starts_just_one(day, cut)
         }
       }
     }
+  }
+
+  // So no death waits more than a year to be paid.
+  claim before sweep.stops(_, _, cut, _, _) {
+    policy.mortality.size == 0 or every period in cut { period.end - period.start <= 366 }
   }
 
   terms.check_terms(policy, market, options)
@@ -103,6 +122,10 @@ pub fn value(policy: Policy, market: Market, options: Options = Options {}) -> V
   band_ends = pieces.ends_of(policy.mortality, entered_ends, market, term)
   shape = Layout.new(policy, market, options, band_ends, term)
   periods = schedule.cut_at_bands(schedule.plan(policy, market, term), band_ends, proof_only(term))
+  prove every end in band_ends {
+    end.day >= term or schedule.starts_just_one(end.day, periods)
+  }
+
   prove every i in 0..policy.mortality.size {
     not 0 < market.days_until(policy.mortality[i].end) < term or any k in 1..periods.size {
       periods[k].start == market.days_until(policy.mortality[i].end)

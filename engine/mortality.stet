@@ -29,7 +29,7 @@ pub spec fn are_in_order(ends: [BandEnd]) -> Bool {
 }
 
 // Each of the ends is its own band's, and no band that ends after today is missing.
-spec fn are_ends_of(ends: [BandEnd], bands: [Band], market: Market) -> Bool {
+pub spec fn are_ends_of(ends: [BandEnd], bands: [Band], market: Market) -> Bool {
   (every end in ends {
     end.band < bands.size and end.day == market.days_until(bands[end.band].end) and end.day > 0
   })

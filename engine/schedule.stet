@@ -18,6 +18,12 @@ spec fn fills(periods: [Period], term: Int) -> Bool {
     and every period in periods { period.start <= period.end }
 }
 
+pub spec fn starts_just_one(day: Int, periods: [Period]) -> Bool {
+  any i in 0..periods.size {
+    every j in 0..periods.size { (periods[j].start == day) == (j == i) }
+  }
+}
+
 // Some date is after the `term`, or is listed twice and hasn't passed.
 pub spec fn has_bad_date(policy: Policy, market: Market, term: Int) -> Bool {
   has_repeat(policy.cash_outs, market)
