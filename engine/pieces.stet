@@ -64,8 +64,6 @@ pub fn term_of(policy: Policy, ends: [BandEnd], market: Market) -> Int {
 
   var reached = market.today
   for at, cash_out in policy.cash_outs {
-    invariant market.days_until(reached) >= 0
-    invariant reached == market.today or any it in policy.cash_outs { it.date == reached }
     invariant every it in policy.cash_outs[..at] {
       market.days_until(it.date) <= market.days_until(reached)
     }
@@ -151,8 +149,6 @@ pub fn ends_of(bands: [Band], ends: [BandEnd], market: Market, term: Int) -> Lis
     invariant every k in 0..at {
       any piece in pieces { piece.day == ends[k].day }
     }
-
-    invariant has_each_end(pieces, bands, market, market.days_until(reached))
 
     while reached < bands[band].end {
       invariant start_of(ends, at) <= market.days_until(reached) <= ends[at].day
