@@ -1,7 +1,7 @@
 # Notes
 
 ## Open questions about the spec
-None.
+- **Does rule 12's limit on delta cover a tie today?** If the one cash-out date is today, the true delta jumps at the fund where leaving and staying break even. A fund that's within the grid's error of that may get the delta of the other side. No grid can avoid it, so it's taken to be outside the rule.
 
 ## Rules that must always hold
 1. On a date when I'm alive and may leave, my policy is never valued below what I'd get by leaving.

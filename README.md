@@ -92,40 +92,64 @@ Terms that can't be valued fail with a `Problem` that says what's wrong.
 ## Method and speed
 The fund is lognormal. The grid is evenly spaced in its logarithm, and moves with its expected growth. Values are kept in today's money, so each is an average of three neighboring levels one step later. Time is cut at the contract's dates first, and each period then gets as many steps as stability needs. The vector code works on eight levels at once, and takes two steps in each pass.
 
+Where the fund would move by too few levels to show a payout's bend, each level is cut into as many as 128. That's done from today to a close date, which for a calm fund may be maturity, and from a cash-out date to a close maturity. On the default grid, close means within about a 128th of the term, or more for a calm fund. engine/fineness.stet has the rule.
+
 Only a window of the grid is stepped, typically under a third of it. Outside it, a level's value is either a straight line in its fund, or too far away to affect an answer. The window reaches 7 standard deviations, so what it leaves out is no larger than the steps' rounding errors. engine/tail.stet explains how it's chosen. A fixed charge can bend the value at any fund, so if a date that hasn't passed has one, every level is stepped.
 
 These times are from examples/bench.stet, for a 30-year policy with a floor, on one core with AVX-512. With AVX2 they're up to twice as long.
 
 | Levels | Yearly dates | Daily dates | Yearly, with fixed charges | Daily, with fixed charges |
 |-:|-:|-:|-:|-:|
-| 256 | 0.02 ms | 1.0 ms | 0.02 ms | 1.8 ms |
-| 1,024 | 0.11 ms | 1.2 ms | 0.45 ms | 3.9 ms |
-| 4,096 | 5 ms | 6 ms | 28 ms | 40 ms |
-| 16,384 | 0.32 s | 0.23 s | 3.4 s | 3.4 s |
+| 256 | 0.02 ms | 1.2 ms | 0.02 ms | 2.5 ms |
+| 1,024 | 0.13 ms | 1.6 ms | 0.5 ms | 6.4 ms |
+| 4,096 | 6 ms | 8 ms | 32 ms | 56 ms |
+| 16,384 | 0.35 s | 0.26 s | 4.1 s | 4.2 s |
 
 So fixed charges take about 6 times as long on 4,096 levels, and 10 to 15 times on 16,384, which no longer fit in the fastest cache. The gap is wider still there for a fund with no volatility, whose window is tiny.
+
+A date tomorrow, or on the day before maturity, adds about 0.03 ms to that policy on the default grid, or 0.4 ms with a fixed charge. A fund that's almost still, with a volatility such as 0.0001%, gets a finer grid for dozens of its periods, which adds about 0.6 ms, or up to 5 ms with a fixed charge. A volatility of exactly 0 needs none.
 
 A call uses one core, so value a book with a parallel loop, as examples/month_end.stet does. It values 20,000 policies three times each. With `--exits`, each policy also has yearly bands, and lapses on every cash-out date. With `--fixed`, its charges are fixed sums.
 
 | Book | One core | Four cores |
 |-|-:|-:|
-| No deaths or lapses | 13 s, 5.5 MB | 3.6 s, 17 MB |
-| Yearly bands and lapses | 18 s, 6 MB | 4.8 s, 23 MB |
-| Fixed charges | 41 s, 5.5 MB | 11 s, 17 MB |
-| Fixed charges, bands and lapses | 54 s, 6 MB | 14 s, 22 MB |
+| No deaths or lapses | 14 s, 7 MB | 4.3 s, 31 MB |
+| Yearly bands and lapses | 19 s, 7 MB | 5.5 s, 32 MB |
+| Fixed charges | 47 s, 7 MB | 16 s, 31 MB |
+| Fixed charges, bands and lapses | 58 s, 7 MB | 19 s, 34 MB |
 
 Deaths and lapses cost the most where dates are daily, or where a benefit is far from the guarantee. Such a policy can take two to five times as long as it would without them.
 
-Doubling the levels makes the error about four times smaller. On the default grid, the tests' ten-year policy is within 0.001% of the exact formula. The error is larger if the fund is near a floor, and is likely to move by less than a level before that floor's date. On a 30-year policy, a floor that's due tomorrow can leave the value 0.13% too low, or 0.004% on 4,096 levels. A very calm fund a day from maturity can get a delta of 0.39 where it should be almost 0. Nothing warns of this. The advice to leave or stay comes from the same grid, so it can be wrong where the two are closer than the grid's error.
+## How accurate it is
+**With the default options, a policy with no bands and one cash-out date is valued to within 0.02%, and its delta to within 0.01, however close that date is to today or to maturity. Advice to leave loses less than 0.02%.** That covers terms of up to 40 years, volatility from 5% to 30%, interest and fees from 0 to 6%, charges up to a tenth of the fund, and a guarantee and floor up to twice the fund. It's tested, and not proved.
+
+These are the worst errors that were found in that range, on policies that were drawn to be hard. They're largest for a long term and a high volatility, and nothing warns of them. Those with one date were compared with an integral of the Black-Scholes formula, and the others with this package on 4,096 or 8,192 levels. Only the first date's advice was measured.
+
+| Policies | Levels | Value | Delta | Loss from advice to leave |
+|-|-:|-:|-:|-:|
+| 120,000 with one cash-out date | 1,024 | 0.013% | 0.0024 | 0.011% |
+| 20,000 with one cash-out date | 256 | 0.07% | 0.009 | 0.05% |
+| The same | 64 | 0.8% | 0.05 | 0.5% |
+| The same | 32 | 4.6% | 0.62 | 5% |
+| 1,000 with daily, monthly, quarterly or yearly dates | 1,024 | 0.009% | 0.0013 | 0.002% |
+| 2,000 with two to four dates within days of each other, and of today or maturity | 1,024 | 0.005% | 0.0015 | 0.006% |
+| 1,000 with such dates from 3 to 60 weeks from today | 1,024 | 0.011% | 0.0014 | **0.11%** |
+
+- **Where contract dates fall within days of each other, far from both today and maturity, advice to leave can lose about 0.1%.** The grid isn't made finer there. Use more levels if that matters.
+- If you may leave today, and the two choices tie to within the value's error, delta may be that of the other choice.
+- On the day of maturity itself, a threshold that's within a level of the guarantee can be up to a level out, which is 3% on the widest default grid in that range. It errs toward staying.
+- A calm fund a day from maturity gets its delta to within 0.001 at a volatility of 0.1%, 0.004 at 0.05%, and 0.05 at 0.01%. For a calmer fund still, delta can be wrong by 0.4 or more, if the fund is within about 0.001% of its guarantee.
+- Doubling the levels makes the error about four times smaller, or about two times on average where a date is close. On the default grid, the tests' ten-year policy is within 0.001% of the exact formula.
 
 ## What's proved
-No proof says that the value, delta or a boundary is right, or puts an upper limit on the value. The rules below cover parts of the calculation. That the parts add up to the right answer is only tested. So is working out the numbers that they're given: the discount, the expected fund, each level's fund, the fund's variance, its chance of rising and the chance of death in a period.
+No proof says that the value, delta or a boundary is right, or puts an upper limit on the value. The rules below cover parts of the calculation. That the parts add up to the right answer is only tested. So is working out the numbers that they're given: the discount, the expected fund, each level's fund, the fund's variance, its chance of rising and the chance of death in a period. So are choosing how fine a period's grid is, and moving the values from one grid to the next.
 
 - **Leaving pays the fund less both charges, or the floor if that's more.** So it never pays less than its floor, or less than 0, and raising a fixed charge never makes it pay more. Deaths and the payment at maturity are given no charge.
 - **If you may leave today, the value that you get is at least what leaving pays,** with no allowance for rounding.
 - **On every cash-out date, a living holder is valued at no less than what leaving pays,** at every level of the grid. The grid discounts that amount to today. It's proved to do so up to rounding in the amount before any fixed charge, but only for moderate sizes. Those are amounts up to 1e18, an expected fund of at least 1e-10, a discount from 1e-10 to 1e10, and levels within 1e10 times of the expected fund.
 - **Each cash-out date that hasn't passed gets exactly one boundary,** in date order.
-- **Every contract date lands on exactly one time step, on its own day.** That covers each cash-out date that hasn't passed, and each band's end between today and maturity, even if a date is both. The periods between them run from today to maturity with no gap or overlap. Each gets all of the steps for its length and no others, and is given the band that it lies in.
+- **Every contract date lands on exactly one time step, on its own day.** That covers each cash-out date that hasn't passed, and each end of a band or a yearly piece before the policy is over, even if a date is both. The periods between them run from today until then with no gap or overlap. If there are bands, none lasts more than 366 days. Each gets all of the steps for its length and no others, and is given the band that it lies in.
+- **A policy is stepped from maturity, or from the first end of a piece that nobody outlives,** if that's sooner, and is after today and every cash-out date.
 - **Each date's lapses and each period's deaths are counted once. Only part of this is proved.** The grid is told just once to pay each group: that date's lapse share at its cash-out amount, and the deaths at the period's end. The shares who are paid and who go on add up to 1, up to rounding. That the grid then pays them as it was told, and that no money is made or lost, is only tested.
 - **If a date that hasn't passed has a fixed charge, every level of the grid is stepped,** from maturity to today.
 - **The steps are stable.** Each is an average of three levels, with no negative weight. Up to rounding, the weights add up to 1, leave at least half in the middle, and make up the variance that their period is given.
@@ -137,8 +161,9 @@ No proof says that the value, delta or a boundary is right, or puts an upper lim
 - Some indexes and internal ranges are checked at run time too. No proof rules out a panic, or shows that a call ends.
 
 ## What's only tested
-- Value and delta agree with a plain version that steps every level. So do the thresholds, and the advice to leave or stay at each level that's examined. Nothing is proved about where the thresholds lie, or about delta.
+- Value and delta agree with a plain version that steps every level of the same grids. So do the thresholds, and the advice to leave or stay at each level that's examined. Nothing is proved about where the thresholds lie, or about delta.
 - That comparison is also what checks that the window is wide enough. It uses generated contracts on up to about 330 levels, with spans of up to e^450, and on the default 1,024, and twelve fixed ones on 2,048 or 4,096, with and without deaths and lapses. Larger grids aren't compared, and contracts with fixed charges stop at 1,024 levels. Values agree to 1 part in 10^11, or 4 parts on 4,096 levels, where more rounding builds up. If fixed charges leave the value below the fund times delta, it's 1 part of that.
+- Entering a band in its yearly pieces changes no answer, and nor does moving maturity past the last death, to the last digit.
 - Delta is the slope that you get by valuing again with the fund nudged, even close to a kink in today's value. The test allows 0.02, on terms of a year or more with at most five evenly spaced cash-out dates, at most two bands and a volatility of at least 5%. It allows 1e-6 if the fund can't move.
 - Raising a fixed charge never raises a policy's value by more than 1 part in 10^12.
 - With no fee, charge, floor, guarantee or benefit, a policy is worth its fund to within 1e-9, whatever its deaths and lapses.

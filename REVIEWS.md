@@ -1,4 +1,5 @@
 # Reviews
+Each speaks of the commit that it names. The first review's gaps 1 and 2 have since been mended, and so have all four of the second's. The owner has settled the questions behind the first review's other two.
 
 ## 2027-01-07, of commit 7a3e70a
 **No bug found.**

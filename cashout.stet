@@ -118,6 +118,8 @@ pub fn value(policy: Policy, market: Market, options: Options = Options {}) -> V
 
   terms.check_terms(policy, market, options)
   entered_ends = mortality.ends_of(policy.mortality, market, market.days_until(policy.maturity))
+
+  // From here on, the day on which the policy is over stands for its maturity.
   term = pieces.term_of(policy, entered_ends, market)
   band_ends = pieces.ends_of(policy.mortality, entered_ends, market, term)
   shape = Layout.new(policy, market, options, band_ends, term)

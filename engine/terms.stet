@@ -70,7 +70,7 @@ pub data Market { today: Date, fund: F64, interest: F64, volatility: F64 }
 
 pub data Options {
   // The number of fund levels, which is rounded up to a multiple of 8. Doubling it makes the error
-  // about 4 times smaller, and takes up to 8 times as long. It has no upper limit, so a huge one
+  // up to 4 times smaller, and takes up to 8 times as long. It has no upper limit, so a huge one
   // can take days or exhaust memory.
   levels: u32 = 1024,
 
