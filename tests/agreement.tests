@@ -2,11 +2,11 @@
 
 import cashout { Band, Boundary, CashOut, Market, Options, Policy, Valuation }
 import random
-import ./plain { Level }
-import ./samples {
+import ./reference/plain { Level }
+import ./support/samples {
   anniversaries, day, market, policy, with_cash_outs, with_exits, with_fixed_charges,
 }
-import ./tree
+import ./reference/tree
 
 type Days = Int where 0 <= it <= 4000
 type Levels = u32 where 32 <= it <= 120

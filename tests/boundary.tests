@@ -1,8 +1,8 @@
 // Where cashing out beats staying.
 
 import cashout { Boundary, CashOut, Options, Policy, Threshold }
-import ./formula
-import ./samples { anniversaries, day, market, policy, with_cash_outs }
+import ./reference/formula
+import ./support/samples { anniversaries, day, market, policy, with_cash_outs }
 
 const coarse = Options { levels: 256 }
 

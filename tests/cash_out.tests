@@ -1,8 +1,8 @@
 // What the right to leave does to the value.
 
 import cashout { CashOut, Options }
-import ./formula
-import ./samples { anniversaries, day, market, policy, with_cash_outs }
+import ./reference/formula
+import ./support/samples { anniversaries, day, market, policy, with_cash_outs }
 
 const coarse = Options { levels: 256 }
 

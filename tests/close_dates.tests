@@ -3,9 +3,9 @@
 import cashout { Band, Boundary, CashOut, Market, Policy }
 import random
 import time { Date }
-import ./formula
-import ./integral
-import ./samples { day, january, market, policy, with_cash_outs }
+import ./reference/formula
+import ./reference/integral
+import ./support/samples { day, january, market, policy, with_cash_outs }
 
 fn maturing_in(year: Int, cash_out: CashOut) -> Policy {
   Policy { guarantee: 100.0, maturity: january(year), fee: 0.02, cash_outs: [cash_out] }

@@ -2,7 +2,7 @@
 
 import cashout { Band, CashOut, Market, Options, Policy }
 import random
-import ./samples { day, market, policy, with_cash_outs }
+import ./support/samples { day, market, policy, with_cash_outs }
 
 test "a holder who should leave today has the delta of the cash-out amount" {
   leaving = with_cash_outs([CashOut { date: day(0), floor: 100.0 }], policy(10_950, 50.0))

@@ -3,8 +3,8 @@
 
 import cashout { Band, CashOut, Market, Options, Policy, Valuation }
 import random
-import ./formula
-import ./samples { day, market, policy, with_cash_outs }
+import ./reference/formula
+import ./support/samples { day, market, policy, with_cash_outs }
 
 fn is_finite(found: Valuation) -> Bool {
   var numbers: List<F64> = [found.value, found.delta]

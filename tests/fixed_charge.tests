@@ -2,8 +2,8 @@
 
 import cashout { Band, Boundary, CashOut, Market, Options, Policy, Threshold }
 import random
-import ./formula
-import ./samples {
+import ./reference/formula
+import ./support/samples {
   anniversaries, day, january, market, policy, with_cash_outs, with_exits, with_fixed_charges,
 }
 

@@ -1,8 +1,8 @@
 // Holders who leave because they need the money.
 
 import cashout { CashOut, Policy }
-import ./formula
-import ./samples { day, market, policy, with_cash_outs }
+import ./reference/formula
+import ./support/samples { day, market, policy, with_cash_outs }
 
 fn lapsing(days: Int, lapse: F64, base: Policy = policy()) -> Policy {
   with_cash_outs([CashOut { date: day(days), charge: 0.3, lapse }], base)

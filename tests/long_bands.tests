@@ -3,7 +3,7 @@
 import cashout { Band, CashOut, Market, Options, Policy }
 import random
 import time { Date }
-import ./samples { day, in_yearly_pieces, january, market, policy, with_cash_outs }
+import ./support/samples { day, in_yearly_pieces, january, market, policy, with_cash_outs }
 
 fn to_2057(take mortality: List<Band>) -> Policy {
   Policy { guarantee: 100.0, maturity: january(2057), fee: 0.02, mortality }

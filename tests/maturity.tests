@@ -1,8 +1,8 @@
 // Policies that can't be cashed out early.
 
 import cashout { Market, Options }
-import ./formula
-import ./samples { market, policy }
+import ./reference/formula
+import ./support/samples { market, policy }
 
 const coarse = Options { levels: 256 }
 

@@ -3,7 +3,7 @@
 import cashout { Band, CashOut, Market, Options, Policy }
 import random
 import time { Date }
-import ./samples { day, january, last_death, market, policy, with_cash_outs }
+import ./support/samples { day, january, last_death, market, policy, with_cash_outs }
 
 const never_due = Date { year: 9999, month: 12, day: 31 }
 

@@ -1,7 +1,7 @@
 // The Black-Scholes formula, which is exact for a policy that's held until maturity.
 
 import cashout { Market }
-import ./samples
+import ../support/samples
 
 pub data Exact { value: F64, delta: F64 }
 

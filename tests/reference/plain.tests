@@ -3,7 +3,7 @@
 
 import cashout { Band, CashOut, Market, Options, Policy }
 import time { Date }
-import ./samples
+import ../support/samples
 
 pub data Level { fund: F64, staying: F64, leaving: F64 }
 pub data Choices { terms: CashOut, levels: List<Level> }

@@ -3,7 +3,7 @@
 
 import cashout { Market, Policy }
 import time { Date }
-import ./samples
+import ../support/samples
 
 pub fn value(entered: Policy, market: Market) -> F64 {
   policy = samples.in_yearly_pieces(entered, market.today)
