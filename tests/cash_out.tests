@@ -2,6 +2,7 @@
 
 import cashout { CashOut, Options }
 import ./reference/formula
+import ./support/generators { Drawn, Terms }
 import ./support/samples { anniversaries, day, market, policy, with_cash_outs }
 
 const coarse = Options { levels: 256 }
@@ -45,6 +46,24 @@ test "a floor on the day of maturity acts as a larger guarantee" {
 test "more rights to leave are worth more" {
   expect value_with([]) + 1.0 < value_with(anniversaries())
   expect value_with(anniversaries()) + 1.0 < value_with(anniversaries(floor: 90.0))
+}
+
+test "no policy is worth less than any one way to leave it" (drawn: Drawn) {
+  Terms { contract, now, options } = drawn.terms()
+  found = cashout.value(contract, now, options)
+  at_maturity = CashOut { date: contract.maturity, floor: contract.guarantee }
+  var most = 0.0
+  for way in contract.cash_outs + [at_maturity] {
+    years = F64(way.date.day_number() - now.today.day_number()) / 365.0
+    fund = (1.0 - way.charge) * now.fund * (-contract.fee * years).exp()
+    floor = way.floor * (-now.interest * years).exp()
+    expect found.value >= max(fund, floor) * (1.0 - 1e-12)
+    most = max(most, floor)
+  }
+
+  // An unstable calculation would break these.
+  expect found.value <= (now.fund + most) * (1.0 + 1e-12)
+  expect -1e-9 <= found.delta <= 1.0 + 1e-9
 }
 
 test "neither the order of the dates nor a date that has passed matters" {

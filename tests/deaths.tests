@@ -5,7 +5,8 @@ import cashout { Band, Boundary, CashOut, Market, Options, Policy }
 import random
 import time { Date }
 import ./reference/formula
-import ./support/samples { day, january, market, policy, with_cash_outs, with_exits }
+import ./support/generators { with_exits }
+import ./support/samples { day, january, market, policy, with_cash_outs }
 
 const early = Band { end: january(2032), q: 0.02, benefit: 100.0 }
 const late = Band { end: january(2040), q: 0.05, benefit: 120.0 }

@@ -3,9 +3,8 @@
 import cashout { Band, Boundary, CashOut, Market, Options, Policy, Threshold }
 import random
 import ./reference/formula
-import ./support/samples {
-  anniversaries, day, january, market, policy, with_cash_outs, with_exits, with_fixed_charges,
-}
+import ./support/generators { with_exits, with_fixed_charges }
+import ./support/samples { anniversaries, day, january, market, policy, with_cash_outs }
 
 fn to_2037(take cash_outs: List<CashOut>) -> Policy {
   Policy { guarantee: 100.0, maturity: january(2037), fee: 0.02, cash_outs }

@@ -1,7 +1,6 @@
 // The terms that the tests share.
 
 import cashout { Band, CashOut, Market, Policy }
-import random
 import time { Date }
 
 pub fn day(days: Int) -> Date {
@@ -52,64 +51,4 @@ pub fn last_death(contract: Policy, today: Date) -> Date? {
     .map(it => it.end)
     .filter(end => contract.cash_outs.all(it => end > it.date))
     .min()
-}
-
-// Mostly a small share, but sometimes nobody, a trace, anyone or everyone.
-fn some_share(edit rng: random.Rng) -> F64 {
-  if rng.below(30) == 0 { return 1.0 }
-  [0.0, 1e-12, 0.01, 0.1, 0.1, 1.0][rng.below(6)] * rng.float()
-}
-
-// Gives a contract lapses, deaths or both. Its bands end on its cash-out dates and between them,
-// and their benefits are nothing, the same throughout or all over the place.
-pub fn with_exits(edit rng: random.Rng, take contract: Policy) -> Policy {
-  kind = rng.below(4)
-  if kind != 0 {
-    for edit cash_out in contract.cash_outs { cash_out.lapse = some_share(edit rng) }
-  }
-
-  if kind == 1 { return contract }
-  term = market().days_until(contract.maturity)
-  var ends: List<Date> = [day(term + 100 * rng.below(2))]
-  for _ in 0..rng.below(12) {
-    on_cash_out = rng.choice(contract.cash_outs)?.date
-    ends.push_unique(
-      if rng.below(2) == 0 and on_cash_out is some(date) {
-        date
-      } else {
-        day(rng.below(term + 3) - 1)
-      }
-    )
-  }
-
-  usual = [0.0, 100.0, 100.0, 150.0][rng.below(4)]
-  noise = [0.0, 0.01, 0.3, 5.0][rng.below(4)]
-  for end in ends {
-    jump = if rng.below(10) == 0 { 0.0 } else { (noise * (2.0 * rng.float() - 1.0)).exp() }
-    contract.mortality.push(Band { end, q: some_share(edit rng), benefit: usual * jump })
-  }
-
-  contract
-}
-
-// Gives a contract fixed charges that are flat, fall, rise, come and go, or jump about. They may be
-// a trace of the fund or more than all of it. Some take the place of the charges on the fund.
-pub fn with_fixed_charges(edit rng: random.Rng, take contract: Policy) -> Policy {
-  size = [1e-9, 0.1, 10.0, 10.0, 30.0, 200.0][rng.below(6)] * rng.float()
-  kind = rng.below(5)
-  replacing = [0.0, 0.5, 1.0][rng.below(3)]
-  count = contract.cash_outs.size
-  for i, edit cash_out in contract.cash_outs {
-    cash_out.fixed_charge = size * match kind {
-      0 => 1.0
-      1 => F64(count - 1 - i) / F64(count)
-      2 => F64(i) / F64(count)
-      3 => F64(rng.below(2))
-      else => (10.0 * rng.float() - 5.0).exp()
-    }
-
-    if cash_out.fixed_charge > 0.0 and rng.float() < replacing { cash_out.charge = 0.0 }
-  }
-
-  contract
 }
