@@ -2,6 +2,7 @@
 
 import cashout { Boundary, CashOut, Options, Policy, Threshold }
 import ./reference/formula
+import ./support/checks { never_favors_leaving }
 import ./support/samples { anniversaries, day, market, policy, with_cash_outs }
 
 const coarse = Options { levels: 256 }
@@ -62,7 +63,7 @@ test "rounding doesn't turn a tie into a reason to leave" {
   tied = with_cash_outs(free, policy(guarantee: guarantee, fee: 0.0))
   now = market(interest: 0.0, volatility: each(0.0, 0.07, 0.9))
   for boundary in cashout.value(tied, now, coarse).boundaries {
-    expect boundary.below == :nowhere and boundary.above == :nowhere
+    expect never_favors_leaving(boundary)
   }
 }
 

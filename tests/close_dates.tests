@@ -1,50 +1,45 @@
-// Dates that are close to today or to maturity. The numbered cases are the owner's.
+// Dates that are close to today or to maturity.
 
 import cashout { Band, Boundary, CashOut, Market, Policy }
 import random
 import time { Date }
 import ./reference/formula
 import ./reference/integral
-import ./support/samples { day, january, market, policy, with_cash_outs }
+import ./support/checks { Tolerance, expect_answer, is_at }
+import ./support/samples { day, january, market, maturing_in, policy, with_cash_outs }
 
-fn maturing_in(year: Int, cash_out: CashOut) -> Policy {
-  Policy { guarantee: 100.0, maturity: january(year), fee: 0.02, cash_outs: [cash_out] }
-}
+const tolerance = Tolerance { value: 0.005, delta: 0.002 }
 
-fn expect_answer(contract: Policy, now: Market, value: F64, delta: F64) {
-  found = cashout.value(contract, now)
-  expect found.value.is_near(value, 0.005) and found.delta.is_near(delta, 0.002)
-}
-
-test "case 3: a floor that's due tomorrow is worth what the formula says" {
+test "a floor that's due tomorrow is worth what the formula says" {
   (fund, volatility, year, value, delta) = each(
     (99.0, 0.2, 2057, 100.086, 0.170),
     (100.0, 0.2, 2057, 100.411, 0.503),
     (100.0, 0.22, 2057, 100.453, 0.503),
     (100.0, 0.3, 2067, 100.620, 0.504),
   )
-  contract = maturing_in(year, CashOut { date: day(1), floor: 100.0 })
-  expect_answer(contract, market(fund, 0.03, volatility), value, delta)
+  contract = maturing_in(year, [CashOut { date: day(1), floor: 100.0 }])
+  _ = expect_answer(contract, value, delta, market(fund, 0.03, volatility), tolerance)
 }
 
-test "case 4: a floor in two days, with both charges, deaths and lapses" {
+test "a floor in two days, with both charges, deaths and lapses" {
   leaving = CashOut { date: day(2), charge: 0.01, fixed_charge: 1.0, floor: 100.0, lapse: 0.1 }
   mortality = List.filled_by(30, i => Band { end: january(2028 + i), q: 0.01, benefit: 100.0 })
-  expect_answer(Policy { ..maturing_in(2057, leaving), mortality }, market(101.0), 100.205, 0.250)
+  contract = maturing_in(2057, [leaving], mortality)
+  _ = expect_answer(contract, 100.205, 0.250, market(101.0), tolerance)
 }
 
-test "case 5: a holder isn't told to leave at a loss on the day before maturity" {
+test "a holder isn't told to leave at a loss on the day before maturity" {
   contract =
-    maturing_in(2057, CashOut { date: Date { year: 2057, month: 1, day: 6 }, floor: 100.3 })
+    maturing_in(2057, [CashOut { date: Date { year: 2057, month: 1, day: 6 }, floor: 100.3 }])
   boundary = cashout.value(contract, market(91.0)).boundaries[0]
-  expect boundary.below is :at(fund) and fund.is_near(99.76, 0.05)
+  expect is_at(boundary.below, 99.76)
   expect boundary.favors_leaving(each(99.5, 104.0)) == true
   expect boundary.favors_leaving(each(100.0, 101.0)) == false
 }
 
-test "case 7: a calm fund a day from maturity" {
-  found = cashout.value(policy(1), market(99.96, volatility: 0.005))
-  expect found.value.is_near(99.9927, 0.0002) and found.delta.is_near(0.077, 0.002)
+test "a calm fund a day from maturity" {
+  calm = market(99.96, volatility: 0.005)
+  _ = expect_answer(policy(1), 99.9927, 0.077, calm, Tolerance { value: 0.0002, delta: 0.002 })
 }
 
 // A number in the range, which is at one of its ends half of the time.

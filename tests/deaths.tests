@@ -1,59 +1,37 @@
-// Holders who die. The numbered cases are the owner's. Where a band is longer than a year, their
-// figures come from the Black-Scholes formula for each of its pieces.
+// Holders who die. Where a band is longer than a year, the figures come from the Black-Scholes
+// formula for each of its pieces.
 
 import cashout { Band, Boundary, CashOut, Market, Options, Policy }
 import random
 import time { Date }
 import ./reference/formula
+import ./support/checks { expect_answer, leaves_only_above, never_favors_leaving, outcome }
 import ./support/generators { with_exits }
-import ./support/samples { day, january, market, policy, with_cash_outs }
+import ./support/samples { day, early, january, late, market, maturing_in, policy, with_cash_outs }
 
-const early = Band { end: january(2032), q: 0.02, benefit: 100.0 }
-const late = Band { end: january(2040), q: 0.05, benefit: 120.0 }
-
-fn mortal(take mortality: List<Band> = [early, late]) -> Policy {
-  Policy { guarantee: 100.0, maturity: january(2037), fee: 0.02, mortality }
-}
-
-fn leaving_in_2030(base: Policy, lapse: F64 = 0.0) -> Policy {
-  with_cash_outs([CashOut { date: january(2030), charge: 0.02, lapse }], base)
-}
-
-fn expect_answer(
-  contract: Policy,
-  value: F64,
-  delta: F64,
-  now: Market = market(),
-) -> List<Boundary> {
-  found = cashout.value(contract, now)
-  expect found.value.is_near(value, 0.002)
-  expect found.delta.is_near(delta, 0.001)
-  found.boundaries
-}
+const in_2030 = CashOut { date: january(2030), charge: 0.02 }
 
 fn expect_one(boundaries: [Boundary], date: Date, above: F64) {
   expect boundaries.map(it => it.date) == [date]
-  expect boundaries[0].below == :nowhere
-  expect boundaries[0].above is :at(fund) and fund.is_near(above, 0.05)
+  expect leaves_only_above(boundaries[0], above)
 }
 
-fn never_favors_leaving(boundary: Boundary) -> Bool {
-  boundary.below == :nowhere and boundary.above == :nowhere
+test "bands may come in any order, and run past maturity" {
+  contract = maturing_in(2037, mortality: [early, late])
+  expect expect_answer(contract, 100.876, 0.538) == []
+  cut_off = Band { ..late, end: january(2037) }
+  same = each(maturing_in(2037, [], [late, early]), maturing_in(2037, [], [early, cut_off]))
+  expect cashout.value(same, market()) == cashout.value(contract, market())
+  expect expect_answer(maturing_in(2037), 97.550, 0.559) == []
 }
 
-test "case 1: bands may come in any order, and run past maturity" {
-  expect expect_answer(mortal(), 100.876, 0.538) == []
-  same = each(mortal([late, early]), mortal([early, Band { ..late, end: january(2037) }]))
-  expect cashout.value(same, market()) == cashout.value(mortal(), market())
-  expect expect_answer(mortal([]), 97.550, 0.559) == []
-}
-
-test "case 2: a date's own lapses change the value, but not its boundary" {
+test "a date's own lapses change the value, but not its boundary" {
   (lapse, value, delta) = each((0.0, 102.809, 0.625), (0.1, 101.835, 0.653), (1.0, 93.070, 0.901))
-  expect_one(expect_answer(leaving_in_2030(mortal(), lapse), value, delta), january(2030), 117.09)
+  contract = maturing_in(2037, [CashOut { ..in_2030, lapse }], [early, late])
+  expect_one(expect_answer(contract, value, delta), january(2030), 117.09)
 }
 
-test "case 3: deaths are paid first, then the lapses leave, and then the rest choose" {
+test "deaths are paid first, then the lapses leave, and then the rest choose" {
   contract = Policy {
     guarantee: 100.0,
     maturity: day(730),
@@ -66,16 +44,16 @@ test "case 3: deaths are paid first, then the lapses leave, and then the rest ch
   expect boundaries.map(never_favors_leaving) == [true]
 }
 
-test "case 4: holders may lapse today, but a band that ends today plays no part" {
+test "holders may lapse today, but a band that ends today plays no part" {
   ended = Band { end: day(0), q: 1.0, benefit: 500.0 }
   today = CashOut { date: day(0), charge: 0.02, lapse: 0.25 }
-  contract = with_cash_outs([today], mortal([early, late, ended]))
+  contract = maturing_in(2037, [today], [early, late, ended])
   expect_one(expect_answer(contract, 100.157, 0.649), day(0), 106.80)
 }
 
-test "case 5: a date gets its boundary even if nobody is left by then" {
+test "a date gets its boundary even if nobody is left by then" {
   fatal = Band { end: january(2028), q: 1.0, benefit: 110.0 }
-  contract = leaving_in_2030(mortal([early, late, fatal]))
+  contract = maturing_in(2037, [in_2030], [early, late, fatal])
   expect_one(expect_answer(contract, 111.268, 0.365), january(2030), 117.09)
 }
 
@@ -88,10 +66,10 @@ fn twenty_years(lapse: F64, bands: Int) -> Policy {
     Band { end: january(2028 + i), q: 0.01 * 1.1.powi(i), benefit: 100.0 }
   })
 
-  Policy { guarantee: 100.0, maturity: january(2047), fee: 0.02, cash_outs, mortality }
+  maturing_in(2047, cash_outs, mortality)
 }
 
-test "case 6: twenty years of deaths and lapses" {
+test "twenty years of deaths and lapses" {
   (contract, value, delta, above) = each(
     (twenty_years(0.05, 20), 92.491, 0.841, 106.01),
     (twenty_years(0.0, 20), 96.192, 0.725, 117.31),
@@ -110,7 +88,7 @@ fn expect_just_the_fund(take contract: Policy, now: Market, options: Options = O
   expect found.boundaries.all(never_favors_leaving)
 }
 
-test "case 7: with nothing taken or promised, a policy is worth just its fund" {
+test "with nothing taken or promised, a policy is worth just its fund" {
   expect_just_the_fund(twenty_years(0.05, 20), market())
 }
 
@@ -150,7 +128,7 @@ test "with no right to leave, each ending is worth what the formula says" {
   }
 
   matured = formula.held(now, 100.0, 0.02, 3653)
-  found = cashout.value(mortal(), now)
+  found = cashout.value(maturing_in(2037, mortality: [early, late]), now)
   expect found.value.is_near(value + alive * matured.value, 0.001)
   expect found.delta.is_near(delta + alive * matured.delta, 0.000_05)
 }
@@ -175,21 +153,21 @@ test "a chance that's too small to take from 1 still counts" {
   expect cashout.value(doomed, now).value.is_near(200.0, 1e-9)
 }
 
-fn refusal(take bands: List<Band>, lapse: F64 = 0.0) -> Text {
-  "{cashout.value(leaving_in_2030(mortal(bands), lapse), market())}" catch e { "{e}" }
-}
-
-test "case 8: bad terms are refused with their date" {
-  expect refusal([Band { ..early, q: each(1.01, -0.01, F64.nan()) }, late])
+test "bad bands and lapse shares are refused with their date" {
+  bad_q = Band { ..early, q: each(1.01, -0.01, F64.nan()) }
+  expect outcome(maturing_in(2037, [in_2030], [bad_q, late]))
     == "the chance of death q in the band to 2032-01-07 must be from 0 to 1"
   passed = Band { end: january(2026), q: 0.1, benefit: each(-1.0, F64.infinity(), F64.nan()) }
-  expect refusal([early, late, passed])
+  expect outcome(maturing_in(2037, [in_2030], [early, late, passed]))
     == "the benefit in the band to 2026-01-07 must be a finite number, 0 or more"
-  expect refusal([early, late], F64.nan()) == "the lapse share on 2030-01-07 must be from 0 to 1"
-  expect refusal([early, late, early]) == "more than one mortality band ends on 2032-01-07"
-  expect refusal([early, Band { ..late, end: Date { year: 2037, month: 1, day: 6 } }])
+  expect outcome(maturing_in(2037, [CashOut { ..in_2030, lapse: F64.nan() }], [early, late]))
+    == "the lapse share on 2030-01-07 must be from 0 to 1"
+  expect outcome(maturing_in(2037, [in_2030], [early, late, early]))
+    == "more than one mortality band ends on 2032-01-07"
+  short = Band { ..late, end: Date { year: 2037, month: 1, day: 6 } }
+  expect outcome(maturing_in(2037, [in_2030], [early, short]))
     == "the last mortality band ends on 2037-01-06, before the policy matures"
-  expect refusal([Band { ..early, benefit: 1e305 }, late])
+  expect outcome(maturing_in(2037, [in_2030], [Band { ..early, benefit: 1e305 }, late]))
     == "these terms could lead to amounts that a 64-bit float can't hold"
 }
 
@@ -197,18 +175,14 @@ test "a benefit that can't be paid doesn't put the terms out of range" {
   now = market(interest: -0.05, volatility: each(0.0, 0.2))
   (end, q) = each((day(0), 0.5), (day(100), 0.0), (january(2050), 0.5))
   found = [0.0, F64.max_value()].map(benefit => {
-    cashout.value(
-      mortal([early, Band { ..late, end: january(2037) }, Band { end, q, benefit }]),
-      now,
-    )
+    bands: List<Band> = [early, Band { ..late, end: january(2037) }, Band { end, q, benefit }]
+    cashout.value(maturing_in(2037, mortality: bands), now)
   })
 
   expect found[0] == found[1]
 }
 
 test "the benefit of the band that maturity cuts off can put the terms out of range" {
-  expect cashout.value(
-    mortal([early, Band { ..late, benefit: 1e305 }]),
-    market(),
-  ) fails :out_of_range
+  contract = maturing_in(2037, mortality: [early, Band { ..late, benefit: 1e305 }])
+  expect cashout.value(contract, market()) fails :out_of_range
 }

@@ -1,53 +1,28 @@
-// Charges that are a sum of money. The numbered cases are the owner's.
+// Charges that are a sum of money.
 
-import cashout { Band, Boundary, CashOut, Market, Options, Policy, Threshold }
+import cashout { Band, Boundary, CashOut, Market, Options, Policy }
 import random
 import ./reference/formula
+import ./support/checks { expect_answer, is_at, leaves_only_above, never_favors_leaving, outcome }
 import ./support/generators { with_exits, with_fixed_charges }
-import ./support/samples { anniversaries, day, january, market, policy, with_cash_outs }
-
-fn to_2037(take cash_outs: List<CashOut>) -> Policy {
-  Policy { guarantee: 100.0, maturity: january(2037), fee: 0.02, cash_outs }
+import ./support/samples {
+  anniversaries, day, early, january, late, market, maturing_in, policy, with_cash_outs,
 }
 
 fn in_2032(fixed_charge: F64 = 3.0) -> CashOut {
   CashOut { date: january(2032), charge: 0.02, fixed_charge }
 }
 
-fn expect_answer(
-  contract: Policy,
-  value: F64,
-  delta: F64,
-  now: Market = market(),
-) -> List<Boundary> {
-  found = cashout.value(contract, now)
-  expect found.value.is_near(value, 0.002)
-  expect found.delta.is_near(delta, 0.001)
-  found.boundaries
-}
-
-fn is_at(threshold: Threshold, expected: F64) -> Bool {
-  threshold is :at(fund) and fund.is_near(expected, 0.05)
-}
-
-fn leaves_above(boundary: Boundary, fund: F64) -> Bool {
-  boundary.below == :nowhere and is_at(boundary.above, fund) and boundary.between == :nowhere
-}
-
-fn never_favors_leaving(boundary: Boundary) -> Bool {
-  boundary.below == :nowhere and boundary.above == :nowhere and boundary.between == :nowhere
-}
-
-test "case 1: a date may have both kinds of charge" {
+test "a date may have both kinds of charge" {
   (fixed, value, delta, above) = each((3.0, 99.026, 0.612, 128.24), (0.0, 99.766, 0.632, 117.11))
-  boundaries = expect_answer(to_2037([in_2032(fixed)]), value, delta)
-  expect boundaries.map(it => leaves_above(it, above)) == [true]
+  boundaries = expect_answer(maturing_in(2037, [in_2032(fixed)]), value, delta)
+  expect boundaries.map(it => leaves_only_above(it, above)) == [true]
 }
 
-test "case 2: the share is taken of the whole fund" {
+test "the share is taken of the whole fund" {
   today = CashOut { date: day(0), charge: 0.02, fixed_charge: 5.0 }
-  boundaries = expect_answer(to_2037([today]), 191.0, 0.98, market(200.0))
-  expect boundaries.map(it => leaves_above(it, 111.47)) == [true]
+  boundaries = expect_answer(maturing_in(2037, [today]), 191.0, 0.98, market(200.0))
+  expect boundaries.map(it => leaves_only_above(it, 111.47)) == [true]
   expect today.amount(200.0) == 191.0
 }
 
@@ -58,14 +33,14 @@ fn expect_lapses_get(fixed_charge: F64, floor: F64, value: F64, delta: F64) -> B
   boundary
 }
 
-test "case 3: those who lapse pay the charge, get the floor in full and never owe" {
+test "those who lapse pay the charge, get the floor in full and never owe" {
   expect never_favors_leaving(expect_lapses_get(5.0, 0.0, 97.0, 0.98))
   expect never_favors_leaving(expect_lapses_get(200.0, 0.0, 80.0, 0.8))
   floored = expect_lapses_get(5.0, 88.0, 97.6, 0.8)
   expect is_at(floored.below, 88.0) and floored.above == :nowhere and floored.between == :nowhere
 }
 
-test "case 4: a charge on the premium isn't a charge on the fund" {
+test "a charge on the premium isn't a charge on the fund" {
   (fixed, share, value, delta, above) =
     each((1.0, 0.0, 140.379, 0.975, 112.15), (0.0, 0.01, 136.879, 0.909, 108.07))
   cash_outs = List.filled_by(19, i => {
@@ -82,42 +57,35 @@ test "case 4: a charge on the premium isn't a charge on the fund" {
     Band { end: january(2028 + i), q: 0.01 * 1.1.powi(i), benefit: 100.0 }
   })
 
-  contract = Policy { guarantee: 100.0, maturity: january(2047), fee: 0.02, cash_outs, mortality }
+  contract = maturing_in(2047, cash_outs, mortality)
   boundaries = expect_answer(contract, value, delta, market(150.0))
-  expect boundaries.size == 19 and leaves_above(boundaries[0], above)
+  expect boundaries.size == 19 and leaves_only_above(boundaries[0], above)
 }
 
-test "case 5: deaths and the payment at maturity bear no charge" {
-  mortality: List<Band> = [
-    Band { end: january(2032), q: 0.02, benefit: 100.0 },
-    Band { end: january(2040), q: 0.05, benefit: 120.0 },
-  ]
-
-  contract = Policy { ..to_2037([CashOut { date: january(2037), fixed_charge: 50.0 }]), mortality }
+test "deaths and the payment at maturity bear no charge" {
+  contract = maturing_in(2037, [CashOut { date: january(2037), fixed_charge: 50.0 }], [early, late])
   expect expect_answer(contract, 100.876, 0.538).map(never_favors_leaving) == [true]
   held = cashout.value(Policy { ..contract, cash_outs: [] }, market())
   expect cashout.value(contract, market()).value.is_near(held.value, 1e-9)
 }
 
-fn refusal(take cash_outs: List<CashOut>) -> Text {
-  "{cashout.value(to_2037(cash_outs), market())}" catch e { "{e}" }
-}
-
-test "case 6: a bad fixed charge is refused with its date, even if that has passed" {
+test "a bad fixed charge is refused with its date, even if that has passed" {
   bad = each(-1.0, F64.nan(), F64.infinity())
-  expect refusal([in_2032(bad)])
+  expect outcome(maturing_in(2037, [in_2032(bad)]))
     == "the fixed charge on 2032-01-07 must be a finite number, 0 or more"
-  expect refusal([in_2032(), CashOut { date: january(2026), fixed_charge: bad }])
+  passed = CashOut { date: january(2026), fixed_charge: bad }
+  expect outcome(maturing_in(2037, [in_2032(), passed]))
     == "the fixed charge on 2026-01-07 must be a finite number, 0 or more"
 }
 
-test "case 6: a huge fixed charge is out of range, unless its date has passed" {
+test "a huge fixed charge is out of range, unless its date has passed" {
   huge = CashOut { date: january(each(2027, 2032, 2037)), fixed_charge: 1e305 }
-  expect cashout.value(to_2037([huge]), market()) fails :out_of_range
+  expect cashout.value(maturing_in(2037, [huge]), market()) fails :out_of_range
 
   kept = in_2032(each(3.0, 0.0))
-  expect cashout.value(to_2037([kept, CashOut { ..huge, date: january(2026) }]), market())
-    == cashout.value(to_2037([kept]), market())
+  passed = CashOut { ..huge, date: january(2026) }
+  expect cashout.value(maturing_in(2037, [kept, passed]), market())
+    == cashout.value(maturing_in(2037, [kept]), market())
 }
 
 // Everyone who stays has to leave a year later, for the fund less 12. The guarantee is never paid.

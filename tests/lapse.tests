@@ -2,6 +2,7 @@
 
 import cashout { CashOut, Policy }
 import ./reference/formula
+import ./support/checks { outcome }
 import ./support/samples { day, market, policy, with_cash_outs }
 
 fn lapsing(days: Int, lapse: F64, base: Policy = policy()) -> Policy {
@@ -43,6 +44,6 @@ test "those who lapse give a slope to a fund that's far below its guarantee" {
 
 test "a lapse share that isn't from 0 to 1 is refused, even if its date has passed" {
   days = each(-1, 10)
-  message = "{cashout.value(lapsing(days, each(-0.1, 1.1, F64.nan())), market())}" catch e { "{e}" }
-  expect message == "the lapse share on {day(days)} must be from 0 to 1"
+  expect outcome(lapsing(days, each(-0.1, 1.1, F64.nan())))
+    == "the lapse share on {day(days)} must be from 0 to 1"
 }

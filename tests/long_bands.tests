@@ -1,25 +1,23 @@
-// Bands of more than a year, which are valued in yearly pieces. The numbered cases are the owner's.
+// Bands of more than a year, which are valued in yearly pieces.
 
 import cashout { Band, CashOut, Market, Options, Policy }
 import random
 import time { Date }
-import ./support/samples { day, in_yearly_pieces, january, market, policy, with_cash_outs }
+import ./support/checks { Tolerance, expect_answer }
+import ./support/samples { day, in_yearly_pieces, january, market, maturing_in, policy }
 
-fn to_2057(take mortality: List<Band>) -> Policy {
-  Policy { guarantee: 100.0, maturity: january(2057), fee: 0.02, mortality }
-}
-
-test "case 1: one long band is worth what thirty yearly ones are" {
+test "one long band is worth what thirty yearly ones are" {
   band = Band { end: january(2057), q: 0.03, benefit: 150.0 }
   yearly = List.filled_by(30, i => Band { ..band, end: january(2028 + i) })
-  expect cashout.value(to_2057([band]), market()) == cashout.value(to_2057(yearly), market())
+  expect cashout.value(maturing_in(2057, mortality: [band]), market())
+    == cashout.value(maturing_in(2057, mortality: yearly), market())
 
   worthless = List.filled_by(each(0, 29), i => CashOut { date: january(2028 + i), charge: 1.0 })
-  found = cashout.value(with_cash_outs(worthless, to_2057([band])), market())
-  expect found.value.is_near(97.241, 0.005) and found.delta.is_near(0.365, 0.002)
+  contract = maturing_in(2057, worthless, [band])
+  _ = expect_answer(contract, 97.241, 0.365, market(), Tolerance { value: 0.005, delta: 0.002 })
 }
 
-test "case 1: the README's policy with deaths and a lapse share" {
+test "a policy of 100,000 with two long bands and a lapse share" {
   contract = Policy {
     guarantee: 100_000.0,
     maturity: january(2037),
@@ -31,15 +29,15 @@ test "case 1: the README's policy with deaths and a lapse share" {
     ],
   }
 
-  found = cashout.value(contract, market(100_000.0))
-  expect found.value.is_near(101_836.0, 5.0) and found.delta.is_near(0.653, 0.002)
+  tolerance = Tolerance { value: 5.0, delta: 0.002 }
+  _ = expect_answer(contract, 101_836.0, 0.653, market(100_000.0), tolerance)
 }
 
-test "case 2: pieces are counted back from a 29 February that's past maturity" {
+test "pieces are counted back from a 29 February that's past maturity" {
   band = Band { end: Date { year: 2032, month: 2, day: 29 }, q: 0.5, benefit: 200.0 }
   contract = Policy { guarantee: 0.0, maturity: january(2029), fee: 0.0, mortality: [band] }
-  found = cashout.value(contract, market(100.0, 0.05, 0.0))
-  expect found.value.is_near(166.001_499, 1e-6) and found.delta.is_near(0.25, 0.002)
+  tolerance = Tolerance { value: 1e-6, delta: 0.002 }
+  _ = expect_answer(contract, 166.001_499, 0.25, market(100.0, 0.05, 0.0), tolerance)
 }
 
 // Half of these are within a day of the end of February, so that many share a day and month.

@@ -1,10 +1,12 @@
-// Policies whose holders have all died before maturity. The numbered case is the owner's.
+// Policies whose holders have all died before maturity.
 
-import cashout { Band, CashOut, Market, Options, Policy }
+import cashout { Band, CashOut, Options, Policy }
 import random
 import time { Date }
+import ./support/checks { Tolerance, expect_answer, is_at, outcome }
 import ./support/samples { day, january, last_death, market, policy, with_cash_outs }
 
+const coarse = Options { levels: 64 }
 const never_due = Date { year: 9999, month: 12, day: 31 }
 
 // Its bands end on 7 January until 2056, and then on the dates on which q is 100%.
@@ -19,7 +21,7 @@ fn whole_life(fatal_ends: [Date]) -> Policy {
   }
 }
 
-test "case 6: a whole-life policy is valued as if it matured when its last holder dies" {
+test "a whole-life policy is valued as if it matured when its last holder dies" {
   (has_2057, interest, value, delta, above) = each(
     (true, 0.03, 96.545, 0.924, 72.53),
     (true, 0.06, 96.295, 0.950, 48.80),
@@ -27,21 +29,16 @@ test "case 6: a whole-life policy is valued as if it matured when its last holde
   )
   contract = if has_2057 { whole_life([january(2057), never_due]) } else { whole_life([never_due]) }
   now = market(interest: interest)
-  found = cashout.value(contract, now)
-  expect found.value.is_near(value, 0.005) and found.delta.is_near(delta, 0.002)
-  expect found.boundaries[0].above is :at(fund) and fund.is_near(above, 0.05)
+  boundaries = expect_answer(contract, value, delta, now, Tolerance { value: 0.005, delta: 0.002 })
+  expect is_at(boundaries[0].above, above)
 
   maturity = if has_2057 { january(2057) } else { Date { year: 2056, month: 12, day: 31 } }
-  expect found == cashout.value(Policy { ..contract, maturity }, now)
+  expect cashout.value(contract, now) == cashout.value(Policy { ..contract, maturity }, now)
 }
 
-test "case 6: the table still has to reach the maturity that was entered" {
-  message = "{cashout.value(whole_life([january(2057)]), market())}" catch e { "{e}" }
-  expect message == "the last mortality band ends on 2057-01-07, before the policy matures"
-}
-
-fn outcome(contract: Policy, now: Market) -> Text {
-  "{cashout.value(contract, now, Options { levels: 64 })}" catch e { "{e}" }
+test "the table still has to reach the maturity that was entered" {
+  expect outcome(whole_life([january(2057)]))
+    == "the last mortality band ends on 2057-01-07, before the policy matures"
 }
 
 // Dates are often on a band's end or a day from it, and some benefits are too large to value.
@@ -63,8 +60,8 @@ test "moving maturity past the last death never changes an answer or a refusal" 
   now = market(100.0, [0.03, 8.0][rng.below(2)], [0.0, 0.2][rng.below(2)])
   last = last_death(contract, now.today) else panic("nobody outlives the last band")
   later = day(each(now.days_until(last) + 1, 10_000, 40_000))
-  expect outcome(Policy { ..contract, maturity: later }, now)
-    == outcome(Policy { ..contract, maturity: last }, now)
+  expect outcome(Policy { ..contract, maturity: later }, now, coarse)
+    == outcome(Policy { ..contract, maturity: last }, now, coarse)
 }
 
 // Ten years of this interest are too large, though one isn't.
@@ -85,5 +82,5 @@ test "bands past the last death are still checked" {
   )
   var contract = whole_life([january(2057), never_due])
   contract.mortality.push(band)
-  expect outcome(contract, market()).starts_with(problem)
+  expect outcome(contract, market(), coarse).starts_with(problem)
 }

@@ -27,6 +27,19 @@ pub fn anniversaries(floor: F64 = 0.0) -> List<CashOut> {
 // 7 January of a year, which is today in 2027.
 pub fn january(year: Int) -> Date { Date.of(year, 1, 7) else panic("the tests' dates are valid") }
 
+// The usual policy, but maturing on 7 January of a year.
+pub fn maturing_in(
+  year: Int,
+  take cash_outs: List<CashOut> = [],
+  take mortality: List<Band> = [],
+) -> Policy {
+  Policy { ..policy(), maturity: january(year), cash_outs, mortality }
+}
+
+// Together, these two bands last past 2037.
+pub const early = Band { end: january(2032), q: 0.02, benefit: 100.0 }
+pub const late = Band { end: january(2040), q: 0.05, benefit: 120.0 }
+
 // The same policy, with each band entered in yearly pieces that are counted back from its end.
 pub fn in_yearly_pieces(contract: Policy, today: Date) -> Policy {
   var mortality = List<Band>()
