@@ -3,9 +3,7 @@
 import cashout { Boundary, CashOut, Options, Policy, Threshold }
 import ./reference/formula
 import ./support/checks { never_favors_leaving }
-import ./support/samples { anniversaries, day, market, policy, with_cash_outs }
-
-const coarse = Options { levels: 256 }
+import ./support/samples { anniversaries, coarse, day, market, policy, with_cash_outs }
 
 fn boundaries(take cash_outs: List<CashOut>, base: Policy = policy()) -> List<Boundary> {
   cashout.value(with_cash_outs(cash_outs, base), market(), coarse).boundaries
@@ -98,4 +96,37 @@ test "a holder is told to stay when that pays better, however far apart the leve
   found = cashout.value(contract, market(), Options { levels: 32, span: 1e290 })
   expect found.value > 3.0 * leaving.amount(100.0)
   expect found.boundaries[0].favors_leaving(100.0) == false
+}
+
+// Everyone who stays has to leave a year later, for the fund less 12. The guarantee is never paid.
+test "a later fixed charge can make leaving pay only between two funds" {
+  (floor, from) = each((0.0, 0.0), (72.0, 80.0))
+  first = CashOut { date: day(0), charge: 0.1 }
+  later = CashOut { date: day(365), fixed_charge: 12.0, floor, lapse: 1.0 }
+  found = cashout.value(with_cash_outs([first, later], policy(fee: 0.0)), market(100.0, 0.0, 0.0))
+  boundary = found.boundaries[0]
+  expect found.value.is_near(90.0, 1e-9) and found.delta.is_near(0.9, 1e-9)
+  expect boundary.below == :nowhere and boundary.above == :nowhere
+  expect boundary.between is :funds(low, high)
+    and low.is_near(from, 1e-6)
+    and high.is_near(120.0, 1e-6)
+  expect boundary.favors_leaving(119.0) == true and boundary.favors_leaving(121.0) == false
+}
+
+// The two charges are worth the same today, and leave little or nothing of the center's fund.
+test "rounding in a fixed charge doesn't turn a tie into a reason to leave" (n: u8) {
+  interest = 0.0003 * F64(n)
+  fixed_charge = each(100.0, 99.9999, 50.0)
+  first = CashOut { date: day(365), fixed_charge: fixed_charge * interest.exp() }
+  last = CashOut { date: day(730), fixed_charge: fixed_charge * (2.0 * interest).exp(), lapse: 1.0 }
+  tied = with_cash_outs([first, last], policy(730, fee: 0.0))
+  found = cashout.value(tied, market(100.0, interest, 0.0), Options { levels: 64 })
+  expect never_favors_leaving(found.boundaries[0])
+}
+
+test "leaving pays from just where the fund covers the charge, if staying pays nothing" {
+  first = CashOut { date: day(0), fixed_charge: 90.0 }
+  last = CashOut { date: day(365), charge: 1.0, lapse: 1.0 }
+  found = cashout.value(with_cash_outs([first, last]), market(), Options { levels: 32 })
+  expect found.boundaries[0].above is :at(fund) and fund.is_near(90.0, 1e-9)
 }

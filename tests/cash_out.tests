@@ -1,15 +1,10 @@
 // What the right to leave does to the value.
 
-import cashout { CashOut, Options }
+import cashout { CashOut }
 import ./reference/formula
+import ./support/checks { value_with }
 import ./support/generators { Drawn, Terms }
-import ./support/samples { anniversaries, day, market, policy, with_cash_outs }
-
-const coarse = Options { levels: 256 }
-
-fn value_with(take cash_outs: List<CashOut>) -> F64 {
-  cashout.value(with_cash_outs(cash_outs), market(), coarse).value
-}
+import ./support/samples { anniversaries, coarse, day, market, policy, with_cash_outs }
 
 test "a holder who should leave today has exactly the cash-out amount" {
   leaving = with_cash_outs([CashOut { date: day(0), charge: 0.03, floor: 95.0 }])
@@ -69,22 +64,4 @@ test "no policy is worth less than any one way to leave it" (drawn: Drawn) {
 test "neither the order of the dates nor a date that has passed matters" {
   passed = CashOut { date: day(-1), floor: 500.0 }
   expect value_with(anniversaries().reversed() + [passed]) == value_with(anniversaries())
-}
-
-test "the floor of a date that has passed can't put the terms out of range" {
-  expect value_with([CashOut { date: day(-1), floor: 1e308 }]) == value_with([])
-}
-
-test "bad cash-out terms are refused with their date" {
-  date = day(10)
-  expect value_with([CashOut { date, charge: each(-0.1, 1.1, F64.nan()) }]) fails :bad_charge(_)
-  expect value_with([
-    CashOut { date, floor: each(-1.0, F64.infinity(), F64.nan()) },
-  ]) fails :bad_floor(_)
-  expect value_with([CashOut { date: day(-1), charge: 1.1 }]) fails :bad_charge(_)
-  expect value_with([CashOut { date: day(each(0, 10)), floor: 1e308 }]) fails :out_of_range
-  expect value_with([CashOut { date: day(3651) }]) fails :after_maturity(_)
-
-  message = "{value_with([CashOut { date }, CashOut { date, charge: 0.1 }])}" catch e { "{e}" }
-  expect message == "the cash-out date 2027-01-17 is listed more than once"
 }

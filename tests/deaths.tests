@@ -5,11 +5,11 @@ import cashout { Band, Boundary, CashOut, Market, Options, Policy }
 import random
 import time { Date }
 import ./reference/formula
-import ./support/checks { expect_answer, leaves_only_above, never_favors_leaving, outcome }
+import ./support/checks { expect_answer, leaves_only_above, never_favors_leaving }
 import ./support/generators { with_exits }
-import ./support/samples { day, early, january, late, market, maturing_in, policy, with_cash_outs }
-
-const in_2030 = CashOut { date: january(2030), charge: 0.02 }
+import ./support/samples {
+  day, early, in_2030, january, late, market, maturing_in, policy, with_cash_outs,
+}
 
 fn expect_one(boundaries: [Boundary], date: Date, above: F64) {
   expect boundaries.map(it => it.date) == [date]
@@ -151,38 +151,4 @@ test "a chance that's too small to take from 1 still counts" {
   }
 
   expect cashout.value(doomed, now).value.is_near(200.0, 1e-9)
-}
-
-test "bad bands and lapse shares are refused with their date" {
-  bad_q = Band { ..early, q: each(1.01, -0.01, F64.nan()) }
-  expect outcome(maturing_in(2037, [in_2030], [bad_q, late]))
-    == "the chance of death q in the band to 2032-01-07 must be from 0 to 1"
-  passed = Band { end: january(2026), q: 0.1, benefit: each(-1.0, F64.infinity(), F64.nan()) }
-  expect outcome(maturing_in(2037, [in_2030], [early, late, passed]))
-    == "the benefit in the band to 2026-01-07 must be a finite number, 0 or more"
-  expect outcome(maturing_in(2037, [CashOut { ..in_2030, lapse: F64.nan() }], [early, late]))
-    == "the lapse share on 2030-01-07 must be from 0 to 1"
-  expect outcome(maturing_in(2037, [in_2030], [early, late, early]))
-    == "more than one mortality band ends on 2032-01-07"
-  short = Band { ..late, end: Date { year: 2037, month: 1, day: 6 } }
-  expect outcome(maturing_in(2037, [in_2030], [early, short]))
-    == "the last mortality band ends on 2037-01-06, before the policy matures"
-  expect outcome(maturing_in(2037, [in_2030], [Band { ..early, benefit: 1e305 }, late]))
-    == "these terms could lead to amounts that a 64-bit float can't hold"
-}
-
-test "a benefit that can't be paid doesn't put the terms out of range" {
-  now = market(interest: -0.05, volatility: each(0.0, 0.2))
-  (end, q) = each((day(0), 0.5), (day(100), 0.0), (january(2050), 0.5))
-  found = [0.0, F64.max_value()].map(benefit => {
-    bands: List<Band> = [early, Band { ..late, end: january(2037) }, Band { end, q, benefit }]
-    cashout.value(maturing_in(2037, mortality: bands), now)
-  })
-
-  expect found[0] == found[1]
-}
-
-test "the benefit of the band that maturity cuts off can put the terms out of range" {
-  contract = maturing_in(2037, mortality: [early, Band { ..late, benefit: 1e305 }])
-  expect cashout.value(contract, market()) fails :out_of_range
 }

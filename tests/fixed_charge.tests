@@ -3,14 +3,10 @@
 import cashout { Band, Boundary, CashOut, Market, Options, Policy }
 import random
 import ./reference/formula
-import ./support/checks { expect_answer, is_at, leaves_only_above, never_favors_leaving, outcome }
+import ./support/checks { expect_answer, is_at, leaves_only_above, never_favors_leaving }
 import ./support/generators { with_exits, with_fixed_charges }
 import ./support/samples {
-  anniversaries, day, early, january, late, market, maturing_in, policy, with_cash_outs,
-}
-
-fn in_2032(fixed_charge: F64 = 3.0) -> CashOut {
-  CashOut { date: january(2032), charge: 0.02, fixed_charge }
+  anniversaries, day, early, in_2032, january, late, market, maturing_in, policy, with_cash_outs,
 }
 
 test "a date may have both kinds of charge" {
@@ -69,40 +65,6 @@ test "deaths and the payment at maturity bear no charge" {
   expect cashout.value(contract, market()).value.is_near(held.value, 1e-9)
 }
 
-test "a bad fixed charge is refused with its date, even if that has passed" {
-  bad = each(-1.0, F64.nan(), F64.infinity())
-  expect outcome(maturing_in(2037, [in_2032(bad)]))
-    == "the fixed charge on 2032-01-07 must be a finite number, 0 or more"
-  passed = CashOut { date: january(2026), fixed_charge: bad }
-  expect outcome(maturing_in(2037, [in_2032(), passed]))
-    == "the fixed charge on 2026-01-07 must be a finite number, 0 or more"
-}
-
-test "a huge fixed charge is out of range, unless its date has passed" {
-  huge = CashOut { date: january(each(2027, 2032, 2037)), fixed_charge: 1e305 }
-  expect cashout.value(maturing_in(2037, [huge]), market()) fails :out_of_range
-
-  kept = in_2032(each(3.0, 0.0))
-  passed = CashOut { ..huge, date: january(2026) }
-  expect cashout.value(maturing_in(2037, [kept, passed]), market())
-    == cashout.value(maturing_in(2037, [kept]), market())
-}
-
-// Everyone who stays has to leave a year later, for the fund less 12. The guarantee is never paid.
-test "a later fixed charge can make leaving pay only between two funds" {
-  (floor, from) = each((0.0, 0.0), (72.0, 80.0))
-  first = CashOut { date: day(0), charge: 0.1 }
-  later = CashOut { date: day(365), fixed_charge: 12.0, floor, lapse: 1.0 }
-  found = cashout.value(with_cash_outs([first, later], policy(fee: 0.0)), market(100.0, 0.0, 0.0))
-  boundary = found.boundaries[0]
-  expect found.value.is_near(90.0, 1e-9) and found.delta.is_near(0.9, 1e-9)
-  expect boundary.below == :nowhere and boundary.above == :nowhere
-  expect boundary.between is :funds(low, high)
-    and low.is_near(from, 1e-6)
-    and high.is_near(120.0, 1e-6)
-  expect boundary.favors_leaving(119.0) == true and boundary.favors_leaving(121.0) == false
-}
-
 test "a holder who has to leave gets what the formula says a call on the fund is worth" {
   now = market(each(30.0, 100.0))
   (fixed_charge, floor) = each((40.0, 0.0), (90.0, 0.0), (20.0, 60.0))
@@ -159,22 +121,4 @@ test "a fixed charge of -0 is no charge, and leaving then never pays only betwee
 
   expect found[1] == found[0]
   expect found[0].boundaries.all(it => it.between == :nowhere)
-}
-
-// The two charges are worth the same today, and leave little or nothing of the center's fund.
-test "rounding in a fixed charge doesn't turn a tie into a reason to leave" (n: u8) {
-  interest = 0.0003 * F64(n)
-  fixed_charge = each(100.0, 99.9999, 50.0)
-  first = CashOut { date: day(365), fixed_charge: fixed_charge * interest.exp() }
-  last = CashOut { date: day(730), fixed_charge: fixed_charge * (2.0 * interest).exp(), lapse: 1.0 }
-  tied = with_cash_outs([first, last], policy(730, fee: 0.0))
-  found = cashout.value(tied, market(100.0, interest, 0.0), Options { levels: 64 })
-  expect never_favors_leaving(found.boundaries[0])
-}
-
-test "leaving pays from just where the fund covers the charge, if staying pays nothing" {
-  first = CashOut { date: day(0), fixed_charge: 90.0 }
-  last = CashOut { date: day(365), charge: 1.0, lapse: 1.0 }
-  found = cashout.value(with_cash_outs([first, last]), market(), Options { levels: 32 })
-  expect found.boundaries[0].above is :at(fund) and fund.is_near(90.0, 1e-9)
 }

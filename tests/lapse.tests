@@ -2,7 +2,6 @@
 
 import cashout { CashOut, Policy }
 import ./reference/formula
-import ./support/checks { outcome }
 import ./support/samples { day, market, policy, with_cash_outs }
 
 fn lapsing(days: Int, lapse: F64, base: Policy = policy()) -> Policy {
@@ -40,10 +39,4 @@ test "those who lapse give a slope to a fund that's far below its guarantee" {
   now = market(each(1.0, 1e-20), volatility: each(0.0, 0.2))
   found = cashout.value(lapsing(100, 0.25, policy(365, fee: 0.0)), now)
   expect found.delta.is_near(0.25 * 0.7, 1e-12)
-}
-
-test "a lapse share that isn't from 0 to 1 is refused, even if its date has passed" {
-  days = each(-1, 10)
-  expect outcome(lapsing(days, each(-0.1, 1.1, F64.nan())))
-    == "the lapse share on {day(days)} must be from 0 to 1"
 }

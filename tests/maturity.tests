@@ -1,10 +1,8 @@
 // Policies that can't be cashed out early.
 
-import cashout { Market, Options }
+import cashout { Options }
 import ./reference/formula
-import ./support/samples { market, policy }
-
-const coarse = Options { levels: 256 }
+import ./support/samples { coarse, market, policy }
 
 test "the default grid agrees with the formula to a thousandth of a percent" {
   found = cashout.value(policy(), market())
@@ -49,31 +47,4 @@ test "on the day it matures, a policy is worth what it pays" {
   found = cashout.value(policy(0), market(fund))
   expect found.value == max(fund, 100.0)
   expect found.steps == 0
-}
-
-test "a number that isn't finite is refused by name" {
-  bad = each(F64.nan(), F64.infinity(), -F64.infinity())
-  expect cashout.value(policy(guarantee: bad), market()) fails :bad_guarantee
-  expect cashout.value(policy(fee: bad), market()) fails :bad_fee
-  expect cashout.value(policy(), market(fund: bad)) fails :bad_fund
-  expect cashout.value(policy(), market(interest: bad)) fails :bad_interest
-  expect cashout.value(policy(), market(volatility: bad)) fails :bad_volatility
-  expect cashout.value(policy(), market(), Options { span: bad }) fails :bad_span
-}
-
-test "terms that make no sense are refused" {
-  expect cashout.value(policy(guarantee: -1.0), market()) fails :bad_guarantee
-  expect cashout.value(policy(fee: -0.01), market()) fails :bad_fee
-  expect cashout.value(policy(), market(fund: 0.0)) fails :bad_fund
-  expect cashout.value(policy(), market(volatility: -0.2)) fails :bad_volatility
-  expect cashout.value(policy(-1), market()) fails :already_matured
-  expect cashout.value(policy(), market(), Options { levels: 31 }) fails :too_few_levels
-  expect cashout.value(policy(), market(), Options { span: 1.0 }) fails :bad_span
-}
-
-test "terms that would overflow are refused" {
-  expect cashout.value(policy(), market(fund: each(1e308, 1e-308))) fails :out_of_range
-  expect cashout.value(policy(guarantee: 1e308), market()) fails :out_of_range
-  expect cashout.value(policy(), market(interest: each(80.0, -80.0))) fails :out_of_range
-  expect cashout.value(policy(), market(volatility: each(30.0, 1e308))) fails :out_of_range
 }

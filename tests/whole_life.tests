@@ -6,7 +6,7 @@ import time { Date }
 import ./support/checks { Tolerance, expect_answer, is_at, outcome }
 import ./support/samples { day, january, last_death, market, policy, with_cash_outs }
 
-const coarse = Options { levels: 64 }
+const very_coarse = Options { levels: 64 }
 const never_due = Date { year: 9999, month: 12, day: 31 }
 
 // Its bands end on 7 January until 2056, and then on the dates on which q is 100%.
@@ -60,8 +60,8 @@ test "moving maturity past the last death never changes an answer or a refusal" 
   now = market(100.0, [0.03, 8.0][rng.below(2)], [0.0, 0.2][rng.below(2)])
   last = last_death(contract, now.today) else panic("nobody outlives the last band")
   later = day(each(now.days_until(last) + 1, 10_000, 40_000))
-  expect outcome(Policy { ..contract, maturity: later }, now, coarse)
-    == outcome(Policy { ..contract, maturity: last }, now, coarse)
+  expect outcome(Policy { ..contract, maturity: later }, now, very_coarse)
+    == outcome(Policy { ..contract, maturity: last }, now, very_coarse)
 }
 
 // Ten years of this interest are too large, though one isn't.
@@ -82,5 +82,5 @@ test "bands past the last death are still checked" {
   )
   var contract = whole_life([january(2057), never_due])
   contract.mortality.push(band)
-  expect outcome(contract, market(), coarse).starts_with(problem)
+  expect outcome(contract, market(), very_coarse).starts_with(problem)
 }

@@ -1,7 +1,7 @@
 // What the tests expect of an answer.
 
-import cashout { Boundary, Market, Options, Policy, Threshold }
-import ./samples { market }
+import cashout { Boundary, CashOut, Market, Options, Policy, Threshold }
+import ./samples { coarse, market, with_cash_outs }
 
 // How far an answer may be from the figures that a test gives.
 pub data Tolerance { value: F64 = 0.002, delta: F64 = 0.001 }
@@ -18,6 +18,11 @@ pub fn expect_answer(
   expect found.value.is_near(value, tolerance.value)
   expect found.delta.is_near(delta, tolerance.delta)
   found.boundaries
+}
+
+// The value of the usual policy with these dates, on a coarse grid.
+pub fn value_with(take cash_outs: List<CashOut>) -> F64 {
+  cashout.value(with_cash_outs(cash_outs), market(), coarse).value
 }
 
 // The refusal's message, or else the whole answer as text.

@@ -57,15 +57,15 @@ pub fn with_exits(edit rng: random.Rng, take contract: Policy) -> Policy {
   }
 
   if kind == 1 { return contract }
-  term = market().days_until(contract.maturity)
-  var ends: List<Date> = [day(term + 100 * rng.below(2))]
+  to_maturity = market().days_until(contract.maturity)
+  var ends: List<Date> = [day(to_maturity + 100 * rng.below(2))]
   for _ in 0..rng.below(12) {
     on_cash_out = rng.choice(contract.cash_outs)?.date
     ends.push_unique(
       if rng.below(2) == 0 and on_cash_out is some(date) {
         date
       } else {
-        day(rng.below(term + 3) - 1)
+        day(rng.below(to_maturity + 3) - 1)
       }
     )
   }
@@ -183,10 +183,10 @@ pub fn charged_terms(edit rng: random.Rng, levels: u32, wider_span: F64 = 1.5) -
 // the way. Its volatility and rates shrink to match, or else stay as they are.
 pub fn stretched_terms(edit rng: random.Rng, levels: u32) -> Terms {
   Terms { contract: drawn, now, options } = mixed_terms(edit rng, levels, 1.5)
-  term = now.days_until(drawn.maturity)
-  added = (term + 1) * [3, 30, 300][rng.below(3)] % 15_000
-  last_early = rng.below(term + 1)
-  var contract = Policy { ..drawn, maturity: day(term + added) }
+  to_maturity = now.days_until(drawn.maturity)
+  added = (to_maturity + 1) * [3, 30, 300][rng.below(3)] % 15_000
+  last_early = rng.below(to_maturity + 1)
+  var contract = Policy { ..drawn, maturity: day(to_maturity + added) }
   for edit cash_out in contract.cash_outs {
     days = now.days_until(cash_out.date)
     if days > last_early { cash_out.date = day(days + added) }
@@ -194,7 +194,7 @@ pub fn stretched_terms(edit rng: random.Rng, levels: u32) -> Terms {
 
   if rng.below(2) == 0 { contract = with_exits(edit rng, contract) }
   if rng.below(4) == 0 { contract = with_fixed_charges(edit rng, contract) }
-  shrink = if rng.below(2) == 0 { 1.0 } else { F64(term + 1) / F64(term + added + 1) }
+  shrink = if rng.below(2) == 0 { 1.0 } else { F64(to_maturity + 1) / F64(to_maturity + added + 1) }
   contract.fee *= shrink
   calmer = market(now.fund, now.interest * shrink, now.volatility * shrink.sqrt())
   Terms { contract, now: calmer, options }
@@ -213,4 +213,46 @@ pub fn switching_terms(edit rng: random.Rng, levels: u32) -> Terms {
   base = policy(365 * dates.size, 100.0 * rng.float(), 0.01 * rng.float())
   now = market(volatility: [0.0, 0.05, 0.2][rng.below(3)])
   Terms { contract: with_cash_outs(dates, base), now, options: Options { levels } }
+}
+
+// A number in the range, which is at one of its ends half of the time.
+fn up_to(edit rng: random.Rng, low: F64, high: F64) -> F64 {
+  low + (high - low) * (2.0 * rng.float() - 0.5).clamp(0.0, 1.0)
+}
+
+// From none of the days to all of them, and as often under a week as from one week to seven.
+pub fn some_of(edit rng: random.Rng, days: Int) -> Int {
+  drawn = F64(days + 2).pow(rng.float()).to_int() else panic("it's under days + 2")
+  drawn - 1
+}
+
+// Any terms that rule 12 of NOTES.md covers. The floor is often just where it bends the value near
+// the fund, or near the guarantee, which is where a grid does worst.
+pub fn covered_terms(edit rng: random.Rng) -> Terms {
+  to_maturity = if rng.below(3) == 0 {
+    1 + some_of(edit rng, 14_609)
+  } else {
+    14_610 - rng.below(4000)
+  }
+
+  gap = some_of(edit rng, if rng.below(2) == 0 { to_maturity } else { min(to_maturity, 20) })
+  is_early = rng.below(2) == 0
+  volatility = up_to(edit rng, 0.05, 0.3)
+  guarantee = up_to(edit rng, 0.0, 200.0)
+  charge = up_to(edit rng, 0.0, 0.1)
+  fixed_charge = if rng.below(3) == 0 { up_to(edit rng, 0.0, 10.0) } else { 0.0 }
+  bend = if is_early { 100.0 * (1.0 - charge) - fixed_charge } else { guarantee }
+  deviation = volatility * (F64(gap + 1) / 365.0).sqrt()
+  near_bend = min(bend * (deviation * (3.0 * rng.float() - 1.5)).exp(), 200.0)
+  floor = if rng.below(4) == 0 { up_to(edit rng, 0.0, 200.0) } else { near_bend }
+  leaving = CashOut {
+    date: day(if is_early { gap } else { to_maturity - gap }),
+    charge,
+    fixed_charge,
+    floor,
+    lapse: if rng.below(3) == 0 { up_to(edit rng, 0.0, 1.0) } else { 0.0 },
+  }
+
+  contract = with_cash_outs([leaving], policy(to_maturity, guarantee, up_to(edit rng, 0.0, 0.06)))
+  Terms { contract, now: market(100.0, up_to(edit rng, 0.0, 0.06), volatility) }
 }

@@ -1,7 +1,9 @@
 // The terms that the tests share.
 
-import cashout { Band, CashOut, Market, Policy }
+import cashout { Band, CashOut, Market, Options, Policy }
 import time { Date }
+
+pub const coarse = Options { levels: 256 }
 
 pub fn day(days: Int) -> Date {
   Date.of(2027, 1, 7)?.plus_days(days) else panic("the tests' dates are valid")
@@ -34,6 +36,12 @@ pub fn maturing_in(
   take mortality: List<Band> = [],
 ) -> Policy {
   Policy { ..policy(), maturity: january(year), cash_outs, mortality }
+}
+
+pub const in_2030 = CashOut { date: january(2030), charge: 0.02 }
+
+pub fn in_2032(fixed_charge: F64 = 3.0) -> CashOut {
+  CashOut { date: january(2032), charge: 0.02, fixed_charge }
 }
 
 // Together, these two bands last past 2037.

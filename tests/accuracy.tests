@@ -1,4 +1,4 @@
-// Dates that are close to today or to maturity.
+// How close the answers are to the true ones, even where a date is close to today or to maturity.
 
 import cashout { Band, Boundary, CashOut, Market, Policy }
 import random
@@ -6,6 +6,7 @@ import time { Date }
 import ./reference/formula
 import ./reference/integral
 import ./support/checks { Tolerance, expect_answer, is_at }
+import ./support/generators { Terms, covered_terms, some_of }
 import ./support/samples { day, january, market, maturing_in, policy, with_cash_outs }
 
 const tolerance = Tolerance { value: 0.005, delta: 0.002 }
@@ -42,46 +43,9 @@ test "a calm fund a day from maturity" {
   _ = expect_answer(policy(1), 99.9927, 0.077, calm, Tolerance { value: 0.0002, delta: 0.002 })
 }
 
-// A number in the range, which is at one of its ends half of the time.
-fn up_to(edit rng: random.Rng, low: F64, high: F64) -> F64 {
-  low + (high - low) * (2.0 * rng.float() - 0.5).clamp(0.0, 1.0)
-}
-
-// From none of the days to all of them, and as often under a week as from one week to seven.
-fn some_of(edit rng: random.Rng, days: Int) -> Int {
-  drawn = F64(days + 2).pow(rng.float()).to_int() else panic("it's under days + 2")
-  drawn - 1
-}
-
-// Any terms that rule 12 of NOTES.md covers. The floor is often just where it bends the value near
-// the fund, or near the guarantee, which is where a grid does worst.
-fn covered_terms(edit rng: random.Rng) -> (Policy, Market) {
-  term = if rng.below(3) == 0 { 1 + some_of(edit rng, 14_609) } else { 14_610 - rng.below(4000) }
-  gap = some_of(edit rng, if rng.below(2) == 0 { term } else { min(term, 20) })
-  is_early = rng.below(2) == 0
-  volatility = up_to(edit rng, 0.05, 0.3)
-  guarantee = up_to(edit rng, 0.0, 200.0)
-  charge = up_to(edit rng, 0.0, 0.1)
-  fixed_charge = if rng.below(3) == 0 { up_to(edit rng, 0.0, 10.0) } else { 0.0 }
-  bend = if is_early { 100.0 * (1.0 - charge) - fixed_charge } else { guarantee }
-  deviation = volatility * (F64(gap + 1) / 365.0).sqrt()
-  near_bend = min(bend * (deviation * (3.0 * rng.float() - 1.5)).exp(), 200.0)
-  floor = if rng.below(4) == 0 { up_to(edit rng, 0.0, 200.0) } else { near_bend }
-  leaving = CashOut {
-    date: day(if is_early { gap } else { term - gap }),
-    charge,
-    fixed_charge,
-    floor,
-    lapse: if rng.below(3) == 0 { up_to(edit rng, 0.0, 1.0) } else { 0.0 },
-  }
-
-  contract = with_cash_outs([leaving], policy(term, guarantee, up_to(edit rng, 0.0, 0.06)))
-  (contract, market(100.0, up_to(edit rng, 0.0, 0.06), volatility))
-}
-
 test "with one cash-out date, the value is within 0.02% and delta within 0.01" (seed: u32) {
   var rng = random.new(seed)
-  (contract, now) = covered_terms(edit rng)
+  Terms { contract, now, .. } = covered_terms(edit rng)
   found = cashout.value(contract, now)
   exact = integral.answer(contract, now)
   expect found.value.is_near(exact.value, 0.0002 * exact.value)
@@ -110,7 +74,7 @@ fn worst_loss(contract: Policy, now: Market, boundary: Boundary) -> F64 {
 
 test "with one cash-out date, advice to leave loses less than 0.02%" (seed: u32) {
   var rng = random.new(seed)
-  (contract, now) = covered_terms(edit rng)
+  Terms { contract, now, .. } = covered_terms(edit rng)
   expect worst_loss(contract, now, cashout.value(contract, now).boundaries[0]) < 0.0002
 }
 
