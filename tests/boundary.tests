@@ -2,8 +2,12 @@
 
 import cashout { Boundary, CashOut, Options, Policy, Threshold }
 import ./reference/formula
-import ./support/checks { never_favors_leaving }
-import ./support/samples { anniversaries, coarse, day, market, policy, with_cash_outs }
+import ./support/checks {
+  expect_answer, in_proportion_to, is_at, leaves_only_above, never_favors_leaving,
+}
+import ./support/samples {
+  anniversaries, coarse, day, january, market, maturing_in, policy, with_cash_outs,
+}
 
 fn boundaries(take cash_outs: List<CashOut>, base: Policy = policy()) -> List<Boundary> {
   cashout.value(with_cash_outs(cash_outs, base), market(), coarse).boundaries
@@ -41,6 +45,18 @@ test "without a floor, a low fund is never a reason to leave" {
     expect boundary.below == :nowhere
     expect fund_at(boundary.above) > 100.0
   }
+}
+
+test "a floor is a reason to leave in the early years, and not once the guarantee is worth more" {
+  cash_outs = List.filled_by(9, i => {
+    CashOut { date: january(2028 + i), charge: 0.005 * F64(9 - i), floor: 85_000.0 }
+  })
+
+  contract = Policy { ..maturing_in(2037, cash_outs), guarantee: 100_000.0 }
+  found = expect_answer(contract, 101_000.0, 0.657, market(100_000.0), in_proportion_to(101_000.0))
+  expect is_at(found[0].below, 65_268.0, 0.0005 * 65_268.0)
+  expect is_at(found[0].above, 132_947.0, 0.0005 * 132_947.0) and found[0].between == :nowhere
+  expect leaves_only_above(found[4], 134_744.0, 0.0005 * 134_744.0)
 }
 
 test "a charge above all of the fees to come is never worth paying" {
@@ -96,6 +112,18 @@ test "a holder is told to stay when that pays better, however far apart the leve
   found = cashout.value(contract, market(), Options { levels: 32, span: 1e290 })
   expect found.value > 3.0 * leaving.amount(100.0)
   expect found.boundaries[0].favors_leaving(100.0) == false
+}
+
+test "a large fund does better to wait for a flat charge than to pay a share now" {
+  share = CashOut { date: january(2028), charge: 0.03 }
+  flat = CashOut { date: january(2029), fixed_charge: 5_000.0 }
+  contract = Policy { ..maturing_in(2037, [share, flat]), guarantee: 50_000.0, fee: 0.01 }
+  found = expect_answer(contract, 96_051.0, 0.958, market(100_000.0), in_proportion_to(96_051.0))
+  expect found[0].below == :nowhere and found[0].above == :nowhere
+  expect found[0].between is :funds(low, high)
+    and low.is_near(65_963.0, 0.0005 * 65_963.0)
+    and high.is_near(242_316.0, 0.0005 * 242_316.0)
+  expect leaves_only_above(found[1], 85_769.0, 0.0005 * 85_769.0)
 }
 
 // Everyone who stays has to leave a year later, for the fund less 12. The guarantee is never paid.

@@ -44,6 +44,14 @@ test "deaths are paid first, then the lapses leave, and then the rest choose" {
   expect boundaries.map(never_favors_leaving) == [true]
 }
 
+// 20% die and get 150, 20% lapse and get 70, and the other 60% get the guarantee.
+test "on the day of maturity too, deaths and then lapses come before the rest are paid" {
+  lapsing = CashOut { date: january(2028), charge: 0.1, fixed_charge: 2.0, lapse: 0.25 }
+  band = Band { end: january(2028), q: 0.2, benefit: 150.0 }
+  contract = Policy { ..maturing_in(2028, [lapsing], [band]), fee: 0.0 }
+  _ = expect_answer(contract, 104.0, 0.18, market(80.0, 0.0, 0.0))
+}
+
 test "holders may lapse today, but a band that ends today plays no part" {
   ended = Band { end: day(0), q: 1.0, benefit: 500.0 }
   today = CashOut { date: day(0), charge: 0.02, lapse: 0.25 }

@@ -40,6 +40,13 @@ test "pieces are counted back from a 29 February that's past maturity" {
   _ = expect_answer(contract, 166.001_499, 0.25, market(100.0, 0.05, 0.0), tolerance)
 }
 
+test "a band that's a day longer than a year has a first piece that ends tomorrow" {
+  (days, value) = each((365, 190.245_885), (366, 199.972_605))
+  mortality: List<Band> = [Band { end: day(days), q: 1.0, benefit: 200.0 }]
+  contract = Policy { ..policy(days, 0.0, 0.0), mortality }
+  _ = expect_answer(contract, value, 0.0, market(100.0, 0.05, 0.0), Tolerance { value: 1e-6 })
+}
+
 // Half of these are within a day of the end of February, so that many share a day and month.
 fn some_date(edit rng: random.Rng, year: Int) -> Date {
   days = if rng.below(2) == 0 { 50 + rng.below(5) } else { rng.below(365) }

@@ -1,6 +1,6 @@
 // Terms that can't be valued, and what the caller is told about them.
 
-import cashout { Band, CashOut, Options }
+import cashout { Band, CashOut, Options, Policy }
 import time { Date }
 import ./support/checks { outcome, value_with }
 import ./support/samples {
@@ -108,4 +108,18 @@ test "a benefit that can't be paid doesn't put the terms out of range" {
 test "the benefit of the band that maturity cuts off can put the terms out of range" {
   contract = maturing_in(2037, mortality: [early, Band { ..late, benefit: 1e305 }])
   expect cashout.value(contract, market()) fails :out_of_range
+}
+
+test "a bad number is named first, then a short table, then huge amounts, and then a late date" {
+  late_date = CashOut { date: Date { year: 2037, month: 1, day: 8 } }
+  short = Band { ..early, end: january(2030) }
+  var contract = Policy { ..maturing_in(2037, [late_date], [short]), guarantee: 1e305, fee: -0.02 }
+  expect outcome(contract) == "the fee must be a finite number, 0 or more"
+  contract.fee = 0.02
+  expect outcome(contract)
+    == "the last mortality band ends on 2030-01-07, before the policy matures"
+  contract.mortality = []
+  expect outcome(contract) == "these terms could lead to amounts that a 64-bit float can't hold"
+  contract.guarantee = 100.0
+  expect outcome(contract) == "the cash-out date 2037-01-08 is after the policy matures"
 }

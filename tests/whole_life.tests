@@ -3,8 +3,8 @@
 import cashout { Band, CashOut, Options, Policy }
 import random
 import time { Date }
-import ./support/checks { Tolerance, expect_answer, is_at, outcome }
-import ./support/samples { day, january, last_death, market, policy, with_cash_outs }
+import ./support/checks { Tolerance, expect_answer, is_at, never_favors_leaving, outcome }
+import ./support/samples { day, in_2032, january, last_death, market, policy, with_cash_outs }
 
 const very_coarse = Options { levels: 64 }
 const never_due = Date { year: 9999, month: 12, day: 31 }
@@ -34,6 +34,18 @@ test "a whole-life policy is valued as if it matured when its last holder dies" 
 
   maturity = if has_2057 { january(2057) } else { Date { year: 2056, month: 12, day: 31 } }
   expect cashout.value(contract, now) == cashout.value(Policy { ..contract, maturity }, now)
+}
+
+test "a cash-out date after the last death keeps the policy open until the next piece's end" {
+  bands: List<Band> = [
+    Band { end: january(2030), q: 0.03, benefit: 100.0 },
+    Band { end: never_due, q: 1.0, benefit: 120.0 },
+  ]
+
+  contract = Policy { ..with_cash_outs([in_2032(0.0)]), maturity: never_due, mortality: bands }
+  expect expect_answer(contract, 115.195, 0.418).map(never_favors_leaving) == [true]
+  cut_short = Policy { ..contract, maturity: Date { year: 2032, month: 12, day: 31 } }
+  expect cashout.value(contract, market()) == cashout.value(cut_short, market())
 }
 
 test "the table still has to reach the maturity that was entered" {

@@ -6,6 +6,9 @@ import ./samples { coarse, market, with_cash_outs }
 // How far an answer may be from the figures that a test gives.
 pub data Tolerance { value: F64 = 0.002, delta: F64 = 0.001 }
 
+// 0.005% of this value, and the usual tolerance for delta.
+pub fn in_proportion_to(value: F64) -> Tolerance { Tolerance { value: 0.000_05 * value } }
+
 // Values the policy on the default grid, and returns its boundaries for the test to look at.
 pub fn expect_answer(
   contract: Policy,
