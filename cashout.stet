@@ -3,7 +3,7 @@
 
 pub module
 
-import ./engine/boundary { Search }
+import ./engine/boundary
 import ./engine/delta
 import ./engine/fineness
 import ./engine/layout { Layout }
@@ -87,12 +87,12 @@ pub fn value(policy: Policy, market: Market, options: Options = Options {}) -> V
   }
 
   // The periods that are stepped last until maturity, or until everyone has died if that's sooner.
-  claim before sweep.stops(_, _, cut, _, _) {
+  claim before sweep.stops(_, _, cut, _, _, _) {
     cut.size > 0 and pieces.is_term(cut[cut.size - 1].end, policy, market)
   }
 
   // Each band's end between today and then starts exactly one of them.
-  claim before sweep.stops(_, _, cut, _, _) {
+  claim before sweep.stops(_, _, cut, _, _, _) {
     cut.size > 0 and every band in policy.mortality {
       if 0 < market.days_until(band.end) < cut[cut.size - 1].end {
         schedule.starts_just_one(market.days_until(band.end), cut)
@@ -101,7 +101,7 @@ pub fn value(policy: Policy, market: Market, options: Options = Options {}) -> V
   }
 
   // So does the end of each of its yearly pieces.
-  claim before sweep.stops(_, _, cut, _, _) {
+  claim before sweep.stops(_, _, cut, _, _, _) {
     cut.size > 0 and every band in policy.mortality {
       every day in 1..cut[cut.size - 1].end {
         if pieces.ends_a_piece(day, band, policy.mortality, market) {
@@ -112,7 +112,7 @@ pub fn value(policy: Policy, market: Market, options: Options = Options {}) -> V
   }
 
   // So no death waits more than a year to be paid.
-  claim before sweep.stops(_, _, cut, _, _) {
+  claim before sweep.stops(_, _, cut, _, _, _) {
     policy.mortality.size == 0 or every period in cut { period.end - period.start <= 366 }
   }
 
@@ -139,12 +139,12 @@ pub fn value(policy: Policy, market: Market, options: Options = Options {}) -> V
       or any period in periods { period.cash_out == i }
   }
 
-  grids = fineness.of_periods(periods, shape, term)
-  var strides = Pace.new(Spreading { term, variance: shape.variance, spacing: shape.spacing })
-  (stops, steps) = sweep.stops(policy, market, periods, grids, edit strides)
-  search = Search { reach: shape.reach, margin: rounding_error(steps) }
+  finenesses = fineness.of_periods(periods, shape.uncut, term)
+  var strides = Pace.new(Spreading { term, uncut: shape.uncut })
+  (stops, steps) = sweep.stops(policy, market, periods, finenesses, shape.uncut, edit strides)
+  margin = rounding_error(steps)
 
-  var state = Sweep.new(shape, search, stops[periods.size], grids[periods.size - 1])
+  var state = Sweep.new(shape, margin, stops[periods.size])
   var boundaries = List<Boundary>(), moving_delta: F64? = none
   boundaries.reserve_exact(min(periods.size - 1, policy.cash_outs.size))
   for i, period in reverse periods {
@@ -173,12 +173,9 @@ pub fn value(policy: Policy, market: Market, options: Options = Options {}) -> V
       market.days_until(boundaries[k].date) < market.days_until(boundaries[k - 1].date)
     }
 
-    state.step_back(strides.stride(period, grids[i]), stops[..=i + 1])
-
-    // What's paid on a date has to bend the finer of the two grids that meet there.
-    if i > 0 { state.refine(grids[i - 1]) }
-    if period.start == 0 and period.end > 0 and shape.variance > 0.0 {
-      moving_delta = delta.of_moving_fund(state.grid, stops[i], market.fund, search.margin)
+    state.step_back(strides.stride(period, finenesses[i]), stops[..=i + 1])
+    if period.start == 0 and period.end > 0 and shape.uncut.variance > 0.0 {
+      moving_delta = delta.of_moving_fund(state.grid, stops[i], market.fund, margin)
     }
 
     if period.cash_out is some(position) {
@@ -198,7 +195,7 @@ pub fn value(policy: Policy, market: Market, options: Options = Options {}) -> V
 
   found = Valuation {
     value: state.grid.value(state.grid.center()),
-    delta: moving_delta else delta.of_still_fund(stops, market.fund, search.margin),
+    delta: moving_delta else delta.of_still_fund(stops, market.fund, margin),
     boundaries,
     steps,
   }

@@ -1,9 +1,10 @@
 import ./payout { Payout }
+import ./samples { grid_of }
 
 // Staying is worth the fund, or 100 if that's more. Funds from 14 to 739 are examined, on a grid
 // that runs from 2 to over 5,000.
 fn stretch_for(base: F64, slope: F64) -> (Threshold, Stretch) {
-  var staying = Grid.new(800, 0.01, Payout { share: 100.0, floor: 100.0 })
+  var staying = grid_of(800, 0.01, Payout { share: 100.0, floor: 100.0 })
   staying.widen()
   Search { reach: 200, margin: 0.0 }.stretch(staying, 100.0, Line { base, slope: 100.0 * slope })
 }

@@ -1,5 +1,3 @@
-import ./layout { Layout }
-
 // A day's variance is a quarter of a level's square, and the default grid asks for 32.
 fn for_dates(days: [Int], variance: F64 = 1000.0, spacing: F64 = 0.01) -> List<Int> {
   periods = List.filled_by(days.size + 1, i => Period {
@@ -8,16 +6,7 @@ fn for_dates(days: [Int], variance: F64 = 1000.0, spacing: F64 = 0.01) -> List<I
     cash_out: if i == 0 { none } else { i - 1 },
   })
 
-  shape = Layout {
-    levels: 1024,
-    spacing,
-    reach: 256,
-    variance,
-    longest_run: 1,
-    has_fixed_charges: false,
-  }
-
-  of_periods(periods, shape, 4000).map(it => Int(it))
+  of_periods(periods, Scale.uncut(1024, spacing, 256, variance), 4000).map(it => Int(it))
 }
 
 test "the grid is only finer on the way from today to a close date" {

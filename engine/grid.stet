@@ -8,6 +8,7 @@ import ./line { Line }
 import ./outline { Outline }
 import ./payout { Payout }
 import ./rows { Rows, lanes, min_rows }
+import ./scale { Fineness, Scale }
 import ./side { Side }
 import ./split { Split }
 import ./stencil { Stencil, max_run }
@@ -20,10 +21,7 @@ pub spec data Taken { pairs: Int }
 pub type Grid {
   // A level's fund is its multiple times the fund at the center, which changes from date to date.
   multiples: List<F64>,
-  pub readonly spacing: F64,  // The logarithm of the ratio between neighboring funds.
-
-  // How many levels have taken the place of each of the layout's.
-  pub readonly fineness: Int = 1,
+  pub readonly scale: Scale,
 
   // The value outside the window.
   pub readonly outline: Outline,
@@ -55,32 +53,45 @@ pub spec fn Grid.covers(self, payout: Payout) -> Bool {
 pub fn whole_rows(levels: u32) -> Size { Int(levels).round_up(lanes) }
 
 // Each value starts at the payout for its multiple.
-pub fn Grid.new(levels: Size, spacing: F64, payout: Payout, fineness: Int = 1) -> Grid {
-  require levels >= min_levels, levels % lanes == 0
+pub fn Grid.new(scale: Scale, payout: Payout) -> Grid {
+  require scale.levels >= min_levels, scale.levels % lanes == 0
 
-  claim result.levels() == levels
-  claim every level in 0..levels { result.value(level) == payout.amount(result.multiple(level)) }
+  claim result.levels() == scale.levels
+  claim every level in 0..scale.levels {
+    result.value(level) == payout.amount(result.multiple(level))
+  }
 
+  Scale { levels, spacing, .. } = scale
   multiples = ladder_of_multiples(levels, spacing)
   outline = Outline { best: payout }
   var scratch = List.filled(levels, 0.0)
   fill(edit scratch[..min_levels], multiples[..min_levels], outline)
   window = Rows.new(scratch[..min_levels], multiples[..min_levels], levels)
-  Grid { multiples, spacing, fineness, outline, window, first: 0, scratch }
+  Grid { multiples, scale, outline, window, first: 0, scratch }
 }
 
-// The same values, with `ratio` levels in the place of each. Between two of the old levels, the
-// value is taken to be a straight line in the fund, so no money is made or lost.
-pub fn Grid.refined(self, ratio: Int) -> Grid {
-  require ratio >= 1
-
-  claim result.levels() == @levels() * ratio and identical(result.taken, @taken)
+// The same values, on a finer or a coarser grid.
+pub fn Grid.at(self, fineness: Fineness) -> Grid {
+  claim identical(result.taken, @taken)
   claim if @is_whole() { result.is_whole() }
 
+  scale = @scale.at(fineness)
+  if scale.levels >= @levels() { @refined(scale) } else { @coarsened(scale) }
+}
+
+// Between two of the old levels, the value is taken to be a straight line in the fund, so no money
+// is made or lost.
+fn Grid.refined(self, scale: Scale) -> Grid {
+  require scale.levels >= @levels(), scale.levels % @levels() == 0
+
+  claim result.levels() == scale.levels and identical(result.taken, @taken)
+  claim if @is_whole() { result.is_whole() }
+
+  ratio = scale.levels / @levels()
   size = min(@window.levels() + lanes, @levels())
   first = (@first - 1).clamp(0, @levels() - size)
-  parts = List.filled_by(ratio, i => (@spacing * F64(i) / F64(ratio)).expm1() / @spacing.expm1())
-  @resampled(@levels() * ratio, first * ratio, size * ratio, (edit values) => {
+  parts = List.filled_by(ratio, i => (scale.spacing * F64(i)).expm1() / @scale.spacing.expm1())
+  @resampled(scale, first * ratio, size * ratio, (edit values) => {
     for at in 0..size {
       below = @value(first + at)
       rise = @rise_from(first + at)
@@ -89,17 +100,17 @@ pub fn Grid.refined(self, ratio: Int) -> Grid {
   })
 }
 
-// Keeps one level in each `ratio`, with its value.
-pub fn Grid.coarsened(self, ratio: Int) -> Grid {
-  require ratio >= 1
+// Each level that's kept has the value that it had.
+fn Grid.coarsened(self, scale: Scale) -> Grid {
+  require scale.levels >= min_levels, @levels() % scale.levels == 0
 
-  claim result.levels() == @levels() / ratio and identical(result.taken, @taken)
+  claim result.levels() == scale.levels and identical(result.taken, @taken)
   claim if @is_whole() { result.is_whole() }
 
-  levels = @levels() / ratio
-  size = min(max(@window.levels().ceil_div(ratio), min_levels).round_up(lanes), levels)
-  first = min(@first.ceil_div(ratio), levels - size)
-  @resampled(levels, first, size, (edit values) => {
+  ratio = @levels() / scale.levels
+  size = min(max(@window.levels().ceil_div(ratio), min_levels).round_up(lanes), scale.levels)
+  first = min(@first.ceil_div(ratio), scale.levels - size)
+  @resampled(scale, first, size, (edit values) => {
     for at, edit value in values { value = @value((first + at) * ratio) }
   })
 }
@@ -107,24 +118,23 @@ pub fn Grid.coarsened(self, ratio: Int) -> Grid {
 // How much more the next level is worth. Past the highest, the last straight line carries on.
 inline fn Grid.rise_from(self, level: Int) -> F64 {
   if level + 1 < @levels() { return @value(level + 1) - @value(level) }
-  (@value(level) - @value(level - 1)) * @spacing.exp()
+  (@value(level) - @value(level - 1)) * @scale.spacing.exp()
 }
 
-// A grid that spreads another number of levels over the same funds. `write` fills in its window.
+// A grid that covers the same funds on another scale. `write` fills in its window.
 inline fn Grid.resampled(
   self,
-  levels: Size,
+  scale: Scale,
   first: Size,
   size: Size,
   write: fn(edit [F64]),
 ) -> Grid {
-  spacing = @spacing * (F64(@levels()) / F64(levels))
+  Scale { levels, spacing, .. } = scale
   multiples = ladder_of_multiples(levels, spacing)
   var scratch = List.filled(levels, 0.0)
   write(edit scratch[first..first + size])
   window = Rows.new(scratch[first..first + size], multiples[first..first + size], levels)
-  fineness = @fineness * levels / @levels()
-  Grid { multiples, spacing, fineness, outline: @outline, window, first, scratch, taken: @taken }
+  Grid { multiples, scale, outline: @outline, window, first, scratch, taken: @taken }
 }
 
 // Each level's multiple. Most are the product of two exponentials, so that few have to be taken.
@@ -157,9 +167,6 @@ simd fn fill(edit values: [F64], multiples: [F64], outline: Outline) {
 }
 
 pub inline fn Grid.levels(self) -> Int { @multiples.size }
-
-// Puts a stop's time in terms of this grid's levels.
-pub inline fn Grid.time(self, time: F64) -> F64 { time * F64(@fineness * @fineness) }
 
 // The level whose multiple is exactly 1.
 pub inline fn Grid.center(self) -> Int { @levels() / 2 }

@@ -1,3 +1,4 @@
+import ./samples { grid_of }
 import ./steps { Steps }
 
 type Count = Int where 4 <= it <= 21
@@ -13,7 +14,7 @@ test whole_rows {
 }
 
 test "funds rise by the same ratio from level to level" (count: Count) {
-  grid = Grid.new(count * lanes, 0.1, kinked)
+  grid = grid_of(count * lanes, 0.1, kinked)
   expect grid.multiple(grid.center()) == 1.0
   for level in 1..grid.levels() {
     expect (grid.multiple(level) / grid.multiple(level - 1)).is_near(0.1.exp(), 1e-14)
@@ -21,7 +22,7 @@ test "funds rise by the same ratio from level to level" (count: Count) {
 }
 
 test "a window that holds every bend gives the whole grid's values" (margins: List<(u8, u8)>) {
-  var whole = Grid.new(400, 0.01, kinked), windowed = Grid.new(400, 0.01, kinked)
+  var whole = grid_of(400, 0.01, kinked), windowed = grid_of(400, 0.01, kinked)
   stencil = Stencil.new(Steps.covering(1.0, 1.0 / (1.0 + 0.01.exp())).weights)
   for i, (below, above) in margins.first_items(20) {
     // A bend spreads by a level with each step.
@@ -33,7 +34,7 @@ test "a window that holds every bend gives the whole grid's values" (margins: Li
 }
 
 test "a window that's too large is narrowed before long" {
-  var grid = Grid.new(400, 0.01, kinked)
+  var grid = grid_of(400, 0.01, kinked)
   grid.step_back(Stencil.new(Steps.empty().weights), 1, 0, 399)
   for _ in 0..20 {
     grid.step_back(Stencil.new(Steps.empty().weights), 1, 180, 219)
@@ -43,7 +44,7 @@ test "a window that's too large is narrowed before long" {
 }
 
 test "a window that's widened holds every level, with the value that it had" (lowest: u8) {
-  var grid = Grid.new(512, 0.01, kinked)
+  var grid = grid_of(512, 0.01, kinked)
   grid.step_back(Stencil.new(Steps.covering(1.0, 0.5).weights), 40, lowest, Int(lowest) + 100)
   before = grid.all_values()
   expect not grid.is_whole()
@@ -52,7 +53,7 @@ test "a window that's widened holds every level, with the value that it had" (lo
 }
 
 test "values are raised inside the window and outside it" (lowest: u8, size: u8) {
-  var grid = Grid.new(512, 0.01, kinked)
+  var grid = grid_of(512, 0.01, kinked)
   grid.step_back(Stencil.new(Steps.covering(1.0, 0.5).weights), 40, lowest, Int(lowest) + size)
   before = grid.all_values()
   payout = each(Payout { share: 1.1, floor: 0.5 }, Payout { share: 0.5, floor: 1.1 })
@@ -66,7 +67,7 @@ test "values are raised inside the window and outside it" (lowest: u8, size: u8)
 data Change { share: u8, floor: u8, paid: u8, is_choice: Bool }
 
 test "holders are paid off inside the window and outside it" (changes: List<Change>, lowest: u8) {
-  var grid = Grid.new(400, 0.01, Payout { share: 1.0, floor: each(0.0, 1.0) })
+  var grid = grid_of(400, 0.01, Payout { share: 1.0, floor: each(0.0, 1.0) })
   grid.step_back(Stencil.new(Steps.covering(1.0, 0.5).weights), 40, lowest, Int(lowest) + 20)
   for change in changes.first_items(8) {
     floor = if change.floor % 3 == 0 { 0.0 } else { F64(change.floor) / 100.0 }
@@ -94,11 +95,11 @@ test "holders are paid off inside the window and outside it" (changes: List<Chan
 
 test "a finer grid joins the old values with straight lines, wherever the window is" (lowest: u8) {
   ratio = each(2, 16)
-  var grid = Grid.new(320, 0.01, Payout { share: 1.0, floor: each(0.0, 1.0) })
+  var grid = grid_of(320, 0.01, Payout { share: 1.0, floor: each(0.0, 1.0) })
   highest = min(Int(lowest) + 100, 319)
   grid.step_back(Stencil.new(Steps.covering(1.0, 0.5).weights), 40, lowest, highest)
   grid.blend_with(kinked, Split.paying(0.5))
-  finer = grid.refined(ratio)
+  finer = grid.at(ratio)
   expect finer.levels() == 320 * ratio and finer.multiple(160 * ratio) == 1.0
   for level, value in finer.all_values() {
     below = min(level / ratio, 318)
@@ -110,11 +111,11 @@ test "a finer grid joins the old values with straight lines, wherever the window
 
 test "a coarser grid keeps its levels' values, wherever the window is" (lowest: u8, size: u8) {
   ratio = each(2, 16)
-  var grid = Grid.new(512, 0.01, kinked, ratio)
+  var grid = Grid.new(Scale.uncut(512 / ratio, 0.01 * F64(ratio), 0, 0.0).at(ratio), kinked)
   grid.blend_with(Payout { share: 1.0, floor: 0.5 }, Split.paying(0.5))
   grid.step_back(Stencil.new(Steps.covering(1.0, 0.5).weights), 40, lowest, Int(lowest) + size)
-  coarser = grid.coarsened(ratio)
-  expect coarser.levels() == 512 / ratio and coarser.fineness == 1
+  coarser = grid.at(1)
+  expect coarser.levels() == 512 / ratio and coarser.scale.fineness == 1
   for level, value in coarser.all_values() {
     expect coarser.multiple(level).is_near(grid.multiple(level * ratio), 1e-13)
     expect value.is_near(grid.value(level * ratio), 1e-13)

@@ -6,8 +6,8 @@
 
 import ./grid
 import ./mortality { BandEnd }
+import ./scale { Scale }
 import ./stencil { max_run }
-import ./steps { Variance }
 import ./terms { CashOut, Market, Options, Policy, Problem, years }
 
 // The grid is accurate for this many standard deviations on each side of its center. It goes on for
@@ -23,10 +23,7 @@ pub const max_cut_spacing = 1.0
 pub type RunLength = Int where 1 <= it <= max_run
 
 pub data Layout {
-  levels: Size,
-  spacing: F64,             // The logarithm of the ratio between neighboring funds.
-  reach: Size,              // How many levels on each side of the center are accurate.
-  variance: Variance,       // From today until maturity.
+  uncut: Scale,             // The grid that the options ask for.
   longest_run: RunLength,   // The most pairs of steps that the grid may take in one call.
   has_fixed_charges: Bool,  // On some date that hasn't passed.
 }
@@ -81,10 +78,7 @@ pub fn Layout.new(
 
   variance = (deviation / spacing).powi(2)
   Layout {
-    levels,
-    spacing,
-    reach,
-    variance,
+    uncut: Scale.uncut(levels, spacing, reach, variance),
     longest_run: longest_run(exponent + max_cut_spacing),
     has_fixed_charges: largest_charge > 0.0,
   }

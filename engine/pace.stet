@@ -1,16 +1,16 @@
 // Remembers the steps for the few lengths of period that a contract usually has.
 
-import ./fineness { Fineness }
-import ./stencil { Stencil }
+import ./scale { Fineness, Scale, Time }
 import ./schedule { Period }
-import ./steps { Steps, Variance }
+import ./stencil { Stencil }
+import ./steps { Steps }
 
 // What the sweep needs to know about the steps for a period of so many days.
 pub type Stride {
   pub readonly days: Int,
   pub readonly fineness: Fineness,
   pub readonly pairs: Int,
-  pub readonly spread: F64,  // On the layout's own grid, whatever the fineness.
+  pub readonly time: Time,
   pub readonly stencil: Stencil,
 }
   // A period takes steps exactly when it takes time.
@@ -22,18 +22,20 @@ fn Stride.new(days: Int, fineness: Fineness, spreading: Spreading) -> Stride {
   claim result.pairs == fresh.pairs and identical(result.stencil.weights, fresh.weights)
 
   taken = spreading.steps(days, fineness)
-  spread = taken.spread() / F64(fineness * fineness)
-  Stride { days, fineness, pairs: taken.pairs, spread, stencil: Stencil.new(taken.weights) }
+  time = spreading.uncut.at(fineness).time_for(taken.spread())
+  Stride { days, fineness, pairs: taken.pairs, time, stencil: Stencil.new(taken.weights) }
 }
 
-// `variance` is the fund's over the `term`, in days, on a grid with this spacing.
-pub data Spreading { term: Int, variance: Variance, spacing: F64 }
+// The fund spreads by the scale's variance over the `term`.
+pub data Spreading { term: Int, uncut: Scale }
 
 fn Spreading.steps(self, days: Int, fineness: Fineness) -> Steps {
+  scale = @uncut.at(fineness)
+
   // A rise gains more than a fall loses. This share makes them cancel exactly, so that the grid
   // neither creates money nor loses it.
-  up_share = 1.0 / (1.0 + (@spacing / F64(fineness)).exp())
-  schedule.steps_for(days, @term, @variance * F64(fineness * fineness), up_share)
+  up_share = 1.0 / (1.0 + scale.spacing.exp())
+  schedule.steps_for(days, @term, scale.variance, up_share)
 }
 
 // Months, quarters and years each come in at most four lengths in a row.

@@ -2,6 +2,7 @@
 
 import ./mortality { Deaths }
 import ./payout { Payout }
+import ./scale { Fineness, Time }
 import ./split { Split }
 
 // What's paid on some day, in that day's money.
@@ -13,6 +14,9 @@ pub data Due {
 
 pub inline fn Due.paid(self) -> Payout { @leaving else Payout { share: 0.0, floor: 0.0 } }
 
+// Where a stop comes in the sweep. `day` is counted from today.
+pub data When { day: Int, time: Time, fineness: Fineness }
+
 // How a stop was worked out. Only proofs need this.
 pub data Basis {
   day: Int,  // Days from today.
@@ -23,15 +27,15 @@ pub data Basis {
 }
 
 // A day on which the policy may end. Its payout is in the grid's terms: today's money, for a
-// level's multiple in place of its fund. Its time is the sum of `Steps.spread` from today, on the
-// layout's own grid.
+// level's multiple in place of its fund.
 pub type Stop {
   pub readonly payout: Payout,
   pub readonly lapses: Split,  // Those who have to take the payout.
   pub readonly death_payout: Payout,
   pub readonly deaths: Split,
   pub readonly center_fund: F64,
-  pub readonly time: F64,
+  pub readonly time: Time,
+  pub readonly fineness: Fineness,  // Of the grid on which it's paid.
   pub readonly basis: ProofOnly<Basis>,
 }
   // Up to rounding, a level's payout is what leaving pays for its fund, discounted to today.
@@ -68,9 +72,9 @@ spec fn is_close(a: F64, b: F64, charged: F64) -> Bool {
   (a - b).abs() <= 1e-14 * (a + charged) + 1e-30
 }
 
-pub inline fn Stop.new(day: Int, due: Due, expected: F64, discount: F64, time: F64) -> Stop {
+pub inline fn Stop.new(when: When, due: Due, expected: F64, discount: F64) -> Stop {
   claim identical(result.basis, Basis {
-    day,
+    day: when.day,
     may_leave: due.leaving is not none,
     paid: due.paid(),
     expected,
@@ -82,6 +86,7 @@ pub inline fn Stop.new(day: Int, due: Due, expected: F64, discount: F64, time: F
   // Where there's nothing to discount, the payout at the center is exact.
   claim if discount == 1.0 { result.payout.amount(1.0) == due.paid().amount(expected) }
 
+  When { day, time, fineness } = when
   Due { leaving, lapses, deaths } = due
   paid = due.paid()
   prove identical(paid.share * expected * 1.0, paid.share * expected)
@@ -99,6 +104,7 @@ pub inline fn Stop.new(day: Int, due: Due, expected: F64, discount: F64, time: F
     deaths: deaths.split,
     center_fund: expected / discount,
     time,
+    fineness,
     basis: proof_only(Basis { day, may_leave: leaving is not none, paid, expected, discount }),
   }
 }

@@ -2,7 +2,6 @@
 
 import time { Date }
 import ./boundary { Boundary, Search, Stretch, Threshold }
-import ./fineness { Fineness }
 import ./grid { Grid }
 import ./growth { Growth }
 import ./layout { Layout, RunLength }
@@ -11,11 +10,12 @@ import ./outline { Outline }
 import ./pace { Pace, Stride }
 import ./payout { Payout }
 import ./rows { Rows }
+import ./scale { Fineness, Scale }
 import ./schedule { Period }
 import ./side { Side }
 import ./split { Split, nobody }
 import ./stencil { Stencil }
-import ./stop { Due, Stop }
+import ./stop { Due, Stop, When }
 import ./tail { Run, Tail }
 import ./terms { CashOut, Market, Policy }
 
@@ -43,10 +43,12 @@ pub fn stops(
   policy: Policy,
   market: Market,
   periods: [Period],
-  fineness: [Fineness],
+  finenesses: [Fineness],
+  uncut: Scale,
   edit pace: Pace,
 ) -> (List<Stop>, Int) {
-  require periods.size > 0, fineness.size == periods.size
+  require periods.size > 0, finenesses.size == periods.size
+  proved require every i in 1..periods.size { periods[i].start == periods[i - 1].end }
 
   claim result.0.size == periods.size + 1
   claim every i, period in periods { starts(result.0[i], period, policy, market.fund) }
@@ -56,10 +58,12 @@ pub fn stops(
   // A period's deaths are paid at the stop that ends it.
   claim every i in 1..=periods.size { result.0[i].pays(deaths_during(periods[i - 1], policy)) }
 
-  var found = List<Stop>(), elapsed = 0.0, pairs = 0, deaths = no_deaths
+  var found = List<Stop>(), pairs = 0, deaths = no_deaths
+  var when = When { day: periods[0].start, time: 0.0, fineness: finenesses[0] }
   var rates = Rates { discount: Growth.new(-market.interest), fees: Growth.new(-policy.fee) }
   found.reserve_exact(periods.size + 1)
   for at, period in periods {
+    invariant when.day == if at == 0 { periods[0].start } else { periods[at - 1].end }
     invariant every i in 0..at { starts(found[i], periods[i], policy, market.fund) }
     invariant every i in 1..at { found[i].pays(deaths_during(periods[i - 1], policy)) }
     invariant at == 0 or identical(deaths, deaths_during(periods[at - 1], policy))
@@ -71,22 +75,30 @@ pub fn stops(
       Due { leaving: none, lapses: nobody, deaths }
     }
 
-    found.push(rates.stop(due, market.fund, period.start, elapsed))
-    stride = pace.stride(period, fineness[at])
-    elapsed += stride.spread
-
-    // A change of grid counts as part of the period that has the coarser one.
-    if fineness[at] < max(fineness[max(at - 1, 0)], fineness[min(at + 1, periods.size - 1)]) {
-      elapsed += tail.regridding_time / F64(fineness[at] * fineness[at])
-    }
-
+    found.push(rates.stop(when, due, market.fund))
+    stride = pace.stride(period, finenesses[at])
+    when = end_of(stride, when, finenesses[min(at + 1, periods.size - 1)], uncut)
     pairs += stride.pairs
     deaths = deaths_during(period, policy)
   }
 
   last = Due { leaving: Payout { share: 1.0, floor: policy.guarantee }, lapses: nobody, deaths }
-  found.push(rates.stop(last, market.fund, periods[periods.size - 1].end, elapsed))
+  found.push(rates.stop(when, last, market.fund))
   (found, 2 * pairs)
+}
+
+// When a period ends, given its steps, when it starts and the fineness of the one after it.
+inline fn end_of(stride: Stride, start: When, next: Fineness, uncut: Scale) -> When {
+  // What's paid on a date has to bend the finer of the two grids that meet there.
+  fineness = max(stride.fineness, next)
+  var time = start.time + stride.time
+
+  // A change of grid counts as part of the period that has the coarser one.
+  if stride.fineness < max(start.fineness, fineness) {
+    time += uncut.at(stride.fineness).time_for(tail.regridding_spread)
+  }
+
+  When { day: start.day + stride.days, time, fineness }
 }
 
 inline fn deaths_during(period: Period, policy: Policy) -> Deaths {
@@ -97,13 +109,13 @@ inline fn deaths_during(period: Period, policy: Policy) -> Deaths {
 type Rates { discount: Growth, fees: Growth }
 
 // In today's money, the fund is expected to lose just its fees.
-inline fn Rates.stop(edit self, due: Due, fund: F64, day: Int, elapsed: F64) -> Stop {
-  claim result.basis.day == day and identical(result.basis.paid, due.paid())
+inline fn Rates.stop(edit self, when: When, due: Due, fund: F64) -> Stop {
+  claim result.basis.day == when.day and identical(result.basis.paid, due.paid())
   claim result.basis.may_leave == (due.leaving is not none)
   claim identical(result.lapses, due.lapses) and result.pays(due.deaths)
-  claim if day == 0 { result.payout.amount(1.0) == due.paid().amount(fund) }
+  claim if when.day == 0 { result.payout.amount(1.0) == due.paid().amount(fund) }
 
-  Stop.new(day, due, fund * @fees.after(day), @discount.after(day), elapsed)
+  Stop.new(when, due, fund * @fees.after(when.day), @discount.after(when.day))
 }
 
 pub type Sweep {
@@ -111,7 +123,7 @@ pub type Sweep {
   pub readonly day: ProofOnly<Int>,  // The day that the grid's values are for.
   low: Tail,
   high: Tail,
-  search: Search,
+  margin: F64,  // The share of a value that leaving has to win by.
   longest_run: RunLength,
 
   // The outline can't stand in for any level of such a policy, so all of them are stepped.
@@ -122,29 +134,29 @@ pub type Sweep {
   }
   claim if @has_fixed_charges { @grid.is_whole() }
 
-pub fn Sweep.new(shape: Layout, search: Search, maturity: Stop, fineness: Fineness) -> Sweep {
+pub fn Sweep.new(shape: Layout, margin: F64, maturity: Stop) -> Sweep {
   claim result.day == maturity.basis.day and result.grid.covers(maturity.payout)
   claim result.longest_run == shape.longest_run
     and result.has_fixed_charges == shape.has_fixed_charges
   claim Rows.step_back never called
 
-  spacing = shape.spacing / F64(fineness)
-  var values = Grid.new(shape.levels * fineness, spacing, maturity.payout, fineness)
+  var values = Grid.new(shape.uncut.at(maturity.fineness), maturity.payout)
   if shape.has_fixed_charges { values.widen() }
-  low = Tail.new(:low, values, values.time(maturity.time))
-  high = Tail.new(:high, values, values.time(maturity.time))
+  low = Tail.new(:low, values, maturity.time)
+  high = Tail.new(:high, values, maturity.time)
   Sweep {
     grid: values,
     day: proof_only(maturity.basis.day),
     low,
     high,
-    search: Search { ..search, reach: search.reach * fineness },
+    margin,
     longest_run: shape.longest_run,
     has_fixed_charges: shape.has_fixed_charges,
   }
 }
 
-// Goes back from the last of the stops to the one before it, and counts the deaths between them.
+// Goes back from the last of the stops to the one before it, and counts the deaths between them. It
+// steps on the period's own grid, and then changes to the one that the earlier stop is paid on.
 pub inline fn Sweep.step_back(edit self, period: Stride, remaining: [Stop]) {
   require remaining.size >= 2
 
@@ -176,16 +188,17 @@ pub inline fn Sweep.step_back(edit self, period: Stride, remaining: [Stop]) {
   ahead = remaining[..remaining.size - 1]
   end = remaining[ahead.size]
   @pay_off(end.death_payout, end.deaths)
-  if period.days > 0 and period.fineness < @grid.fineness {
-    @regrid(@grid.coarsened(@grid.fineness / period.fineness))
-  }
+  if period.days > 0 {
+    start = ahead[ahead.size - 1]
+    whole = Run { from: end.time, until: start.time, stops: ahead }
+    @use_grid(period.fineness)
+    if period.pairs > @longest_run {
+      @take_runs(period.stencil, period.pairs, whole)
+    } else {
+      @take_run(period.stencil, period.pairs, whole)
+    }
 
-  start = ahead[ahead.size - 1]
-  whole = Run { from: @grid.time(end.time), until: @grid.time(start.time), stops: ahead }
-  if period.pairs > @longest_run {
-    @take_runs(period.stencil, period.pairs, whole)
-  } else if period.pairs > 0 {
-    @take_run(period.stencil, period.pairs, whole)
+    @use_grid(start.fineness)
   }
 
   @day = proof_only(earlier.basis.day)
@@ -216,29 +229,25 @@ inline fn Sweep.take_run(edit self, stencil: Stencil, pairs: Int, run: Run) {
 
   var lowest = 0, highest = @grid.levels() - 1
   if not @has_fixed_charges {
-    lowest = @low.edge_for(:low, @grid, run, @search.margin)
-    highest = @high.edge_for(:high, @grid, run, @search.margin)
+    lowest = @low.edge_for(:low, @grid, run, @margin)
+    highest = @high.edge_for(:high, @grid, run, @margin)
   }
 
   // If the edges have crossed, then no level both bends and matters.
   @grid.step_back(stencil, pairs, min(lowest, highest), highest)
 }
 
-// Carries on with a grid of this fineness, if that's finer.
-pub inline fn Sweep.refine(edit self, fineness: Fineness) {
+inline fn Sweep.use_grid(edit self, fineness: Fineness) {
   claim @day == old @day
 
-  if fineness > @grid.fineness { @regrid(@grid.refined(fineness / @grid.fineness)) }
+  if fineness != @grid.scale.fineness { @regrid(fineness) }
 }
 
-fn Sweep.regrid(edit self, take other: Grid) {
-  proved require not @has_fixed_charges or other.is_whole()
-
-  ratio = F64(other.fineness) / F64(@grid.fineness)
-  @low.regrid(:low, other, ratio)
-  @high.regrid(:high, other, ratio)
-  @search.reach = @search.reach / @grid.fineness * other.fineness
-  @grid = other
+fn Sweep.regrid(edit self, fineness: Fineness) {
+  from = @grid.scale
+  @grid = @grid.at(fineness)
+  @low.regrid(:low, from, @grid.scale)
+  @high.regrid(:high, from, @grid.scale)
 }
 
 // Pays the lapses and lets the rest choose. Returns where leaving pays better than staying.
@@ -260,11 +269,12 @@ pub inline fn Sweep.cash_out(edit self, stop: Stop, date: Date) -> Boundary {
   // A date takes no time, so only the periods take steps.
   claim Rows.step_back never called
 
-  below = settle(edit @low, :low, @grid, @search, stop)
+  search = Search { reach: @grid.scale.reach, margin: @margin }
+  below = settle(edit @low, :low, @grid, search, stop)
   (above, between) = if @has_fixed_charges {
-    @search.stretch(@grid, stop.center_fund, Side.high.piece(stop.payout, @search.margin))
+    search.stretch(@grid, stop.center_fund, Side.high.piece(stop.payout, @margin))
   } else {
-    (settle(edit @high, :high, @grid, @search, stop), Stretch.nowhere)
+    (settle(edit @high, :high, @grid, search, stop), Stretch.nowhere)
   }
 
   // Those who lapse don't change which choice is better, so the choice can be made last.
@@ -276,8 +286,8 @@ pub inline fn Sweep.cash_out(edit self, stop: Stop, date: Date) -> Boundary {
     below,
     above,
     between,
-    lowest_fund: stop.center_fund * @grid.multiple(@grid.center() - @search.reach),
-    highest_fund: stop.center_fund * @grid.multiple(@grid.center() + @search.reach),
+    lowest_fund: stop.center_fund * @grid.multiple(@grid.center() - search.reach),
+    highest_fund: stop.center_fund * @grid.multiple(@grid.center() + search.reach),
   }
 }
 
@@ -303,6 +313,6 @@ inline fn settle(
   if not side.can_win(stop.payout, staying.outline.best, search.margin) { return :nowhere }
   leaving = side.piece(stop.payout, search.margin)
   (level, threshold) = search.threshold(side, staying, stop.center_fund, leaving, end.anchor)
-  end.restart(level, staying.time(stop.time))
+  end.restart(level, stop.time)
   threshold
 }

@@ -12,6 +12,7 @@ import ./floats { larger, smaller }
 import ./grid { Grid }
 import ./outline { Outline }
 import ./payout { Payout }
+import ./scale { Scale, Time }
 import ./side { Side }
 import ./split { Split }
 import ./stop { Stop }
@@ -20,51 +21,59 @@ import ./stop { Stop }
 // errors.
 const deviations = 7.0
 
-// Over this little time, it's enough to know that a bend moves at most a level with each step.
-const short_time = 5.0
+// While a bend has spread this little, it's enough to know that it moves at most a level a step.
+const short_spread = 5.0
 
 // A change of grid moves a bend by up to one of the coarser grid's levels. On that grid it counts
-// for this much time, which is ample, and means that no short time includes one.
-pub const regridding_time = short_time
+// for this much spread, which is ample, and means that no short spread includes one.
+pub const regridding_spread = short_spread
 
-// Its levels and times are those of the grid that's in use.
 pub type Tail {
   // At the time `since`, the value was straight from this level outward.
   pub readonly anchor: Int,
-  since: F64,
+  since: Time,
 
   // This is worked out when it's first needed.
   target: Target? = none,
 
   // This level may be left as it is, for steps back to the time `edge_until`.
   edge: Int = 0,
-  edge_until: F64 = F64.infinity(),
+  edge_until: Time = F64.infinity(),
 }
 
 // The tail next starts afresh at this time, or else it's today. Until then, no answer depends on a
 // level beyond this one, other than through the steps.
-type Target { level: F64, time: F64 }
+type Target { level: F64, time: Time }
 
 // Starts at a time when every value is the grid's best payout.
-pub inline fn Tail.new(side: Side, grid: Grid, now: F64) -> Tail {
+pub inline fn Tail.new(side: Side, grid: Grid, now: Time) -> Tail {
   Tail { anchor: grid.bend(side, grid.outline, grid.center()), since: now }
 }
 
 // This side's payout has won from that level outward.
-pub inline fn Tail.restart(edit self, level: Int, now: F64) {
+pub inline fn Tail.restart(edit self, level: Int, now: Time) {
   self = Tail { anchor: level, since: now }
 }
 
-// The grid has been replaced by one with `ratio` times as many levels.
-pub fn Tail.regrid(edit self, side: Side, grid: Grid, ratio: F64) {
-  anchor = (F64(@anchor) * ratio).to_int() else panic("it's a level of the grid")
+// Finds its levels on a grid that has replaced the last, and never moves one inward.
+pub fn Tail.regrid(edit self, side: Side, from: Scale, to: Scale) {
+  // This rounds down, so it takes another level to be sure of being no further in.
+  anchor = to.place_of(F64(@anchor), from).to_int() else panic("it's a level of the grid")
+
+  // A target allows one level for rounding a bend to the grid, and one for the neighbor that an
+  // answer is read from. Those were the old grid's, which may be far smaller, so both are allowed
+  // again.
+  allowance = F64(2 * side.outward)
   self = Tail {
-    anchor: (anchor + side.outward).clamp(0, grid.levels() - 1),
-    since: @since * ratio * ratio,
-    target: @target.map(it => {
-      Target { level: it.level * ratio + F64(2 * side.outward), time: it.time * ratio * ratio }
-    }),
+    anchor: (anchor + side.outward).clamp(0, to.levels - 1),
+    since: @since,
+    target: @target.map(it => Target { ..it, level: to.place_of(it.level, from) + allowance }),
   }
+}
+
+// How far a bend has spread from the anchor, once the steps have gone back to this time.
+inline fn Tail.spread_by(self, time: Time, grid: Grid) -> F64 {
+  grid.scale.spread_in(@since - time)
 }
 
 // A payout may have put a bend past the anchor.
@@ -77,15 +86,15 @@ pub inline fn Tail.follow_bend(edit self, side: Side, grid: Grid, outline: Outli
 }
 
 // A run of steps that goes back between two times, and the stops that it hasn't reached yet.
-pub data Run { from: F64, until: F64, stops: [Stop] }
+pub data Run { from: Time, until: Time, stops: [Stop] }
 
 // Returns a level that can be left as it is during the run. `margin` is what leaving has to win by.
 pub inline fn Tail.edge_for(edit self, side: Side, grid: Grid, run: Run, margin: F64) -> Int {
   if run.until >= @edge_until { return @edge }
   next = run.stops[run.stops.size - 1]
-  time = @since - grid.time(next.time)
-  if time <= short_time and side.can_win(next.payout, grid.outline.best, margin) {
-    return @level_at(side, grid, steps_within(time))
+  spread = @spread_by(next.time, grid)
+  if spread <= short_spread and side.can_win(next.payout, grid.outline.best, margin) {
+    return @level_at(side, grid, steps_within(spread))
   }
 
   @plan_edge(side, grid, run, margin)
@@ -93,11 +102,11 @@ pub inline fn Tail.edge_for(edit self, side: Side, grid: Grid, run: Run, margin:
 }
 
 // Each step counts for at least a third.
-inline fn steps_within(time: F64) -> F64 { 3.0 * time }
+inline fn steps_within(spread: F64) -> F64 { 3.0 * spread }
 
 // Returns a level that's more than `distance` beyond the anchor, or else the grid's outermost.
 inline fn Tail.level_at(self, side: Side, grid: Grid, distance: F64) -> Int {
-  levels = distance.to_int() else panic("a time is under 2^57")
+  levels = distance.to_int() else panic("a spread is under 2^57")
   (@anchor + side.outward * (levels + 1)).clamp(0, grid.levels() - 1)
 }
 
@@ -107,21 +116,20 @@ fn Tail.plan_edge(edit self, side: Side, grid: Grid, run: Run, margin: F64) {
   target = @target else @find_target(side, grid, run.stops, margin)
   @target = target
   offset = F64(side.outward) * (target.level - F64(@anchor))
-
-  // These times are counted back from `since`.
-  whole = @since - target.time
+  whole = @spread_by(target.time, grid)
   if whole <= F64(grid.levels()) / 2.0 {
     // One edge will do. The way out to it from the anchor, and back to the target, is long enough.
-    spread = deviations * whole.sqrt()
-    @edge = @level_at(side, grid, smaller(0.5 * (offset + spread) + 1.0, spread))
+    furthest = deviations * whole.sqrt()
+    @edge = @level_at(side, grid, smaller(0.5 * (offset + furthest) + 1.0, furthest))
     @edge_until = target.time
     return
   }
 
   // Take the ellipse where it's widest between the start of the run and the end of this edge's use.
-  @edge_until = larger(smaller(run.until, run.from - F64(grid.levels()) / 8.0), target.time)
-  first = larger(@since - run.from, 0.0)
-  last = @since - @edge_until
+  least_use = grid.scale.time_for(F64(grid.levels()) / 8.0)
+  @edge_until = larger(smaller(run.until, run.from - least_use), target.time)
+  first = larger(@spread_by(run.from, grid), 0.0)
+  last = @spread_by(@edge_until, grid)
   widest = 0.5 * whole * (1.0 + offset / (offset * offset + deviations * deviations * whole).sqrt())
   at = smaller(larger(widest, first), last)
   ellipse = offset * (at / whole) + deviations * (at * (1.0 - at / whole)).sqrt()
@@ -137,20 +145,17 @@ inline fn Tail.find_target(self, side: Side, grid: Grid, stops: [Stop], margin: 
     best = preview.outline.best
     moved = preview.outline.raised_to(other.part(stop.payout))
     if side.can_win(stop.payout, best, margin) {
-      time = @since - grid.time(stop.time)
+      spread = @spread_by(stop.time, grid)
       distance = if side is :low and moved.low_piece().slope > 0.0 {
         // A floor may first beat a slope anywhere, so all that isn't straight has to be stepped.
-        deviations * time.sqrt()
+        deviations * spread.sqrt()
       } else {
         weaker = side.strength(best) * (1.0 + margin)
-        distance_to_win(side.strength(stop.payout), weaker, time, grid.spacing)
+        distance_to_win(side.strength(stop.payout), weaker, spread, grid.scale.spacing)
       }
 
       bend = F64(grid.past_bend(side, moved, preview.anchor))
-      return Target {
-        level: bend + F64(side.outward) * (distance + 1.0),
-        time: grid.time(stop.time),
-      }
+      return Target { level: bend + F64(side.outward) * (distance + 1.0), time: stop.time }
     }
 
     if other.strength(stop.payout) > other.strength(best) {
@@ -177,12 +182,12 @@ inline fn Preview.pay_off(edit self, side: Side, grid: Grid, payout: Payout, spl
 }
 
 // Returns how many levels beyond the bend a payout of some strength is sure to beat staying, if the
-// best later one is `weaker`, and the bend has spread for that long.
+// best later one is `weaker`, and the bend has spread that far.
 //
 // At k standard deviations from a bend, for a k of 1 or more, a value exceeds the best payout by a
 // share of less than `deviation / 2 * e^(-k^2 / 2)`, where `deviation` is the fund's logarithm's.
-inline fn distance_to_win(strength: F64, weaker: F64, time: F64, spacing: F64) -> F64 {
-  levels = time.sqrt()
+inline fn distance_to_win(strength: F64, weaker: F64, spread: F64, spacing: F64) -> F64 {
+  levels = spread.sqrt()
   k_squared = 2.0 * ln_or_more(0.5 * spacing * levels * (weaker / (strength - weaker)))
   levels * smaller(larger(k_squared, 1.0).sqrt(), deviations)
 }
