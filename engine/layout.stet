@@ -23,12 +23,13 @@ pub const max_cut_spacing = 1.0
 pub type RunLength = Int where 1 <= it <= max_run
 
 pub data Layout {
+  term: Int,                // The days from today until the policy is over.
   uncut: Scale,             // The grid that the options ask for.
   longest_run: RunLength,   // The most pairs of steps that the grid may take in one call.
   has_fixed_charges: Bool,  // On some date that hasn't passed.
 }
 
-spec fn any_fixed_charge(cash_outs: [CashOut], market: Market) -> Bool {
+pub spec fn any_fixed_charge(cash_outs: [CashOut], market: Market) -> Bool {
   any cash_out in cash_outs {
     cash_out.fixed_charge > 0.0 and market.days_until(cash_out.date) >= 0
   }
@@ -78,6 +79,7 @@ pub fn Layout.new(
 
   variance = (deviation / spacing).powi(2)
   Layout {
+    term: days,
     uncut: Scale.uncut(levels, spacing, reach, variance),
     longest_run: longest_run(exponent + max_cut_spacing),
     has_fixed_charges: largest_charge > 0.0,

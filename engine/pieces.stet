@@ -38,6 +38,15 @@ pub spec fn ends_a_piece(day: Int, band: Band, bands: [Band], market: Market) ->
     }
 }
 
+// So what's proved of each piece's end holds for each band's too.
+pub proof fn a_band_ends_its_last_piece(band: Band, bands: [Band], market: Market) {
+  require market.days_until(band.end) > 0
+
+  claim ends_a_piece(market.days_until(band.end), band, bands, market)
+
+  prove anniversary(band.end, band.end.year) == band.end
+}
+
 // A piece that nobody outlives ends on this day, which is after every cash-out date.
 pub spec fn is_past_all_holders(day: Int, policy: Policy, market: Market) -> Bool {
   (every cash_out in policy.cash_outs { market.days_until(cash_out.date) < day })

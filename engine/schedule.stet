@@ -10,7 +10,7 @@ import ./terms { CashOut, Market, Policy, Problem }
 pub data Period { start: i32, end: i32, cash_out: Size?, band: Size? = none }
 
 // The periods run from today to maturity with no gap or overlap.
-spec fn fills(periods: [Period], term: Int) -> Bool {
+pub spec fn fills(periods: [Period], term: Int) -> Bool {
   periods.size > 0
     and periods[0].start == 0
     and periods[periods.size - 1].end == term
@@ -41,7 +41,7 @@ spec fn has_repeat(cash_outs: [CashOut], market: Market) -> Bool {
 }
 
 // Returns the period that starts today, and then one for each cash-out date that hasn't passed.
-pub fn plan(policy: Policy, market: Market, term: Int) -> List<Period> fails Problem {
+pub fn cut_at_cash_outs(policy: Policy, market: Market, term: Int) -> List<Period> fails Problem {
   require term >= 0
 
   claim fails == has_bad_date(policy, market, term)
@@ -97,7 +97,7 @@ pub fn plan(policy: Policy, market: Market, term: Int) -> List<Period> fails Pro
   periods
 }
 
-// Returns the same periods as `plan`, except that each lasts until maturity.
+// Returns the same periods as `cut_at_cash_outs`, except that each lasts until maturity.
 fn open_periods(cash_outs: [CashOut], market: Market, term: i32) -> List<Period> fails Problem {
   require term >= 0
 
@@ -177,7 +177,7 @@ fn open_periods(cash_outs: [CashOut], market: Market, term: i32) -> List<Period>
 }
 
 // The first period starts today with no date, and each of the others starts later than the last.
-spec fn start_in_order(periods: [Period]) -> Bool {
+pub spec fn start_in_order(periods: [Period]) -> Bool {
   periods[0].cash_out is none and every i in 1..periods.size {
     every j in i + 1..periods.size { periods[i].start < periods[j].start }
   }
@@ -211,15 +211,15 @@ spec fn lies_in_its_band(piece: Period, ends: [BandEnd]) -> Bool {
   }
 }
 
-// Cuts the periods of a plan again wherever a band ends inside one, and gives each its band.
+// Cuts those periods again wherever a band ends inside one, and gives each its band.
 pub fn cut_at_bands(
   take periods: List<Period>,
   ends: [BandEnd],
   term: ProofOnly<Int>,
 ) -> List<Period> {
-  spec plan = old periods
-  proved require fills(plan, term) and start_in_order(plan)
-  proved require every i, period in plan {
+  spec dated = old periods
+  proved require fills(dated, term) and start_in_order(dated)
+  proved require every i, period in dated {
     period.band is none and (i == 0 or period.cash_out is not none)
   }
 
@@ -230,13 +230,13 @@ pub fn cut_at_bands(
   claim fills(result, term) and start_in_order(result)
 
   // No date is skipped or moved.
-  claim keeps_dates(result, plan)
+  claim keeps_dates(result, dated)
   claim every end in ends {
     end.day >= term or any piece in result { piece.start == end.day }
   }
 
   // There are no other cuts, and each piece has its own band.
-  claim every i in 1..result.size { starts_on_a_date(result[i], plan, ends) }
+  claim every i in 1..result.size { starts_on_a_date(result[i], dated, ends) }
   claim every piece in result {
     if ends.size == 0 { piece.band is none } else { lies_in_its_band(piece, ends) }
   }

@@ -9,14 +9,15 @@ fn day(days: Int) -> Date {
 // The policy matures after 40 days, with a variance of 2.5 for each.
 fn steps_in(period: Period) -> Steps { steps_for(period.end - period.start, 40, 100.0, 0.5) }
 
-fn plan_for(days: [Int]) -> List<Period> {
+fn periods_for(days: [Int]) -> List<Period> {
   cash_outs = days.map(n => CashOut { date: day(n) })
   policy = Policy { guarantee: 1.0, maturity: day(40), fee: 0.0, cash_outs }
-  plan(policy, Market { today: day(0), fund: 1.0, interest: 0.0, volatility: 0.1 }, 40)
+  market = Market { today: day(0), fund: 1.0, interest: 0.0, volatility: 0.1 }
+  cut_at_cash_outs(policy, market, 40)
 }
 
 fn outline(days: [Int]) -> List<(Int, Int, Int)> {
-  plan_for(days).map(period => (Int(period.start), Int(period.end), steps_in(period).pairs))
+  periods_for(days).map(period => (Int(period.start), Int(period.end), steps_in(period).pairs))
 }
 
 test "periods end on the dates, whatever order those come in" {
@@ -29,8 +30,8 @@ test "leaving today or at maturity takes no steps of its own" {
 }
 
 test "a date that's listed twice is refused" {
-  expect plan_for([0, 0]) fails :repeated_date(Date { year: 2028, month: 2, day: 10 })
-  expect plan_for([7, 20, 7]) fails :repeated_date(Date { year: 2028, month: 2, day: 17 })
+  expect periods_for([0, 0]) fails :repeated_date(Date { year: 2028, month: 2, day: 10 })
+  expect periods_for([7, 20, 7]) fails :repeated_date(Date { year: 2028, month: 2, day: 17 })
 }
 
 test "a date that has passed may be listed twice" { expect outline([-1, 10, -1]) == outline([10]) }
@@ -38,7 +39,7 @@ test "a date that has passed may be listed twice" { expect outline([-1, 10, -1])
 test "the steps before each date add up to its share of the variance" (days: List<Day>) {
   distinct = Set.of(days.map(n => Int(n))).keys()
   var covered = 0.0, reached = List<Int>()
-  for period in plan_for(distinct) {
+  for period in periods_for(distinct) {
     if period.cash_out is some(position) {
       expect distinct[position] == period.start
       expect covered.is_near(2.5 * F64(period.start), 1e-11)
@@ -55,7 +56,7 @@ test "the steps before each date add up to its share of the variance" (days: Lis
 
 fn cut(dates: [Int], ends: [Int]) -> List<(Int, Int, Size?, Size?)> {
   bands = List.filled_by(ends.size, i => BandEnd { day: ends[i], band: i })
-  cut_at_bands(plan_for(dates), bands, proof_only(40))
+  cut_at_bands(periods_for(dates), bands, proof_only(40))
     .map(it => (Int(it.start), Int(it.end), it.cash_out, it.band))
 }
 

@@ -29,15 +29,14 @@ pub data CashOut {
 
 // What leaving on this date pays, if the fund then stands at `fund`.
 pub fn CashOut.amount(self, fund: F64) -> F64 {
-  // The floor is paid in full, and a holder never owes anything.
-  claim if @floor >= 0.0 { result >= @floor and result >= 0.0 }
-
-  // Nobody is paid less than the fund after its charges, or more than that and the floor allow.
+  // It's the fund after its charges, or the whole floor, and neither is more.
   spec net = (1.0 - @charge) * fund - @fixed_charge
-  claim if @floor >= 0.0 { not result < net and (result == net or result == @floor) }
-  claim if @floor >= 0.0 and @fixed_charge == 0.0 {
-    result == larger((1.0 - @charge) * fund, @floor)
+  claim if @floor >= 0.0 {
+    (result == net or result == @floor) and not result < net and result >= @floor
   }
+
+  // A holder never owes anything.
+  claim if @floor >= 0.0 { result >= 0.0 }
 
   larger((1.0 - @charge) * fund - @fixed_charge, @floor)
 }

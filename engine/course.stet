@@ -1,0 +1,106 @@
+// Works out the stops that lie between today and the day that the policy is over.
+
+import ./growth { Growth }
+import ./mortality { Deaths, no_deaths }
+import ./pace { Pace, Stride }
+import ./payout { Payout }
+import ./plan { Plan }
+import ./scale { Fineness, Scale }
+import ./schedule { Period }
+import ./split { Split, nobody }
+import ./stop { Due, Stop, When }
+import ./tail
+import ./terms { CashOut, Market, Policy }
+
+// The stop is on this day, and is for these terms. If that's today, its payout at the center is
+// exactly their amount for the fund.
+pub spec fn is_for(stop: Stop, day: Int, terms: CashOut, fund: F64) -> Bool {
+  stop.basis.day == day
+    and stop.basis.paid.share == 1.0 - terms.charge
+    and stop.basis.paid.fixed_charge == terms.fixed_charge
+    and stop.basis.paid.floor == terms.floor
+    and stop.lapses.paid == terms.lapse
+    and (day != 0 or stop.payout.amount(1.0) == terms.amount(fund))
+}
+
+spec fn starts(stop: Stop, period: Period, policy: Policy, fund: F64) -> Bool {
+  stop.basis.day == period.start
+    and stop.basis.may_leave == (period.cash_out is not none)
+    and if period.cash_out is some(i) {
+      i < policy.cash_outs.size and is_for(stop, period.start, policy.cash_outs[i], fund)
+    }
+}
+
+// Returns a stop for the start of each period and one for maturity, and the number of steps in all.
+pub fn stops(plan: Plan, policy: Policy, market: Market, edit pace: Pace) -> (List<Stop>, Int) {
+  proved require plan.is_for(policy, market)
+
+  spec last = plan.periods.size
+  claim result.0.size == last + 1
+  claim every i, period in plan.periods { starts(result.0[i], period, policy, market.fund) }
+  claim result.0[last].basis.day == plan.layout.term
+  claim result.0[last].basis.paid == Payout { share: 1.0, floor: policy.guarantee }
+
+  // A period's deaths are paid at the stop that ends it.
+  claim every i in 1..=last { result.0[i].pays(deaths_during(plan.periods[i - 1], policy)) }
+
+  Plan { layout, periods, finenesses } = plan
+  var found = List<Stop>(), pairs = 0, deaths = no_deaths
+  var when = When { day: 0, time: 0.0, fineness: finenesses[0] }
+  var rates = Rates { discount: Growth.new(-market.interest), fees: Growth.new(-policy.fee) }
+  found.reserve_exact(periods.size + 1)
+  for at, period in periods {
+    invariant when.day == if at == 0 { 0 } else { periods[at - 1].end }
+    invariant every i in 0..at { starts(found[i], periods[i], policy, market.fund) }
+    invariant every i in 1..at { found[i].pays(deaths_during(periods[i - 1], policy)) }
+    invariant at == 0 or identical(deaths, deaths_during(periods[at - 1], policy))
+
+    due = if period.cash_out is some(position) {
+      cash_out = policy.cash_outs[position]
+      Due { leaving: terms.payout_of(cash_out), lapses: Split.paying(cash_out.lapse), deaths }
+    } else {
+      Due { leaving: none, lapses: nobody, deaths }
+    }
+
+    found.push(rates.stop(when, due, market.fund))
+    stride = pace.stride(period, finenesses[at])
+    when = end_of(stride, when, finenesses[min(at + 1, periods.size - 1)], layout.uncut)
+    pairs += stride.pairs
+    deaths = deaths_during(period, policy)
+  }
+
+  at_end = Due { leaving: Payout { share: 1.0, floor: policy.guarantee }, lapses: nobody, deaths }
+  found.push(rates.stop(when, at_end, market.fund))
+  (found, 2 * pairs)
+}
+
+// When a period ends, given its steps, when it starts and the fineness of the one after it.
+inline fn end_of(stride: Stride, start: When, next: Fineness, uncut: Scale) -> When {
+  // What's paid on a date has to bend the finer of the two grids that meet there.
+  fineness = max(stride.fineness, next)
+  var time = start.time + stride.time
+
+  // A change of grid counts as part of the period that has the coarser one.
+  if stride.fineness < max(start.fineness, fineness) {
+    time += uncut.at(stride.fineness).time_for(tail.regridding_spread)
+  }
+
+  When { day: start.day + stride.days, time, fineness }
+}
+
+inline fn deaths_during(period: Period, policy: Policy) -> Deaths {
+  band = period.band else return no_deaths
+  mortality.deaths_in(policy.mortality[band], period.end - period.start)
+}
+
+type Rates { discount: Growth, fees: Growth }
+
+// In today's money, the fund is expected to lose just its fees.
+inline fn Rates.stop(edit self, when: When, due: Due, fund: F64) -> Stop {
+  claim result.basis.day == when.day and identical(result.basis.paid, due.paid())
+  claim result.basis.may_leave == (due.leaving is not none)
+  claim identical(result.lapses, due.lapses) and result.pays(due.deaths)
+  claim if when.day == 0 { result.payout.amount(1.0) == due.paid().amount(fund) }
+
+  Stop.new(when, due, fund * @fees.after(when.day), @discount.after(when.day))
+}
