@@ -78,7 +78,7 @@ pub data Search {
   margin: F64,
 }
 
-// `staying` holds the value of staying on some date, and `leaving`, in its terms, is the piece of a
+// `staying` holds the value of staying on some date, and `leaving`, in its terms, is the line of a
 // payout that can win on this side. Returns the innermost level at which it wins, and the threshold
 // that goes with it. If it wins at no level, that's the outermost.
 pub inline fn Search.threshold(

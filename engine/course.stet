@@ -14,24 +14,25 @@ import ./terms { CashOut, Market, Policy }
 
 // The stop is on this day, and is for these terms. If that's today, its payout at the center is
 // exactly their amount for the fund.
-pub spec fn is_for(stop: Stop, day: Int, terms: CashOut, fund: F64) -> Bool {
+pub spec fn is_for(stop: Stop, day: Int, cash_out: CashOut, fund: F64) -> Bool {
   stop.basis.day == day
-    and stop.basis.paid.share == 1.0 - terms.charge
-    and stop.basis.paid.fixed_charge == terms.fixed_charge
-    and stop.basis.paid.floor == terms.floor
-    and stop.lapses.paid == terms.lapse
-    and (day != 0 or stop.payout.amount(1.0) == terms.amount(fund))
+    and stop.basis.offered.share == 1.0 - cash_out.charge
+    and stop.basis.offered.fixed_charge == cash_out.fixed_charge
+    and stop.basis.offered.floor == cash_out.floor
+    and stop.lapses.paid == cash_out.lapse
+    and (day != 0 or stop.payout.amount(1.0) == cash_out.amount(fund))
 }
 
 spec fn starts(stop: Stop, period: Period, policy: Policy, fund: F64) -> Bool {
   stop.basis.day == period.start
-    and stop.basis.may_leave == (period.cash_out is not none)
+    and stop.basis.has_offer == (period.cash_out is not none)
     and if period.cash_out is some(i) {
       i < policy.cash_outs.size and is_for(stop, period.start, policy.cash_outs[i], fund)
     }
 }
 
-// Returns a stop for the start of each period and one for maturity, and the number of steps in all.
+// Returns a stop for the start of each period and one for the day that the policy is over, and the
+// number of steps in all.
 pub fn stops(plan: Plan, policy: Policy, market: Market, edit pace: Pace) -> (List<Stop>, Int) {
   proved require plan.is_for(policy, market)
 
@@ -39,7 +40,7 @@ pub fn stops(plan: Plan, policy: Policy, market: Market, edit pace: Pace) -> (Li
   claim result.0.size == last + 1
   claim every i, period in plan.periods { starts(result.0[i], period, policy, market.fund) }
   claim result.0[last].basis.day == plan.layout.term
-  claim result.0[last].basis.paid == Payout { share: 1.0, floor: policy.guarantee }
+  claim result.0[last].basis.offered == Payout { share: 1.0, floor: policy.guarantee }
 
   // A period's deaths are paid at the stop that ends it.
   claim every i in 1..=last { result.0[i].pays(deaths_during(plan.periods[i - 1], policy)) }
@@ -57,9 +58,9 @@ pub fn stops(plan: Plan, policy: Policy, market: Market, edit pace: Pace) -> (Li
 
     due = if period.cash_out is some(position) {
       cash_out = policy.cash_outs[position]
-      Due { leaving: terms.payout_of(cash_out), lapses: Split.paying(cash_out.lapse), deaths }
+      Due { offer: terms.payout_of(cash_out), lapses: Split.paying(cash_out.lapse), deaths }
     } else {
-      Due { leaving: none, lapses: nobody, deaths }
+      Due { offer: none, lapses: nobody, deaths }
     }
 
     found.push(rates.stop(when, due, market.fund))
@@ -69,7 +70,8 @@ pub fn stops(plan: Plan, policy: Policy, market: Market, edit pace: Pace) -> (Li
     deaths = deaths_during(period, policy)
   }
 
-  at_end = Due { leaving: Payout { share: 1.0, floor: policy.guarantee }, lapses: nobody, deaths }
+  // If the policy is over before maturity, it's valued as if it matured then.
+  at_end = Due { offer: Payout { share: 1.0, floor: policy.guarantee }, lapses: nobody, deaths }
   found.push(rates.stop(when, at_end, market.fund))
   (found, 2 * pairs)
 }
@@ -97,10 +99,10 @@ type Rates { discount: Growth, fees: Growth }
 
 // In today's money, the fund is expected to lose just its fees.
 inline fn Rates.stop(edit self, when: When, due: Due, fund: F64) -> Stop {
-  claim result.basis.day == when.day and identical(result.basis.paid, due.paid())
-  claim result.basis.may_leave == (due.leaving is not none)
+  claim result.basis.day == when.day and identical(result.basis.offered, due.offered())
+  claim result.basis.has_offer == (due.offer is not none)
   claim identical(result.lapses, due.lapses) and result.pays(due.deaths)
-  claim if when.day == 0 { result.payout.amount(1.0) == due.paid().amount(fund) }
+  claim if when.day == 0 { result.payout.amount(1.0) == due.offered().amount(fund) }
 
   Stop.new(when, due, fund * @fees.after(when.day), @discount.after(when.day))
 }

@@ -27,7 +27,7 @@ pub fn of_still_fund(stops: [Stop], fund: F64, margin: F64) -> F64 {
   0.5 * (below.slope + above.slope) / fund
 }
 
-// Takes the value's straight piece at some multiple back through a stop.
+// Takes the value's straight line at some multiple back through a stop.
 inline fn before_stop(stop: Stop, staying: Line, multiple: F64) -> Line {
   leaving = stop.payout.line_at(multiple)
   var value = if leaving.at(multiple) > staying.at(multiple) { leaving } else { staying }
@@ -44,9 +44,9 @@ fn slope_at_center(values: Grid, center_fund: F64, margin: F64) -> F64 {
   above = values.center() + 1
 
   // Levels that joined the window at different times have rounded differently. Where the floor
-  // dwarfs the fund, that could pass for a steep slope, though the value is on its lowest piece.
+  // dwarfs the fund, that could pass for a steep slope, though the value is on its lowest line.
   Payout { share, floor, .. } = values.outline.best
-  low = values.outline.low_piece()
+  low = values.outline.low_line()
   if values.value(above) - low.at(values.multiple(above)) <= margin * (floor - share) {
     return low.slope / center_fund
   }

@@ -2,7 +2,7 @@
 //
 // A grid only sees where a payout bends if the fund has time to spread over several levels before
 // an answer is read. So each level is cut into several on the way from today to a close date, and
-// from a cash-out date to a close maturity.
+// from a cash-out date to a close end of the term.
 
 import ./layout { max_cut_spacing }
 import ./scale { Fineness, Scale, finest }
@@ -23,7 +23,7 @@ pub fn of_periods(periods: [Period], uncut: Scale, term: Int) -> List<Fineness> 
     if count > 0 { found[i] = needed(period.end, term, uncut, finest / count) }
   }
 
-  // A cash-out on the day of maturity has a period that takes no time, and so isn't counted.
+  // A cash-out on the term's last day has a period that takes no time, and so isn't counted.
   end = if periods[periods.size - 1].start == term { periods.size - 1 } else { periods.size }
   var for_boundary: Fineness = 1
   for i in max(end - finest, 0)..periods.size {

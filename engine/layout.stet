@@ -35,25 +35,25 @@ pub spec fn any_fixed_charge(cash_outs: [CashOut], market: Market) -> Bool {
   }
 }
 
-// The terms must have passed `check_terms`. The policy is over in that many days.
+// The terms must have passed `check_terms`.
 pub fn Layout.new(
   policy: Policy,
   market: Market,
   options: Options,
   ends: [BandEnd],
-  days: Int,
+  term: Int,
 ) -> Layout fails Problem {
   claim succeeds or fails :out_of_range
   claim if succeeds {
     result.has_fixed_charges == any_fixed_charge(policy.cash_outs, market)
   }
 
-  term = years(days)
-  deviation = market.volatility * term.sqrt()
+  term_in_years = years(term)
+  deviation = market.volatility * term_in_years.sqrt()
   accurate_width = max(deviations * deviation, options.span.ln())
   width = accurate_width + deviations * deviation
 
-  var largest_floor = max(policy.guarantee, mortality.largest_benefit(policy.mortality, ends, days))
+  var largest_floor = max(policy.guarantee, mortality.largest_benefit(policy.mortality, ends, term))
   var largest_charge = 0.0
   for at, CashOut { date, fixed_charge, floor, .. } in policy.cash_outs {
     invariant largest_charge >= 0.0
@@ -68,7 +68,7 @@ pub fn Layout.new(
   // No fund, value or factor on the way has a logarithm that's further from 0 than this.
   exponent = max(market.fund.ln().abs(), max(largest_floor, largest_charge).ln())
     + width
-    + (market.interest.abs() + policy.fee) * term
+    + (market.interest.abs() + policy.fee) * term_in_years
   if not exponent <= max_exponent { fail :out_of_range }
 
   levels = grid.whole_rows(options.levels)
@@ -79,7 +79,7 @@ pub fn Layout.new(
 
   variance = (deviation / spacing).powi(2)
   Layout {
-    term: days,
+    term,
     uncut: Scale.uncut(levels, spacing, reach, variance),
     longest_run: longest_run(exponent + max_cut_spacing),
     has_fixed_charges: largest_charge > 0.0,

@@ -7,9 +7,9 @@ import ./terms { Band, Market, Problem, years }
 pub data BandEnd { day: Int, band: Size }
 
 // Two bands have the same end after today, or there are bands and they all end before maturity.
-pub spec fn is_bad_table(bands: [Band], market: Market, term: Int) -> Bool {
+pub spec fn is_bad_table(bands: [Band], market: Market, to_maturity: Int) -> Bool {
   has_repeat(bands, market)
-    or (bands.size > 0 and every band in bands { market.days_until(band.end) < term })
+    or (bands.size > 0 and every band in bands { market.days_until(band.end) < to_maturity })
 }
 
 spec fn has_repeat(bands: [Band], market: Market) -> Bool {
@@ -38,11 +38,13 @@ pub spec fn are_ends_of(ends: [BandEnd], bands: [Band], market: Market) -> Bool 
     }
 }
 
-// Returns the ends that are after today, earliest first. Maturity is `term` days from today.
-pub fn ends_of(bands: [Band], market: Market, term: Int) -> List<BandEnd> fails Problem {
-  claim fails == is_bad_table(bands, market, term)
+// Returns the bands' ends that are after today, earliest first.
+pub fn band_ends(bands: [Band], market: Market, to_maturity: Int) -> List<BandEnd> fails Problem {
+  claim fails == is_bad_table(bands, market, to_maturity)
   claim if succeeds { are_ends_of(result, bands, market) and are_in_order(result) }
-  claim if succeeds { result.size == 0 or result[result.size - 1].day >= term }
+  claim if succeeds {
+    result.size == 0 or result[result.size - 1].day >= to_maturity
+  }
 
   var ends = List<BandEnd>()
   ends.reserve_exact(bands.size)
@@ -66,7 +68,7 @@ pub fn ends_of(bands: [Band], market: Market, term: Int) -> List<BandEnd> fails 
 
   // A table that has run out isn't taken for no table, which would value a holder who can't die.
   if bands.max_by(band => market.days_until(band.end)) is some(last) {
-    if market.days_until(last.end) < term { fail :short_table(last.end) }
+    if market.days_until(last.end) < to_maturity { fail :short_table(last.end) }
   }
 
   ends

@@ -2,7 +2,7 @@
 // more than this.
 //
 // Fixed charges can bend the value at any height, and an outline doesn't follow that. With them,
-// only its floor and its piece for the lowest funds hold, and the grid has to step every level.
+// only its floor and its line for the lowest funds hold, and the grid has to step every level.
 
 import ./floats { larger }
 import ./line { Line }
@@ -31,8 +31,8 @@ pub inline fn Outline.amount(self, fund: F64) -> F64 {
   larger(@slant.at(fund), @best.amount(fund))
 }
 
-// The straight piece for the lowest funds.
-pub inline fn Outline.low_piece(self) -> Line {
+// The straight line for the lowest funds.
+pub inline fn Outline.low_line(self) -> Line {
   if @best.floor > @slant.base { Line { base: @best.floor, slope: 0.0 } } else { @slant }
 }
 
@@ -49,6 +49,6 @@ pub inline fn Outline.blended_with(self, payout: Payout, split: Split) -> Outlin
       share: split.blend(@best.share, payout.share),
       floor: split.blend(@best.floor, payout.floor),
     },
-    slant: @low_piece().blended_with(Outline.of(payout).low_piece(), split),
+    slant: @low_line().blended_with(Outline.of(payout).low_line(), split),
   }
 }

@@ -12,7 +12,7 @@ pub inline fn Payout.amount(self, fund: F64) -> F64 {
   larger(@share * fund - @fixed_charge, @floor)
 }
 
-// Whichever of its two straight pieces pays for this fund.
+// Whichever of its two straight lines pays for this fund.
 pub inline fn Payout.line_at(self, fund: F64) -> Line {
   if @share * fund - @fixed_charge >= @floor {
     Line { base: -@fixed_charge, slope: @share }

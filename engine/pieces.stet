@@ -132,7 +132,7 @@ spec fn are_yearly(pieces: [BandEnd], ends: [BandEnd]) -> Bool {
 
 // Takes the bands' own ends, and returns those of their pieces, as far as the first to reach the
 // end of the `term`.
-pub fn ends_of(bands: [Band], ends: [BandEnd], market: Market, term: Int) -> List<BandEnd> {
+pub fn piece_ends(bands: [Band], ends: [BandEnd], market: Market, term: Int) -> List<BandEnd> {
   proved require are_ends_of(ends, bands, market) and are_in_order(ends)
   proved require ends.size == 0 or ends[ends.size - 1].day >= term
 

@@ -4,8 +4,8 @@ fn date(text: Str) -> Date { Date.parse(text) else panic("it's a valid date") }
 fn cut(ends: [Str], maturity: Str) -> List<Text> {
   market = Market { today: date("2027-01-07"), fund: 1.0, interest: 0.0, volatility: 0.1 }
   bands = ends.map(end => Band { end: date(end), q: 0.1, benefit: 1.0 })
-  term = market.days_until(date(maturity))
-  ends_of(bands, mortality.ends_of(bands, market, term), market, term).map(piece => {
+  days = market.days_until(date(maturity))
+  piece_ends(bands, mortality.band_ends(bands, market, days), market, days).map(piece => {
     end = market.today.plus_days(piece.day) else panic("it's a valid date")
     "{end} in {piece.band}"
   })

@@ -66,13 +66,13 @@ pub fn Plan.new(policy: Policy, market: Market, options: Options) -> Plan fails 
   claim if succeeds { result.is_for(policy, market) }
 
   terms.check_terms(policy, market, options)
-  entered_ends = mortality.ends_of(policy.mortality, market, market.days_until(policy.maturity))
-  term = pieces.term_of(policy, entered_ends, market)
-  band_ends = pieces.ends_of(policy.mortality, entered_ends, market, term)
-  shape = Layout.new(policy, market, options, band_ends, term)
+  band_ends = mortality.band_ends(policy.mortality, market, market.days_until(policy.maturity))
+  term = pieces.term_of(policy, band_ends, market)
+  piece_ends = pieces.piece_ends(policy.mortality, band_ends, market, term)
+  shape = Layout.new(policy, market, options, piece_ends, term)
   dated = schedule.cut_at_cash_outs(policy, market, term)
-  periods = schedule.cut_at_bands(dated, band_ends, proof_only(term))
-  prove every end in band_ends {
+  periods = schedule.cut_at_bands(dated, piece_ends, proof_only(term))
+  prove every end in piece_ends {
     end.day >= term or schedule.starts_just_one(end.day, periods)
   }
 

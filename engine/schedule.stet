@@ -1,4 +1,4 @@
-// Cuts the time until maturity at each cash-out date and each band's end, and then cuts each period
+// Cuts the term into periods at each cash-out date and each piece's end, and then cuts each period
 // into steps. Since the dates come first, none has to be moved to fit the steps.
 
 import ./mortality { BandEnd }
@@ -9,7 +9,7 @@ import ./terms { CashOut, Market, Policy, Problem }
 // the terms at that position in the policy's list. `band` is likewise the one that it lies in.
 pub data Period { start: i32, end: i32, cash_out: Size?, band: Size? = none }
 
-// The periods run from today to maturity with no gap or overlap.
+// The periods run from today until the policy is over, with no gap or overlap.
 pub spec fn fills(periods: [Period], term: Int) -> Bool {
   periods.size > 0
     and periods[0].start == 0
@@ -24,10 +24,10 @@ pub spec fn starts_just_one(day: Int, periods: [Period]) -> Bool {
   }
 }
 
-// Some date is after the `term`, or is listed twice and hasn't passed.
-pub spec fn has_bad_date(policy: Policy, market: Market, term: Int) -> Bool {
+// Some date is after the last day, or is listed twice and hasn't passed.
+pub spec fn has_bad_date(policy: Policy, market: Market, last_day: Int) -> Bool {
   has_repeat(policy.cash_outs, market)
-    or any late in policy.cash_outs { market.days_until(late.date) > term }
+    or any late in policy.cash_outs { market.days_until(late.date) > last_day }
 }
 
 spec fn has_repeat(cash_outs: [CashOut], market: Market) -> Bool {
@@ -97,7 +97,7 @@ pub fn cut_at_cash_outs(policy: Policy, market: Market, term: Int) -> List<Perio
   periods
 }
 
-// Returns the same periods as `cut_at_cash_outs`, except that each lasts until maturity.
+// Returns the same periods as `cut_at_cash_outs`, except that each lasts to the term's end.
 fn open_periods(cash_outs: [CashOut], market: Market, term: i32) -> List<Period> fails Problem {
   require term >= 0
 
@@ -183,35 +183,36 @@ pub spec fn start_in_order(periods: [Period]) -> Bool {
   }
 }
 
-// Wherever one of the periods starts, a piece starts on the same terms.
-spec fn keeps_dates(pieces: [Period], periods: [Period]) -> Bool {
+// Wherever one of the periods starts, a part starts on the same terms.
+spec fn keeps_dates(parts: [Period], periods: [Period]) -> Bool {
   every period in periods {
-    any piece in pieces {
-      piece.start == period.start and piece.cash_out == period.cash_out
+    any part in parts {
+      part.start == period.start and part.cash_out == period.cash_out
     }
   }
 }
 
-spec fn starts_on_a_date(piece: Period, periods: [Period], ends: [BandEnd]) -> Bool {
-  if piece.cash_out is none {
-    return any end in ends { end.day == piece.start }
+spec fn starts_on_a_date(part: Period, periods: [Period], ends: [BandEnd]) -> Bool {
+  if part.cash_out is none {
+    return any end in ends { end.day == part.start }
   }
 
   any period in periods {
-    period.start == piece.start and period.cash_out == piece.cash_out
+    period.start == part.start and period.cash_out == part.cash_out
   }
 }
 
-// The band lasts to the piece's end, and the one before it was over by the piece's start.
-spec fn lies_in_its_band(piece: Period, ends: [BandEnd]) -> Bool {
+// The band lasts to the part's end, and the one before it was over by the part's start.
+spec fn lies_in_its_band(part: Period, ends: [BandEnd]) -> Bool {
   any k in 0..ends.size {
-    piece.band == ends[k].band
-      and piece.end <= ends[k].day
-      and (k == 0 or ends[k - 1].day <= piece.start)
+    part.band == ends[k].band
+      and part.end <= ends[k].day
+      and (k == 0 or ends[k - 1].day <= part.start)
   }
 }
 
-// Cuts those periods again wherever a band ends inside one, and gives each its band.
+// Cuts those periods into parts wherever a piece of a band ends inside one. Each part is a period
+// too, and is given its band.
 pub fn cut_at_bands(
   take periods: List<Period>,
   ends: [BandEnd],
@@ -232,74 +233,72 @@ pub fn cut_at_bands(
   // No date is skipped or moved.
   claim keeps_dates(result, dated)
   claim every end in ends {
-    end.day >= term or any piece in result { piece.start == end.day }
+    end.day >= term or any part in result { part.start == end.day }
   }
 
-  // There are no other cuts, and each piece has its own band.
+  // There are no other cuts, and each part has its own band.
   claim every i in 1..result.size { starts_on_a_date(result[i], dated, ends) }
-  claim every piece in result {
-    if ends.size == 0 { piece.band is none } else { lies_in_its_band(piece, ends) }
+  claim every part in result {
+    if ends.size == 0 { part.band is none } else { lies_in_its_band(part, ends) }
   }
 
   if ends.is_empty() { return periods }
-  var pieces = List<Period>(), next = 0
-  pieces.reserve_exact(periods.size + ends.size)
+  var parts = List<Period>(), next = 0
+  parts.reserve_exact(periods.size + ends.size)
   for at, period in periods {
     invariant if at == 0 {
-      pieces.size == 0 and next == 0
+      parts.size == 0 and next == 0
     } else {
-      fills(pieces, periods[at - 1].end) and start_in_order(pieces)
+      fills(parts, periods[at - 1].end) and start_in_order(parts)
     }
 
     // No date so far has been skipped, and no cut has been made without one.
-    invariant keeps_dates(pieces, periods[..at])
+    invariant keeps_dates(parts, periods[..at])
     invariant every k in 0..next {
-      ends[k].day < periods[at - 1].end and any piece in pieces { piece.start == ends[k].day }
+      ends[k].day < periods[at - 1].end and any part in parts { part.start == ends[k].day }
     }
 
     invariant at == 0 or ends[next].day >= periods[at - 1].end
-    invariant every i in 1..pieces.size { starts_on_a_date(pieces[i], periods, ends) }
+    invariant every i in 1..parts.size { starts_on_a_date(parts[i], periods, ends) }
 
     var rest = period
     while ends[next].day < period.end {
       invariant 0 <= next < ends.size and rest.end == period.end and ends[next].day >= rest.start
       invariant rest == period or (period.start < rest.start < rest.end and rest.cash_out is none)
-      invariant if pieces.size == 0 {
+      invariant if parts.size == 0 {
         at == 0 and rest == period
       } else {
-        fills(pieces, rest.start)
-          and start_in_order(pieces)
-          and starts_on_a_date(rest, periods, ends)
+        fills(parts, rest.start) and start_in_order(parts) and starts_on_a_date(rest, periods, ends)
       }
 
-      invariant pieces.size <= 1 or pieces[pieces.size - 1].start < rest.start
+      invariant parts.size <= 1 or parts[parts.size - 1].start < rest.start
 
-      // Once this period has been cut, its own date is among the pieces too.
-      invariant keeps_dates(pieces, periods[..at])
-        and (rest == period or any piece in pieces {
-          piece.start == period.start and piece.cash_out == period.cash_out
+      // Once this period has been cut, its own date is among the parts too.
+      invariant keeps_dates(parts, periods[..at])
+        and (rest == period or any part in parts {
+          part.start == period.start and part.cash_out == period.cash_out
         })
 
       invariant next == 0 or ends[next - 1].day <= rest.start
-      invariant every piece in pieces { lies_in_its_band(piece, ends) }
+      invariant every part in parts { lies_in_its_band(part, ends) }
 
-      // A band that ends on a cash-out date needs no cut of its own.
+      // A piece that ends on a cash-out date needs no cut of its own.
       if ends[next].day > rest.start {
         day = i32(ends[next].day)
-        pieces.push(Period { ..rest, end: day, band: ends[next].band })
+        parts.push(Period { ..rest, end: day, band: ends[next].band })
         rest = Period { start: day, end: period.end, cash_out: none }
       }
 
       next += 1
     }
 
-    pieces.push(Period { ..rest, band: ends[next].band })
+    parts.push(Period { ..rest, band: ends[next].band })
   }
 
-  pieces
+  parts
 }
 
-// `variance` is the fund's over the `term` days from today until maturity.
+// `variance` is the fund's over the whole `term`.
 pub fn steps_for(days: Int, term: Int, variance: Variance, up_share: Share) -> Steps {
   require 0 <= days <= term
 

@@ -20,7 +20,7 @@ pub inline fn Side.part(self, payout: Payout) -> Payout {
 
 // The same part, as a straight line. Taking off a fixed charge leaves rounding errors in proportion
 // to the charge, however little remains, so the margin is taken of that too.
-pub inline fn Side.piece(self, payout: Payout, margin: F64) -> Line {
+pub inline fn Side.line(self, payout: Payout, margin: F64) -> Line {
   match self {
     :low => Line { base: payout.floor, slope: 0.0 }
     :high => Line { base: -payout.fixed_charge * (1.0 + margin), slope: payout.share }
@@ -46,12 +46,12 @@ pub inline fn Side.opposite(self) -> Side {
 
 // Says whether a level is on this side of all of an outline's bends.
 pub inline fn Side.is_past_bend(self, outline: Outline, multiple: F64) -> Bool {
-  outermost_piece = match self {
-    :low => outline.low_piece().at(multiple)
+  outermost_line = match self {
+    :low => outline.low_line().at(multiple)
     :high => outline.best.share * multiple
   }
 
-  outermost_piece >= outline.amount(multiple)
+  outermost_line >= outline.amount(multiple)
 }
 
 // Returns the innermost level that passes the test, or the grid's outermost if none does. Each

@@ -31,19 +31,19 @@ pub type Sweep {
   }
   claim if @has_fixed_charges { @grid.is_whole() }
 
-pub fn Sweep.new(shape: Layout, margin: F64, maturity: Stop) -> Sweep {
-  claim result.day == maturity.basis.day and result.grid.covers(maturity.payout)
+pub fn Sweep.new(shape: Layout, margin: F64, last: Stop) -> Sweep {
+  claim result.day == last.basis.day and result.grid.covers(last.payout)
   claim result.longest_run == shape.longest_run
     and result.has_fixed_charges == shape.has_fixed_charges
   claim Rows.step_back never called
 
-  var values = Grid.new(shape.uncut.at(maturity.fineness), maturity.payout)
+  var values = Grid.new(shape.uncut.at(last.fineness), last.payout)
   if shape.has_fixed_charges { values.widen() }
-  low = Tail.new(:low, values, maturity.time)
-  high = Tail.new(:high, values, maturity.time)
+  low = Tail.new(:low, values, last.time)
+  high = Tail.new(:high, values, last.time)
   Sweep {
     grid: values,
-    day: proof_only(maturity.basis.day),
+    day: proof_only(last.basis.day),
     low,
     high,
     margin,
@@ -61,7 +61,7 @@ pub inline fn Sweep.step_back(edit self, period: Stride, remaining: [Stop]) {
   spec later = remaining[remaining.size - 1]
   spec earlier = remaining[remaining.size - 2]
   proved require @day == later.basis.day and period.days == later.basis.day - earlier.basis.day
-  proved require not later.basis.may_leave or @grid.covers(later.payout)
+  proved require not later.basis.has_offer or @grid.covers(later.payout)
   proved require period.days > 0 or later.deaths.paid == 0.0
 
   claim @day == earlier.basis.day
@@ -152,7 +152,7 @@ pub inline fn Sweep.cash_out(edit self, stop: Stop, date: Date) -> Boundary {
   proved require @day == stop.basis.day
 
   // A fixed charge is never left to the outline.
-  proved require @has_fixed_charges or stop.basis.paid.fixed_charge == 0.0
+  proved require @has_fixed_charges or stop.basis.offered.fixed_charge == 0.0
 
   claim @grid.covers(stop.payout)
   claim @day == old @day and result.date == date
@@ -169,7 +169,7 @@ pub inline fn Sweep.cash_out(edit self, stop: Stop, date: Date) -> Boundary {
   search = Search { reach: @grid.scale.reach, margin: @margin }
   below = settle(edit @low, :low, @grid, search, stop)
   (above, between) = if @has_fixed_charges {
-    search.stretch(@grid, stop.center_fund, Side.high.piece(stop.payout, @margin))
+    search.stretch(@grid, stop.center_fund, Side.high.line(stop.payout, @margin))
   } else {
     (settle(edit @high, :high, @grid, search, stop), Stretch.nowhere)
   }
@@ -208,7 +208,7 @@ inline fn settle(
   stop: Stop,
 ) -> Threshold {
   if not side.can_win(stop.payout, staying.outline.best, search.margin) { return :nowhere }
-  leaving = side.piece(stop.payout, search.margin)
+  leaving = side.line(stop.payout, search.margin)
   (level, threshold) = search.threshold(side, staying, stop.center_fund, leaving, end.anchor)
   end.restart(level, stop.time)
   threshold

@@ -146,7 +146,7 @@ inline fn Tail.find_target(self, side: Side, grid: Grid, stops: [Stop], margin: 
     moved = preview.outline.raised_to(other.part(stop.payout))
     if side.can_win(stop.payout, best, margin) {
       spread = @spread_by(stop.time, grid)
-      distance = if side is :low and moved.low_piece().slope > 0.0 {
+      distance = if side is :low and moved.low_line().slope > 0.0 {
         // A floor may first beat a slope anywhere, so all that isn't straight has to be stepped.
         deviations * spread.sqrt()
       } else {

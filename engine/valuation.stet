@@ -37,7 +37,7 @@ pub fn of(plan: Plan, policy: Policy, market: Market) -> Valuation {
     invariant state.day == stops[i].basis.day
 
     // Each cash-out date has had its pass before any step goes back from it.
-    invariant not stops[i].basis.may_leave or state.grid.covers(stops[i].payout)
+    invariant not stops[i].basis.has_offer or state.grid.covers(stops[i].payout)
     invariant if i == 0 and periods.size > 1 and periods[1].start == 0 {
       state.grid.covers(stops[1].payout)
     }

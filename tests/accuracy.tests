@@ -52,7 +52,7 @@ test "with one cash-out date, the value is within 0.02% and delta within 0.01" (
   expect found.delta.is_near(exact.delta, 0.01)
 }
 
-// Staying curves upward as the fund rises, so each of leaving's two straight pieces loses the most
+// Staying curves upward as the fund rises, so each of leaving's two straight lines loses the most
 // at an end of the funds where it's advised.
 fn worst_loss(contract: Policy, now: Market, boundary: Boundary) -> F64 {
   CashOut { charge, fixed_charge, floor, .. } = contract.cash_outs[0]

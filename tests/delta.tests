@@ -56,7 +56,7 @@ test "delta is how much the value moves when the fund is nudged" (seed: u32) {
   volatility = if rng.below(4) == 0 { 0.0 } else { 0.05 + 0.3 * rng.float() }
   now = market(100.0, 0.06 * rng.float(), volatility)
 
-  // If the fund can move, the grid's values join up in straight pieces, whose slopes differ a
+  // If the fund can move, the grid's values join up in straight lines, whose slopes differ a
   // little.
   tolerance = if years == 0 or volatility == 0.0 { 1e-6 } else { 0.02 }
   for kink in kinks(contract, now, F64(years)) {

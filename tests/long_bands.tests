@@ -81,8 +81,8 @@ test "entering a band in yearly pieces never changes an answer" (seed: u32) {
 }
 
 // Only the benefit is worth anything, and a death is best paid on its own day.
-test "no death is paid more than a year late" (term: u16, beyond: u16, percent: u8) {
-  days = Int(term) / 4
+test "no death is paid more than a year late" (length: u16, beyond: u16, percent: u8) {
+  days = Int(length) / 4
   q = F64(percent % 100) / 100.0
   mortality: List<Band> = [Band { end: day(days + beyond), q, benefit: 100.0 }]
   contract = Policy { ..policy(days, 0.0, 0.0), mortality }

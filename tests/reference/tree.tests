@@ -12,11 +12,13 @@ pub fn value(entered: Policy, market: Market) -> F64 {
   up = (((market.interest - policy.fee) / 365.0).exp() - 1.0 / rise) / (rise - 1.0 / rise)
   discount = (-market.interest / 365.0).exp()
 
-  term = dates.size - 1
-  var values =
-    List.filled_by(term + 1, i => max(market.fund * rise.powi(2 * i - term), policy.guarantee))
+  to_maturity = dates.size - 1
+  var values = List.filled_by(
+    to_maturity + 1,
+    i => max(market.fund * rise.powi(2 * i - to_maturity), policy.guarantee),
+  )
   for day, date in reverse dates {
-    if day < term {
+    if day < to_maturity {
       for i in 0..=day {
         values[i] = discount * (up * values[i + 1] + (1.0 - up) * values[i])
       }
