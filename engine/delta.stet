@@ -5,7 +5,7 @@
 
 import ./grid { Grid }
 import ./line { Line }
-import ./payout { Payout }
+import ./outline { Outline }
 import ./stop { Stop }
 
 // `staying` holds today's values, before any cash-out. `margin` is the share of a value that may be
@@ -45,7 +45,7 @@ fn slope_at_center(values: Grid, center_fund: F64, margin: F64) -> F64 {
 
   // Levels that joined the window at different times have rounded differently. Where the floor
   // dwarfs the fund, that could pass for a steep slope, though the value is on its lowest line.
-  Payout { share, floor, .. } = values.outline.best
+  Outline { share, floor, .. } = values.outline
   low = values.outline.low_line()
   if values.value(above) - low.at(values.multiple(above)) <= margin * (floor - share) {
     return low.slope / center_fund

@@ -9,7 +9,7 @@ import ./outline { Outline }
 import ./payout { Payout }
 import ./rows { Rows, lanes, min_rows }
 import ./scale { Fineness, Scale }
-import ./side { Side }
+import ./side { Bent, Side }
 import ./split { Split }
 import ./stencil { Stencil, max_run }
 
@@ -54,7 +54,7 @@ pub fn whole_rows(levels: u32) -> Size { Int(levels).round_up(lanes) }
 
 // Each value starts at the payout for its multiple.
 pub fn Grid.new(scale: Scale, payout: Payout) -> Grid {
-  require scale.levels >= min_levels, scale.levels % lanes == 0
+  require scale.levels >= min_levels, scale.levels % lanes == 0, payout.fixed_charge == 0.0
 
   claim result.levels() == scale.levels
   claim every level in 0..scale.levels {
@@ -63,7 +63,7 @@ pub fn Grid.new(scale: Scale, payout: Payout) -> Grid {
 
   Scale { levels, spacing, .. } = scale
   multiples = ladder_of_multiples(levels, spacing)
-  outline = Outline { best: payout }
+  outline = Outline { share: payout.share, floor: payout.floor }
   var scratch = List.filled(levels, 0.0)
   fill(edit scratch[..min_levels], multiples[..min_levels], outline)
   window = Rows.new(scratch[..min_levels], multiples[..min_levels], levels)
@@ -187,17 +187,17 @@ pub inline fn Grid.value(self, level: Int) -> F64 {
   }
 }
 
-// The innermost level that's on this side of the outline's bends, or else the grid's outermost.
-pub fn Grid.bend(self, side: Side, outline: Outline, guess: Int) -> Int {
+// The innermost level that's on this side of the amount's bends, or else the grid's outermost.
+pub fn Grid.bend(self, side: Side, amount: any Bent, guess: Int) -> Int {
   claim 0 <= result < @levels()
 
-  side.innermost(@levels(), guess, level => side.is_past_bend(outline, @multiple(level)))
+  side.innermost(@levels(), guess, level => amount.is_past_bends(side, @multiple(level)))
 }
 
-// That level, or one further out if that's needed to pass the outline's bends.
-pub inline fn Grid.past_bend(self, side: Side, outline: Outline, level: Int) -> Int {
-  if side.is_past_bend(outline, @multiple(level)) { return level }
-  @bend(side, outline, level)
+// That level, or one further out if that's needed to pass the amount's bends.
+pub inline fn Grid.past_bend(self, side: Side, amount: any Bent, level: Int) -> Int {
+  if amount.is_past_bends(side, @multiple(level)) { return level }
+  @bend(side, amount, level)
 }
 
 // Says whether the window holds every level.
@@ -235,10 +235,9 @@ pub inline fn Grid.blend_with(edit self, payout: Payout, split: Split) {
   claim if (old self).is_whole() { @is_whole() }
 
   // The outline won't be exact between the bends, so the window has to hold those levels.
-  paid = Outline.of(payout)
   last = @first + @window.levels() - 1
-  lowest = @past_bend(:low, paid, @past_bend(:low, @outline, @first))
-  highest = @past_bend(:high, paid, @past_bend(:high, @outline, last))
+  lowest = @past_bend(:low, payout, @past_bend(:low, @outline, @first))
+  highest = @past_bend(:high, payout, @past_bend(:high, @outline, last))
   if lowest < @first or highest > last {
     size = (highest - lowest + 1).round_up(lanes)
     @move_window(min(lowest, @levels() - size), size)

@@ -14,17 +14,15 @@ pub inline fn Payout.amount(self, fund: F64) -> F64 {
 
 // Whichever of its two straight lines pays for this fund.
 pub inline fn Payout.line_at(self, fund: F64) -> Line {
-  if @share * fund - @fixed_charge >= @floor {
-    Line { base: -@fixed_charge, slope: @share }
-  } else {
-    Line { base: @floor, slope: 0.0 }
-  }
+  if @share * fund - @fixed_charge >= @floor { return @high_line() }
+  Line { base: @floor, slope: 0.0 }
 }
 
-// Pays whichever of the two would be more without its fixed charge.
-pub inline fn Payout.best_with(self, other: Payout) -> Payout {
-  claim every fund: F64 { result.amount(fund) >= @amount(fund) }
-  claim every fund: F64 { result.amount(fund) >= other.amount(fund) }
-
-  Payout { share: larger(@share, other.share), floor: larger(@floor, other.floor) }
+// The straight line that it pays for the lowest funds. With no floor or fixed charge, it has no
+// bend, so that's its share.
+pub inline fn Payout.low_line(self) -> Line {
+  if @floor > 0.0 { return Line { base: @floor, slope: 0.0 } }
+  Line { base: 0.0, slope: if @fixed_charge == 0.0 { @share } else { 0.0 } }
 }
+
+pub inline fn Payout.high_line(self) -> Line { Line { base: -@fixed_charge, slope: @share } }

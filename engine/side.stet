@@ -10,23 +10,15 @@ pub table Side | outward: Int {
   high         | 1
 }
 
-// The part of a payout that wins on this side.
-pub inline fn Side.part(self, payout: Payout) -> Payout {
+// The straight line that a payout follows on this side of its bend.
+pub inline fn Side.line(self, payout: Payout) -> Line {
   match self {
-    :low => Payout { ..payout, share: 0.0 }
-    :high => Payout { ..payout, floor: 0.0 }
+    :low => payout.low_line()
+    :high => payout.high_line()
   }
 }
 
-// The same part, as a straight line. Taking off a fixed charge leaves rounding errors in proportion
-// to the charge, however little remains, so the margin is taken of that too.
-pub inline fn Side.line(self, payout: Payout, margin: F64) -> Line {
-  match self {
-    :low => Line { base: payout.floor, slope: 0.0 }
-    :high => Line { base: -payout.fixed_charge * (1.0 + margin), slope: payout.share }
-  }
-}
-
+// The number that decides which of two payouts is worth more, far out on this side.
 pub inline fn Side.strength(self, payout: Payout) -> F64 {
   match self {
     :low => payout.floor
@@ -34,24 +26,54 @@ pub inline fn Side.strength(self, payout: Payout) -> F64 {
   }
 }
 
+// The strength of the best that a holder can expect by staying.
+pub inline fn Side.best(self, outline: Outline) -> F64 {
+  match self {
+    :low => outline.floor
+    :high => outline.share
+  }
+}
+
 // Says whether a payout beats the best later one by more than the margin, far out on this side. If
 // it doesn't, it can't beat staying anywhere.
-pub inline fn Side.can_win(self, payout: Payout, best: Payout, margin: F64) -> Bool {
-  @strength(payout) > @strength(best) * (1.0 + margin)
+pub inline fn Side.can_win(self, payout: Payout, staying: Outline, margin: F64) -> Bool {
+  @strength(payout) > @best(staying) * (1.0 + margin)
+}
+
+// The outline, if the holder may choose the payout on this side alone.
+pub inline fn Side.raised(self, outline: Outline, payout: Payout) -> Outline {
+  both = outline.raised_to(payout)
+  match self {
+    :low => Outline { ..outline, floor: both.floor }
+    :high => Outline { ..outline, share: both.share }
+  }
 }
 
 pub inline fn Side.opposite(self) -> Side {
   if self is :low { :high } else { :low }
 }
 
-// Says whether a level is on this side of all of an outline's bends.
-pub inline fn Side.is_past_bend(self, outline: Outline, multiple: F64) -> Bool {
-  outermost_line = match self {
-    :low => outline.low_line().at(multiple)
-    :high => outline.best.share * multiple
-  }
+// An amount that's made of straight lines in the fund, which meet at its bends.
+pub trait Bent {
+  // Says whether a level is on that side of all of them.
+  is_past_bends(self, side: Side, multiple: F64) -> Bool
+}
 
-  outermost_line >= outline.amount(multiple)
+pub Payout is Bent {
+  inline fn is_past_bends(self, side: Side, multiple: F64) -> Bool {
+    side.line(self).at(multiple) >= @amount(multiple)
+  }
+}
+
+pub Outline is Bent {
+  inline fn is_past_bends(self, side: Side, multiple: F64) -> Bool {
+    outermost_line = match side {
+      :low => @low_line().at(multiple)
+      :high => @share * multiple
+    }
+
+    outermost_line >= @amount(multiple)
+  }
 }
 
 // Returns the innermost level that passes the test, or the grid's outermost if none does. Each

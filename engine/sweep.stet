@@ -4,12 +4,12 @@ import time { Date }
 import ./boundary { Boundary, Search, Stretch, Threshold }
 import ./grid { Grid }
 import ./layout { Layout, RunLength }
-import ./outline { Outline }
+import ./line { Line }
 import ./pace { Stride }
 import ./payout { Payout }
 import ./rows { Rows }
 import ./scale { Fineness }
-import ./side { Side }
+import ./side { Bent, Side }
 import ./split { Split }
 import ./stencil { Stencil }
 import ./stop { Stop }
@@ -169,7 +169,10 @@ pub inline fn Sweep.cash_out(edit self, stop: Stop, date: Date) -> Boundary {
   search = Search { reach: @grid.scale.reach, margin: @margin }
   below = settle(edit @low, :low, @grid, search, stop)
   (above, between) = if @has_fixed_charges {
-    search.stretch(@grid, stop.center_fund, Side.high.line(stop.payout, @margin))
+    // Taking off a fixed charge leaves rounding errors in proportion to the charge, however little
+    // remains, so the margin is taken of that too.
+    line = stop.payout.high_line()
+    search.stretch(@grid, stop.center_fund, Line { ..line, base: line.base * (1.0 + @margin) })
   } else {
     (settle(edit @high, :high, @grid, search, stop), Stretch.nowhere)
   }
@@ -191,12 +194,12 @@ pub inline fn Sweep.cash_out(edit self, stop: Stop, date: Date) -> Boundary {
 inline fn Sweep.pay_off(edit self, payout: Payout, split: Split) {
   if split.paid == 0.0 { return }
   @grid.blend_with(payout, split)
-  @follow_bends(Outline.of(payout))
+  @follow_bends(payout)
 }
 
-inline fn Sweep.follow_bends(edit self, outline: Outline) {
-  @low.follow_bend(:low, @grid, outline)
-  @high.follow_bend(:high, @grid, outline)
+inline fn Sweep.follow_bends(edit self, amount: any Bent) {
+  @low.follow_bend(:low, @grid, amount)
+  @high.follow_bend(:high, @grid, amount)
 }
 
 // Finds one side's threshold, from which its tail then starts again.
@@ -207,8 +210,8 @@ inline fn settle(
   search: Search,
   stop: Stop,
 ) -> Threshold {
-  if not side.can_win(stop.payout, staying.outline.best, search.margin) { return :nowhere }
-  leaving = side.line(stop.payout, search.margin)
+  if not side.can_win(stop.payout, staying.outline, search.margin) { return :nowhere }
+  leaving = side.line(stop.payout)
   (level, threshold) = search.threshold(side, staying, stop.center_fund, leaving, end.anchor)
   end.restart(level, stop.time)
   threshold

@@ -13,7 +13,7 @@ import ./grid { Grid }
 import ./outline { Outline }
 import ./payout { Payout }
 import ./scale { Scale, Time }
-import ./side { Side }
+import ./side { Bent, Side }
 import ./split { Split }
 import ./stop { Stop }
 
@@ -45,7 +45,7 @@ pub type Tail {
 // level beyond this one, other than through the steps.
 type Target { level: F64, time: Time }
 
-// Starts at a time when every value is the grid's best payout.
+// Starts at a time when every value is on the grid's outline.
 pub inline fn Tail.new(side: Side, grid: Grid, now: Time) -> Tail {
   Tail { anchor: grid.bend(side, grid.outline, grid.center()), since: now }
 }
@@ -77,8 +77,8 @@ inline fn Tail.spread_by(self, time: Time, grid: Grid) -> F64 {
 }
 
 // A payout may have put a bend past the anchor.
-pub inline fn Tail.follow_bend(edit self, side: Side, grid: Grid, outline: Outline) {
-  level = grid.past_bend(side, outline, @anchor)
+pub inline fn Tail.follow_bend(edit self, side: Side, grid: Grid, amount: any Bent) {
+  level = grid.past_bend(side, amount, @anchor)
   if level != @anchor {
     @anchor = level
     @edge_until = F64.infinity()
@@ -93,7 +93,7 @@ pub inline fn Tail.edge_for(edit self, side: Side, grid: Grid, run: Run, margin:
   if run.until >= @edge_until { return @edge }
   next = run.stops[run.stops.size - 1]
   spread = @spread_by(next.time, grid)
-  if spread <= short_spread and side.can_win(next.payout, grid.outline.best, margin) {
+  if spread <= short_spread and side.can_win(next.payout, grid.outline, margin) {
     return @level_at(side, grid, steps_within(spread))
   }
 
@@ -142,15 +142,15 @@ inline fn Tail.find_target(self, side: Side, grid: Grid, stops: [Stop], margin: 
   var preview = Preview { outline: grid.outline, anchor: @anchor }, last_read = grid.center()
   for stop in reverse stops {
     // The other side's payout may move the bend, and its threshold lies inside that.
-    best = preview.outline.best
-    moved = preview.outline.raised_to(other.part(stop.payout))
-    if side.can_win(stop.payout, best, margin) {
+    staying = preview.outline
+    moved = other.raised(staying, stop.payout)
+    if side.can_win(stop.payout, staying, margin) {
       spread = @spread_by(stop.time, grid)
       distance = if side is :low and moved.low_line().slope > 0.0 {
         // A floor may first beat a slope anywhere, so all that isn't straight has to be stepped.
         deviations * spread.sqrt()
       } else {
-        weaker = side.strength(best) * (1.0 + margin)
+        weaker = side.best(staying) * (1.0 + margin)
         distance_to_win(side.strength(stop.payout), weaker, spread, grid.scale.spacing)
       }
 
@@ -158,7 +158,7 @@ inline fn Tail.find_target(self, side: Side, grid: Grid, stops: [Stop], margin: 
       return Target { level: bend + F64(side.outward) * (distance + 1.0), time: stop.time }
     }
 
-    if other.strength(stop.payout) > other.strength(best) {
+    if other.strength(stop.payout) > other.best(staying) {
       last_read = grid.past_bend(side, moved, last_read)
     }
 
@@ -177,7 +177,7 @@ type Preview { outline: Outline, anchor: Int }
 
 inline fn Preview.pay_off(edit self, side: Side, grid: Grid, payout: Payout, split: Split) {
   if split.paid == 0.0 { return }
-  @anchor = grid.past_bend(side, Outline.of(payout), grid.past_bend(side, @outline, @anchor))
+  @anchor = grid.past_bend(side, payout, grid.past_bend(side, @outline, @anchor))
   @outline = @outline.blended_with(payout, split)
 }
 
