@@ -1,54 +1,42 @@
 // The grid and its window, as they go from one stop back to the one before.
 
 import time { Date }
-import ./boundary { Boundary, Search, Stretch, Threshold }
+import ./boundary { Boundary, Search }
+import ./extent { Extent }
 import ./grid { Grid }
 import ./layout { Layout, RunLength }
-import ./line { Line }
 import ./pace { Stride }
 import ./payout { Payout }
 import ./rows { Rows }
 import ./scale { Fineness }
-import ./side { Bent, Side }
 import ./split { Split }
 import ./stencil { Stencil }
 import ./stop { Stop }
-import ./tail { Run, Tail }
+import ./tail { Run }
 
-pub type Sweep {
+pub type Sweep<E: Extent> {
   pub readonly grid: Grid,
   pub readonly day: ProofOnly<Int>,  // The day that the grid's values are for.
-  low: Tail,
-  high: Tail,
+  extent: E,
   margin: F64,  // The share of a value that leaving has to win by.
   longest_run: RunLength,
-
-  // The outline can't stand in for any level of such a policy, so all of them are stepped.
-  pub readonly has_fixed_charges: Bool,
 }
-  claim every method {
-    @longest_run == old @longest_run and @has_fixed_charges == old @has_fixed_charges
-  }
-  claim if @has_fixed_charges { @grid.is_whole() }
+  claim every method { @longest_run == old @longest_run }
+  claim if E.is_whole_grid { @grid.is_whole() }
 
-pub fn Sweep.new(shape: Layout, margin: F64, last: Stop) -> Sweep {
+pub fn Sweep.new(shape: Layout, margin: F64, last: Stop) -> Sweep<E> {
   claim result.day == last.basis.day and result.grid.covers(last.payout)
   claim result.longest_run == shape.longest_run
-    and result.has_fixed_charges == shape.has_fixed_charges
   claim Rows.step_back never called
 
   var values = Grid.new(shape.uncut.at(last.fineness), last.payout)
-  if shape.has_fixed_charges { values.widen() }
-  low = Tail.new(:low, values, last.time)
-  high = Tail.new(:high, values, last.time)
+  extent = E.start(edit values, last.time)
   Sweep {
     grid: values,
     day: proof_only(last.basis.day),
-    low,
-    high,
+    extent,
     margin,
     longest_run: shape.longest_run,
-    has_fixed_charges: shape.has_fixed_charges,
   }
 }
 
@@ -124,14 +112,8 @@ fn Sweep.take_runs(edit self, stencil: Stencil, all_pairs: Int, whole: Run) {
 inline fn Sweep.take_run(edit self, stencil: Stencil, pairs: Int, run: Run) {
   proved require pairs <= @longest_run
 
-  var lowest = 0, highest = @grid.levels() - 1
-  if not @has_fixed_charges {
-    lowest = @low.edge_for(:low, @grid, run, @margin)
-    highest = @high.edge_for(:high, @grid, run, @margin)
-  }
-
-  // If the edges have crossed, then no level both bends and matters.
-  @grid.step_back(stencil, pairs, min(lowest, highest), highest)
+  (lowest, highest) = @extent.levels_for(@grid, run, @margin)
+  @grid.step_back(stencil, pairs, lowest, highest)
 }
 
 inline fn Sweep.use_grid(edit self, fineness: Fineness) {
@@ -143,8 +125,7 @@ inline fn Sweep.use_grid(edit self, fineness: Fineness) {
 fn Sweep.regrid(edit self, fineness: Fineness) {
   from = @grid.scale
   @grid = @grid.at(fineness)
-  @low.regrid(:low, from, @grid.scale)
-  @high.regrid(:high, from, @grid.scale)
+  @extent.regrid(from, @grid.scale)
 }
 
 // Pays the lapses and lets the rest choose. Returns where leaving pays better than staying.
@@ -152,7 +133,7 @@ pub inline fn Sweep.cash_out(edit self, stop: Stop, date: Date) -> Boundary {
   proved require @day == stop.basis.day
 
   // A fixed charge is never left to the outline.
-  proved require @has_fixed_charges or stop.basis.offered.fixed_charge == 0.0
+  proved require E.is_whole_grid or stop.basis.offered.fixed_charge == 0.0
 
   claim @grid.covers(stop.payout)
   claim @day == old @day and result.date == date
@@ -167,20 +148,12 @@ pub inline fn Sweep.cash_out(edit self, stop: Stop, date: Date) -> Boundary {
   claim Rows.step_back never called
 
   search = Search { reach: @grid.scale.reach, margin: @margin }
-  below = settle(edit @low, :low, @grid, search, stop)
-  (above, between) = if @has_fixed_charges {
-    // Taking off a fixed charge leaves rounding errors in proportion to the charge, however little
-    // remains, so the margin is taken of that too.
-    line = stop.payout.high_line()
-    search.stretch(@grid, stop.center_fund, Line { ..line, base: line.base * (1.0 + @margin) })
-  } else {
-    (settle(edit @high, :high, @grid, search, stop), Stretch.nowhere)
-  }
+  (below, above, between) = @extent.thresholds(@grid, search, stop)
 
   // Those who lapse don't change which choice is better, so the choice can be made last.
   @pay_off(stop.payout, stop.lapses)
   @grid.raise_to(stop.payout)
-  @follow_bends(@grid.outline)
+  @extent.follow_bends(@grid, @grid.outline)
   Boundary {
     date,
     below,
@@ -194,25 +167,5 @@ pub inline fn Sweep.cash_out(edit self, stop: Stop, date: Date) -> Boundary {
 inline fn Sweep.pay_off(edit self, payout: Payout, split: Split) {
   if split.paid == 0.0 { return }
   @grid.blend_with(payout, split)
-  @follow_bends(payout)
-}
-
-inline fn Sweep.follow_bends(edit self, amount: any Bent) {
-  @low.follow_bend(:low, @grid, amount)
-  @high.follow_bend(:high, @grid, amount)
-}
-
-// Finds one side's threshold, from which its tail then starts again.
-inline fn settle(
-  edit end: Tail,
-  side: Side,
-  staying: Grid,
-  search: Search,
-  stop: Stop,
-) -> Threshold {
-  if not side.can_win(stop.payout, staying.outline, search.margin) { return :nowhere }
-  leaving = side.line(stop.payout)
-  (level, threshold) = search.threshold(side, staying, stop.center_fund, leaving, end.anchor)
-  end.restart(level, stop.time)
-  threshold
+  @extent.follow_bends(@grid, payout)
 }

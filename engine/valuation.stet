@@ -3,6 +3,7 @@
 import ./boundary { Boundary }
 import ./course
 import ./delta
+import ./extent { Extent, WholeGrid, Window }
 import ./pace { Pace, Spreading }
 import ./plan { Plan }
 import ./sweep { Sweep }
@@ -18,6 +19,13 @@ pub data Valuation {
 pub fn of(plan: Plan, policy: Policy, market: Market) -> Valuation {
   proved require plan.is_for(policy, market)
 
+  if plan.layout.has_fixed_charges { return stepping<WholeGrid>(plan, policy, market) }
+  stepping<Window>(plan, policy, market)
+}
+
+fn stepping<E: Extent>(plan: Plan, policy: Policy, market: Market) -> Valuation {
+  proved require plan.is_for(policy, market) and E.is_whole_grid == plan.layout.has_fixed_charges
+
   // Each date that hasn't passed gets the cash-out pass, on its own day and on its own terms.
   claim before Sweep.cash_out(_, stop, date) {
     any cash_out in policy.cash_outs {
@@ -30,7 +38,7 @@ pub fn of(plan: Plan, policy: Policy, market: Market) -> Valuation {
   (stops, steps) = course.stops(plan, policy, market, edit pace)
   margin = rounding_error(steps)
 
-  var state = Sweep.new(layout, margin, stops[periods.size])
+  var state = Sweep<E>.new(layout, margin, stops[periods.size])
   var boundaries = List<Boundary>(), moving_delta: F64? = none
   boundaries.reserve_exact(min(periods.size - 1, policy.cash_outs.size))
   for i, period in reverse periods {
