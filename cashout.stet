@@ -39,34 +39,10 @@ pub fn value(policy: Policy, market: Market, options: Options = Options {}) -> V
   }
 
   // If the holder may leave today, the policy is worth at least what leaving pays.
-  claim if succeeds {
-    every cash_out in policy.cash_outs {
-      cash_out.date != market.today or result.value >= cash_out.amount(market.fund)
-    }
-  }
+  claim if succeeds { valuation.covers_leaving_today(result.value, policy, market) }
 
-  // Each cash-out date that hasn't passed gets a boundary.
-  claim if succeeds {
-    every cash_out in policy.cash_outs {
-      market.days_until(cash_out.date) < 0
-        or any boundary in result.boundaries { boundary.date == cash_out.date }
-    }
-  }
-
-  // There are no other boundaries, and they're in order.
-  claim if succeeds {
-    every boundary in result.boundaries {
-      market.days_until(boundary.date) >= 0
-        and any cash_out in policy.cash_outs { cash_out.date == boundary.date }
-    }
-  }
-
-  claim if succeeds {
-    every i in 1..result.boundaries.size {
-      market.days_until(result.boundaries[i - 1].date)
-        < market.days_until(result.boundaries[i].date)
-    }
-  }
+  // Each cash-out date that hasn't passed gets exactly one boundary, in date order.
+  claim if succeeds { valuation.mark_each_date(result.boundaries, policy, market) }
 
   found = valuation.of(Plan.new(policy, market, options), policy, market)
   if not (found.value.is_finite() and found.delta.is_finite()) {

@@ -31,15 +31,23 @@ spec fn starts(stop: Stop, period: Period, policy: Policy, fund: F64) -> Bool {
     }
 }
 
+// A stop starts each period, and one more ends the last. Nobody dies in a period of no days.
+pub spec fn are_along(stops: [Stop], periods: [Period], policy: Policy, fund: F64) -> Bool {
+  stops.size == periods.size + 1
+    and (every i, period in periods { starts(stops[i], period, policy, fund) })
+    and every i in 1..=periods.size {
+      stops[i].basis.day == periods[i - 1].end
+        and (periods[i - 1].start < periods[i - 1].end or stops[i].deaths.paid == 0.0)
+    }
+}
+
 // Returns a stop for the start of each period and one for the day that the policy is over, and the
 // number of steps in all.
 pub fn stops(plan: Plan, policy: Policy, market: Market, edit pace: Pace) -> (List<Stop>, Int) {
-  proved require plan.is_for(policy, market)
+  proved require plan.has_each_cash_out(policy, market)
 
   spec last = plan.periods.size
-  claim result.0.size == last + 1
-  claim every i, period in plan.periods { starts(result.0[i], period, policy, market.fund) }
-  claim result.0[last].basis.day == plan.layout.term
+  claim are_along(result.0, plan.periods, policy, market.fund)
   claim result.0[last].basis.offered == Payout { share: 1.0, floor: policy.guarantee }
 
   // A period's deaths are paid at the stop that ends it.
@@ -55,6 +63,12 @@ pub fn stops(plan: Plan, policy: Policy, market: Market, edit pace: Pace) -> (Li
     invariant every i in 0..at { starts(found[i], periods[i], policy, market.fund) }
     invariant every i in 1..at { found[i].pays(deaths_during(periods[i - 1], policy)) }
     invariant at == 0 or identical(deaths, deaths_during(periods[at - 1], policy))
+
+    // Nobody dies in a period of no days.
+    invariant at == 0 or periods[at - 1].start < periods[at - 1].end or deaths.split.paid == 0.0
+    invariant every i in 1..at {
+      periods[i - 1].start < periods[i - 1].end or found[i].deaths.paid == 0.0
+    }
 
     due = if period.cash_out is some(position) {
       cash_out = policy.cash_outs[position]

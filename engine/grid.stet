@@ -64,6 +64,7 @@ pub fn Grid.new(scale: Scale, payout: Payout) -> Grid {
   Scale { levels, spacing, .. } = scale
   multiples = ladder_of_multiples(levels, spacing)
   outline = Outline { share: payout.share, floor: payout.floor }
+  prove every multiple: F64 { outline.amount(multiple) == payout.amount(multiple) }
   var scratch = List.filled(levels, 0.0)
   fill(edit scratch[..min_levels], multiples[..min_levels], outline)
   window = Rows.new(scratch[..min_levels], multiples[..min_levels], levels)

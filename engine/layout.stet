@@ -45,7 +45,7 @@ pub fn Layout.new(
 ) -> Layout fails Problem {
   claim succeeds or fails :out_of_range
   claim if succeeds {
-    result.has_fixed_charges == any_fixed_charge(policy.cash_outs, market)
+    result.term == term and result.has_fixed_charges == any_fixed_charge(policy.cash_outs, market)
   }
 
   term_in_years = years(term)

@@ -22,20 +22,22 @@ pub spec fn are_good_terms(policy: Policy, market: Market, options: Options) -> 
 // What has to be true of a plan before any of its periods is stepped.
 pub spec fn Plan.is_for(self, policy: Policy, market: Market) -> Bool {
   pieces.is_term(@layout.term, policy, market)
-    and schedule.fills(@periods, @layout.term)
-    and schedule.start_in_order(@periods)
-    and has_each_cash_out(@periods, policy, market)
+    and @has_each_cash_out(policy, market)
     and has_each_piece(@periods, @layout.term, policy, market)
     and @layout.has_fixed_charges == layout.any_fixed_charge(policy.cash_outs, market)
 }
 
-// Each cash-out date that hasn't passed starts a period, on its own day.
-spec fn has_each_cash_out(periods: [Period], policy: Policy, market: Market) -> Bool {
-  (every i in 0..policy.cash_outs.size {
-    market.days_until(policy.cash_outs[i].date) < 0
-      or any period in periods { period.cash_out == i }
-  })
-    and every period in periods {
+// The periods fill the term, and each cash-out date that hasn't passed starts one, on its own day.
+// Only such a date makes a second period start today.
+pub spec fn Plan.has_each_cash_out(self, policy: Policy, market: Market) -> Bool {
+  schedule.fills(@periods, @layout.term)
+    and schedule.start_in_order(@periods)
+    and (every i in 0..policy.cash_outs.size {
+      market.days_until(policy.cash_outs[i].date) < 0
+        or any period in @periods { period.cash_out == i }
+    })
+    and (if @periods.size > 1 and @periods[1].start == 0 { @periods[1].cash_out is not none })
+    and every period in @periods {
       if period.cash_out is some(i) {
         i < policy.cash_outs.size and period.start == market.days_until(policy.cash_outs[i].date)
       }
