@@ -57,6 +57,8 @@ pub fn Layout.new(
   var largest_charge = 0.0
   for at, CashOut { date, fixed_charge, floor, .. } in policy.cash_outs {
     invariant largest_charge >= 0.0
+
+    // It's above 0 just if some date so far has a fixed charge, and hasn't passed.
     invariant (largest_charge > 0.0) == any_fixed_charge(policy.cash_outs[..at], market)
 
     if floor > largest_floor and market.days_until(date) >= 0 { largest_floor = floor }

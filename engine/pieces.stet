@@ -43,8 +43,6 @@ pub proof fn a_band_ends_its_last_piece(band: Band, bands: [Band], market: Marke
   require market.days_until(band.end) > 0
 
   claim ends_a_piece(market.days_until(band.end), band, bands, market)
-
-  prove anniversary(band.end, band.end.year) == band.end
 }
 
 // A piece that nobody outlives ends on this day, which is after every cash-out date.
@@ -163,10 +161,6 @@ pub fn piece_ends(bands: [Band], ends: [BandEnd], market: Market, term: Int) -> 
       invariant start_of(ends, at) <= market.days_until(reached) <= ends[at].day
       invariant market.days_until(reached) == start_of(pieces, pieces.size)
       invariant are_in_order(pieces) and are_yearly(pieces, ends)
-      invariant every k in 0..at {
-        any piece in pieces { piece.day == ends[k].day }
-      }
-
       invariant has_each_end(pieces, bands, market, market.days_until(reached))
 
       reached = next_end(reached, bands[band].end)

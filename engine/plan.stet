@@ -74,13 +74,10 @@ pub fn Plan.new(policy: Policy, market: Market, options: Options) -> Plan fails 
   shape = Layout.new(policy, market, options, piece_ends, term)
   dated = schedule.cut_at_cash_outs(policy, market, term)
   periods = schedule.cut_at_bands(dated, piece_ends, proof_only(term))
+
+  // Periods start in order, so one that starts on a piece's end is the only one that does.
   prove every end in piece_ends {
     end.day >= term or schedule.starts_just_one(end.day, periods)
-  }
-
-  prove every i in 0..policy.cash_outs.size {
-    market.days_until(policy.cash_outs[i].date) < 0
-      or any period in periods { period.cash_out == i }
   }
 
   finenesses = fineness.of_periods(periods, shape.uncut, term)

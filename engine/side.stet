@@ -86,6 +86,7 @@ pub inline fn Side.innermost(self, levels: Int, guess: Int, passes: fn(Int) -> B
   direction = if start_passes { -@outward } else { @outward }
   var near = guess, far = guess, stride = 1
   loop {
+    // Each stride moves at least a level, and none leaves the grid.
     invariant 0 <= near < levels and stride >= 1
     decreases if direction > 0 { levels - near } else { near }
 
