@@ -1,6 +1,6 @@
 // Values a ten-year policy, and prints when its holder should leave.
 
-import cashout { CashOut, Market, Policy, Threshold }
+import cashout { CashOut, Market, Policy, Stretch, Threshold }
 import time { Date }
 
 fn describe(threshold: Threshold) -> Text {
@@ -8,6 +8,14 @@ fn describe(threshold: Threshold) -> Text {
     :nowhere => "never"
     :at(fund) => fund.to_fixed(0)
     :everywhere => "always"
+  }
+}
+
+// Leaving may pay between two funds even if it has neither threshold, so a report has to show this.
+fn describe_stretch(stretch: Stretch) -> Text {
+  match stretch {
+    :nowhere => "never"
+    :funds(low, high) => "{low.to_fixed(0)} to {high.to_fixed(0)}"
   }
 }
 
@@ -36,10 +44,12 @@ fn main() {
   Console.print("If held to the end {held.value.to_fixed(0).pad_start(6)}")
   Console.print("Delta              {found.delta.to_fixed(4)}")
   Console.print("")
-  Console.print("Date        Leave below  Leave above")
+  Console.print("Date        Leave below  Leave above    Leave between     Funds examined")
   for boundary in found.boundaries {
     below = describe(boundary.below).pad_start(11)
     above = describe(boundary.above).pad_start(11)
-    Console.print("{boundary.date}  {below}  {above}")
+    between = describe_stretch(boundary.between).pad_start(15)
+    examined = "{boundary.lowest_fund.to_fixed(0)} to {boundary.highest_fund.to_fixed(0)}"
+    Console.print("{boundary.date}  {below}  {above}  {between}  {examined.pad_start(17)}")
   }
 }
