@@ -143,4 +143,4 @@ That those parts add up to the right answer is only tested. So is working out th
 - Extreme terms get a finite answer or a refusal, on grids of 32 to 1,024 levels.
 
 ## Changing the package
-Check a change with `stet prove --thorough`, and then `stet test --thorough --scripts`, which also runs the example above.
+engine/README.md is a guide to the code and its tests. Check a change with `stet prove --thorough`, and then `stet test --thorough --scripts`, which also runs the example above.
