@@ -44,7 +44,7 @@ pub spec fn are_along(stops: [Stop], periods: [Period], policy: Policy, fund: F6
 // Returns a stop for the start of each period and one for the day that the policy is over, and the
 // number of steps in all.
 pub fn stops(plan: Plan, policy: Policy, market: Market, edit pace: Pace) -> (List<Stop>, Int) {
-  proved require plan.has_each_cash_out(policy, market)
+  proved require plan.is_for(policy, market)
 
   spec last = plan.periods.size
   claim are_along(result.0, plan.periods, policy, market.fund)
